@@ -1,15 +1,45 @@
 // Pairs lines with spares, so that no spare gets two lines. Lines are served in order: an earlier
 // line may be moved to another of its spares to make room for a later one, but is never left out
 // for it.
+part proofs/matching
 
 // For each line, the spare that it gets, if any.
 pub type Assignment = List<Size?>
+
+// Each line gets one of its own spares or none, and no two lines get the same one.
+pub spec fn is_allowed(options: [List<Size>], assignment: [Size?]) -> Bool {
+  assignment.size == options.size and every line, choice in assignment {
+    if choice is some(spare) {
+      options[line].has(spare)
+        and every other in 0..assignment.size { other == line or assignment[other] != choice }
+    }
+  }
+}
+
+// How many of the first `count` lines get a spare.
+pub spec fn served(assignment: [Size?], count: Int) -> Int {
+  range_list(0, count).count(line => is_served(assignment, line))
+}
+
+pub spec fn is_served(assignment: [Size?], line: Int) -> Bool {
+  0 <= line < assignment.size and assignment[line] is not none
+}
+
+// No allowed assignment serves more of the first `count` lines.
+pub spec fn is_best(options: [List<Size>], assignment: [Size?], count: Int) -> Bool {
+  every rival: Assignment {
+    if is_allowed(options, rival) { served(rival, count) <= served(assignment, count) }
+  }
+}
 
 // `options` lists the spares that each line could use.
 pub fn assign(options: [List<Size>], spare_count: Size) -> Assignment {
   require every spares in options {
     every spare in spares { spare < spare_count }
   }
+
+  claim is_allowed(options, result)
+  claim every count in 0..=options.size { is_best(options, result, count) }
 
   var pairs = Pairs {
     spare_of: List.filled(options.size, none),
@@ -19,8 +49,20 @@ pub fn assign(options: [List<Size>], spare_count: Size) -> Assignment {
   // A search that fails has visited only spares that can never be freed, so later ones skip them.
   var is_stuck = List.filled(spare_count, false)
   for line in 0..options.size {
+    invariant is_consistent(options, pairs) and pairs.line_of.size == spare_count
+    invariant is_stuck.size == spare_count
+    invariant is_exhausted(options, pairs, is_stuck, line)
+    invariant every count in 0..=line { is_best(options, pairs.spare_of, count) }
+
+    spec earlier = pairs.spare_of
     var is_visited = copy is_stuck
     if not pairs.place(options, line, edit is_visited) { is_stuck = is_visited }
+
+    prove every count in 0..=line { is_best(options, pairs.spare_of, count) } by {
+      same_lines_served(earlier, pairs.spare_of, count)
+    }
+
+    proof exhausted_is_best(options, pairs, is_stuck, line + 1)
   }
 
   pairs.spare_of
@@ -31,7 +73,36 @@ data Pairs { spare_of: Assignment, line_of: List<Size?> }
 // Finds `line` a spare, moving other lines along an augmenting path if it has to. If there's no
 // such path, it changes no pair and returns false.
 fn Pairs.place(edit self, options: [List<Size>], line: Size, edit is_visited: List<Bool>) -> Bool {
-  for spare in options[line] {
+  proved require is_consistent(options, self) and is_visited.size == @line_of.size
+  proved require line < options.size and @spare_of[line] is none
+  claim is_consistent(options, self)
+  claim @line_of.size == old @line_of.size and is_visited.size == @line_of.size
+  claim every spare, was_visited in old is_visited {
+    if was_visited {
+      is_visited[spare] and @line_of[spare] == (old @line_of)[spare]
+    }
+  }
+
+  claim every other in 0..options.size {
+    is_served(@spare_of, other)
+      == if other == line { result } else { is_served(old @spare_of, other) }
+  }
+
+  claim if not result {
+    self == old self
+      and all_marked(options[line], is_visited)
+      and leads_nowhere(options, self, old is_visited, is_visited)
+  }
+
+  for at, spare in options[line] {
+    invariant self == old self and is_visited.size == @line_of.size
+    invariant every other, was_visited in old is_visited {
+      if was_visited { is_visited[other] }
+    }
+
+    invariant all_marked(options[line][..at], is_visited)
+    invariant leads_nowhere(options, self, old is_visited, is_visited)
+
     if is_visited[spare] { continue }
     is_visited[spare] = true
     holder = @line_of[spare]
