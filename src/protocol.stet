@@ -1,0 +1,86 @@
+// What the nodes say to each other, and how long they wait. Any message may be lost, repeated or
+// delayed without limit. A node's `now` is the time since it booted, by its own clock, and no two
+// clocks are ever compared.
+
+pub type LineId = Size
+
+// A server or a spare. Both follow the same rules.
+pub type MachineId = Size
+
+pub type Node = coordinator | machine(MachineId)
+
+// Counts a line's owners. Each takeover begins a new term.
+pub type Term = Size
+
+// Names one machine's unbroken stay as a holder of one line's state. A machine that leaves and
+// comes back gets a new ticket, so that what was said about its old copy can't apply to the new.
+pub type Ticket = Size
+
+// How often each node acts.
+pub const tick_period = 50ms
+
+// A node that has been silent for this long is suspected. That never ends anyone's authority.
+pub const patience = 500ms
+
+// A machine's authority lasts this long, from when it *sent* the heartbeat that was answered.
+pub const lease = 1s
+
+// The coordinator waits this long, from when it *received* that heartbeat, to replace the machine.
+pub const lease_with_margin = 1200ms
+
+// How far a clock's speed may be from the truth.
+pub const max_drift_percent = 5
+
+// The slowest machine's lease ends before the fastest coordinator's wait does.
+pub proof fn margin_covers_drift(
+  held: Int,
+  waited: Int,
+  machine_speed: Int,
+  coordinator_speed: Int,
+) {
+  require 0 <= waited <= held  // True microseconds since the heartbeat was received, and was sent.
+  require machine_speed >= 100 - max_drift_percent,
+    0 <= coordinator_speed <= 100 + max_drift_percent
+  claim if waited * coordinator_speed / 100 >= lease_with_margin.micros() {
+    held * machine_speed / 100 > lease.micros()
+  }
+}
+
+// A production line's whole state. The checksum stands for all that its steps have done.
+pub data State { steps: Size = 0, checksum: u64 = 0 }
+
+// A state, and the term of the owner that sent it.
+pub data Version { term: Term, state: State }
+
+// A new owner may lack its predecessor's unacknowledged steps, so the term counts first.
+pub fn Version.is_after(self, other: Version) -> Bool {
+  @term > other.term or (@term == other.term and @state.steps > other.state.steps)
+}
+
+// A machine that holds a line's state. Once it's ready, it has all that's acknowledged, and the
+// line's owner acknowledges nothing more without it.
+pub data Seat { machine: MachineId, ticket: Ticket, is_ready: Bool }
+
+pub type Message =
+  | heartbeat(Heartbeat)  // from a machine to the coordinator
+  | orders(Orders)        // the answer to a heartbeat
+  | update(Update)        // from a line's owner to a shadow
+  | confirmation(Update)  // the answer to an update, with what the shadow now holds
+
+pub data Heartbeat { boot: Size, sent_at: Duration, progress: Progress? = none }
+
+// What a line's owner knows about its shadows.
+pub data Progress {
+  line: LineId,
+  term: Term,
+  caught_up: List<Ticket> = [],
+  stalled: List<Ticket> = [],
+}
+
+// All that a machine should be doing. `boot` and `asked_at` name the heartbeat that they answer.
+pub data Orders { boot: Size, asked_at: Duration, tickets: Map<LineId, Ticket>, grant: Grant? }
+
+// The authority to run a line.
+pub data Grant { line: LineId, term: Term, shadows: List<Seat> }
+
+pub data Update { line: LineId, ticket: Ticket, version: Version }
