@@ -1,0 +1,218 @@
+// The rules that every server and spare follows. A machine shadows the lines that it has tickets
+// for, and runs at most one of them, while its lease lasts. It keeps only its boot count on disk.
+import splitmix
+import ./protocol {
+  Grant, Heartbeat, LineId, MachineId, Message, Node, Orders, Progress, State, Term, Ticket, Update,
+  Version, lease,
+}
+import ./stream { Stream }
+
+// What a machine does to the world.
+pub type Effect =
+  | send(to: Node, Message)
+  | start(LineId, State)                  // It takes the line on, from this state.
+  | step(LineId, from: State, to: State)  // It drives the line.
+  | acknowledge(LineId, State)            // It tells the line that this state is safe.
+
+// A machine's copy of a line's state, which is empty until the first update arrives.
+pub data Replica { ticket: Ticket, version: Version? }
+
+pub data Run { line: LineId, term: Term, state: State, lease_end: Duration, stream: Stream }
+
+pub type Machine {
+  pub readonly boot: Size,
+  replicas: Map<LineId, Replica> = Map(),
+  run: Run? = none,          // There's room for only one, so a machine can't run two lines.
+  obeyed: Duration? = none,  // When it asked for the newest orders that it has.
+}
+
+pub fn Machine.spare() -> Machine { Machine { boot: 0 } }
+
+// A server begins with its line's first state, under ticket 0. It still has to ask for authority.
+pub fn Machine.server(line: LineId) -> Machine {
+  replica = Replica { ticket: 0, version: Version { term: 0, state: State {} } }
+  Machine { boot: 0, replicas: Map.of_pairs([(line, replica)]) }
+}
+
+pub fn Machine.rebooted(self) -> Machine { Machine { boot: @boot + 1 } }
+
+// The line that this machine has the authority to run.
+pub fn Machine.authority(self, now: Duration) -> LineId? {
+  if @run is some(run) and now < run.lease_end { run.line } else { none }
+}
+
+spec fn Machine.newest_state(self, line: LineId) -> State? {
+  if @run is some(run) and run.line == line {
+    run.state
+  } else {
+    @replicas.get(line)?.version?.state
+  }
+}
+
+// Called once each `tick_period`, with what the sensors of its line read.
+pub fn Machine.tick(edit self, now: Duration, reading: u64) -> List<Effect> {
+  // Without authority, it only asks for orders.
+  claim if (old self).authority(now) is none { result is [:send(:coordinator, :heartbeat(_))] }
+
+  if edit @run is some(run) and now < run.lease_end {
+    var effects = run.advance(reading)
+    heartbeat = Heartbeat { boot: @boot, sent_at: now, progress: run.progress(now) }
+    effects.push(:send(:coordinator, :heartbeat(heartbeat)))
+    return effects
+  }
+
+  [:send(:coordinator, :heartbeat(Heartbeat { boot: @boot, sent_at: now }))]
+}
+
+pub fn Machine.receive(edit self, now: Duration, from: Node, message: Message) -> List<Effect> {
+  match message {
+    :orders(orders) => if @obey(orders, now) is some((line, state)) {
+      [:start(line, state)]
+    } else {
+      []
+    }
+    :update(update) => if @follow(update) is some(held) {
+      [:send(from, :confirmation(held))]
+    } else {
+      []
+    }
+    :confirmation(held) => @note_confirmation(held, now)
+    :heartbeat(_) => panic("heartbeats are sent only to the coordinator")
+  }
+}
+
+// Returns the line and its state, if these orders make the machine take one on.
+fn Machine.obey(edit self, orders: Orders, now: Duration) -> (LineId, State)? {
+  // It starts only on fresh orders for this boot, and from the copy that their ticket names.
+  claim if result is some((line, state)) {
+    orders.boot == @boot
+      and now < orders.asked_at + lease
+      and orders.grant is some(grant)
+      and grant.line == line
+      and (old @replicas).get(line) is some(replica)
+      and orders.tickets.get(line) == replica.ticket
+      and (old self).newest_state(line) == state
+  }
+
+  // Any authority that it gains is counted from when it asked.
+  claim @run == old @run or if @run is some(run) { run.lease_end == orders.asked_at + lease }
+
+  lease_end = orders.asked_at + lease
+  is_overtaken = @obeyed is some(obeyed) and orders.asked_at <= obeyed
+  if orders.boot != @boot or is_overtaken or now >= lease_end { return none }
+  @obeyed = orders.asked_at
+
+  if edit @run is some(run) and orders.grant is some(grant) and run.is_for(grant) {
+    run.renew(grant, lease_end, now)
+  } else {
+    @step_down()
+  }
+
+  @keep_replicas(orders.tickets)
+  if @run is not none { return none }
+  @take_on(try orders.grant, lease_end, now)
+}
+
+// A former owner keeps its state, and so can take the line back if its successor never starts.
+fn Machine.step_down(edit self) {
+  run = @run.take() else return
+  if edit @replicas.get(run.line) is some(replica) { replica.version = run.version() }
+}
+
+fn Machine.keep_replicas(edit self, tickets: Map<LineId, Ticket>) {
+  // A copy keeps its state only under the ticket that it had.
+  claim every line, replica in @replicas {
+    tickets.get(line) == replica.ticket
+      and (replica.version is none or (old @replicas).get(line) == replica)
+  }
+
+  @replicas.retain((line, replica) => tickets.get(line) == replica.ticket)
+  for line, ticket in tickets {
+    if not @replicas.has(line) { @replicas[line] = Replica { ticket, version: none } }
+  }
+}
+
+fn Machine.take_on(
+  edit self,
+  grant: Grant,
+  lease_end: Duration,
+  now: Duration,
+) -> (LineId, State)? {
+  held = try (try @replicas.get(grant.line)).version
+  if held.term >= grant.term { return none }
+
+  var stream = Stream.new()
+  stream.set_seats(grant.shadows, now)
+  @run = Run { line: grant.line, term: grant.term, state: held.state, lease_end, stream }
+  (grant.line, held.state)
+}
+
+// Stores an update if it's news, and returns what to confirm.
+fn Machine.follow(edit self, update: Update) -> Update? {
+  // It confirms only what it holds.
+  claim if result is some(confirmed) {
+    @replicas.get(confirmed.line)
+      == Replica { ticket: confirmed.ticket, version: confirmed.version }
+  }
+
+  // No update, however late, takes a copy back to an earlier version.
+  claim every line, replica in old @replicas {
+    if replica.version is some(before) {
+      @replicas.get(line)?.version is some(after) and (after == before or after.is_after(before))
+    }
+  }
+
+  // Stepping down would overwrite the update, so it can't be confirmed until then.
+  if @run is some(run) and run.line == update.line { return none }
+
+  edit replica = @replicas.get(update.line) else return none
+  if replica.ticket != update.ticket { return none }
+  if replica.version is some(held) and not update.version.is_after(held) { return none }
+  replica.version = update.version
+  update
+}
+
+fn Machine.note_confirmation(edit self, held: Update, now: Duration) -> List<Effect> {
+  claim if (old self).authority(now) is none { result.is_empty() }
+
+  edit run = @run else return []
+  if held.line != run.line or held.version.term != run.term or now >= run.lease_end { return [] }
+  run.stream.confirm(held.ticket, held.version.state, now)
+  run.acknowledge()
+}
+
+fn Run.is_for(self, grant: Grant) -> Bool { @line == grant.line and @term == grant.term }
+fn Run.version(self) -> Version { Version { term: @term, state: @state } }
+
+fn Run.renew(edit self, grant: Grant, lease_end: Duration, now: Duration) {
+  if now >= @lease_end { @stream.resume(now) }
+  @lease_end = lease_end
+  @stream.set_seats(grant.shadows, now)
+}
+
+// Takes one step, and streams the new state. Each update is whole, so none has to be sent again.
+fn Run.advance(edit self, reading: u64) -> List<Effect> {
+  from = @state
+  @state = State { steps: from.steps + 1, checksum: splitmix.mix(from.checksum +% reading) }
+
+  var effects: List<Effect> = [:step(@line, from, @state)]
+  for shadow in @stream.shadows {
+    update = Update { line: @line, ticket: shadow.seat.ticket, version: @version() }
+    effects.push(:send(:machine(shadow.seat.machine), :update(update)))
+  }
+
+  effects + @acknowledge()
+}
+
+fn Run.acknowledge(edit self) -> List<Effect> {
+  if @stream.acknowledge(@state) is some(state) { [:acknowledge(@line, state)] } else { [] }
+}
+
+fn Run.progress(self, now: Duration) -> Progress {
+  Progress {
+    line: @line,
+    term: @term,
+    caught_up: @stream.caught_up(),
+    stalled: @stream.stalled(now),
+  }
+}

@@ -1,0 +1,102 @@
+import ./protocol { Seat }
+
+fn state_at(steps: Size) -> State { State { steps, checksum: u64(steps) } }
+
+// Orders to shadow lines 0 and 1, under ticket 7.
+fn orders_at(asked_at: Duration, take grant: Grant? = none) -> Orders {
+  Orders { boot: 0, asked_at, tickets: Map.of_pairs([(0, 7), (1, 7)]), grant }
+}
+
+fn grant_of(line: LineId, term: Term) -> Grant { Grant { line, term, shadows: [] } }
+
+fn update_of(line: LineId, term: Term, steps: Size) -> Update {
+  Update { line, ticket: 7, version: Version { term, state: state_at(steps) } }
+}
+
+// A spare that has step 5 of both lines.
+fn shadowing_spare() -> Machine {
+  var spare = Machine.spare()
+  _ = spare.obey(orders_at(0s), 0s)
+  for line in 0..2 {
+    expect spare.follow(update_of(line, 1, 5)) == update_of(line, 1, 5)
+  }
+
+  spare
+}
+
+test "a spare takes over from the newest state that it was sent" {
+  var spare = shadowing_spare()
+  expect spare.follow(update_of(0, 1, 4)) is none
+  expect spare.receive(1s, :coordinator, :orders(orders_at(1s, grant_of(0, 2))))
+    == [:start(0, state_at(5))]
+}
+
+test "a new owner's state replaces a longer one from the old owner" {
+  var spare = shadowing_spare()
+  expect spare.follow(update_of(0, 2, 3)) is not none
+  expect spare.follow(update_of(0, 1, 9)) is none
+  expect spare.obey(orders_at(1s, grant_of(0, 3)), 1s) == (0, state_at(3))
+}
+
+test "authority ends one lease after it was asked for, however late it came" {
+  var spare = shadowing_spare()
+  _ = spare.obey(orders_at(1s, grant_of(0, 2)), 1900ms)
+  expect spare.tick(1999ms, 0).any(effect => effect is :step(0, _, _))
+  expect spare.tick(2s, 0) == [:send(:coordinator, :heartbeat(Heartbeat { boot: 0, sent_at: 2s }))]
+
+  expect spare.obey(orders_at(3s, grant_of(0, 2)), 3s) is none  // It resumes, and doesn't restart.
+  expect spare.authority(3s) == 0
+}
+
+test "expired and overtaken orders are ignored" {
+  var spare = shadowing_spare()
+  expect spare.obey(orders_at(1s, grant_of(0, 2)), 2s) is none
+  _ = spare.obey(orders_at(3s), 3s)
+  expect spare.obey(orders_at(2900ms, grant_of(0, 2)), 3s) is none
+  expect spare.authority(3s) is none
+}
+
+test "a spare that has rebooted can't be filled from old messages and take over" {
+  var spare = shadowing_spare().rebooted()
+  _ = spare.obey(orders_at(0s), 0s)
+  expect spare.follow(update_of(0, 1, 1)) is none
+  expect spare.obey(orders_at(1s, grant_of(0, 2)), 1s) is none
+}
+
+test "a new ticket begins with an empty copy" {
+  var spare = shadowing_spare()
+  _ = spare.obey(Orders { ..orders_at(1s), tickets: Map.of_pairs([(0, 8)]) }, 1s)
+  expect spare.follow(update_of(0, 1, 6)) is none
+  expect spare.replicas == Map.of_pairs([(0, Replica { ticket: 8, version: none })])
+}
+
+test "a spare leaves one line before it takes on another, and keeps the first one's state" {
+  var spare = shadowing_spare()
+  _ = spare.obey(orders_at(1s, grant_of(0, 2)), 1s)
+  _ = spare.tick(1s, 0)
+  expect spare.obey(orders_at(3s, grant_of(1, 2)), 3s) == (1, state_at(5))
+  expect spare.authority(3s) == 1
+  expect spare.obey(orders_at(5s, grant_of(0, 4)), 5s) is some((0, State { steps: 6, .. }))
+}
+
+test "an owner that missed its successor's term starts again from its own last step" {
+  var spare = shadowing_spare()
+  _ = spare.obey(orders_at(1s, grant_of(0, 2)), 1s)
+  _ = spare.tick(1s, 0)
+  expect spare.follow(update_of(0, 3, 9)) is none
+  expect spare.obey(orders_at(5s, grant_of(0, 4)), 5s) is some((0, State { steps: 6, .. }))
+}
+
+test "a server acknowledges a step once its shadow confirms it in the same term" {
+  var server = Machine.server(0)
+  grant = Grant { line: 0, term: 1, shadows: [Seat { machine: 3, ticket: 7, is_ready: true }] }
+  _ = server.obey(Orders { boot: 0, asked_at: 0s, tickets: Map.of_pairs([(0, 0)]), grant }, 0s)
+
+  effects = server.tick(50ms, 1)
+  [:step(0, _, state), :send(:machine(3), :update(update)), :send(:coordinator, _)] = effects else {
+    panic("unexpected effects")
+  }
+
+  expect server.receive(60ms, :machine(3), :confirmation(update_of(0, 0, 1))).is_empty()
+  expect server.receive(60ms, :machine(3), :confirmation(update)) == [:acknowledge(0, state)]
+}
