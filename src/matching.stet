@@ -6,9 +6,10 @@ part proofs/matching
 // For each line, the spare that it gets, if any.
 pub type Assignment = List<Size?>
 
-// Each line gets one of its own spares or none, and no two lines get the same one.
+// Each line gets one of its own spares or none, and no two lines get the same one. Lines past the
+// assignment's end get none.
 pub spec fn is_allowed(options: [List<Size>], assignment: [Size?]) -> Bool {
-  assignment.size == options.size and every line, choice in assignment {
+  assignment.size <= options.size and every line, choice in assignment {
     if choice is some(spare) {
       options[line].has(spare)
         and every other in 0..assignment.size { other == line or assignment[other] != choice }
@@ -38,7 +39,7 @@ pub fn assign(options: [List<Size>], spare_count: Size) -> Assignment {
     every spare in spares { spare < spare_count }
   }
 
-  claim is_allowed(options, result)
+  claim result.size == options.size and is_allowed(options, result)
   claim every count in 0..=options.size { is_best(options, result, count) }
 
   var pairs = Pairs {

@@ -49,7 +49,7 @@ spec fn is_exhausted(options: [List<Size>], pairs: Pairs, is_stuck: [Bool], coun
     }
 }
 
-proof fn same_lines_served(a: [Size?], b: [Size?], count: Int) {
+pub proof fn same_lines_served(a: [Size?], b: [Size?], count: Int) {
   require every line in 0..count { is_served(a, line) == is_served(b, line) }
   claim served(a, count) == served(b, count)
 

@@ -1,0 +1,63 @@
+fn healthy(take ready: List<MachineId>) -> Bystander {
+  Bystander { wired_count: ready.size, ready }
+}
+
+test "another line's only spare is left alone" {
+  expect choose([[0, 1]], [healthy([0])], 2) == [1]
+  expect choose([[0, 1]], [healthy([1])], 2) == [0]
+}
+
+test "a line that's down gets another line's only spare if it has no other" {
+  expect choose([[0]], [healthy([0])], 1) == [0]
+}
+
+test "of two spares that are relied on, the one that fewer lines need is spent" {
+  expect choose([[0, 1]], [healthy([1]), healthy([0]), healthy([0])], 2) == [1]
+}
+
+test "a line that could be covered again gives up its spare before one that couldn't" {
+  expect choose([[0, 1]], [Bystander { ready: [1], wired_count: 2 }, healthy([0])], 2) == [1]
+}
+
+test "a spare is held back for a line that has gone silent, even at a healthy line's cost" {
+  silent = Bystander { ..healthy([0]), silent_since: 1s }
+  expect choose([[0, 1]], [healthy([1]), healthy([1]), silent], 2) == [1]
+}
+
+test "two lines that are down don't use up both spares of a third" {
+  expect choose([[0, 2], [1, 3]], [healthy([0, 1])], 4) != [0, 1]
+}
+
+fn spares_in(row: [Bool; 4]) -> List<MachineId> {
+  List.filled_by(4, spare => Size(spare)).filter(spare => row[spare])
+}
+
+// Ranks an outcome by the lines that it restores, and then by those that keep their only spare.
+fn merit(spent: [MachineId], bystanders: [Bystander]) -> (Int, Int) {
+  (spent.size, bystanders.count(line => line.ready is [only] and not spent.has(only)))
+}
+
+fn best_merit(down: [List<MachineId>], bystanders: [Bystander], spent: [MachineId]) -> (Int, Int) {
+  spares = down.first() else return merit(spent, bystanders)
+  var best = best_merit(down[1..], bystanders, spent)
+  for spare in spares.filter(spare => not spent.has(spare)) {
+    other = best_merit(down[1..], bystanders, spent + [spare])
+    if other > best { best = other }
+  }
+
+  best
+}
+
+type Spare = Size where it < 4
+
+test "no other choice restores more lines, or as many while more keep their only spare" (
+  down_rows: [[Bool; 4]; 3],
+  healthy_rows: [[Bool; 4]; 3],
+  only_spares: List<Spare>,
+) {
+  down = down_rows.map(row => spares_in(row))
+  bystanders =
+    healthy_rows.map(row => healthy(spares_in(row))) + only_spares.map(only => healthy([only]))
+  spent = choose(down, bystanders, 4).filter_map(choice => choice)
+  expect merit(spent, bystanders) == best_merit(down, bystanders, [])
+}
