@@ -1,0 +1,98 @@
+// The coordinator's record of one line: who may run it, until when, and who else holds its state.
+import ./protocol { Grant, LineId, MachineId, Progress, Seat, Term, Ticket, lease_with_margin }
+
+// A shadow that stalls may be unable to reach the line's owner, though both reach the coordinator.
+// So it rests before it's asked again, for longer each time, and other spares get their chance.
+const first_rest = 250ms
+const longest_rest = 8s
+
+data Rest { until: Duration, length: Duration }
+
+pub type Roster {
+  pub readonly owner: MachineId?,  // none once the owner is known to have lost its memory
+  pub readonly term: Term = 1,
+  pub readonly lease_end: Duration = lease_with_margin,
+  pub readonly seats: List<Seat>,  // The owner has one too.
+  next_ticket: Ticket = 1,
+  rests: Map<MachineId, Rest> = Map(),
+}
+
+pub fn Roster.new(server: MachineId) -> Roster {
+  Roster { owner: server, seats: [Seat { machine: server, ticket: 0, is_ready: true }] }
+}
+
+// True if no machine can have the authority to run the line.
+pub fn Roster.is_down(self, now: Duration) -> Bool { now >= @lease_end }
+
+pub fn Roster.seat_of(self, machine: MachineId) -> Seat? {
+  @seats.first_where(seat => seat.machine == machine)
+}
+
+pub spec fn Roster.has_ready(self, machine: MachineId) -> Bool {
+  any seat in @seats { seat.machine == machine and seat.is_ready }
+}
+
+pub fn Roster.is_resting(self, machine: MachineId, now: Duration) -> Bool {
+  @rests.get(machine) is some(rest) and now < rest.until
+}
+
+// The only way that a line gets a new owner. The old one keeps its seat, like the other shadows, in
+// case the new one never starts.
+pub fn Roster.hand_over(edit self, spare: MachineId, now: Duration) {
+  proved require now >= @lease_end and @has_ready(spare)
+  claim @owner == spare and @term == old @term + 1 and @seats == old @seats
+
+  @owner = spare
+  @term += 1
+  @lease_end = now + lease_with_margin
+}
+
+// Answers a heartbeat from the owner, even if its lease has run out.
+pub fn Roster.renew(edit self, line: LineId, now: Duration) -> Grant {
+  claim @lease_end == now + lease_with_margin and result.line == line and result.term == @term
+
+  // The owner is told of every other seat, so it waits for every ready one.
+  claim every seat in @seats { seat.machine == @owner or result.shadows.has(seat) }
+
+  @lease_end = now + lease_with_margin
+  Grant { line, term: @term, shadows: @seats.filter(seat => seat.machine != @owner) }
+}
+
+// Only the current owner knows who has all that's acknowledged. And a seat is given up as stalled
+// only on its word, since the ready seats of a line that's down may be all that is left of it.
+pub fn Roster.note(edit self, progress: Progress, now: Duration) {
+  if progress.term != @term { return }
+  for edit seat in @seats {
+    if progress.stalled.has(seat.ticket) {
+      last = @rests.get(seat.machine)
+      length = if last is some(rest) { min(rest.length * 2, longest_rest) } else { first_rest }
+      @rests[seat.machine] = Rest { until: now + length, length }
+    } else if progress.caught_up.has(seat.ticket) {
+      seat.is_ready = true
+      _ = @rests.swap_remove(seat.machine)
+    }
+  }
+
+  @seats.retain(seat => not progress.stalled.has(seat.ticket))
+}
+
+pub fn Roster.seat(edit self, machine: MachineId) {
+  require @seat_of(machine) is none
+
+  @seats.push(Seat { machine, ticket: @next_ticket, is_ready: false })
+  @next_ticket += 1
+}
+
+pub fn Roster.unseat(edit self, machine: MachineId) {
+  @seats.retain(seat => seat.machine != machine)
+  if @owner == machine { @owner = none }
+}
+
+// Nobody is streaming a line that's down, so its new shadows would only waste their slots.
+pub fn Roster.drop_joining(edit self) { @seats.retain(seat => seat.is_ready) }
+
+// The coordinator's clock has started again, and it may have renewed the lease just before.
+pub fn Roster.reset_clock(edit self) {
+  @lease_end = lease_with_margin
+  @rests.clear()
+}
