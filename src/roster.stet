@@ -77,8 +77,7 @@ pub fn Roster.note(edit self, progress: Progress, now: Duration) {
 }
 
 pub fn Roster.seat(edit self, machine: MachineId) {
-  require @seat_of(machine) is none
-
+  if @seat_of(machine) is not none { panic("a machine is seated only once for a line") }
   @seats.push(Seat { machine, ticket: @next_ticket, is_ready: false })
   @next_ticket += 1
 }

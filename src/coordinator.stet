@@ -1,0 +1,228 @@
+// The rules that the coordinator follows. It answers heartbeats with orders, hands lines that are
+// down to spares, and rearranges the cover. All but its clock readings is saved before it answers.
+import ./cover
+import ./factory { Factory }
+import ./protocol {
+  Grant, Heartbeat, LineId, MachineId, Orders, Ticket, lease_with_margin, patience,
+}
+import ./roster { Roster }
+import ./takeover { Bystander }
+
+data Contact {
+  boot: Size = 0,
+  sent_at: Duration? = none,  // of its newest heartbeat, by its own clock
+  heard_at: Duration? = none,
+}
+
+pub type Coordinator {
+  factory: Factory,
+  wired_to: List<List<MachineId>>,
+  contacts: List<Contact>,
+  owned_line: List<LineId?>,  // by machine
+  pub readonly rosters: List<Roster>,
+}
+  // A machine owns at most one line, which is the one that it's told to run.
+  claim every line, roster in @rosters {
+    if roster.owner is some(owner) { owner < @owned_line.size and @owned_line[owner] == line }
+  }
+
+  claim every machine, owned in @owned_line {
+    if owned is some(line) { line < @rosters.size and @rosters[line].owner == machine }
+  }
+
+pub fn Coordinator.new(take factory: Factory) -> Coordinator {
+  var owned_line: List<LineId?> = List.filled(factory.machines.size, none)
+  for id, line in factory.lines { owned_line[line.server] = id }
+
+  Coordinator {
+    wired_to: factory.machines_by_line(),
+    contacts: List.filled(factory.machines.size, Contact {}),
+    owned_line,
+    rosters: factory.lines.map(line => Roster.new(line.server)),
+    factory,
+  }
+}
+
+pub fn Coordinator.reboot(edit self) {
+  // Whatever it granted before the crash, it waits a whole lease.
+  claim every roster in @rosters { roster.lease_end == lease_with_margin }
+
+  for edit contact in @contacts { contact.heard_at = none }
+  for edit roster in @rosters { roster.reset_clock() }
+}
+
+// Heartbeats are answered only in the order they were sent, so newer orders always say newer
+// things.
+pub fn Coordinator.answer(
+  edit self,
+  now: Duration,
+  from: MachineId,
+  heartbeat: Heartbeat,
+) -> Orders? {
+  // Authority goes only to a line's owner, and the coordinator then waits it out.
+  claim if result is some(orders) and orders.grant is some(grant) {
+    @rosters[grant.line].owner == from and @rosters[grant.line].lease_end == now + lease_with_margin
+  }
+
+  known = @contacts[from]
+  is_overtaken =
+    known.sent_at is some(sent_at) and (heartbeat.boot, heartbeat.sent_at) <= (known.boot, sent_at)
+  if is_overtaken { return none }
+  if heartbeat.boot != known.boot { @forget(from) }
+  @contacts[from] = Contact { boot: heartbeat.boot, sent_at: heartbeat.sent_at, heard_at: now }
+
+  var grant: Grant? = none
+  if @owned_line[from] is some(line) {
+    if heartbeat.progress is some(progress) and progress.line == line {
+      @rosters[line].note(progress, now)
+      @release_busy_shadows(line)
+    }
+
+    grant = @rosters[line].renew(line, now)
+  }
+
+  Orders { boot: heartbeat.boot, asked_at: heartbeat.sent_at, tickets: @tickets_of(from), grant }
+}
+
+// Called once each `tick_period`.
+pub fn Coordinator.tick(edit self, now: Duration) {
+  // Until it has had time to hear from everyone, it can't tell which spares are alive.
+  if now < patience { return }
+
+  @restore_lines(now)
+  @rearrange_cover(now)
+}
+
+// The spares that could take the line over now.
+pub fn Coordinator.ready_spares(self, line: LineId, now: Duration) -> List<MachineId> {
+  claim every spare in result {
+    @rosters[line].has_ready(spare) and @owned_line.get(spare) is some(none)
+  }
+
+  @wired_to[line].filter(spare => {
+    @is_available(spare, now) and @rosters[line].seat_of(spare) is some(seat) and seat.is_ready
+  })
+}
+
+fn Coordinator.is_in_touch(self, machine: MachineId, now: Duration) -> Bool {
+  @contacts[machine].heard_at is some(heard_at) and now - heard_at < patience
+}
+
+fn Coordinator.is_available(self, machine: MachineId, now: Duration) -> Bool {
+  @owned_line[machine] is none and @is_in_touch(machine, now)
+}
+
+fn Coordinator.is_healthy(self, line: LineId, now: Duration) -> Bool {
+  @rosters[line].owner is some(owner) and @is_in_touch(owner, now)
+}
+
+fn Coordinator.tickets_of(self, machine: MachineId) -> Map<LineId, Ticket> {
+  var tickets = Map<LineId, Ticket>()
+  for line in @factory.machines[machine].wired {
+    if @rosters[line].seat_of(machine) is some(seat) { tickets[line] = seat.ticket }
+  }
+
+  tickets
+}
+
+// The machine has rebooted, so its copies are gone.
+fn Coordinator.forget(edit self, machine: MachineId) {
+  if @owned_line[machine].take() is some(line) { @rosters[line].unseat(machine) }
+  for line in @factory.machines[machine].wired { @rosters[line].unseat(machine) }
+}
+
+// A spare that has been used up is no cover for its other lines.
+fn Coordinator.release_busy_shadows(edit self, line: LineId) {
+  claim @owned_line == old @owned_line
+
+  for machine in @rosters[line].seats.map(seat => seat.machine) {
+    if @owned_line[machine] is some(owned) and owned != line { @rosters[line].unseat(machine) }
+  }
+}
+
+fn Coordinator.restore_lines(edit self, now: Duration) {
+  var down = List<LineId>(), bystanders = List<Bystander>()
+  for line in 0..@rosters.size {
+    invariant every at, earlier in down {
+      earlier < line
+        and @rosters[earlier].is_down(now)
+        and every other in down[..at] { other < earlier }
+    }
+
+    if @rosters[line].is_down(now) {
+      down.push(line)
+    } else {
+      bystanders.push(@bystander(line, now))
+    }
+  }
+
+  choices = takeover.choose(down.map(line => @ready_spares(line, now)), bystanders, @contacts.size)
+  for at, choice in choices {
+    invariant every later in at..choices.size {
+      if choices[later] is some(spare) { @may_hand_over(down[later], spare, now) }
+    }
+
+    if choice is some(spare) { @hand_over(down[at], spare, now) }
+  }
+}
+
+fn Coordinator.bystander(self, line: LineId, now: Duration) -> Bystander {
+  Bystander {
+    ready: @ready_spares(line, now),
+    wired_count: @wired_to[line].count(spare => @is_available(spare, now)),
+    silent_since: if @is_healthy(line, now) {
+      none
+    } else {
+      @rosters[line].lease_end - lease_with_margin
+    },
+  }
+}
+
+// The old owner's authority has expired, and the spare is ready for the line and runs no other.
+spec fn Coordinator.may_hand_over(self, line: LineId, spare: MachineId, now: Duration) -> Bool {
+  line < @rosters.size
+    and now >= @rosters[line].lease_end
+    and @rosters[line].has_ready(spare)
+    and @owned_line.get(spare) is some(none)
+}
+
+fn Coordinator.hand_over(edit self, line: LineId, spare: MachineId, now: Duration) {
+  proved require @may_hand_over(line, spare, now)
+
+  if @rosters[line].owner is some(former) { @owned_line[former] = none }
+  @owned_line[spare] = line
+  @rosters[line].hand_over(spare, now)
+}
+
+fn Coordinator.rearrange_cover(edit self, now: Duration) {
+  var room = @factory.machines.map(machine => machine.slots)
+  for edit roster in @rosters {
+    if roster.is_down(now) { roster.drop_joining() }
+    for seat in roster.seats { room[seat.machine] -= 1 }
+  }
+
+  for move in cover.plan(List.filled_by(@rosters.size, line => @cover_of(line, now)), room) {
+    if move.instead_of is some(dropped) { @unseat_shadow(dropped, move.spare) }
+    @rosters[move.line].seat(move.spare)
+  }
+}
+
+fn Coordinator.unseat_shadow(edit self, line: LineId, machine: MachineId) {
+  require @rosters[line].owner != machine
+
+  @rosters[line].unseat(machine)
+}
+
+// A line whose owner is silent is left just as it is, since it may soon need every spare it has.
+fn Coordinator.cover_of(self, line: LineId, now: Duration) -> cover.Line {
+  if not @is_healthy(line, now) { return cover.Line {} }
+
+  roster = @rosters[line]
+  options =
+    @wired_to[line].filter(spare => @is_available(spare, now) and not roster.is_resting(spare, now))
+  cover.Line {
+    ready: @ready_spares(line, now),
+    joining: options.filter(spare => roster.seat_of(spare) is some(seat) and not seat.is_ready),
+    options,
+  }
+}
