@@ -1,0 +1,50 @@
+const server: MachineId = 0
+const spare: MachineId = 2
+
+fn step(steps: Size) -> State { State { steps, checksum: u64(steps) } }
+
+// The server has taken three steps on line 0, and acknowledged two.
+fn under_way() -> Audit {
+  var factory = Factory.new()
+  factory.add_line("press", "p1")
+  factory.add_line("weld", "w1")
+
+  var audit = Audit.new(factory)
+  expect audit.start(server, 0, step(0), []) is none
+  for steps in 0..3 {
+    expect audit.step(server, 0, step(steps), step(steps + 1)) is none
+  }
+
+  expect audit.acknowledge(server, 0, step(2)) is none
+  audit
+}
+
+test "a takeover may keep or drop the steps that weren't acknowledged" {
+  var audit = under_way()
+  expect audit.start(spare, 0, step(each(2, 3)), [(1, 1)]) is none
+}
+
+test "a takeover from an older, a different or an invented state is a breach" {
+  var audit = under_way()
+  state = each(step(1), State { steps: 2, checksum: 99 }, step(4))
+  expect audit.start(spare, 0, state, []) == :lost_state(spare, 0)
+}
+
+test "a takeover while the old server is still entitled is a breach" {
+  var audit = under_way()
+  expect audit.start(spare, 0, step(3), [(server, 0)]) == :two_owners(spare, 0)
+}
+
+test "an old server that acts after a takeover is a breach" {
+  var audit = under_way()
+  _ = audit.start(spare, 0, step(3), [])
+  expect audit.step(server, 0, step(3), step(4)) == :two_owners(server, 0)
+  expect audit.acknowledge(server, 0, step(3)) == :two_owners(server, 0)
+}
+
+test "a spare that takes on a second line is a breach" {
+  var audit = under_way()
+  _ = audit.start(spare, 0, step(3), [])
+  expect audit.start(spare, 1, step(0), [(spare, 0)]) == :two_lines(spare, 1)
+  expect audit.step(spare, 0, step(3), step(4)) == :two_lines(spare, 0)
+}
