@@ -1,5 +1,5 @@
 // The lines, the machines and the wires between them, none of which change during a run.
-import ./protocol { LineId, MachineId }
+import ./protocol { LineId, MachineId, Node }
 
 pub data Line { name: Text, server: MachineId }
 
@@ -22,6 +22,13 @@ pub fn Factory.add_spare(edit self, name: Str, slots: Size, wired: [LineId]) {
   require every line in wired { line < @lines.size }
 
   @machines.push(Hardware { name, slots, wired })
+}
+
+// The coordinator, and then each machine.
+pub fn Factory.nodes(self) -> List<Node> {
+  var nodes: List<Node> = [:coordinator]
+  for id in 0..@machines.size { nodes.push(:machine(id)) }
+  nodes
 }
 
 // For each line, the machines that are wired to it. Those that fewer lines could use come first.

@@ -41,6 +41,8 @@ pub fn Machine.authority(self, now: Duration) -> LineId? {
   if @run is some(run) and now < run.lease_end { run.line } else { none }
 }
 
+pub fn Machine.holds(self, line: LineId) -> Bool { @replicas.get(line)?.version is not none }
+
 spec fn Machine.newest_state(self, line: LineId) -> State? {
   if @run is some(run) and run.line == line {
     run.state

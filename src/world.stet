@@ -1,0 +1,216 @@
+// Runs a scenario: the nodes, each with its own clock, and the network between them. Only the world
+// knows the true time. The same scenario and seed always give the same run.
+import random { Rng }
+import ./audit { Audit, Breach }
+import ./coordinator { Coordinator }
+import ./factory { Factory }
+import ./machine { Effect, Machine }
+import ./network { Network }
+import ./protocol { LineId, MachineId, Message, Node, State, max_drift_percent, tick_period }
+import ./scenario { Action, Scenario, Speed }
+
+// What the world stops to tell its observer about.
+pub type Happening = fault(Action) | start(Start) | breach(Breach)
+
+// `from` is the machine that ran the line before, which is `to` itself unless this is a takeover.
+pub data Start { line: LineId, from: MachineId, to: MachineId, state: State, acknowledged: State }
+
+// The computer that a node runs on.
+data Host { speed: Speed, booted_at: Duration = 0s, is_up: Bool = true }
+
+type Job = act(Action) | tick(Node) | deliver(from: Node, to: Node, Message)
+data Timer { at: Duration, serial: Size, job: Job }
+
+fn is_earlier(a: Timer, b: Timer) -> Bool { (a.at, a.serial) < (b.at, b.serial) }
+
+pub type World {
+  pub readonly factory: Factory,
+  pub readonly now: Duration = 0s,
+  pub readonly network: Network,
+  pub readonly audit: Audit,
+  coordinator: Coordinator,
+  machines: List<Machine>,
+  hosts: List<Host> = [],  // the coordinator's, and then each machine's
+  rng: Rng,
+  timers: Heap<Timer> = Heap(),
+  next_serial: Size = 0,
+  untold: Deque<Happening> = Deque(),
+}
+
+pub fn World.new(scenario: Scenario, seed: Int) -> World {
+  factory = scenario.factory
+  var machines = List.filled(factory.machines.size, Machine.spare())
+  for id, line in factory.lines { machines[line.server] = Machine.server(id) }
+
+  var world = World {
+    factory,
+    network: Network.new(),
+    audit: Audit.new(factory),
+    coordinator: Coordinator.new(factory),
+    machines,
+    rng: random.new(seed),
+  }
+
+  for event in scenario.events { world.schedule(event.at, :act(event.action)) }
+  for node in factory.nodes() {
+    drift = world.rng.between(-max_drift_percent, max_drift_percent)
+    world.hosts.push(Host { speed: scenario.speeds.get(node) else Speed(100 + drift) })
+    world.schedule(network.between(0s, tick_period, edit world.rng), :tick(node))
+  }
+
+  world
+}
+
+// Runs until something happens, or else until the given time, and then returns none.
+pub fn World.next(edit self, until: Duration) -> Happening? {
+  while @untold.is_empty() {
+    if not (@timers.peek() is some(first) and first.at <= until) {
+      @now = until
+      return none
+    }
+
+    timer = @timers.pop(is_earlier) else panic("a timer is due")
+    @now = timer.at
+    match timer.job {
+      :act(action) => @act(action)
+      :tick(node) => @tick(node)
+      :deliver(from, to, message) => @deliver(from, to, message)
+    }
+  }
+
+  @untold.pop_front()
+}
+
+pub fn World.is_up(self, node: Node) -> Bool { @hosts[host_index(node)].is_up }
+
+// The machine that's running the line, if any is.
+pub fn World.runner(self, line: LineId) -> MachineId? {
+  machine = @audit.lines[line].runner
+  if @authority(machine) == line { machine } else { none }
+}
+
+// The spares that the coordinator counts as ready for the line, less any that it doesn't yet know
+// to have crashed.
+pub fn World.protectors(self, line: LineId) -> List<MachineId> {
+  if not @is_up(:coordinator) { return [] }
+  @coordinator.ready_spares(line, @uptime(:coordinator))
+    .filter(spare => { @is_up(:machine(spare)) and @machines[spare].holds(line) })
+}
+
+// True while some spare is still catching up with a line.
+pub fn World.is_rearranging(self) -> Bool {
+  @coordinator.rosters.any(roster => roster.seats.any(seat => not seat.is_ready))
+}
+
+fn host_index(node: Node) -> Size {
+  if node is :machine(id) { id + 1 } else { 0 }
+}
+
+fn World.uptime(self, node: Node) -> Duration {
+  host = @hosts[host_index(node)]
+  (@now - host.booted_at) * host.speed / 100
+}
+
+fn World.authority(self, machine: MachineId) -> LineId? {
+  if @is_up(:machine(machine)) {
+    @machines[machine].authority(@uptime(:machine(machine)))
+  } else {
+    none
+  }
+}
+
+fn World.schedule(edit self, at: Duration, take job: Job) {
+  @timers.push(Timer { at, serial: @next_serial, job }, is_earlier)
+  @next_serial += 1
+}
+
+fn World.act(edit self, action: Action) {
+  match action {
+    :crash(node) => @hosts[host_index(node)].is_up = false
+    :restart(node) => @restart(node)
+    :network(change) => @network.apply(change)
+  }
+
+  @untold.push_back(:fault(action))
+}
+
+fn World.restart(edit self, node: Node) {
+  edit host = @hosts[host_index(node)]
+  host.is_up = true
+  host.booted_at = @now
+  match node {
+    :coordinator => @coordinator.reboot()
+    :machine(id) => @machines[id] = @machines[id].rebooted()
+  }
+}
+
+fn World.tick(edit self, node: Node) {
+  @schedule(@now + tick_period * 100 / @hosts[host_index(node)].speed, :tick(node))
+  if not @is_up(node) { return }
+
+  now = @uptime(node)
+  match node {
+    :coordinator => @coordinator.tick(now)
+    :machine(id) => @carry_out(id, @machines[id].tick(now, @rng.next()), @authority(id))
+  }
+}
+
+fn World.deliver(edit self, from: Node, to: Node, message: Message) {
+  if not @is_up(to) { return }
+
+  now = @uptime(to)
+  if to is :machine(id) {
+    held = @authority(id)
+    return @carry_out(id, @machines[id].receive(now, from, message), held)
+  }
+
+  (:machine(sender), :heartbeat(heartbeat)) = (from, message) else {
+    panic("the coordinator is sent only heartbeats")
+  }
+
+  if @coordinator.answer(now, sender, heartbeat) is some(orders) {
+    @send(to, from, :orders(orders))
+  }
+}
+
+fn World.send(edit self, from: Node, to: Node, message: Message) {
+  for delay in @network.carry(from, to, edit @rng) {
+    @schedule(@now + delay, :deliver(from, to, message))
+  }
+}
+
+// `held` is the line that the machine had the authority to run just before it acted.
+fn World.carry_out(edit self, machine: MachineId, effects: [Effect], held: LineId?) {
+  for effect in effects {
+    match effect {
+      :send(to, message) => @send(:machine(machine), to, message)
+      :start(line, state) => @start(machine, line, state, held)
+      :step(line, from, to) => @tell(@audit.step(machine, line, from, to))
+      :acknowledge(line, state) => @tell(@audit.acknowledge(machine, line, state))
+    }
+  }
+}
+
+fn World.start(edit self, machine: MachineId, line: LineId, state: State, held: LineId?) {
+  var entitled = List<(MachineId, LineId)>()
+  for other in 0..@machines.size {
+    authority = if other == machine { held } else { @authority(other) }
+    if authority is some(its_line) { entitled.push((other, its_line)) }
+  }
+
+  history = @audit.lines[line]
+  start = Start {
+    line,
+    from: history.runner,
+    to: machine,
+    state,
+    acknowledged: history.acknowledged,
+  }
+
+  @untold.push_back(:start(start))
+  @tell(@audit.start(machine, line, state, entitled))
+}
+
+fn World.tell(edit self, finding: Breach?) {
+  if finding is some(breach) { @untold.push_back(:breach(breach)) }
+}
