@@ -19,8 +19,6 @@ pub fn Factory.add_line(edit self, name: Str, server_name: Str) {
 }
 
 pub fn Factory.add_spare(edit self, name: Str, slots: Size, wired: [LineId]) {
-  require every line in wired { line < @lines.size }
-
   @machines.push(Hardware { name, slots, wired })
 }
 

@@ -97,9 +97,17 @@ pub fn World.protectors(self, line: LineId) -> List<MachineId> {
     .filter(spare => { @is_up(:machine(spare)) and @machines[spare].holds(line) })
 }
 
-// True while some spare is still catching up with a line.
+// True while some spare is still catching up with a line, or has yet to start one that it was
+// given.
 pub fn World.is_rearranging(self) -> Bool {
-  @coordinator.rosters.any(roster => roster.seats.any(seat => not seat.is_ready))
+  for line, roster in @coordinator.rosters {
+    if roster.seats.any(seat => not seat.is_ready) { return true }
+    if roster.owner is some(owner) and owner != @audit.lines[line].runner {
+      if not roster.is_down(@uptime(:coordinator)) { return true }
+    }
+  }
+
+  false
 }
 
 fn host_index(node: Node) -> Size {
@@ -111,7 +119,8 @@ fn World.uptime(self, node: Node) -> Duration {
   (@now - host.booted_at) * host.speed / 100
 }
 
-fn World.authority(self, machine: MachineId) -> LineId? {
+// The line that the machine is running, if any.
+pub fn World.authority(self, machine: MachineId) -> LineId? {
   if @is_up(:machine(machine)) {
     @machines[machine].authority(@uptime(:machine(machine)))
   } else {

@@ -1,0 +1,198 @@
+// Watches a run, and writes its timeline and how it ended.
+import unicode
+import ./audit { Breach }
+import ./network { Change }
+import ./protocol { LineId, MachineId, Node, tick_period }
+import ./scenario { Action, Scenario }
+import ./world { Start, World }
+
+pub data Report { text: Text, is_safe: Bool }
+
+// A change of cover is shown once it's complete, or after this long if it drags on.
+const longest_rearrangement = 1s
+
+pub fn simulate(scenario: Scenario, seed: Int) -> Report {
+  var reporter = Reporter {
+    world: World.new(scenario, seed),
+    statuses: List.filled(scenario.factory.lines.size, :starting),
+    shown_cover: List.filled(scenario.factory.machines.size, List<LineId>()),
+  }
+
+  loop {
+    reporter.watch_until(min(reporter.world.now + tick_period, scenario.length))
+    if reporter.world.now == scenario.length { break }
+  }
+
+  Report {
+    text: reporter.timeline + "\n" + reporter.summary(),
+    is_safe: reporter.breaches.is_empty(),
+  }
+}
+
+type Status = starting | running | stopped(since: Duration)
+
+type Reporter {
+  world: World,
+  statuses: List<Status>,
+  shown_cover: List<List<LineId>>,  // for each machine, the lines that it was last shown to protect
+  settled_at: Duration = 0s,
+  takeover_count: Size = 0,
+  breaches: Set<Breach> = Set(),
+  timeline: Text = "",
+}
+
+fn Reporter.watch_until(edit self, until: Duration) {
+  while @world.next(until) is some(happening) {
+    match happening {
+      :fault(action) => @note(@action_text(action))
+      :start(start) => @note_start(start)
+      :breach(breach) => if @breaches.add(breach) { @note("RULE BROKEN: {@breach_text(breach)}") }
+    }
+  }
+
+  for line in 0..@statuses.size { @note_status(line) }
+  if not @world.is_rearranging() or until - @settled_at >= longest_rearrangement {
+    @settled_at = until
+    @note_cover()
+  }
+}
+
+fn Reporter.note(edit self, text: Str) {
+  @timeline.add("{seconds(@world.now).pad_start(8)}  {text}\n")
+}
+
+fn Reporter.add_detail(edit self, text: Str) { @timeline.add("{" ".repeat(12)}{text}\n") }
+
+fn Reporter.note_start(edit self, start: Start) {
+  if start.from == start.to { return }
+
+  @takeover_count += 1
+  outage = if @statuses[start.line] is :stopped(since) {
+    ", after {seconds(@world.now - since)} down"
+  } else {
+    ""
+  }
+
+  @statuses[start.line] = :running
+  @note(
+    "TAKEOVER: {@name(start.to)} takes {@line_name(start.line)} from {@name(start.from)}{outage}"
+  )
+  @add_detail("starts from step {start.state.steps}, with {start.acknowledged.steps} acknowledged")
+  @add_detail(@unprotected_text())
+}
+
+fn Reporter.note_status(edit self, line: LineId) {
+  match (@statuses[line], @world.runner(line)) {
+    (:running, none) => {
+      @note("{@line_name(line)} stops")
+      @statuses[line] = :stopped(@world.now)
+    }
+    (:stopped(_), some(runner)) => {
+      @note("{@line_name(line)} resumes on {@name(runner)}")
+      @statuses[line] = :running
+    }
+    (:starting, some(_)) => @statuses[line] = :running
+    (:running, some(_)) | (:starting | :stopped(_), none) => {}
+  }
+}
+
+fn Reporter.note_cover(edit self) {
+  var cover = List.filled(@shown_cover.size, List<LineId>())
+  for line in 0..@statuses.size {
+    for spare in @world.protectors(line) { cover[spare].push(line) }
+  }
+
+  if cover == @shown_cover { return }
+  @note("cover changes")
+  for spare, lines in cover {
+    if lines == @shown_cover[spare] { continue }
+    names = lines.map(line => @line_name(line))
+    is_running = @world.authority(spare) is not none
+    news = if is_running { "is used up" } else { "is ready for {listed(names, "no line")}" }
+    @add_detail("{@name(spare)} {news}")
+  }
+
+  @add_detail(@unprotected_text())
+  @shown_cover = cover
+}
+
+fn Reporter.unprotected_text(self) -> Text {
+  var names = List<Text>()
+  for id, line in @world.factory.lines {
+    if not @world.protectors(id).is_empty() { continue }
+    names.push(if @world.runner(id) is none { "{line.name} (down)" } else { line.name })
+  }
+
+  "unprotected: {listed(names, "none")}"
+}
+
+fn Reporter.summary(self) -> Text {
+  var rows: List<List<Text>> = [["line", "runs on", "acknowledged", "ready spares"]]
+  for id, line in @world.factory.lines {
+    rows.push([
+      line.name,
+      if @world.runner(id) is some(runner) { @name(runner) } else { "(down)" },
+      "{@world.audit.lines[id].acknowledged.steps}",
+      listed(@world.protectors(id).map(spare => @name(spare)), "(none)"),
+    ])
+  }
+
+  network = @world.network
+  verdict = if @breaches.is_empty() {
+    "The audit saw no rule broken."
+  } else {
+    "THE AUDIT SAW A RULE BROKEN."
+  }
+
+  """
+    {unicode.format_table(rows, [:left, :left, :right, :left])}
+    {@takeover_count.with_noun("takeover", "takeovers")} in {seconds(@world.now)}; {@unprotected_text()}
+    The network lost {network.lost.with_commas()} of {network.sent.with_noun("message", "messages")}.
+    {verdict}
+
+    """
+}
+
+fn Reporter.action_text(self, action: Action) -> Text {
+  match action {
+    :crash(node) => "{@node_name(node)} crashes"
+    :restart(node) => "{@node_name(node)} restarts"
+    :network(change) => @change_text(change)
+  }
+}
+
+fn Reporter.change_text(self, change: Change) -> Text {
+  match change {
+    :isolate(node) => "{@node_name(node)} is isolated"
+    :reconnect(node) => "{@node_name(node)} is reconnected"
+    :cut(a, b) => "the link between {@node_name(a)} and {@node_name(b)} is cut"
+    :mend(a, b) => "the link between {@node_name(a)} and {@node_name(b)} is mended"
+    :loss(share) => "the network loses {share}% of messages"
+    :duplicate(share) => "the network repeats {share}% of messages"
+    :delay(range) => "messages take from {range.shortest} to {range.longest}"
+    :straggle(share, delay) => "the network holds {share}% of messages for up to {delay} more"
+  }
+}
+
+fn Reporter.breach_text(self, breach: Breach) -> Text {
+  match breach {
+    :lost_state(machine, line) =>
+      "{@name(machine)} runs {@line_name(line)} without all its acknowledged state"
+    :two_owners(machine, line) =>
+      "{@name(machine)} runs {@line_name(line)} while another machine may"
+    :two_lines(machine, line) => "{@name(machine)} runs {@line_name(line)} as well as another line"
+  }
+}
+
+fn Reporter.name(self, machine: MachineId) -> Text { @world.factory.machines[machine].name }
+fn Reporter.line_name(self, line: LineId) -> Text { @world.factory.lines[line].name }
+
+fn Reporter.node_name(self, node: Node) -> Text {
+  if node is :machine(id) { @name(id) } else { "the coordinator" }
+}
+
+fn listed(names: [Text], if_empty: Str) -> Text {
+  if names.is_empty() { if_empty } else { names.join(", ") }
+}
+
+fn seconds(time: Duration) -> Text { "{time.float_seconds().to_fixed(2)}s" }
