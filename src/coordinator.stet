@@ -12,6 +12,9 @@ data Contact {
   boot: Size = 0,
   sent_at: Duration? = none,  // of its newest heartbeat, by its own clock
   heard_at: Duration? = none,
+
+  // When the heartbeat before that arrived. One alone may be a straggler from a dead machine.
+  alive_at: Duration? = none,
 }
 
 pub type Coordinator {
@@ -20,6 +23,7 @@ pub type Coordinator {
   contacts: List<Contact>,
   owned_line: List<LineId?>,  // by machine
   pub readonly rosters: List<Roster>,
+  proposed_at: Map<cover.Move, Duration> = Map(),  // moves that wait for `is_safe_to_drop`
 }
   // A machine owns at most one line, which is the one that it's told to run.
   claim every line, roster in @rosters {
@@ -47,7 +51,11 @@ pub fn Coordinator.reboot(edit self) {
   // Whatever it granted before the crash, it waits a whole lease.
   claim every roster in @rosters { roster.lease_end == lease_with_margin }
 
-  for edit contact in @contacts { contact.heard_at = none }
+  for edit contact in @contacts {
+    contact = Contact { boot: contact.boot, sent_at: contact.sent_at }
+  }
+
+  @proposed_at.clear()
   for edit roster in @rosters { roster.reset_clock() }
 }
 
@@ -69,7 +77,12 @@ pub fn Coordinator.answer(
     known.sent_at is some(sent_at) and (heartbeat.boot, heartbeat.sent_at) <= (known.boot, sent_at)
   if is_overtaken { return none }
   if heartbeat.boot != known.boot { @forget(from) }
-  @contacts[from] = Contact { boot: heartbeat.boot, sent_at: heartbeat.sent_at, heard_at: now }
+  @contacts[from] = Contact {
+    boot: heartbeat.boot,
+    sent_at: heartbeat.sent_at,
+    heard_at: now,
+    alive_at: known.heard_at,
+  }
 
   var grant: Grant? = none
   if @owned_line[from] is some(line) {
@@ -104,8 +117,17 @@ pub fn Coordinator.ready_spares(self, line: LineId, now: Duration) -> List<Machi
   })
 }
 
+// True while a change of cover is still under way.
+pub fn Coordinator.is_moving_shadows(self) -> Bool {
+  not @proposed_at.is_empty() or @rosters.any(roster => roster.seats.any(seat => not seat.is_ready))
+}
+
+fn Coordinator.was_alive_after(self, machine: MachineId, time: Duration) -> Bool {
+  @contacts[machine].alive_at is some(alive_at) and alive_at > time
+}
+
 fn Coordinator.is_in_touch(self, machine: MachineId, now: Duration) -> Bool {
-  @contacts[machine].heard_at is some(heard_at) and now - heard_at < patience
+  @was_alive_after(machine, now - patience)
 }
 
 fn Coordinator.is_available(self, machine: MachineId, now: Duration) -> Bool {
@@ -201,10 +223,34 @@ fn Coordinator.rearrange_cover(edit self, now: Duration) {
     for seat in roster.seats { room[seat.machine] -= 1 }
   }
 
+  proposed_before = replace(edit @proposed_at, Map())
   for move in cover.plan(List.filled_by(@rosters.size, line => @cover_of(line, now)), room) {
-    if move.instead_of is some(dropped) { @unseat_shadow(dropped, move.spare) }
+    if move.instead_of is some(dropped) {
+      since = proposed_before.get(move) else now
+      if not @is_safe_to_drop(dropped, move.spare, since, now) {
+        @proposed_at[move] = since
+        continue
+      }
+
+      @unseat_shadow(dropped, move.spare)
+    }
+
     @rosters[move.line].seat(move.spare)
   }
+}
+
+// The failure that calls for a move may also have struck the line that would give up its slot, and
+// not be noticed yet. So its owner and another of its spares have to be heard from afresh.
+fn Coordinator.is_safe_to_drop(
+  self,
+  line: LineId,
+  spare: MachineId,
+  since: Duration,
+  now: Duration,
+) -> Bool {
+  @rosters[line].owner is some(owner)
+    and @was_alive_after(owner, since)
+    and @ready_spares(line, now).any(other => other != spare and @was_alive_after(other, since))
 }
 
 fn Coordinator.unseat_shadow(edit self, line: LineId, machine: MachineId) {

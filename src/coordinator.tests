@@ -5,7 +5,7 @@ const weld: MachineId = 1
 const north: MachineId = 2
 const south: MachineId = 3
 
-// Sends a heartbeat from each machine. A line's owner says that all its shadows have caught up.
+// Sends two heartbeats from each machine. A line's owner says that all its shadows have caught up.
 fn Coordinator.hear(edit self, now: Duration, machines: [MachineId]) {
   for machine in machines {
     progress = @owned_line[machine].map(line => Progress {
@@ -14,7 +14,9 @@ fn Coordinator.hear(edit self, now: Duration, machines: [MachineId]) {
       caught_up: @rosters[line].seats.map(seat => seat.ticket),
     })
 
-    _ = @answer(now, machine, Heartbeat { boot: 0, sent_at: now, progress })
+    for sent_at in [now - 1ms, now] {
+      _ = @answer(now, machine, Heartbeat { boot: 0, sent_at, progress })
+    }
   }
 }
 
@@ -89,12 +91,38 @@ test "a spare that's used up is released by its other lines" {
 test "after its own reboot, the coordinator waits out any lease that it may have granted" {
   var coordinator = covered()
   coordinator.reboot()
-  for spare in [north, south] {
-    _ = coordinator.answer(1s, spare, Heartbeat { boot: 0, sent_at: 9s })
-  }
-
+  coordinator.hear(1100ms, [north, south])
   coordinator.tick(1199ms)
   expect coordinator.owners() == [press, weld]
   coordinator.tick(1200ms)
   expect coordinator.owners() == [south, north]
+}
+
+test "one late heartbeat doesn't make a dead spare look ready" {
+  var coordinator = covered()
+  _ = coordinator.answer(2s, north, Heartbeat { boot: 0, sent_at: 1050ms })
+  expect coordinator.ready_spares(1, 2s).is_empty()
+}
+
+test "a line gives up an extra spare only once its owner and its other spare are heard afresh" {
+  var factory = Factory.new()
+  factory.add_line("press", "p1")
+  factory.add_line("weld", "w1")
+  factory.add_spare("north", 1, [0, 1])
+  factory.add_spare("south", 1, [0])
+
+  // Weld is silent at first, so press gets both spares.
+  var coordinator = Coordinator.new(factory)
+  coordinator.hear(900ms, [press, north, south])
+  coordinator.tick(900ms)
+  coordinator.hear(1s, [press, weld, north, south])
+  coordinator.tick(1s)
+
+  silent = each(press, south)
+  coordinator.hear(1100ms, [press, weld, north, south].filter(machine => machine != silent))
+  coordinator.tick(1100ms)
+  expect coordinator.tickets_of(north).keys() == [0]
+  coordinator.hear(1200ms, [silent])
+  coordinator.tick(1200ms)
+  expect coordinator.tickets_of(north).keys() == [1]
 }

@@ -101,13 +101,12 @@ pub fn World.protectors(self, line: LineId) -> List<MachineId> {
 // given.
 pub fn World.is_rearranging(self) -> Bool {
   for line, roster in @coordinator.rosters {
-    if roster.seats.any(seat => not seat.is_ready) { return true }
     if roster.owner is some(owner) and owner != @audit.lines[line].runner {
       if not roster.is_down(@uptime(:coordinator)) { return true }
     }
   }
 
-  false
+  @coordinator.is_moving_shadows()
 }
 
 fn host_index(node: Node) -> Size {

@@ -56,6 +56,17 @@ test "a spare that dies just as it's chosen is replaced in turn" {
   expect world.run_until(8s).size == 1 and world.runners() == ["north", "w1"]
 }
 
+test "a spare that dies with two servers doesn't draw away the spares that they need" {
+  var world = world_of("""
+    line paint server t1
+    spare north slots 1 wired weld
+    spare east slots 1 wired press weld
+    spare south slots 2 wired press paint
+    at 3s crash p1 t1 north
+    """)
+  expect world.run_until(8s).size == 2 and world.runners() == ["east", "w1", "south"]
+}
+
 test "a repaired server takes its line back when the spare fails" {
   var world =
     world_of("spare s slots 1 wired press\nat 2s crash p1\nat 5s restart p1\nat 7s crash s")

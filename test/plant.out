@@ -9,7 +9,7 @@
    3.24s  TAKEOVER: north takes press from p1, after 1.24s down
             starts from step 40, with 39 acknowledged
             unprotected: press, weld
-   3.40s  cover changes
+   3.55s  cover changes
             north is used up
             east is ready for weld
             unprotected: press
@@ -28,7 +28,7 @@
             west is used up
             unprotected: press, paint, bottle, pack
    9.00s  p1 restarts
-   9.20s  cover changes
+   9.25s  cover changes
             p1 is ready for press
             unprotected: paint, bottle, pack
 
@@ -40,5 +40,5 @@ bottle  west              176  (none)
 pack    k1                208  (none)
 
 3 takeovers in 10.00s; unprotected: paint, bottle, pack
-The network lost 212 of 4,443 messages.
+The network lost 208 of 4,441 messages.
 The audit saw no rule broken.
