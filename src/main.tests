@@ -38,6 +38,15 @@ test "a broken rule is reported once, and the exit code is 1" with scenarios {
   })
 }
 
+test "random faults depend only on the seed" with scenarios {
+  with_tool(() => {
+    result = run_command("plant --faults 20 --seed 7")
+    expect result.exit_code == 0 and result == run_command("plant --faults 20 --seed 7")
+    expect ["restarts", "is isolated", "is mended"].all(fault => result.stdout.contains(fault))
+    expect run_command("plant --faults -1").exit_code == 2
+  })
+}
+
 fn refusal(message: Str) -> CommandResult {
   CommandResult { exit_code: 2, stderr: "spares: {message}\n" }
 }

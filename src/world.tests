@@ -1,4 +1,8 @@
-import ./scenario
+import ./chaos
+import ./cover
+import ./matching
+import ./network { DelayRange }
+import ./scenario { Event }
 
 // Runs on to the given time, and returns the takeovers. No rule may be broken.
 fn World.run_until(edit self, until: Duration) -> List<Start> {
@@ -124,4 +128,118 @@ test "a clock that's far too slow breaks a rule, and the audit sees it" {
   }
 
   panic("no breach was seen")
+}
+
+type Slots = Size where 1 <= it <= 3
+data SparePlan { slots: Slots, wires: [Bool; 4] }
+
+// Four lines, whose servers are machines 0 to 3, and then the spares.
+fn scenario_of(spares: [SparePlan]) -> Scenario {
+  var factory = Factory.new()
+  for line in 0..4 { factory.add_line("line{line}", "server{line}") }
+  for id, spare in spares {
+    wired = List.filled_by(4, line => Size(line)).filter(line => spare.wires[line])
+    factory.add_spare("spare{id}", spare.slots, wired)
+  }
+
+  Scenario { factory }
+}
+
+fn World.expect_seats_to_fit(self) {
+  for id, machine in @factory.machines {
+    var seat_count = 0
+    for line, roster in @coordinator.rosters {
+      if roster.seat_of(id) is none { continue }
+      expect machine.wired.has(line)
+      seat_count += 1
+    }
+
+    expect seat_count <= machine.slots
+  }
+}
+
+// No other way to fill the free machines' slots would protect more of the lines that are running.
+fn World.expect_widest_cover(self) {
+  running = List.filled_by(4, line => Size(line)).filter(line => @runner(line) is not none)
+  by_line = @factory.machines_by_line()
+  options =
+    running.map(line => by_line[line].filter(id => @is_up(:machine(id)) and @authority(id) is none))
+  expect running.count(line => not @protectors(line).is_empty())
+    == cover.most_covered(options, @factory.machines.map(machine => machine.slots))
+}
+
+type SpareId = Size where 4 <= it < 8
+type CrashTime = Int where 3000 <= it <= 3100
+
+test "when machines fail together, all the lines that can be are restored, and then covered" (
+  spares: [SparePlan; 4],
+  crashes: [Bool; 4],
+  dead_spare: SpareId?,
+  crash_ms: CrashTime,
+  seed: Int,
+) {
+  set_time_limit(120s)
+  at = Duration.from_ms(crash_ms)
+  failed = List.filled_by(4, line => Size(line)).filter(line => crashes[line])
+  var dead = copy failed
+  if dead_spare is some(spare) { dead.push(spare) }
+
+  var plan = scenario_of(spares)
+  for id in dead { plan.events.push(Event { at, action: :crash(:machine(id)) }) }
+  var world = World.new(plan, seed)
+  expect world.run_until(at - 1us).is_empty()
+  world.expect_widest_cover()
+
+  options = failed.map(line => world.protectors(line).filter(spare => not dead.has(spare)))
+  expect world.run_until(at + 5s).size == matching.most_served(options)
+  world.expect_widest_cover()
+}
+
+table Weather | loss: Int | longest_delay: Duration | stragglers: Int {
+  calm        | 0         | 5ms                     | 0
+  lossy       | 40        | 30ms                    | 2
+  slow        | 5         | 400ms                   | 5
+  scrambled   | 10        | 50ms                    | 50
+}
+
+type FaultCount = Size where it <= 30
+
+test "whatever fails, no rule is broken, and the factory recovers when the faults end" (
+  spares: [SparePlan; 3],
+  weather: Weather,
+  fault_count: FaultCount,
+  seed: Int,
+) {
+  set_time_limit(120s)
+  var plan = Scenario { ..scenario_of(spares), length: 10s }
+  chaos.add_faults(edit plan, fault_count, seed)
+  for (at, now) in [(1s, weather), (10s, Weather.calm)] {
+    plan.events += [
+      Event { at, action: :network(:loss(now.loss)) },
+      Event { at, action: :network(:duplicate(20)) },
+      Event {
+        at,
+        action: :network(:delay(DelayRange { shortest: 0s, longest: now.longest_delay })),
+      },
+      Event { at, action: :network(:straggle(now.stragglers, 4s)) },
+    ]
+  }
+
+  var world = World.new(plan, seed)
+  while world.now < 24s {  // This allows for the last repair, and then a shadow's longest rest.
+    _ = world.run_until(world.now + 250ms)
+    world.expect_seats_to_fit()
+  }
+
+  world.expect_widest_cover()
+  before = world.audit.lines.map(line => line.acknowledged.steps)
+  expect world.run_until(25s).is_empty()
+  for line, roster in world.coordinator.rosters {
+    if world.runner(line) is not none {
+      expect world.audit.lines[line].acknowledged.steps > before[line]
+    } else {
+      // Every machine that still has its state is running another line.
+      expect roster.seats.all(seat => world.authority(seat.machine) is not none)
+    }
+  }
 }
