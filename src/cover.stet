@@ -95,6 +95,8 @@ fn Planner.into_extra_slot(self, line: LineId) -> Move? {
 
 fn Planner.make(edit self, move: Move) {
   if move.instead_of is some(dropped) {
+    // The caller may put this move off, so no other in the round may seat the line there again.
+    @lines[dropped].options.retain(spare => spare != move.spare)
     @lines[dropped].ready.retain(spare => spare != move.spare)
     @ready_on[move.spare].retain(line => line != dropped)
   } else {

@@ -19,6 +19,16 @@ test "one line isn't uncovered to cover another" {
   expect plan([Line { options: [0] }, Line { options: [0], ready: [0] }], [0]).is_empty()
 }
 
+test "a line isn't given back a spare that it lost in the same round" {
+  lines = [
+    Line { options: [0, 1], ready: [0, 1] },
+    Line { options: [0] },
+    Line { options: [1] },
+    Line { options: [0, 2], ready: [0, 2] },
+  ]
+  expect plan(copy lines, [0, 0, 0]) == [Move { spare: 0, line: 1, instead_of: 0 }]
+}
+
 // Tries every way to give each line a slot, and returns the most lines that any covers.
 pub fn most_covered(options: [List<MachineId>], slots: [Size]) -> Int {
   spares = options.first() else return 0
@@ -53,7 +63,9 @@ test "from any cover, the rounds reach the widest one, and never uncover a line"
   }
 
   for round in 0..30 {
-    for move in plan(lines, room) {
+    moves = plan(lines, room)
+    expect moves.all(move => lines[move.line].candidates().has(move.spare))
+    for move in moves {
       expect lines[move.line].candidates().has(move.spare)
       lines[move.line].joining.push(move.spare)
       if move.instead_of is some(dropped) {
