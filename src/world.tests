@@ -101,6 +101,11 @@ test "the lines pause while the coordinator is down, and no spare is spent" {
   expect world.cover(0) == ["north", "south"]
 }
 
+test "a coordinator that reboots still waits out the lease of a server that it can't hear" {
+  var world = world_of(shared_spares + "at 3s restart coordinator\nat 3s isolate p1")
+  expect world.run_until(4100ms).is_empty() and world.run_until(5s).size == 1
+}
+
 test "a line that can't reach one spare is covered by another, which has to make room" {
   var world = world_of("""
     spare north slots 1 wired press

@@ -1,0 +1,19 @@
+#!/bin/sh
+# Runs a factory of 1,000 lines. Its spares form a chain: spare N is wired to lines N and N + 1.
+set -eu
+
+awk 'BEGIN {
+  for (n = 0; n < 1000; n++) print "line l" n " server s" n
+  for (n = 0; n < 999; n++) print "spare x" n " slots 2 wired l" n " l" n + 1
+}' > factory
+
+# Every server fails at once, and no spare may be stranded between two lines that chose others.
+cp factory blackout
+awk 'BEGIN { printf "at 3s crash"; for (n = 0; n < 1000; n++) printf " s" n; print "" }' >> blackout
+"$PROGRAM" blackout > out
+grep -q '^999 takeovers in 8.00s' out
+
+echo 'run 30s' >> factory
+"$PROGRAM" factory --faults 3000 > out
+grep -q 'TAKEOVER' out
+grep -q '^The audit saw no rule broken' out
