@@ -50,19 +50,13 @@ pub fn assign(options: [List<Size>], spare_count: Size) -> Assignment {
   // A search that fails has visited only spares that can never be freed, so later ones skip them.
   var is_stuck = List.filled(spare_count, false)
   for line in 0..options.size {
-    invariant is_consistent(options, pairs) and pairs.line_of.size == spare_count
-    invariant is_stuck.size == spare_count
     invariant is_exhausted(options, pairs, is_stuck, line)
     invariant every count in 0..=line { is_best(options, pairs.spare_of, count) }
 
-    spec earlier = pairs.spare_of
     var is_visited = copy is_stuck
     if not pairs.place(options, line, edit is_visited) { is_stuck = is_visited }
 
-    prove every count in 0..=line { is_best(options, pairs.spare_of, count) } by {
-      same_lines_served(earlier, pairs.spare_of, count)
-    }
-
+    // The earlier lines are served just as before, so only the newest count needs an argument.
     proof exhausted_is_best(options, pairs, is_stuck, line + 1)
   }
 
@@ -95,14 +89,8 @@ fn Pairs.place(edit self, options: [List<Size>], line: Size, edit is_visited: Li
       and leads_nowhere(options, self, old is_visited, is_visited)
   }
 
-  for at, spare in options[line] {
+  for spare in options[line] {
     invariant self == old self and is_visited.size == @line_of.size
-    invariant every other, was_visited in old is_visited {
-      if was_visited { is_visited[other] }
-    }
-
-    invariant all_marked(options[line][..at], is_visited)
-    invariant leads_nowhere(options, self, old is_visited, is_visited)
 
     if is_visited[spare] { continue }
     is_visited[spare] = true

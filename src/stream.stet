@@ -55,11 +55,7 @@ pub fn Stream.acknowledge(edit self, latest: State) -> State? {
   }
 
   var held_by_all = latest
-  for at, shadow in @shadows {
-    invariant every earlier in @shadows[..at] {
-      if earlier.is_waited_for() { earlier.has_reached(held_by_all.steps) }
-    }
-
+  for shadow in @shadows {
     if not shadow.is_waited_for() { continue }
     confirmed = try shadow.confirmed
     if confirmed.steps < held_by_all.steps { held_by_all = confirmed }

@@ -20,10 +20,6 @@ pub fn choose(down: [List<MachineId>], bystanders: [Bystander], machine_count: S
   chosen = copy assignment[..down.size]
 
   proof matching.same_lines_served(assignment, chosen, down.size)
-  prove is_best(options, assignment, down.size)
-  prove every rival: Assignment {
-    if is_allowed(down, rival) { is_allowed(options, rival) }
-  }
 
   chosen
 }

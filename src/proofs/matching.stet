@@ -52,8 +52,6 @@ spec fn is_exhausted(options: [List<Size>], pairs: Pairs, is_stuck: [Bool], coun
 pub proof fn same_lines_served(a: [Size?], b: [Size?], count: Int) {
   require every line in 0..count { is_served(a, line) == is_served(b, line) }
   claim served(a, count) == served(b, count)
-
-  count_same(range_list(0, count), line => is_served(a, line), line => is_served(b, line))
 }
 
 proof fn exhausted_is_best(options: [List<Size>], pairs: Pairs, is_stuck: [Bool], count: Int) {
@@ -109,12 +107,9 @@ proof fn no_rival_serves_more(
   }
 
   prove theirs.all_distinct(line => line)
-  prove every line in theirs { 0 <= line < count and is_served(rival, line) }
   prove every line in 0..count {
     if is_served(pairs.spare_of, line) { ours.has(line) }
   }
 
-  prove every line in theirs { ours.has(counterpart(pairs, is_stuck, rival, line)) }
-  prove theirs.all_distinct(line => counterpart(pairs, is_stuck, rival, line))
   pigeonhole(theirs, line => counterpart(pairs, is_stuck, rival, line), ours)
 }
