@@ -21,3 +21,21 @@
 6. A spare shadows only lines that it's wired to, and no more than it has room for.
 7. The cover is rearranged to protect as many lines as it can, and no line loses its only ready
    spare along the way.
+
+## Other rules
+- Lines have failed *together* if the coordinator has missed all their servers, which takes half a
+  second, by the time that the first lease ends. A takeover isn't undone for a later failure.
+- A spare counts as ready only while the coordinator has had two of its heartbeats in the last half
+  second. A line is *unprotected* if it has no such spare, so all are while the coordinator is down.
+- If too few spares are ready, the line whose lease ended first wins, and then the one declared first.
+- A line that's down takes another line's only spare if it has no other choice.
+- A line that has a spare never gives it up just so that another line can have one.
+- No spare is ready for about the first 0.75s. A server that crashes before then loses its line.
+- A server that was only cut off resumes its line, unless the line has been handed over. Then it's
+  kept or taken on again as a shadow.
+- A takeover may keep or drop steps that were never acknowledged.
+- A shadow that stops answering holds up acknowledgments for half a second, and is then dropped. It's
+  asked again after a rest that doubles from 0.25s to 8s.
+- If messages take over 0.25s each way, a spare may never get ready. From 0.5s, no line can run.
+- Restarting a node that's up reboots it. A random fault from `--faults` is repaired within 3s, and
+  that repair also undoes the scenario's own fault of the same kind on the same node or link.
