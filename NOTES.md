@@ -27,7 +27,8 @@
   second, by the time that the first lease ends. A takeover isn't undone for a later failure.
 - A spare counts as ready only while the coordinator has had two of its heartbeats in the last half
   second. A line is *unprotected* if it has no such spare, so all are while the coordinator is down.
-- If too few spares are ready, the line whose lease ended first wins, and then the one declared first.
+- If too few spares are ready, a line that's already down wins over one whose lease is still running
+  out. Among those that are down, the one declared first wins.
 - A line that's down takes another line's only spare if it has no other choice.
 - A line that has a spare never gives it up just so that another line can have one.
 - No spare is ready for about the first 0.75s. A server that crashes before then loses its line.
