@@ -51,10 +51,39 @@ spec fn Machine.newest_state(self, line: LineId) -> State? {
   }
 }
 
+// Each acknowledgment among the effects is of the state that the stream has just picked.
+spec fn acknowledges_only_picked(effects: [Effect], run: Run?) -> Bool {
+  every effect in effects {
+    if effect is :acknowledge(line, state) {
+      run is some(own) and own.line == line and own.stream.has_picked(state, own.state)
+    }
+  }
+}
+
 // Called once each `tick_period`, with what the sensors of its line read.
 pub fn Machine.tick(edit self, now: Duration, reading: u64) -> List<Effect> {
   // Without authority, it only asks for orders.
   claim if (old self).authority(now) is none { result is [:send(:coordinator, :heartbeat(_))] }
+  claim acknowledges_only_picked(result, @run)
+
+  // It drives only the line that it has authority for, and on from the state that it had.
+  claim every effect in result {
+    if effect is :step(line, from, to) {
+      (old self).authority(now) == line
+        and (old self).newest_state(line) == from
+        and @newest_state(line) == to
+    }
+  }
+
+  // It reports a shadow as caught up only if that one has confirmed all that's acknowledged.
+  claim every effect in result {
+    if effect is :send(_, :heartbeat(heartbeat)) and heartbeat.progress is some(progress) {
+      @run is some(run)
+        and progress.line == run.line
+        and progress.term == run.term
+        and progress.caught_up == run.stream.caught_up()
+    }
+  }
 
   if edit @run is some(run) and now < run.lease_end {
     var effects = run.advance(reading)
@@ -67,6 +96,22 @@ pub fn Machine.tick(edit self, now: Duration, reading: u64) -> List<Effect> {
 }
 
 pub fn Machine.receive(edit self, now: Duration, from: Node, message: Message) -> List<Effect> {
+  claim acknowledges_only_picked(result, @run)
+
+  // Whatever it takes on, it says so, and it waits for all the seats in the grant.
+  claim if message is :orders(orders) and @run != old @run and @run is some(run) {
+    orders.grant is some(grant)
+      and run.line == grant.line
+      and run.term == grant.term
+      and run.stream.has_seats(grant.shadows)
+      and if old @run is some(before) and before.is_for(grant) {
+        result.is_empty() and run.state == before.state
+      } else {
+        result == [:start(run.line, run.state)]
+          and every shadow in run.stream.shadows { shadow.confirmed is none }
+      }
+  }
+
   match message {
     :orders(orders) => if @obey(orders, now) is some((line, state)) {
       [:start(line, state)]
@@ -177,6 +222,11 @@ fn Machine.follow(edit self, update: Update) -> Update? {
 fn Machine.note_confirmation(edit self, held: Update, now: Duration) -> List<Effect> {
   claim if (old self).authority(now) is none { result.is_empty() }
 
+  // What was confirmed for another line, or to another owner, counts for nothing.
+  claim if old @run is some(run) and (held.line != run.line or held.version.term != run.term) {
+    identical(self, old self)
+  }
+
   edit run = @run else return []
   if held.line != run.line or held.version.term != run.term or now >= run.lease_end { return [] }
   run.stream.confirm(held.ticket, held.version.state, now)
@@ -194,6 +244,8 @@ fn Run.renew(edit self, grant: Grant, lease_end: Duration, now: Duration) {
 
 // Takes one step, and streams the new state. Each update is whole, so none has to be sent again.
 fn Run.advance(edit self, reading: u64) -> List<Effect> {
+  claim acknowledges_only_picked(result, self)
+
   from = @state
   @state = State { steps: from.steps + 1, checksum: splitmix.mix(from.checksum +% reading) }
 
@@ -207,6 +259,13 @@ fn Run.advance(edit self, reading: u64) -> List<Effect> {
 }
 
 fn Run.acknowledge(edit self) -> List<Effect> {
+  // The line is told of just what the stream picked, whenever it picks something.
+  claim if @stream.acknowledged == old @stream.acknowledged {
+    result.is_empty()
+  } else {
+    result is [:acknowledge(line, state)] and line == @line and @stream.has_picked(state, @state)
+  }
+
   if @stream.acknowledge(@state) is some(state) { [:acknowledge(@line, state)] } else { [] }
 }
 

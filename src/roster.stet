@@ -16,6 +16,19 @@ pub type Roster {
   next_ticket: Ticket = 1,
   rests: Map<MachineId, Rest> = Map(),
 }
+  // A machine has one seat at most, and no ticket is issued twice.
+  claim every at, seat in @seats {
+    seat.ticket < @next_ticket and every earlier in @seats[..at] {
+      earlier.machine != seat.machine and earlier.ticket != seat.ticket
+    }
+  }
+
+  // Only `note` makes a seat ready.
+  claim every method except [note] {
+    every seat in @seats {
+      if seat.is_ready { (old @seats).has(seat) }
+    }
+  }
 
 pub fn Roster.new(server: MachineId) -> Roster {
   Roster { owner: server, seats: [Seat { machine: server, ticket: 0, is_ready: true }] }
@@ -61,6 +74,20 @@ pub fn Roster.renew(edit self, line: LineId, now: Duration) -> Grant {
 // Only the current owner knows who has all that's acknowledged. And a seat is given up as stalled
 // only on its word, since the ready seats of a line that's down may be all that is left of it.
 pub fn Roster.note(edit self, progress: Progress, now: Duration) {
+  claim if progress.term != @term { identical(self, old self) }
+  claim every seat in @seats {
+    (old @seats).has(seat)
+      or (progress.caught_up.has(seat.ticket)
+        and (old @seats).has(Seat { ..seat, is_ready: false }))
+  }
+
+  // Its word is taken, and no other seat is lost.
+  claim every seat in old @seats {
+    if progress.term == @term and not progress.stalled.has(seat.ticket) {
+      @seats.has(Seat { ..seat, is_ready: seat.is_ready or progress.caught_up.has(seat.ticket) })
+    }
+  }
+
   if progress.term != @term { return }
   for edit seat in @seats {
     if progress.stalled.has(seat.ticket) {

@@ -16,10 +16,33 @@ pub type Stream { pub readonly shadows: List<Shadow> = [], pub readonly acknowle
 
 pub fn Stream.new() -> Stream { Stream {} }
 
+pub spec fn Stream.confirmed_under(self, ticket: Ticket) -> State? {
+  @shadows.first_where(shadow => shadow.seat.ticket == ticket)?.confirmed
+}
+
+pub spec fn Stream.has_seats(self, seats: [Seat]) -> Bool {
+  @shadows.size == seats.size and every at, seat in seats { @shadows[at].seat == seat }
+}
+
+// The state is the owner's own or a shadow's, it's the newest that's acknowledged, and every ready
+// shadow has confirmed that much.
+pub spec fn Stream.has_picked(self, state: State, latest: State) -> Bool {
+  state.steps == @acknowledged
+    and (state == latest or any shadow in @shadows { shadow.confirmed == state })
+    and every shadow in @shadows {
+      if shadow.seat.is_ready { shadow.confirmed is some(held) and held.steps >= state.steps }
+    }
+}
+
 // Only the coordinator can release the owner from waiting for a shadow, by leaving out its seat.
 pub fn Stream.set_seats(edit self, seats: [Seat], now: Duration) {
   claim @acknowledged == old @acknowledged
-  claim @shadows.size == seats.size and every at, seat in seats { @shadows[at].seat == seat }
+  claim @has_seats(seats)
+
+  // What was confirmed goes with the ticket, so a new one begins with nothing.
+  claim every shadow in @shadows {
+    shadow.confirmed == (old self).confirmed_under(shadow.seat.ticket)
+  }
 
   @shadows = seats.map(
     seat => match @shadows.first_where(shadow => shadow.seat.ticket == seat.ticket) {
@@ -30,6 +53,15 @@ pub fn Stream.set_seats(edit self, seats: [Seat], now: Duration) {
 }
 
 pub fn Stream.confirm(edit self, ticket: Ticket, state: State, now: Duration) {
+  // A shadow is credited only with what came under its own ticket, and never with less than before.
+  claim @acknowledged == old @acknowledged and @shadows.size == old @shadows.size
+  claim every at, before in old @shadows {
+    @shadows[at] == before
+      or (before.seat.ticket == ticket
+        and not before.has_reached(state.steps)
+        and @shadows[at] == Shadow { seat: before.seat, confirmed: state, advanced_at: now })
+  }
+
   edit shadow = @shadows.first_where(shadow => shadow.seat.ticket == ticket) else return
   if shadow.has_reached(state.steps) { return }
   shadow.confirmed = state
@@ -42,11 +74,13 @@ pub fn Stream.acknowledge(edit self, latest: State) -> State? {
   claim @shadows == old @shadows
   claim @acknowledged == if result is some(state) { state.steps } else { old @acknowledged }
 
-  // Every ready shadow has what's acknowledged.
   claim if result is some(state) {
-    every shadow in @shadows {
-      if shadow.seat.is_ready { shadow.has_reached(state.steps) }
-    }
+    state.steps > old @acknowledged and @has_picked(state, latest)
+  }
+
+  // It holds nothing back that every shadow has confirmed.
+  claim if every shadow in @shadows { shadow.has_reached(latest.steps) } {
+    @acknowledged >= latest.steps
   }
 
   // One that was reported as caught up stays so, though the owner may not yet know it as ready.
@@ -70,8 +104,14 @@ pub fn Stream.acknowledge(edit self, latest: State) -> State? {
 pub fn Stream.caught_up(self) -> List<Ticket> {
   claim every ticket in result {
     any shadow in @shadows {
-      shadow.seat.ticket == ticket and shadow.has_reached(@acknowledged)
+      shadow.seat.ticket == ticket
+        and shadow.confirmed is some(held)
+        and held.steps >= @acknowledged
     }
+  }
+
+  claim every shadow in @shadows {
+    if shadow.has_reached(@acknowledged) { result.has(shadow.seat.ticket) }
   }
 
   @shadows.filter(shadow => shadow.has_reached(@acknowledged)).map(shadow => shadow.seat.ticket)
