@@ -2,6 +2,7 @@
 // down to spares, and rearranges the cover. All but its clock readings is saved before it answers.
 import ./cover
 import ./factory { Factory }
+import ./matching { is_allowed, is_best }
 import ./protocol {
   Grant, Heartbeat, LineId, MachineId, Orders, Ticket, lease_with_margin, patience,
 }
@@ -99,21 +100,36 @@ pub fn Coordinator.answer(
 
 // Called once each `tick_period`.
 pub fn Coordinator.tick(edit self, now: Duration) {
+  claim if now >= patience { @has_restored_most(old self, now) }
+
   // Until it has had time to hear from everyone, it can't tell which spares are alive.
   if now < patience { return }
 
   @restore_lines(now)
+  spec restored = self
   @rearrange_cover(now)
+  prove (old self).down_lines(now).map(line => @successor(old self, line))
+    == (old self).down_lines(now).map(line => restored.successor(old self, line))
 }
 
 // The spares that could take the line over now.
 pub fn Coordinator.ready_spares(self, line: LineId, now: Duration) -> List<MachineId> {
-  claim every spare in result {
-    @rosters[line].has_ready(spare) and @owned_line.get(spare) is some(none)
-  }
+  claim result == @ready_list(line, now)
 
   @wired_to[line].filter(spare => {
     @is_available(spare, now) and @rosters[line].seat_of(spare) is some(seat) and seat.is_ready
+  })
+}
+
+// A spare is ready if it has caught up, runs no line, and has been heard twice in the last while.
+spec fn Coordinator.ready_list(self, line: Int, now: Duration) -> [MachineId] {
+  roster = @rosters.get(line) else return []
+  wired = @wired_to.get(line) else return []
+  wired.filter(spare => {
+    roster.has_ready(spare)
+      and @owned_line.get(spare) is some(none)
+      and @contacts.get(spare)?.alive_at is some(alive_at)
+      and alive_at > now - patience
   })
 }
 
@@ -162,9 +178,31 @@ fn Coordinator.release_busy_shadows(edit self, line: LineId) {
   }
 }
 
+spec fn Coordinator.down_lines(self, now: Duration) -> [Int] {
+  range_list(0, @rosters.size)
+    .filter(line => @rosters.get(line) is some(roster) and now >= roster.lease_end)
+}
+
+// Who the line has been handed to since `before`, if anyone.
+spec fn Coordinator.successor(self, before: Coordinator, line: Int) -> MachineId? {
+  roster = try @rosters.get(line)
+  if roster.term != before.rosters.get(line)?.term { roster.owner } else { none }
+}
+
+// The lines that were down have gone to their own ready spares, and no assignment restores more.
+spec fn Coordinator.has_restored_most(self, before: Coordinator, now: Duration) -> Bool {
+  options = before.down_lines(now).map(line => before.ready_list(line, now))
+  handed = before.down_lines(now).map(line => @successor(before, line))
+  is_allowed(options, handed) and is_best(options, handed, handed.size)
+}
+
 fn Coordinator.restore_lines(edit self, now: Duration) {
+  claim @has_restored_most(old self, now)
+
   var down = List<LineId>(), bystanders = List<Bystander>()
   for line in 0..@rosters.size {
+    invariant down == range_list(0, line)
+      .filter(id => @rosters.get(id) is some(roster) and now >= roster.lease_end)
     invariant every at, earlier in down {
       earlier < line
         and @rosters[earlier].is_down(now)
@@ -178,14 +216,25 @@ fn Coordinator.restore_lines(edit self, now: Duration) {
     }
   }
 
-  choices = takeover.choose(down.map(line => @ready_spares(line, now)), bystanders, @contacts.size)
+  options = down.map(line => @ready_spares(line, now))
+  choices = takeover.choose(options, bystanders, @contacts.size)
+  prove down == @down_lines(now)
+  prove options == @down_lines(now).map(line => @ready_list(line, now))
   for at, choice in choices {
+    invariant @rosters.size == old @rosters.size
+    invariant every done in 0..at { @successor(old self, down[done]) == choices[done] }
+    invariant every later in at..down.size {
+      identical(@rosters[down[later]], (old @rosters)[down[later]])
+    }
+
     invariant every later in at..choices.size {
       if choices[later] is some(spare) { @may_hand_over(down[later], spare, now) }
     }
 
     if choice is some(spare) { @hand_over(down[at], spare, now) }
   }
+
+  prove choices == (old self).down_lines(now).map(line => @successor(old self, line))
 }
 
 fn Coordinator.bystander(self, line: LineId, now: Duration) -> Bystander {
@@ -217,6 +266,12 @@ fn Coordinator.hand_over(edit self, line: LineId, spare: MachineId, now: Duratio
 }
 
 fn Coordinator.rearrange_cover(edit self, now: Duration) {
+  claim @rosters.size == old @rosters.size and every line, roster in @rosters {
+    roster.owner == (old @rosters)[line].owner
+      and roster.term == (old @rosters)[line].term
+      and roster.lease_end == (old @rosters)[line].lease_end
+  }
+
   var room = @factory.machines.map(machine => machine.slots)
   for edit roster in @rosters {
     if roster.is_down(now) { roster.drop_joining() }
