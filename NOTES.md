@@ -30,6 +30,8 @@
 - If too few spares are ready, a line that's already down wins over one whose lease is still running
   out. Among those that are down, the one declared first wins.
 - A line that's down takes another line's only spare if it has no other choice.
+- Lines that fail together are restored one at a time, but as one choice. A line that had only one
+  spare before the first of those takeovers keeps it ahead of lines that they have left with one.
 - A line that has a spare never gives it up just so that another line can have one.
 - No spare is ready for about the first 0.75s. A server that crashes before then loses its line.
 - A server that was only cut off resumes its line, unless the line has been handed over. Then it's

@@ -7,7 +7,7 @@ import ./protocol {
   Grant, Heartbeat, LineId, MachineId, Orders, Ticket, lease_with_margin, patience,
 }
 import ./roster { Roster }
-import ./takeover { Bystander }
+import ./takeover { Bystander, Choice }
 
 data Contact {
   boot: Size = 0,
@@ -25,6 +25,10 @@ pub type Coordinator {
   owned_line: List<LineId?>,  // by machine
   pub readonly rosters: List<Roster>,
   proposed_at: Map<cover.Move, Duration> = Map(),  // moves that wait for `is_safe_to_drop`
+
+  // The only spares that the last takeover planned to keep, until the silent lines have followed
+  // it.
+  promised: Set<MachineId> = Set(),
 }
   // A machine owns at most one line, which is the one that it's told to run.
   claim every line, roster in @rosters {
@@ -217,7 +221,9 @@ fn Coordinator.restore_lines(edit self, now: Duration) {
   }
 
   options = down.map(line => @ready_spares(line, now))
-  choices = takeover.choose(options, bystanders, @contacts.size)
+  Choice { spares: choices, promised } =
+    takeover.choose(options, bystanders, @contacts.size, @promised)
+  if promised.is_empty() or choices.any(choice => choice is not none) { @promised = promised }
   prove down == @down_lines(now)
   prove options == @down_lines(now).map(line => @ready_list(line, now))
   for at, choice in choices {

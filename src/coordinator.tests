@@ -126,3 +126,54 @@ test "a line gives up an extra spare only once its owner and its other spare are
   coordinator.tick(1200ms)
   expect coordinator.tickets_of(north).keys() == [1]
 }
+
+// Line N's server is machine N, and the spares follow. Every spare is ready for all its lines.
+fn covered_by(wiring: [List<LineId>], line_count: Size) -> Coordinator {
+  var factory = Factory.new()
+  for line in 0..line_count { factory.add_line("line{line}", "server{line}") }
+  for id, lines in wiring { factory.add_spare("spare{id}", lines.size, lines) }
+
+  var coordinator = Coordinator.new(factory)
+  coordinator.fail_in_turn([], 800ms, 1s)
+  coordinator
+}
+
+// Ticks until the given time. The failed machines are last heard at 1s, 1.05s and so on.
+fn Coordinator.fail_in_turn(edit self, failed: [MachineId], from: Duration, until: Duration) {
+  var now = from
+  while now <= until {
+    machines = List.filled_by(@contacts.size, id => Size(id))
+    @hear(now, machines.filter(id => not (failed.find(id) is some(at) and now > 1s + 50ms * at)))
+    @tick(now)
+    now += 50ms
+  }
+}
+
+test "a spare that one takeover kept for a line isn't spent by the next, for the same failure" {
+  // Line 2 has only spare 5, and line 3 only spare 6. One of those has to go, but not both.
+  var coordinator = covered_by([[0, 1], [1, 2], [0, 1, 3]], 4)
+  coordinator.fail_in_turn([0, 1], 1050ms, 2300ms)
+  expect coordinator.owners() == [6, 4, 2, 3] and coordinator.ready_spares(2, 2300ms) == [5]
+}
+
+test "the promise ends when the silent line is restored or is heard again" {
+  var coordinator = covered_by([[0, 1], [1, 2], [0, 1, 3]], 4)
+  coordinator.fail_in_turn([0, 1], 1050ms, 2200ms)
+  expect coordinator.promised == Set.of([5])
+  still_silent: List<MachineId> = each([0, 1], [0])
+  coordinator.fail_in_turn(still_silent, 2250ms, 2250ms)
+  expect coordinator.promised.is_empty()
+}
+
+test "lines that lose their leases in turn get as good a choice as if they lost them at once" {
+  set_time_limit(120s)
+  lines = List.filled_by(4, line => Size(line))
+  masks = [each(1..16), each(1..16), each(1..16)]
+  var coordinator = covered_by(masks.map(mask => lines.filter(line => (mask >> line) % 2 == 1)), 4)
+  ready = lines.map(line => coordinator.ready_spares(line, 1s))
+  others = ready[2..].map(spares => takeover.healthy(spares))
+
+  coordinator.fail_in_turn([0, 1], 1050ms, 2300ms)
+  spent = coordinator.owners().filter_map(owner => owner).filter(owner => owner >= 4)
+  expect takeover.merit(spent, others) == takeover.best_merit(ready[..2], others, [])
+}

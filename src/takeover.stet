@@ -10,23 +10,57 @@ pub data Bystander {
   silent_since: Duration? = none,  // when its owner was last heard, if that's too long ago
 }
 
-// `down` lists the ready spares of each line that's down. An earlier line wins a tie.
-pub fn choose(down: [List<MachineId>], bystanders: [Bystander], machine_count: Size) -> Assignment {
-  claim result.size == down.size and is_allowed(down, result)
-  claim is_best(down, result, down.size)
+pub data Choice {
+  spares: Assignment,  // for the lines that are down
 
-  options = down + by_need(bystanders, machine_count).map(line => line.ready)
-  assignment = matching.assign(options, machine_count)
-  chosen = copy assignment[..down.size]
+  // The only spares of healthy lines that can be kept even once the silent lines have taken theirs.
+  // It's empty if no silent line is due to get one.
+  promised: Set<MachineId>,
+}
 
-  proof matching.same_lines_served(assignment, chosen, down.size)
+// `down` lists the ready spares of each line that's down. An earlier line wins a tie. `promised` is
+// from the last choice for the same failure.
+pub fn choose(
+  down: [List<MachineId>],
+  bystanders: [Bystander],
+  machine_count: Size,
+  promised: Set<MachineId> = Set(),
+) -> Choice {
+  claim result.spares.size == down.size and is_allowed(down, result.spares)
+  claim is_best(down, result.spares, down.size)
 
-  chosen
+  others = by_need(bystanders, machine_count, promised)
+  assignment = matching.assign(down + others.map(line => line.ready), machine_count)
+  spares = copy assignment[..down.size]
+
+  proof matching.same_lines_served(assignment, spares, down.size)
+
+  Choice { spares, promised: promises(others, assignment[down.size..]) }
+}
+
+// The silent lines come first among the bystanders.
+fn promises(bystanders: [Bystander], assignment: [Size?]) -> Set<MachineId> {
+  var promised = Set<MachineId>(), is_takeover_due = false
+  for at, line in bystanders {
+    spare = assignment[at] else continue
+    if line.silent_since is not none {
+      is_takeover_due = true
+    } else if is_takeover_due and line.ready.size == 1 {
+      promised.add(spare)
+    }
+  }
+
+  promised
 }
 
 // Lines that fail together don't lose their leases together, so the silent ones come first: they
-// are probably about to need a spare. Then come those with the fewest spares to choose from.
-fn by_need(bystanders: [Bystander], machine_count: Size) -> List<Bystander> {
+// are probably about to need a spare. Then come those with the fewest spares to choose from. A
+// promise is kept first, since an earlier takeover may have spent another line's spare to allow it.
+fn by_need(
+  bystanders: [Bystander],
+  machine_count: Size,
+  promised: Set<MachineId>,
+) -> List<Bystander> {
   var lines_relying_on = List.filled(machine_count, 0)
   for line in bystanders {
     if line.ready is [only] { lines_relying_on[only] += 1 }
@@ -34,10 +68,12 @@ fn by_need(bystanders: [Bystander], machine_count: Size) -> List<Bystander> {
 
   bystanders.sorted_by(line => {
     reliance = if line.ready is [only] { lines_relying_on[only] } else { 0 }
+    is_promised = line.ready is [only] and promised.has(only)
     (
       line.silent_since is none,
       line.silent_since else 0s,
       line.ready.size,
+      not is_promised,
       -reliance,
       line.wired_count,
     )

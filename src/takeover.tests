@@ -1,31 +1,42 @@
-fn healthy(take ready: List<MachineId>) -> Bystander {
+pub fn healthy(take ready: List<MachineId>) -> Bystander {
   Bystander { wired_count: ready.size, ready }
 }
 
 test "another line's only spare is left alone" {
-  expect choose([[0, 1]], [healthy([0])], 2) == [1]
-  expect choose([[0, 1]], [healthy([1])], 2) == [0]
+  expect choose([[0, 1]], [healthy([0])], 2).spares == [1]
+  expect choose([[0, 1]], [healthy([1])], 2).spares == [0]
 }
 
 test "a line that's down gets another line's only spare if it has no other" {
-  expect choose([[0]], [healthy([0])], 1) == [0]
+  expect choose([[0]], [healthy([0])], 1).spares == [0]
 }
 
 test "of two spares that are relied on, the one that fewer lines need is spent" {
-  expect choose([[0, 1]], [healthy([1]), healthy([0]), healthy([0])], 2) == [1]
+  expect choose([[0, 1]], [healthy([1]), healthy([0]), healthy([0])], 2).spares == [1]
 }
 
 test "a line that could be covered again gives up its spare before one that couldn't" {
-  expect choose([[0, 1]], [Bystander { ready: [1], wired_count: 2 }, healthy([0])], 2) == [1]
+  expect choose([[0, 1]], [Bystander { ready: [1], wired_count: 2 }, healthy([0])], 2).spares == [1]
 }
 
 test "a spare is held back for a line that has gone silent, even at a healthy line's cost" {
   silent = Bystander { ..healthy([0]), silent_since: 1s }
-  expect choose([[0, 1]], [healthy([1]), healthy([1]), silent], 2) == [1]
+  expect choose([[0, 1]], [healthy([1]), healthy([1]), silent], 2).spares == [1]
 }
 
 test "two lines that are down don't use up both spares of a third" {
-  expect choose([[0, 2], [1, 3]], [healthy([0, 1])], 4) != [0, 1]
+  expect choose([[0, 2], [1, 3]], [healthy([0, 1])], 4).spares != [0, 1]
+}
+
+test "only spares are promised while a silent line has yet to take its own" {
+  silent = Bystander { ..healthy([1, 2]), silent_since: 1s }
+  expect choose([[0]], [healthy([2]), healthy([3, 4]), silent], 5).promised == Set.of([2])
+  expect choose([[0]], [healthy([2])], 5).promised.is_empty()
+}
+
+test "a promised spare is kept ahead of another only spare, but not from a line that's down" {
+  expect choose([[0, 1]], [healthy([0]), healthy([0]), healthy([1])], 2, Set.of([1])).spares == [0]
+  expect choose([[1]], [healthy([1])], 2, Set.of([1])).spares == [1]
 }
 
 fn spares_in(row: [Bool; 4]) -> List<MachineId> {
@@ -33,11 +44,15 @@ fn spares_in(row: [Bool; 4]) -> List<MachineId> {
 }
 
 // Ranks an outcome by the lines that it restores, and then by those that keep their only spare.
-fn merit(spent: [MachineId], bystanders: [Bystander]) -> (Int, Int) {
+pub fn merit(spent: [MachineId], bystanders: [Bystander]) -> (Int, Int) {
   (spent.size, bystanders.count(line => line.ready is [only] and not spent.has(only)))
 }
 
-fn best_merit(down: [List<MachineId>], bystanders: [Bystander], spent: [MachineId]) -> (Int, Int) {
+pub fn best_merit(
+  down: [List<MachineId>],
+  bystanders: [Bystander],
+  spent: [MachineId],
+) -> (Int, Int) {
   spares = down.first() else return merit(spent, bystanders)
   var best = best_merit(down[1..], bystanders, spent)
   for spare in spares.filter(spare => not spent.has(spare)) {
@@ -58,6 +73,6 @@ test "no other choice restores more lines, or as many while more keep their only
   down = down_rows.map(row => spares_in(row))
   bystanders =
     healthy_rows.map(row => healthy(spares_in(row))) + only_spares.map(only => healthy([only]))
-  spent = choose(down, bystanders, 4).filter_map(choice => choice)
+  spent = choose(down, bystanders, 4).spares.filter_map(choice => choice)
   expect merit(spent, bystanders) == best_merit(down, bystanders, [])
 }

@@ -3,6 +3,7 @@ import ./cover
 import ./matching
 import ./network { DelayRange }
 import ./scenario { Event }
+import ./takeover { Bystander }
 
 // Runs on to the given time, and returns the takeovers. No rule may be broken.
 fn World.run_until(edit self, until: Duration) -> List<Start> {
@@ -164,40 +165,117 @@ fn World.expect_seats_to_fit(self) {
 }
 
 // No other way to fill the free machines' slots would protect more of the lines that are running.
-fn World.expect_widest_cover(self) {
+fn World.expect_widest_cover(self, out_of_reach: [MachineId] = []) {
   running = List.filled_by(4, line => Size(line)).filter(line => @runner(line) is not none)
   by_line = @factory.machines_by_line()
-  options =
-    running.map(line => by_line[line].filter(id => @is_up(:machine(id)) and @authority(id) is none))
+  options = running.map(
+    line => by_line[line].filter(
+      id => @is_up(:machine(id)) and @authority(id) is none and not out_of_reach.has(id)
+    )
+  )
   expect running.count(line => not @protectors(line).is_empty())
     == cover.most_covered(options, @factory.machines.map(machine => machine.slots))
 }
 
 type SpareId = Size where 4 <= it < 8
-type CrashTime = Int where 3000 <= it <= 3100
+type FailureTime = Int where 3000 <= it <= 3100
+type Failure = crash | isolation | cut_from_coordinator
 
-test "when machines fail together, all the lines that can be are restored, and then covered" (
-  spares: [SparePlan; 4],
-  crashes: [Bool; 4],
-  dead_spare: SpareId?,
-  crash_ms: CrashTime,
-  seed: Int,
-) {
-  set_time_limit(120s)
-  at = Duration.from_ms(crash_ms)
-  failed = List.filled_by(4, line => Size(line)).filter(line => crashes[line])
-  var dead = copy failed
-  if dead_spare is some(spare) { dead.push(spare) }
+table action_of(failure: Failure, node: Node) -> Action {
+  :crash                | _ => :crash(node)
+  :isolation            | _ => :network(:isolate(node))
+  :cut_from_coordinator | _ => :network(:cut(node, :coordinator))
+}
+
+fn World.whole_cover(self) -> List<List<MachineId>> {
+  List.filled_by(@factory.lines.size, line => @protectors(line))
+}
+
+// A tick in which the coordinator handed lines over, and the cover just before it.
+data Decision { spent: List<MachineId>, cover: List<List<MachineId>> }
+
+// Runs on a moment at a time, and returns the decisions and the takeovers.
+fn World.watch_decisions(edit self, until: Duration) -> (List<Decision>, List<Start>) {
+  var decisions = List<Decision>(), takeovers = List<Start>()
+  while @timers.peek()?.at is some(at) and at <= until {
+    if @timers.peek()?.job != :tick(:coordinator) {
+      takeovers += @run_until(at)
+      continue
+    }
+
+    @now = at
+    cover = @whole_cover()
+    owners = @coordinator.rosters.map(roster => roster.owner)
+    takeovers += @run_until(at)
+    spent = @coordinator.rosters.filter_map(roster => roster.owner).filter(id => not owners.has(id))
+    if not spent.is_empty() { decisions.push(Decision { spent, cover }) }
+  }
+
+  (decisions, takeovers)
+}
+
+// Taken together, the decisions left as many healthy lines their only spares as any could have.
+fn expect_only_spares_kept(decisions: [Decision], failed: [LineId]) {
+  first = decisions.first() else return
+  var spent = List<MachineId>(), others = List<Bystander>(), stripped = 0
+  for decision in decisions { spent += decision.spent }
+  for line, spares in first.cover {
+    if failed.has(line) or spares.size != 1 { continue }
+    others.push(takeover.healthy(spares))
+
+    // The line may have gained another spare in time.
+    if decisions.any(each_one => each_one.cover[line] == spares and each_one.spent.has(spares[0])) {
+      stripped += 1
+    }
+  }
+
+  (restored, kept) = takeover.best_merit(failed.map(line => first.cover[line]), others, [])
+  expect spent.size == restored and others.size - stripped >= kept
+}
+
+fn fail_together(spares: [SparePlan], failures: [(MachineId, Failure)], at: Duration, seed: Int) {
+  dead = failures.map(failure => failure.0)
+  failed = dead.filter(id => id < 4)
 
   var plan = scenario_of(spares)
-  for id in dead { plan.events.push(Event { at, action: :crash(:machine(id)) }) }
+  for (id, failure) in failures {
+    plan.events.push(Event { at, action: action_of(failure, :machine(id)) })
+  }
+
   var world = World.new(plan, seed)
   expect world.run_until(at - 1us).is_empty()
   world.expect_widest_cover()
 
   options = failed.map(line => world.protectors(line).filter(spare => not dead.has(spare)))
-  expect world.run_until(at + 5s).size == matching.most_served(options)
-  world.expect_widest_cover()
+  (decisions, takeovers) = world.watch_decisions(at + 5s)
+  expect takeovers.size == matching.most_served(options)
+  expect_only_spares_kept(decisions, failed)
+  world.expect_widest_cover(dead)
+}
+
+test "when machines fail together, the most lines are restored, keep their spares and are covered" (
+  spares: [SparePlan; 4],
+  servers: [Failure?; 4],
+  dead_spare: (SpareId, Failure)?,
+  failure_ms: FailureTime,
+  seed: Int,
+) {
+  set_time_limit(120s)
+  var failures = List<(MachineId, Failure)>()
+  for id, fate in servers {
+    if fate is some(failure) { failures.push((id, failure)) }
+  }
+
+  if dead_spare is some((id, failure)) { failures.push((id, failure)) }
+  fail_together(spares, failures, Duration.from_ms(failure_ms), seed)
+}
+
+test "two servers that fail together don't cost both other lines their only spares" {
+  spares = [[true, true, false, false], [false, true, true, false], [true, true, false, true]].map(
+    wires => SparePlan { slots: 3, wires }
+  )
+  failure = each(Failure.all)
+  fail_together(spares, [(0, failure), (1, failure)], 3s, each(1..=10))
 }
 
 table Weather | loss: Int | longest_delay: Duration | stragglers: Int {
