@@ -48,3 +48,31 @@ test "a spare that takes on a second line is a breach" {
   expect audit.start(spare, 1, step(0), [(spare, 0)]) == :two_lines(spare, 1)
   expect audit.step(spare, 0, step(3), step(4)) == :two_lines(spare, 0)
 }
+
+type Few = Size where it < 6
+data Move { is_acknowledgment: Bool, from: Few }
+
+// The model names each state by the whole path of steps that led to it.
+test "a state is refused just if its path doesn't begin with the acknowledged one" (
+  moves: List<Move>,
+) {
+  var audit = under_way()
+  var states: List<State> = [step(0), step(1), step(2), step(3)]
+  var paths: List<List<Int>> = [[], [1], [1, 2], [1, 2, 3]], acknowledged: List<Int> = [1, 2]
+  for move in moves {
+    at = max(states.size - 1 - move.from, 0)
+    (from, path) = (states[at], paths[at])
+    if move.is_acknowledgment {
+      is_safe = path.first_items(acknowledged.size) == acknowledged
+      expect (audit.acknowledge(server, 0, from) is none) == is_safe
+      if is_safe { acknowledged = path }
+    } else {
+      to = State { steps: from.steps + 1, checksum: u64(states.size) }
+      longer = path + [states.size]
+      expect (audit.step(server, 0, from, to) is none)
+        == (longer.first_items(acknowledged.size) == acknowledged)
+      states.push(to)
+      paths.push(longer)
+    }
+  }
+}

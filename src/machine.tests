@@ -100,3 +100,9 @@ test "a server acknowledges a step once its shadow confirms it in the same term"
   expect server.receive(60ms, :machine(3), :confirmation(update_of(0, 0, 1))).is_empty()
   expect server.receive(60ms, :machine(3), :confirmation(update)) == [:acknowledge(0, state)]
 }
+
+// What the machine would go on from, for the tests of whole runs.
+pub fn state_of(machine: Machine, line: LineId) -> State? {
+  if machine.run is some(run) and run.line == line { return run.state }
+  machine.replicas.get(line)?.version?.state
+}

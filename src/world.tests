@@ -2,6 +2,7 @@ import ./chaos
 import ./cover
 import ./matching
 import ./network { DelayRange }
+import ./protocol { Grant, Orders, Update, Version }
 import ./scenario { Event }
 import ./takeover { Bystander }
 
@@ -129,6 +130,78 @@ test "a clock that's far too slow breaks a rule, and the audit sees it" {
   while world.next(6s) is some(happening) {
     if happening is :breach(breach) {
       expect breach == :two_owners(3, 0)
+      return
+    }
+  }
+
+  panic("no breach was seen")
+}
+
+// Runs on for no time, and returns the breaches that the world has yet to tell of.
+fn World.breaches(edit self) -> List<Breach> {
+  var breaches = List<Breach>()
+  while @next(@now) is some(happening) {
+    if happening is :breach(breach) { breaches.push(breach) }
+  }
+
+  breaches
+}
+
+const p1: MachineId = 0
+const north: MachineId = 2
+
+// No machine that follows the rules would do these things, so the test does them for it.
+test "the audit's finding about each kind of effect is passed on" {
+  var world = world_of(shared_spares + "at 2s crash p1")
+  _ = world.run_until(2s)
+  safe = world.audit.lines[0].acknowledged
+  invented = State { steps: safe.steps + 1, checksum: 0 }
+  cases: List<(MachineId, Effect, Breach)> = [
+    (p1, :acknowledge(0, invented), :lost_state(p1, 0)),
+    (p1, :acknowledge(0, State {}), :lost_state(p1, 0)),
+    (north, :acknowledge(0, safe), :two_owners(north, 0)),
+    (p1, :step(0, State {}, State { steps: 1 }), :lost_state(p1, 0)),
+    (north, :step(0, safe, invented), :two_owners(north, 0)),
+    (north, :start(0, State {}), :lost_state(north, 0)),
+    (north, :start(1, world.audit.lines[1].acknowledged), :two_owners(north, 1)),
+  ]
+
+  (machine, effect, breach) = cases[each(0..cases.size)]
+  world.carry_out(machine, [effect], none)
+  expect world.breaches() == [breach]
+}
+
+test "the audit sees a spare that's ordered onto a second line while it runs the first" {
+  var world = world_of("spare north slots 2 wired press weld\nat 2s crash p1 w1")
+  expect world.run_until(5s).size == 1
+  idle: LineId = if world.runner(0) is none { 0 } else { 1 }
+  seat = world.coordinator.rosters[idle].seat_of(north) else panic("north still has its seat")
+
+  orders = Orders {
+    boot: 0,
+    asked_at: world.uptime(:machine(north)),
+    tickets: Map.of_pairs([(idle, seat.ticket)]),
+    grant: Grant { line: idle, term: 2, shadows: [] },
+  }
+
+  world.deliver(:coordinator, :machine(north), :orders(orders))
+  expect world.breaches() == [:two_lines(north, idle)]
+}
+
+test "the audit sees a takeover by a spare whose confirmations were forged" {
+  var world =
+    world_of("spare north slots 1 wired press\nloss 0%\nat 2s cut p1 north\nat 2400ms crash p1")
+  _ = world.run_until(2300ms)
+  forged = Update {
+    line: 0,
+    ticket: world.coordinator.rosters[0].seats[1].ticket,
+    version: Version { term: 1, state: machine.state_of(world.machines[p1], 0) else State {} },
+  }
+
+  world.deliver(:machine(north), :machine(p1), :confirmation(forged))
+  while world.next(6s) is some(happening) {
+    if happening is :breach(breach) {
+      expect breach == :lost_state(north, 0)
       return
     }
   }
