@@ -76,3 +76,8 @@ test "a state is refused just if its path doesn't begin with the acknowledged on
     }
   }
 }
+
+// For the tests of whole runs.
+pub fn would_accept(audit: Audit, line: LineId, state: State) -> Bool {
+  audit.lines[line].has_all_acknowledged(state)
+}

@@ -177,3 +177,17 @@ test "lines that lose their leases in turn get as good a choice as if they lost 
   spent = coordinator.owners().filter_map(owner => owner).filter(owner => owner >= 4)
   expect takeover.merit(spent, others) == takeover.best_merit(ready[..2], others, [])
 }
+
+test "a bystander's count of wired spares leaves out those that are silent or run a line" {
+  // Line 1 is wired to its own server and to spares 3, 4 and 5. Spare 3 takes line 0.
+  var coordinator = covered_by([[0, 1], [1], [1]], 3)
+  expect coordinator.bystander(1, 1s) == Bystander { ready: [4, 5, 3], wired_count: 3 }
+  coordinator.fail_in_turn([0, 5], 1050ms, 2200ms)
+  expect coordinator.bystander(1, 2200ms) == Bystander { ready: [4], wired_count: 1 }
+}
+
+test "a bystander is silent since its owner was last heard" {
+  var coordinator = covered()
+  expect coordinator.bystander(0, 1499ms).silent_since is none
+  expect coordinator.bystander(0, 1500ms).silent_since == 1s
+}

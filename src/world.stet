@@ -92,6 +92,11 @@ pub fn World.runner(self, line: LineId) -> MachineId? {
 // The spares that the coordinator counts as ready for the line, less any that it doesn't yet know
 // to have crashed.
 pub fn World.protectors(self, line: LineId) -> List<MachineId> {
+  // No line is called protected by a spare that couldn't take it over for want of power or state.
+  claim every spare in result {
+    @hosts[0].is_up and @hosts[spare + 1].is_up and @machines[spare].holds(line)
+  }
+
   if not @is_up(:coordinator) { return [] }
   @coordinator.ready_spares(line, @uptime(:coordinator))
     .filter(spare => { @is_up(:machine(spare)) and @machines[spare].holds(line) })

@@ -119,6 +119,36 @@ test "a line that can't reach one spare is covered by another, which has to make
   expect world.cover(0) == ["south"] and world.cover(1) == ["east"]
 }
 
+test "a spare stops protecting its lines the moment that it crashes or reboots" {
+  var world = world_of(shared_spares + "at 3s {each("crash", "restart")} north")
+  _ = world.run_until(3s)
+  expect world.coordinator.ready_spares(1, world.uptime(:coordinator)) == [north]
+  expect world.cover(0) == ["south"] and world.cover(1).is_empty()
+}
+
+test "no line is protected while the coordinator is down" {
+  var world = world_of(shared_spares + "at 3s crash coordinator")
+  _ = world.run_until(3s)
+  expect world.cover(0).is_empty() and world.cover(1).is_empty()
+}
+
+test "of two only spares, a takeover spends the one whose line can be covered again" {
+  // West is free for one of the two lines, but can't reach it until after the takeover.
+  var world = world_of("""
+    line paint server t1
+    spare north slots 2 wired press weld
+    spare south slots 2 wired press paint
+    spare west slots 1 wired {each("weld", "paint")}
+    cut west w1
+    cut west t1
+    at 3s crash p1
+    at 5s mend west w1
+    at 5s mend west t1
+    """)
+  expect world.run_until(15s).size == 1
+  expect not world.cover(1).is_empty() and not world.cover(2).is_empty()
+}
+
 test "the margin is enough for the slowest server and the fastest coordinator" {
   var world =
     world_of(shared_spares + "clock p1 95%\nclock coordinator 105%\ndelay 0s 0s\nat 3s isolate p1")
@@ -234,6 +264,17 @@ fn World.expect_seats_to_fit(self) {
     }
 
     expect seat_count <= machine.slots
+  }
+}
+
+// Whichever of them took over, at any moment, nothing that's acknowledged would be lost.
+fn World.expect_protectors_to_be_real(self) {
+  for line, spares in @whole_cover() {
+    for spare in spares {
+      expect @is_up(:machine(spare)) and @authority(spare) is none
+      expect machine.state_of(@machines[spare], line) is some(state)
+        and audit.would_accept(@audit, line, state)
+    }
   }
 }
 
@@ -385,6 +426,7 @@ test "whatever fails, no rule is broken, and the factory recovers when the fault
   while world.now < 24s {  // This allows for the last repair, and then a shadow's longest rest.
     _ = world.run_until(world.now + 250ms)
     world.expect_seats_to_fit()
+    world.expect_protectors_to_be_real()
   }
 
   world.expect_widest_cover()
