@@ -39,6 +39,15 @@ pub type Coordinator {
     if owned is some(line) { line < @rosters.size and @rosters[line].owner == machine }
   }
 
+  // A machine holds only lines that it's wired to.
+  claim every line, roster in @rosters {
+    every seat in roster.seats { @factory.is_wired(seat.machine, line) }
+  }
+
+  claim every line, machines in @wired_to {
+    every machine in machines { @factory.is_wired(machine, line) }
+  }
+
 pub fn Coordinator.new(take factory: Factory) -> Coordinator {
   var owned_line: List<LineId?> = List.filled(factory.machines.size, none)
   for id, line in factory.lines { owned_line[line.server] = id }
@@ -126,15 +135,21 @@ pub fn Coordinator.ready_spares(self, line: LineId, now: Duration) -> List<Machi
 }
 
 // A spare is ready if it has caught up, runs no line, and has been heard twice in the last while.
+spec fn Coordinator.is_ready(self, spare: MachineId, line: Int, now: Duration) -> Bool {
+  @rosters.get(line) is some(roster)
+    and roster.has_ready(spare)
+    and @owned_line.get(spare) is some(none)
+    and @contacts.get(spare)?.alive_at is some(alive_at)
+    and alive_at > now - patience
+}
+
 spec fn Coordinator.ready_list(self, line: Int, now: Duration) -> [MachineId] {
-  roster = @rosters.get(line) else return []
   wired = @wired_to.get(line) else return []
-  wired.filter(spare => {
-    roster.has_ready(spare)
-      and @owned_line.get(spare) is some(none)
-      and @contacts.get(spare)?.alive_at is some(alive_at)
-      and alive_at > now - patience
-  })
+  wired.filter(spare => @is_ready(spare, line, now))
+}
+
+spec fn Coordinator.is_protected(self, line: Int, now: Duration) -> Bool {
+  @wired_to.get(line) is some(wired) and any spare in wired { @is_ready(spare, line, now) }
 }
 
 // True while a change of cover is still under way.
@@ -271,6 +286,13 @@ fn Coordinator.hand_over(edit self, line: LineId, spare: MachineId, now: Duratio
   @rosters[line].hand_over(spare, now)
 }
 
+// No line has lost its only ready spare.
+spec fn Coordinator.keeps_protection(self, before: Coordinator, now: Duration) -> Bool {
+  every line in 0..before.rosters.size {
+    if before.is_protected(line, now) { @is_protected(line, now) }
+  }
+}
+
 fn Coordinator.rearrange_cover(edit self, now: Duration) {
   claim @rosters.size == old @rosters.size and every line, roster in @rosters {
     roster.owner == (old @rosters)[line].owner
@@ -278,14 +300,27 @@ fn Coordinator.rearrange_cover(edit self, now: Duration) {
       and roster.lease_end == (old @rosters)[line].lease_end
   }
 
+  claim @keeps_protection(old self, now)
+
   var room = @factory.machines.map(machine => machine.slots)
   for edit roster in @rosters {
+    invariant every line, before in old @rosters {
+      every seat in before.seats {
+        if seat.is_ready { @rosters[line].seats.has(seat) }
+      }
+    }
+
     if roster.is_down(now) { roster.drop_joining() }
     for seat in roster.seats { room[seat.machine] -= 1 }
   }
 
   proposed_before = replace(edit @proposed_at, Map())
   for move in cover.plan(List.filled_by(@rosters.size, line => @cover_of(line, now)), room) {
+    invariant @wired_to == old @wired_to
+      and @contacts == old @contacts
+      and @owned_line == old @owned_line
+    invariant @keeps_protection(old self, now)
+
     if move.instead_of is some(dropped) {
       since = proposed_before.get(move) else now
       if not @is_safe_to_drop(dropped, move.spare, since, now) {
@@ -293,10 +328,10 @@ fn Coordinator.rearrange_cover(edit self, now: Duration) {
         continue
       }
 
-      @unseat_shadow(dropped, move.spare)
+      @unseat_shadow(dropped, move.spare, now)
     }
 
-    @rosters[move.line].seat(move.spare)
+    @seat_shadow(move.line, move.spare, now)
   }
 }
 
@@ -314,10 +349,19 @@ fn Coordinator.is_safe_to_drop(
     and @ready_spares(line, now).any(other => other != spare and @was_alive_after(other, since))
 }
 
-fn Coordinator.unseat_shadow(edit self, line: LineId, machine: MachineId) {
+fn Coordinator.unseat_shadow(edit self, line: LineId, machine: MachineId, now: Duration) {
   require @rosters[line].owner != machine
+  proved require any other in @ready_list(line, now) { other != machine }
+  claim @keeps_protection(old self, now)
 
   @rosters[line].unseat(machine)
+}
+
+fn Coordinator.seat_shadow(edit self, line: LineId, machine: MachineId, now: Duration) {
+  proved require @factory.is_wired(machine, line)
+  claim @keeps_protection(old self, now)
+
+  @rosters[line].seat(machine)
 }
 
 // A line whose owner is silent is left just as it is, since it may soon need every spare it has.

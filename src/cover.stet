@@ -22,8 +22,14 @@ fn Line.candidates(self) -> List<MachineId> {
 // The spare begins to shadow a line, and may drop another to make room.
 pub data Move { spare: MachineId, line: LineId, instead_of: LineId? = none }
 
+pub spec fn is_an_option(lines: [Line], move: Move) -> Bool {
+  move.line < lines.size and lines[move.line].options.has(move.spare)
+}
+
 // Returns one round of moves. `room` has each machine's free slots.
 pub fn plan(take lines: List<Line>, take room: List<Size>) -> List<Move> {
+  claim every move in result { is_an_option(old lines, move) }
+
   var planner = Planner.new(lines, room)
   for line in 0..planner.lines.size {
     if planner.lines[line].shadow_count() == 0 { planner.cover(line) }
@@ -39,15 +45,30 @@ type Planner {
   ready_on: List<List<LineId>>,  // for each spare, the lines that it's ready for
   is_searched: List<Bool>,       // the spares that a chain has gone through in this round
   moves: List<Move> = [],
+  given: ProofOnly<List<Line>>,  // the lines as they were before any move
 }
+  claim every move in @moves { is_an_option(@given, move) }
+  claim @lines.size == @given.size and every id, line in @lines {
+    every spare in line.options { @given[id].options.has(spare) }
+  }
+
+  claim every method { @given == old @given }
 
 fn Planner.new(take lines: List<Line>, take room: List<Size>) -> Planner {
+  claim result.given == old lines
+
   var ready_on = List.filled(room.size, List<LineId>())
   for id, line in lines {
     for spare in line.ready { ready_on[spare].push(id) }
   }
 
-  Planner { lines, is_searched: List.filled(room.size, false), room, ready_on }
+  Planner {
+    given: proof_only(lines),
+    lines,
+    is_searched: List.filled(room.size, false),
+    room,
+    ready_on,
+  }
 }
 
 // Looks for the shortest chain that would cover the line, and makes its last move.
@@ -94,6 +115,8 @@ fn Planner.into_extra_slot(self, line: LineId) -> Move? {
 }
 
 fn Planner.make(edit self, move: Move) {
+  proved require is_an_option(@lines, move)
+
   if move.instead_of is some(dropped) {
     // The caller may put this move off, so no other in the round may seat the line there again.
     @lines[dropped].options.retain(spare => spare != move.spare)

@@ -29,8 +29,21 @@ pub fn Factory.nodes(self) -> List<Node> {
   nodes
 }
 
+pub spec fn Factory.is_wired(self, machine: Int, line: Int) -> Bool {
+  0 <= machine < @machines.size and any wired in @machines[machine].wired { wired == line }
+}
+
 // For each line, the machines that are wired to it. Those that fewer lines could use come first.
 pub fn Factory.machines_by_line(self) -> List<List<MachineId>> {
+  claim result.size == @lines.size
+  claim every line, machines in result {
+    every machine in machines { @is_wired(machine, line) }
+  }
+
+  claim every id, machine in @machines {
+    every line in machine.wired { line < result.size and result[line].has(id) }
+  }
+
   var by_line = List.filled(@lines.size, List<MachineId>())
   for id, machine in @machines {
     for line in machine.wired { by_line[line].push(id) }
