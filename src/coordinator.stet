@@ -9,7 +9,7 @@ import ./protocol {
 import ./roster { Roster }
 import ./takeover { Bystander, Choice }
 
-data Contact {
+pub data Contact {
   boot: Size = 0,
   sent_at: Duration? = none,  // of its newest heartbeat, by its own clock
   heard_at: Duration? = none,
@@ -18,10 +18,14 @@ data Contact {
   alive_at: Duration? = none,
 }
 
+fn Contact.has_overtaken(self, heartbeat: Heartbeat) -> Bool {
+  @sent_at is some(sent_at) and (heartbeat.boot, heartbeat.sent_at) <= (@boot, sent_at)
+}
+
 pub type Coordinator {
   factory: Factory,
   wired_to: List<List<MachineId>>,
-  contacts: List<Contact>,
+  pub readonly contacts: List<Contact>,
   owned_line: List<LineId?>,  // by machine
   pub readonly rosters: List<Roster>,
   proposed_at: Map<cover.Move, Duration> = Map(),  // moves that wait for `is_safe_to_drop`
@@ -65,6 +69,18 @@ pub fn Coordinator.reboot(edit self) {
   // Whatever it granted before the crash, it waits a whole lease.
   claim every roster in @rosters { roster.lease_end == lease_with_margin }
 
+  // It forgets nothing but its clock readings.
+  claim @rosters.size == old @rosters.size and every line, before in old @rosters {
+    @rosters[line].owner == before.owner
+      and @rosters[line].term == before.term
+      and @rosters[line].seats == before.seats
+      and @rosters[line].next_ticket == before.next_ticket
+  }
+
+  claim @contacts.size == old @contacts.size and every machine, before in old @contacts {
+    @contacts[machine].boot == before.boot and @contacts[machine].sent_at == before.sent_at
+  }
+
   for edit contact in @contacts {
     contact = Contact { boot: contact.boot, sent_at: contact.sent_at }
   }
@@ -83,13 +99,39 @@ pub fn Coordinator.answer(
 ) -> Orders? {
   // Authority goes only to a line's owner, and the coordinator then waits it out.
   claim if result is some(orders) and orders.grant is some(grant) {
-    @rosters[grant.line].owner == from and @rosters[grant.line].lease_end == now + lease_with_margin
+    @rosters[grant.line].owner == from
+      and @rosters[grant.line].lease_end == now + lease_with_margin
+      and grant.term == @rosters[grant.line].term
+  }
+
+  // It answers each heartbeat that's newer than the last, and ignores the rest.
+  claim (result is none) == (old @contacts)[from].has_overtaken(heartbeat)
+  claim if result is none { identical(self, old self) }
+  claim if result is some(orders) {
+    orders.boot == heartbeat.boot
+      and orders.asked_at == heartbeat.sent_at
+      and @contacts[from].boot == heartbeat.boot
+      and @contacts[from].sent_at == heartbeat.sent_at
+  }
+
+  claim @contacts.size == old @contacts.size and every machine, contact in @contacts {
+    machine == from or contact == (old @contacts)[machine]
+  }
+
+  // An owner loses its line here only by rebooting, and otherwise has its lease renewed.
+  claim @rosters.size == old @rosters.size and every line, before in old @rosters {
+    @rosters[line].term == before.term
+      and if result is none or before.owner != from {
+        @rosters[line].owner == before.owner and @rosters[line].lease_end == before.lease_end
+      } else if heartbeat.boot != (old @contacts)[from].boot {
+        @rosters[line].owner is none and @rosters[line].lease_end == before.lease_end
+      } else {
+        @rosters[line].owner == from and result?.grant?.line == line
+      }
   }
 
   known = @contacts[from]
-  is_overtaken =
-    known.sent_at is some(sent_at) and (heartbeat.boot, heartbeat.sent_at) <= (known.boot, sent_at)
-  if is_overtaken { return none }
+  if known.has_overtaken(heartbeat) { return none }
   if heartbeat.boot != known.boot { @forget(from) }
   @contacts[from] = Contact {
     boot: heartbeat.boot,
@@ -114,6 +156,8 @@ pub fn Coordinator.answer(
 // Called once each `tick_period`.
 pub fn Coordinator.tick(edit self, now: Duration) {
   claim if now >= patience { @has_restored_most(old self, now) }
+  claim @contacts == old @contacts and @rosters.size == old @rosters.size
+  claim every line, roster in @rosters { roster.keeps_lease_of((old @rosters)[line], now) }
 
   // Until it has had time to hear from everyone, it can't tell which spares are alive.
   if now < patience { return }
@@ -217,6 +261,8 @@ spec fn Coordinator.has_restored_most(self, before: Coordinator, now: Duration) 
 
 fn Coordinator.restore_lines(edit self, now: Duration) {
   claim @has_restored_most(old self, now)
+  claim @contacts == old @contacts and @rosters.size == old @rosters.size
+  claim every line, roster in @rosters { roster.keeps_lease_of((old @rosters)[line], now) }
 
   var down = List<LineId>(), bystanders = List<Bystander>()
   for line in 0..@rosters.size {
@@ -243,6 +289,7 @@ fn Coordinator.restore_lines(edit self, now: Duration) {
   prove options == @down_lines(now).map(line => @ready_list(line, now))
   for at, choice in choices {
     invariant @rosters.size == old @rosters.size
+    invariant every line, roster in @rosters { roster.keeps_lease_of((old @rosters)[line], now) }
     invariant every done in 0..at { @successor(old self, down[done]) == choices[done] }
     invariant every later in at..down.size {
       identical(@rosters[down[later]], (old @rosters)[down[later]])

@@ -21,9 +21,9 @@ pub data Run { line: LineId, term: Term, state: State, lease_end: Duration, stre
 
 pub type Machine {
   pub readonly boot: Size,
-  replicas: Map<LineId, Replica> = Map(),
-  run: Run? = none,          // There's room for only one, so a machine can't run two lines.
-  obeyed: Duration? = none,  // When it asked for the newest orders that it has.
+  pub readonly replicas: Map<LineId, Replica> = Map(),
+  pub readonly run: Run? = none,  // There's room for only one, so a machine can't run two lines.
+  pub readonly obeyed: Duration? = none,  // When it asked for the newest orders that it has.
 }
 
 pub fn Machine.spare() -> Machine { Machine { boot: 0 } }
@@ -65,6 +65,13 @@ pub fn Machine.tick(edit self, now: Duration, reading: u64) -> List<Effect> {
   // Without authority, it only asks for orders.
   claim if (old self).authority(now) is none { result is [:send(:coordinator, :heartbeat(_))] }
   claim acknowledges_only_picked(result, @run)
+
+  // A lease is counted from a heartbeat's stamp, so that has to be true.
+  claim every effect in result {
+    if effect is :send(_, :heartbeat(heartbeat)) {
+      heartbeat.boot == @boot and heartbeat.sent_at == now
+    }
+  }
 
   // It drives only the line that it has authority for, and on from the state that it had.
   claim every effect in result {

@@ -13,7 +13,7 @@ pub type Roster {
   pub readonly term: Term = 1,
   pub readonly lease_end: Duration = lease_with_margin,
   pub readonly seats: List<Seat>,  // The owner has one too.
-  next_ticket: Ticket = 1,
+  pub readonly next_ticket: Ticket = 1,
   rests: Map<MachineId, Rest> = Map(),
 }
   // A machine has one seat at most, and no ticket is issued twice.
@@ -43,6 +43,18 @@ pub fn Roster.seat_of(self, machine: MachineId) -> Seat? {
 
 pub spec fn Roster.has_ready(self, machine: MachineId) -> Bool {
   any seat in @seats { seat.machine == machine and seat.is_ready }
+}
+
+// The owner is the same as before, unless its lease had ended and a new term has begun.
+pub spec fn Roster.keeps_lease_of(self, before: Roster, now: Duration) -> Bool {
+  if @term == before.term {
+    @owner == before.owner and @lease_end == before.lease_end
+  } else {
+    @term == before.term + 1
+      and now >= before.lease_end
+      and @owner is some(owner)
+      and before.has_ready(owner)
+  }
 }
 
 pub fn Roster.is_resting(self, machine: MachineId, now: Duration) -> Bool {
