@@ -130,6 +130,36 @@ pub fn Coordinator.answer(
       }
   }
 
+  // A seat becomes ready only on the word of the line's owner, in its own term.
+  claim every line, before in old @rosters {
+    if result is not none
+        and @rosters[line].owner == from
+        and heartbeat.progress is some(progress)
+        and progress.line == line
+        and progress.term == before.term {
+      @rosters[line].promotes_only(before, progress.caught_up)
+    } else {
+      @rosters[line].promotes_only(before, []) and @rosters[line].keeps_owners_seat(before)
+    }
+  }
+
+  // A machine that has rebooted loses every seat.
+  claim if result is not none and heartbeat.boot != (old @contacts)[from].boot {
+    every roster in @rosters {
+      every seat in roster.seats { seat.machine != from }
+    }
+  }
+
+  // The orders have the ticket of each of its seats, and a grant has all of the line's other seats.
+  claim if result is some(orders) {
+    every line, roster in @rosters { orders.tickets.get(line) == roster.seat_of(from)?.ticket }
+  }
+
+  claim if result?.grant is some(grant) {
+    (every seat in @rosters[grant.line].seats { seat.machine == from or grant.shadows.has(seat) })
+      and every seat in grant.shadows { @rosters[grant.line].seats.has(seat) }
+  }
+
   known = @contacts[from]
   if known.has_overtaken(heartbeat) { return none }
   if heartbeat.boot != known.boot { @forget(from) }
@@ -158,6 +188,7 @@ pub fn Coordinator.tick(edit self, now: Duration) {
   claim if now >= patience { @has_restored_most(old self, now) }
   claim @contacts == old @contacts and @rosters.size == old @rosters.size
   claim every line, roster in @rosters { roster.keeps_lease_of((old @rosters)[line], now) }
+  claim every line, roster in @rosters { roster.is_reseated_from((old @rosters)[line]) }
 
   // Until it has had time to hear from everyone, it can't tell which spares are alive.
   if now < patience { return }
@@ -218,8 +249,19 @@ fn Coordinator.is_healthy(self, line: LineId, now: Duration) -> Bool {
 }
 
 fn Coordinator.tickets_of(self, machine: MachineId) -> Map<LineId, Ticket> {
+  claim every line, roster in @rosters { result.get(line) == roster.seat_of(machine)?.ticket }
+
   var tickets = Map<LineId, Ticket>()
-  for line in @factory.machines[machine].wired {
+  for at, line in @factory.machines[machine].wired {
+    invariant every id, roster in @rosters {
+      tickets.get(id)
+        == if @factory.machines[machine].wired[..at].has(id) {
+          roster.seat_of(machine)?.ticket
+        } else {
+          none
+        }
+    }
+
     if @rosters[line].seat_of(machine) is some(seat) { tickets[line] = seat.ticket }
   }
 
@@ -228,13 +270,35 @@ fn Coordinator.tickets_of(self, machine: MachineId) -> Map<LineId, Ticket> {
 
 // The machine has rebooted, so its copies are gone.
 fn Coordinator.forget(edit self, machine: MachineId) {
+  claim @rosters.size == old @rosters.size and every line, before in old @rosters {
+    @rosters[line].promotes_only(before, [])
+      and @rosters[line].keeps_owners_seat(before)
+      and every seat in @rosters[line].seats { seat.machine != machine }
+  }
+
   if @owned_line[machine].take() is some(line) { @rosters[line].unseat(machine) }
-  for line in @factory.machines[machine].wired { @rosters[line].unseat(machine) }
+  for at, line in @factory.machines[machine].wired {
+    invariant @rosters.size == old @rosters.size
+    invariant every id, before in old @rosters {
+      @rosters[id].promotes_only(before, []) and @rosters[id].keeps_owners_seat(before)
+    }
+
+    invariant every id, roster in @rosters {
+      if @factory.machines[machine].wired[..at].has(id) {
+        every seat in roster.seats { seat.machine != machine }
+      }
+    }
+
+    @rosters[line].unseat(machine)
+  }
 }
 
 // A spare that has been used up is no cover for its other lines.
 fn Coordinator.release_busy_shadows(edit self, line: LineId) {
   claim @owned_line == old @owned_line
+  claim @rosters.size == old @rosters.size and every id, before in old @rosters {
+    @rosters[id].promotes_only(before, []) and @rosters[id].keeps_owners_seat(before)
+  }
 
   for machine in @rosters[line].seats.map(seat => seat.machine) {
     if @owned_line[machine] is some(owned) and owned != line { @rosters[line].unseat(machine) }
@@ -261,6 +325,10 @@ spec fn Coordinator.has_restored_most(self, before: Coordinator, now: Duration) 
 
 fn Coordinator.restore_lines(edit self, now: Duration) {
   claim @has_restored_most(old self, now)
+  claim every line, before in old @rosters {
+    @rosters[line].seats == before.seats and @rosters[line].next_ticket == before.next_ticket
+  }
+
   claim @contacts == old @contacts and @rosters.size == old @rosters.size
   claim every line, roster in @rosters { roster.keeps_lease_of((old @rosters)[line], now) }
 
@@ -333,21 +401,32 @@ fn Coordinator.hand_over(edit self, line: LineId, spare: MachineId, now: Duratio
   @rosters[line].hand_over(spare, now)
 }
 
-// No line has lost its only ready spare.
-spec fn Coordinator.keeps_protection(self, before: Coordinator, now: Duration) -> Bool {
-  every line in 0..before.rosters.size {
-    if before.is_protected(line, now) { @is_protected(line, now) }
-  }
+// Only shadows have come and gone, and no line has lost its only ready spare.
+spec fn Coordinator.is_rearranged_from(self, before: Coordinator, now: Duration) -> Bool {
+  @wired_to == before.wired_to
+    and @contacts == before.contacts
+    and @rosters.size == before.rosters.size
+    and every line, was in before.rosters {
+      @rosters[line].owner == was.owner
+        and @rosters[line].term == was.term
+        and @rosters[line].lease_end == was.lease_end
+        and @rosters[line].is_reseated_from(was)
+        and if before.is_protected(line, now) { @is_protected(line, now) }
+    }
+}
+
+proof fn rearrangements_add_up(
+  first: Coordinator,
+  second: Coordinator,
+  third: Coordinator,
+  now: Duration,
+) {
+  require second.is_rearranged_from(first, now), third.is_rearranged_from(second, now)
+  claim third.is_rearranged_from(first, now)
 }
 
 fn Coordinator.rearrange_cover(edit self, now: Duration) {
-  claim @rosters.size == old @rosters.size and every line, roster in @rosters {
-    roster.owner == (old @rosters)[line].owner
-      and roster.term == (old @rosters)[line].term
-      and roster.lease_end == (old @rosters)[line].lease_end
-  }
-
-  claim @keeps_protection(old self, now)
+  claim @is_rearranged_from(old self, now)
 
   var room = @factory.machines.map(machine => machine.slots)
   for edit roster in @rosters {
@@ -363,10 +442,7 @@ fn Coordinator.rearrange_cover(edit self, now: Duration) {
 
   proposed_before = replace(edit @proposed_at, Map())
   for move in cover.plan(List.filled_by(@rosters.size, line => @cover_of(line, now)), room) {
-    invariant @wired_to == old @wired_to
-      and @contacts == old @contacts
-      and @owned_line == old @owned_line
-    invariant @keeps_protection(old self, now)
+    invariant @is_rearranged_from(old self, now)
 
     if move.instead_of is some(dropped) {
       since = proposed_before.get(move) else now
@@ -375,10 +451,14 @@ fn Coordinator.rearrange_cover(edit self, now: Duration) {
         continue
       }
 
+      spec before_drop = self
       @unseat_shadow(dropped, move.spare, now)
+      proof rearrangements_add_up(old self, before_drop, self, now)
     }
 
+    spec before_seating = self
     @seat_shadow(move.line, move.spare, now)
+    proof rearrangements_add_up(old self, before_seating, self, now)
   }
 }
 
@@ -399,14 +479,14 @@ fn Coordinator.is_safe_to_drop(
 fn Coordinator.unseat_shadow(edit self, line: LineId, machine: MachineId, now: Duration) {
   require @rosters[line].owner != machine
   proved require any other in @ready_list(line, now) { other != machine }
-  claim @keeps_protection(old self, now)
+  claim @is_rearranged_from(old self, now)
 
   @rosters[line].unseat(machine)
 }
 
 fn Coordinator.seat_shadow(edit self, line: LineId, machine: MachineId, now: Duration) {
   proved require @factory.is_wired(machine, line)
-  claim @keeps_protection(old self, now)
+  claim @is_rearranged_from(old self, now)
 
   @rosters[line].seat(machine)
 }

@@ -57,6 +57,25 @@ pub spec fn Roster.keeps_lease_of(self, before: Roster, now: Duration) -> Bool {
   }
 }
 
+// Each seat was there before, and if it has become ready, its ticket is among those caught up.
+pub spec fn Roster.promotes_only(self, before: Roster, caught_up: [Ticket]) -> Bool {
+  @next_ticket == before.next_ticket and every seat in @seats {
+    before.seats.has(seat)
+      or (caught_up.has(seat.ticket) and before.seats.has(Seat { ..seat, is_ready: false }))
+  }
+}
+
+// Each seat is as it was before, or else has a new ticket and isn't ready.
+pub spec fn Roster.is_reseated_from(self, before: Roster) -> Bool {
+  @next_ticket >= before.next_ticket and @keeps_owners_seat(before) and every seat in @seats {
+    before.seats.has(seat) or (not seat.is_ready and seat.ticket >= before.next_ticket)
+  }
+}
+
+pub spec fn Roster.keeps_owners_seat(self, before: Roster) -> Bool {
+  if @owner is some(owner) and before.has_ready(owner) { @has_ready(owner) }
+}
+
 pub fn Roster.is_resting(self, machine: MachineId, now: Duration) -> Bool {
   @rests.get(machine) is some(rest) and now < rest.until
 }
@@ -78,6 +97,7 @@ pub fn Roster.renew(edit self, line: LineId, now: Duration) -> Grant {
 
   // The owner is told of every other seat, so it waits for every ready one.
   claim every seat in @seats { seat.machine == @owner or result.shadows.has(seat) }
+  claim every seat in result.shadows { @seats.has(seat) }
 
   @lease_end = now + lease_with_margin
   Grant { line, term: @term, shadows: @seats.filter(seat => seat.machine != @owner) }
@@ -87,11 +107,7 @@ pub fn Roster.renew(edit self, line: LineId, now: Duration) -> Grant {
 // only on its word, since the ready seats of a line that's down may be all that is left of it.
 pub fn Roster.note(edit self, progress: Progress, now: Duration) {
   claim if progress.term != @term { identical(self, old self) }
-  claim every seat in @seats {
-    (old @seats).has(seat)
-      or (progress.caught_up.has(seat.ticket)
-        and (old @seats).has(Seat { ..seat, is_ready: false }))
-  }
+  claim @promotes_only(old self, progress.caught_up)
 
   // Its word is taken, and no other seat is lost.
   claim every seat in old @seats {
