@@ -43,28 +43,27 @@ pub fn Machine.authority(self, now: Duration) -> LineId? {
 
 pub fn Machine.holds(self, line: LineId) -> Bool { @replicas.get(line)?.version is not none }
 
-spec fn Machine.newest_state(self, line: LineId) -> State? {
-  if @run is some(run) and run.line == line {
-    run.state
-  } else {
-    @replicas.get(line)?.version?.state
-  }
-}
-
-// Each acknowledgment among the effects is of the state that the stream has just picked.
-spec fn acknowledges_only_picked(effects: [Effect], run: Run?) -> Bool {
-  every effect in effects {
-    if effect is :acknowledge(line, state) {
-      run is some(own) and own.line == line and own.stream.has_picked(state, own.state)
-    }
-  }
-}
-
 // Called once each `tick_period`, with what the sensors of its line read.
 pub fn Machine.tick(edit self, now: Duration, reading: u64) -> List<Effect> {
   // Without authority, it only asks for orders.
   claim if (old self).authority(now) is none { result is [:send(:coordinator, :heartbeat(_))] }
   claim acknowledges_only_picked(result, @run)
+
+  // With authority, it takes one step, and streams that.
+  claim @boot == old @boot and @obeyed == old @obeyed and identical(@replicas, old @replicas)
+  claim if old @run is some(before) and now < before.lease_end {
+    @run is some(run)
+      and run.continues(before)
+      and run.stream.shadows == before.stream.shadows
+      and run.state.steps == before.state.steps + 1
+  } else {
+    identical(self, old self)
+  }
+
+  claim every effect in result {
+    effect is not :send(_, :confirmation(_))
+      and if effect is :send(_, :update(update)) { @newest(update.line) == update.version }
+  }
 
   // A lease is counted from a heartbeat's stamp, so that has to be true.
   claim every effect in result {
@@ -77,8 +76,8 @@ pub fn Machine.tick(edit self, now: Duration, reading: u64) -> List<Effect> {
   claim every effect in result {
     if effect is :step(line, from, to) {
       (old self).authority(now) == line
-        and (old self).newest_state(line) == from
-        and @newest_state(line) == to
+        and (old self).newest(line)?.state == from
+        and @newest(line)?.state == to
     }
   }
 
@@ -104,19 +103,30 @@ pub fn Machine.tick(edit self, now: Duration, reading: u64) -> List<Effect> {
 
 pub fn Machine.receive(edit self, now: Duration, from: Node, message: Message) -> List<Effect> {
   claim acknowledges_only_picked(result, @run)
+  claim if message is :orders(orders) {
+    (if (old self).would_obey(orders, now) {
+      @has_obeyed(orders, old self)
+    } else {
+      identical(self, old self)
+    }) and every effect in result { effect is :start(_, _) }
+  }
 
-  // Whatever it takes on, it says so, and it waits for all the seats in the grant.
-  claim if message is :orders(orders) and @run != old @run and @run is some(run) {
-    orders.grant is some(grant)
-      and run.line == grant.line
-      and run.term == grant.term
-      and run.stream.has_seats(grant.shadows)
-      and if old @run is some(before) and before.is_for(grant) {
-        result.is_empty() and run.state == before.state
-      } else {
-        result == [:start(run.line, run.state)]
-          and every shadow in run.stream.shadows { shadow.confirmed is none }
-      }
+  claim if message is :update(update) {
+    (result.is_empty() and identical(self, old self))
+      or (result == [:send(from, :confirmation(update))] and @has_stored(update, old self))
+  }
+
+  claim if message is :confirmation(held) {
+    (result.is_empty() and identical(self, old self))
+      or ((old self).authority(now) == held.line
+        and @has_noted(held, old self)
+        and every effect in result { effect is :acknowledge(_, _) })
+  }
+
+  // It says so whenever it takes a line on.
+  claim if @run is some(run)
+      and not (old @run is some(before) and before.line == run.line and before.term == run.term) {
+    result == [:start(run.line, run.state)]
   }
 
   match message {
@@ -145,11 +155,14 @@ fn Machine.obey(edit self, orders: Orders, now: Duration) -> (LineId, State)? {
       and grant.line == line
       and (old @replicas).get(line) is some(replica)
       and orders.tickets.get(line) == replica.ticket
-      and (old self).newest_state(line) == state
+      and (old self).newest(line)?.state == state
   }
 
-  // Any authority that it gains is counted from when it asked.
-  claim @run == old @run or if @run is some(run) { run.lease_end == orders.asked_at + lease }
+  claim if (old self).would_obey(orders, now) {
+    @has_obeyed(orders, old self)
+  } else {
+    identical(self, old self)
+  }
 
   lease_end = orders.asked_at + lease
   is_overtaken = @obeyed is some(obeyed) and orders.asked_at <= obeyed
@@ -178,6 +191,13 @@ fn Machine.keep_replicas(edit self, tickets: Map<LineId, Ticket>) {
   claim every line, replica in @replicas {
     tickets.get(line) == replica.ticket
       and (replica.version is none or (old @replicas).get(line) == replica)
+  }
+
+  claim every line, ticket in tickets {
+    @replicas.has(line)
+      and if (old @replicas).get(line)?.ticket == ticket {
+        @replicas.get(line) == (old @replicas).get(line)
+      }
   }
 
   @replicas.retain((line, replica) => tickets.get(line) == replica.ticket)
@@ -216,6 +236,9 @@ fn Machine.follow(edit self, update: Update) -> Update? {
     }
   }
 
+  claim if result is none { identical(self, old self) }
+  claim if result is some(confirmed) { confirmed == update and @has_stored(update, old self) }
+
   // Stepping down would overwrite the update, so it can't be confirmed until then.
   if @run is some(run) and run.line == update.line { return none }
 
@@ -229,10 +252,8 @@ fn Machine.follow(edit self, update: Update) -> Update? {
 fn Machine.note_confirmation(edit self, held: Update, now: Duration) -> List<Effect> {
   claim if (old self).authority(now) is none { result.is_empty() }
 
-  // What was confirmed for another line, or to another owner, counts for nothing.
-  claim if old @run is some(run) and (held.line != run.line or held.version.term != run.term) {
-    identical(self, old self)
-  }
+  claim (result.is_empty() and identical(self, old self)) or @has_noted(held, old self)
+  claim every effect in result { effect is :acknowledge(_, _) }
 
   edit run = @run else return []
   if held.line != run.line or held.version.term != run.term or now >= run.lease_end { return [] }
@@ -252,6 +273,18 @@ fn Run.renew(edit self, grant: Grant, lease_end: Duration, now: Duration) {
 // Takes one step, and streams the new state. Each update is whole, so none has to be sent again.
 fn Run.advance(edit self, reading: u64) -> List<Effect> {
   claim acknowledges_only_picked(result, self)
+  claim @continues(old self)
+    and @stream.shadows == old @stream.shadows
+    and @state.steps == old @state.steps + 1
+  claim every effect in result {
+    match effect {
+      :step(line, from, to) => line == @line and from == old @state and to == @state
+      :send(_, message) =>
+        message is :update(update) and update.line == @line and update.version == @version()
+      :acknowledge(_, _) => true
+      :start(_, _) => false
+    }
+  }
 
   from = @state
   @state = State { steps: from.steps + 1, checksum: splitmix.mix(from.checksum +% reading) }
@@ -282,5 +315,122 @@ fn Run.progress(self, now: Duration) -> Progress {
     term: @term,
     caught_up: @stream.caught_up(),
     stalled: @stream.stalled(now),
+  }
+}
+
+// The rest of this file defines the terms that the claims use.
+
+pub spec fn Machine.ticket_for(self, line: LineId) -> Ticket? { @replicas.get(line)?.ticket }
+
+// The newest version of the line that the machine holds.
+pub spec fn Machine.newest(self, line: LineId) -> Version? {
+  if @run is some(run) and run.line == line {
+    Version { term: run.term, state: run.state }
+  } else {
+    @replicas.get(line)?.version
+  }
+}
+
+// Orders are obeyed if they're for this boot, newer than the last, and not yet a lease old.
+pub spec fn Machine.would_obey(self, orders: Orders, now: Duration) -> Bool {
+  orders.boot == @boot
+    and now < orders.asked_at + lease
+    and if @obeyed is some(obeyed) { orders.asked_at > obeyed }
+}
+
+// It's the same term of the same line, and the same lease.
+pub spec fn Run.continues(self, before: Run) -> Bool {
+  @line == before.line
+    and @term == before.term
+    and @lease_end == before.lease_end
+    and @stream.acknowledged >= before.stream.acknowledged
+}
+
+// The machine runs the line in the grant, and waits for the grant's seats. It goes on as it was, or
+// else starts from the newest state that it held under the same ticket, with nothing confirmed.
+pub spec fn Run.follows(self, orders: Orders, before: Machine) -> Bool {
+  orders.grant is some(grant)
+    and @line == grant.line
+    and @term == grant.term
+    and @lease_end == orders.asked_at + lease
+    and @stream.has_seats(grant.shadows)
+    and if before.run is some(run) and run.line == @line and run.term == @term {
+      @state == run.state
+        and @stream.acknowledged == run.stream.acknowledged
+        and every shadow in @stream.shadows {
+          shadow.confirmed == run.stream.confirmed_under(shadow.seat.ticket)
+        }
+    } else {
+      before.newest(@line) is some(held)
+        and held.term < @term
+        and @state == held.state
+        and before.ticket_for(@line) == orders.tickets.get(@line)
+        and every shadow in @stream.shadows { shadow.confirmed is none }
+    }
+}
+
+// It holds just the tickets in the orders, and keeps a line's state only under the same ticket.
+pub spec fn Machine.has_obeyed(self, orders: Orders, before: Machine) -> Bool {
+  @boot == before.boot
+    and @obeyed == orders.asked_at
+    and (if @run is some(run) { run.follows(orders, before) })
+    and (if before.run is some(run)
+        and orders.grant is some(grant)
+        and run.line == grant.line
+        and run.term == grant.term {
+          @run is not none
+        })
+    and every line: LineId {
+      @ticket_for(line) == orders.tickets.get(line)
+        and if @run?.line != line {
+          @newest(line)
+            == if @ticket_for(line) is some(ticket) and before.ticket_for(line) == ticket {
+              before.newest(line)
+            } else {
+              none
+            }
+        }
+    }
+}
+
+// The update was news under the ticket that the machine holds, and it changed nothing else.
+pub spec fn Machine.has_stored(self, update: Update, before: Machine) -> Bool {
+  @boot == before.boot
+    and @obeyed == before.obeyed
+    and @run == before.run
+    and @run?.line != update.line
+    and @ticket_for(update.line) == update.ticket
+    and (if before.newest(update.line) is some(held) { update.version.is_after(held) })
+    and every line: LineId {
+      @ticket_for(line) == before.ticket_for(line)
+        and @newest(line) == if line == update.line { update.version } else { before.newest(line) }
+    }
+}
+
+// Only the shadow with the confirmation's ticket is credited, and only for this line and term.
+pub spec fn Machine.has_noted(self, held: Update, before: Machine) -> Bool {
+  @boot == before.boot
+    and @obeyed == before.obeyed
+    and identical(@replicas, before.replicas)
+    and @run is some(run)
+    and before.run is some(was)
+    and run.continues(was)
+    and run.state == was.state
+    and held.line == run.line
+    and held.version.term == run.term
+    and run.stream.shadows.size == was.stream.shadows.size
+    and every at, shadow in run.stream.shadows {
+      shadow.seat == was.stream.shadows[at].seat
+        and (shadow.confirmed == was.stream.shadows[at].confirmed
+          or (shadow.seat.ticket == held.ticket and shadow.confirmed == held.version.state))
+    }
+}
+
+// Each acknowledgment among the effects is of the state that the stream has just picked.
+pub spec fn acknowledges_only_picked(effects: [Effect], run: Run?) -> Bool {
+  every effect in effects {
+    if effect is :acknowledge(line, state) {
+      run is some(own) and own.line == line and own.stream.has_picked(state, own.state)
+    }
   }
 }

@@ -13,6 +13,10 @@ pub fn Shadow.has_reached(self, steps: Size) -> Bool {
 }
 
 pub type Stream { pub readonly shadows: List<Shadow> = [], pub readonly acknowledged: Size = 0 }
+  // Should a ticket be listed twice, it's the first entry that counts.
+  claim every shadow in @shadows {
+    if shadow.confirmed is not none { @confirmed_under(shadow.seat.ticket) is not none }
+  }
 
 pub fn Stream.new() -> Stream { Stream {} }
 
@@ -20,17 +24,35 @@ pub spec fn Stream.confirmed_under(self, ticket: Ticket) -> State? {
   @shadows.first_where(shadow => shadow.seat.ticket == ticket)?.confirmed
 }
 
+pub spec fn Stream.has_ticket(self, ticket: Ticket) -> Bool {
+  any shadow in @shadows { shadow.seat.ticket == ticket }
+}
+
+pub spec fn Stream.has_heard(self, ticket: Ticket) -> Bool {
+  any shadow in @shadows {
+    shadow.seat.ticket == ticket and shadow.confirmed is not none
+  }
+}
+
+pub spec fn Stream.waits_for(self, ticket: Ticket) -> Bool {
+  any shadow in @shadows {
+    shadow.seat.ticket == ticket and (shadow.seat.is_ready or shadow.confirmed is not none)
+  }
+}
+
 pub spec fn Stream.has_seats(self, seats: [Seat]) -> Bool {
   @shadows.size == seats.size and every at, seat in seats { @shadows[at].seat == seat }
 }
 
-// The state is the owner's own or a shadow's, it's the newest that's acknowledged, and every ready
-// shadow has confirmed that much.
+// The state is the owner's own or a shadow's, it's the newest that's acknowledged, and every shadow
+// that's ready or has answered has confirmed that much.
 pub spec fn Stream.has_picked(self, state: State, latest: State) -> Bool {
   state.steps == @acknowledged
     and (state == latest or any shadow in @shadows { shadow.confirmed == state })
     and every shadow in @shadows {
-      if shadow.seat.is_ready { shadow.confirmed is some(held) and held.steps >= state.steps }
+      if shadow.seat.is_ready or shadow.confirmed is not none {
+        shadow.confirmed is some(held) and held.steps >= state.steps
+      }
     }
 }
 
