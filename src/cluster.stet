@@ -2,14 +2,14 @@
 // may be called in any order: any message that was ever sent may arrive at any time, again and
 // again or never, any node may stall or reboot, and each clock may change speed within its limits.
 // So the claims on Cluster hold in every run. The command doesn't use this module.
-part proofs/leases
+part proofs/leases, proofs/replication
 
 import ./coordinator { Contact, Coordinator }
 import ./factory { Factory }
-import ./machine { Effect, Machine }
+import ./machine { Effect, Machine, Run }
 import ./protocol {
-  Heartbeat, LineId, MachineId, Message, Node, Orders, Term, Update, lease, lease_with_margin,
-  max_drift_percent,
+  Heartbeat, LineId, MachineId, Message, Node, Orders, Seat, State, Term, Ticket, Update, Version,
+  lease, lease_with_margin, max_drift_percent,
 }
 import ./roster { Roster }
 
@@ -28,6 +28,14 @@ pub type Cluster {
   peers: List<Peer>,
   coordinator_clock: Clock = 0,
   clocks: List<Clock>,
+
+  // All that has been sent about the line.
+  updates: List<Update> = [],
+  confirmations: List<Update> = [],
+
+  // For each term that has started, every state from the line's first to its owner's last.
+  paths: Map<Term, List<State>> = Map.of_pairs([(0, [State {}])]),
+  acknowledged: List<Version> = [],
 }
   claim @line < @coordinator.rosters.size
   claim @coordinator.contacts.size == @peers.size and @clocks.size == @peers.size
@@ -36,10 +44,36 @@ pub type Cluster {
     are_leases_held(id, peer, @clocks[id], @line, @coordinator.rosters[@line], @coordinator_clock)
   }
 
+  claim every id in 0..@peers.size { @tickets_are_its_own(id) }
+  claim every id in 0..@peers.size { @terms_are_its_own(id) }
+  claim every id in 0..@peers.size { @tickets_last(id) }
+  claim every id in 0..@peers.size { @grants_last(id) }
+  claim @terms_start_once()
+  claim @paths_keep_acknowledged()
+  claim @versions_are_on_paths()
+  claim @confirmations_are_true()
+  claim every id in 0..@peers.size { @stream_is_true(id) }
+  claim every id in 0..@peers.size { @progress_is_true(id) }
+  claim every id in 0..@peers.size { @waits_for_ready_seats(id) }
+  claim @ready_seats_are_safe()
+
 // Two machines never have the authority to run one line.
 pub proof fn one_machine_runs_a_line(cluster: Cluster, a: MachineId, b: MachineId) {
   require a < cluster.peers.size, b < cluster.peers.size
   claim if cluster.is_running(a) and cluster.is_running(b) { a == b }
+}
+
+// Whichever machine runs the line, its state has come by way of every state ever acknowledged.
+pub proof fn nothing_acknowledged_is_lost(cluster: Cluster, id: MachineId) {
+  require id < cluster.peers.size
+  claim if cluster.is_running(id) {
+    cluster.peers[id].machine.run is some(run)
+      and cluster.paths.get(run.term) is some(path)
+      and path.last() == run.state
+      and every acknowledged in cluster.acknowledged {
+        path.get(acknowledged.state.steps) == acknowledged.state
+      }
+  }
 }
 
 pub fn Cluster.is_running(self, id: MachineId) -> Bool {
@@ -50,7 +84,14 @@ pub fn Cluster.new(factory: Factory, line: LineId) -> Cluster {
   require line < factory.lines.size
 
   var peers = List.filled(factory.machines.size, Peer { machine: Machine.spare() })
-  for id, each_line in factory.lines { peers[each_line.server].machine = Machine.server(id) }
+  for id, each_line in factory.lines {
+    invariant peers.size == factory.machines.size
+    invariant every other, peer in peers { is_new(peer, line, other == factory.lines[line].server) }
+    invariant id <= line or peers[factory.lines[line].server].machine.replicas.has(line)
+
+    peers[each_line.server].machine = Machine.server(id)
+  }
+
   Cluster { line, coordinator: Coordinator.new(factory), clocks: List.filled(peers.size, 0), peers }
 }
 
@@ -72,6 +113,14 @@ pub fn Cluster.deliver_heartbeat(edit self, id: MachineId, heartbeat: Heartbeat)
 
   orders = @coordinator.answer(reading(@coordinator_clock), id, heartbeat) else return
   @peers[id].orders.push(orders)
+
+  prove every other in 0..@peers.size { @terms_are_its_own(other) }
+  prove every other in 0..@peers.size { @progress_is_true(other) }
+  prove every seat in @roster().seats {
+    (old self).roster().seats.has(seat)
+      or (@roster().owner == id
+        and (seat.machine == id or @is_gone(id) or @has_heard(id, seat.ticket)))
+  }
 }
 
 pub fn Cluster.reboot_machine(edit self, id: MachineId) {
@@ -80,14 +129,150 @@ pub fn Cluster.reboot_machine(edit self, id: MachineId) {
 }
 
 pub fn Cluster.tick_machine(edit self, id: MachineId, sensors: u64) {
+  was_running = @is_running(id)
   effects = @peers[id].machine.tick(reading(@clocks[id]), sensors)
-  @peers[id].heartbeats += effects.filter_map(
-    effect => if effect is :send(_, :heartbeat(heartbeat)) { heartbeat } else { none }
-  )
+  if was_running and @peers[id].machine.run is some(run) { @paths[run.term].push(run.state) }
+
+  prove every seat in @roster().seats {
+    if (old self).is_safe(seat) { @is_safe(seat) }
+  }
+
+  prove every other in 0..@peers.size {
+    every seat in @roster().seats {
+      if seat.machine != other and (old self).has_heard(other, seat.ticket) {
+        @has_heard(other, seat.ticket)
+      }
+    }
+  }
+
+  @carry_out(id, effects)
 }
 
-pub fn Cluster.deliver(edit self, id: MachineId, from: Node, message: Message) {
-  require if message is :orders(orders) { @peers[id].orders.has(orders) }
+pub fn Cluster.deliver_orders(edit self, id: MachineId, orders: Orders) {
+  require @peers[id].orders.has(orders)
 
-  _ = @peers[id].machine.receive(reading(@clocks[id]), from, message)
+  held = newest_version(@peers[id].machine, @line)
+  effects = @peers[id].machine.receive(reading(@clocks[id]), :coordinator, :orders(orders))
+  if @peers[id].machine.run is some(run)
+      and run.line == @line
+      and held is some(from)
+      and from.term != run.term {
+    @paths[run.term] = copy @paths[from.term][..from.state.steps + 1]
+  }
+
+  prove if (old @peers)[id].machine.would_obey(orders, reading(@clocks[id])) {
+    every seat in @roster().seats {
+      if seat.machine != id and (old self).has_heard(id, seat.ticket) {
+        @grants_current_term(orders) and lists(orders, seat.ticket) and @has_heard(id, seat.ticket)
+      }
+    }
+  }
+
+  prove every seat in @roster().seats {
+    if (old self).is_safe(seat) { @is_safe(seat) }
+  }
+
+  prove every other in 0..@peers.size {
+    every seat in @roster().seats {
+      if seat.machine != other and (old self).has_heard(other, seat.ticket) {
+        @has_heard(other, seat.ticket)
+      }
+    }
+  }
+
+  @carry_out(id, effects)
+}
+
+// Any machine may be handed any update, and one about another line may even be made up.
+pub fn Cluster.deliver_update(edit self, id: MachineId, from: Node, update: Update) {
+  require update.line != @line or @updates.has(update)
+
+  effects = @peers[id].machine.receive(reading(@clocks[id]), from, :update(update))
+  @carry_out(id, effects)
+}
+
+pub fn Cluster.deliver_confirmation(edit self, id: MachineId, from: Node, held: Update) {
+  require held.line != @line or @confirmations.has(held)
+
+  effects = @peers[id].machine.receive(reading(@clocks[id]), from, :confirmation(held))
+
+  prove every seat in @roster().seats {
+    if (old self).is_safe(seat) { @is_safe(seat) }
+  }
+
+  prove every other in 0..@peers.size {
+    every seat in @roster().seats {
+      if seat.machine != other and (old self).has_heard(other, seat.ticket) {
+        @has_heard(other, seat.ticket)
+      }
+    }
+  }
+
+  @carry_out(id, effects)
+}
+
+fn Cluster.carry_out(edit self, id: MachineId, effects: [Effect]) {
+  proved require id < @peers.size
+    and every effect in effects { @peers[id].machine.may_do(effect, reading(@clocks[id])) }
+
+  for effect in effects {
+    invariant @peers.size == old @peers.size
+      and @clocks == old @clocks
+      and identical(@peers[id].machine, (old @peers)[id].machine)
+
+    match effect {
+      :send(_, message) => @send(id, message)
+      :acknowledge(line, state) => if line == @line { @acknowledge(id, state) }
+      :start(_, _) | :step(_, _, _) => {}
+    }
+  }
+}
+
+fn Cluster.send(edit self, id: MachineId, message: Message) {
+  proved require id < @peers.size
+    and @peers[id].machine.may_do(:send(:coordinator, message), reading(@clocks[id]))
+  claim @peers.size == old @peers.size
+    and @clocks == old @clocks
+    and identical(@peers[id].machine, (old @peers)[id].machine)
+
+  match message {
+    :heartbeat(heartbeat) => @peers[id].heartbeats.push(heartbeat)
+    :update(update) => if update.line == @line { @updates.push(update) }
+    :confirmation(held) => if held.line == @line { @confirmations.push(held) }
+    :orders(_) => {}
+  }
+}
+
+fn Cluster.acknowledge(edit self, id: MachineId, state: State) {
+  proved require id < @peers.size
+    and @peers[id].machine.may_do(:acknowledge(@line, state), reading(@clocks[id]))
+  claim @acknowledged.last()?.state == state
+
+  run = @peers[id].machine.run else panic("it has the authority")
+  prove run.term == @roster().term and @roster().owner == id and not @is_gone(id)
+  prove @is_on_path(Version { term: run.term, state })
+  prove every seat in @roster().seats {
+    if seat.machine != id and run.stream.waits_for(seat.ticket) {
+      any held in @confirmations {
+        held.ticket == seat.ticket and is_at_least(held.version, Version { term: run.term, state })
+      }
+    }
+  }
+
+  @acknowledged.push(Version { term: run.term, state })
+  prove every seat in @roster().seats {
+    if (old self).is_safe(seat) and (seat.machine == id or run.stream.waits_for(seat.ticket)) {
+      @is_safe(seat)
+    }
+  }
+}
+
+fn newest_version(machine: Machine, line: LineId) -> Version? {
+  claim result == machine.newest(line)
+
+  if machine.run is some(run) and run.line == line {
+    return Version { term: run.term, state: run.state }
+  }
+
+  machine.replicas.get(line)?.version
 }

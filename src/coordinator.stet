@@ -43,6 +43,8 @@ pub type Coordinator {
     if owned is some(line) { line < @rosters.size and @rosters[line].owner == machine }
   }
 
+  claim @contacts.size == @factory.machines.size
+
   // A machine holds only lines that it's wired to.
   claim every line, roster in @rosters {
     every seat in roster.seats { @factory.is_wired(seat.machine, line) }
@@ -53,6 +55,12 @@ pub type Coordinator {
   }
 
 pub fn Coordinator.new(take factory: Factory) -> Coordinator {
+  claim result.contacts.size == old factory.machines.size
+    and every contact in result.contacts { contact == Contact {} }
+  claim result.rosters.size == old factory.lines.size and every id, line in old factory.lines {
+    identical(result.rosters[id], Roster.new(line.server))
+  }
+
   var owned_line: List<LineId?> = List.filled(factory.machines.size, none)
   for id, line in factory.lines { owned_line[line.server] = id }
 

@@ -47,7 +47,7 @@ pub fn Machine.holds(self, line: LineId) -> Bool { @replicas.get(line)?.version 
 pub fn Machine.tick(edit self, now: Duration, reading: u64) -> List<Effect> {
   // Without authority, it only asks for orders.
   claim if (old self).authority(now) is none { result is [:send(:coordinator, :heartbeat(_))] }
-  claim acknowledges_only_picked(result, @run)
+  claim every effect in result { @may_do(effect, now) }
 
   // With authority, it takes one step, and streams that.
   claim @boot == old @boot and @obeyed == old @obeyed and identical(@replicas, old @replicas)
@@ -61,34 +61,7 @@ pub fn Machine.tick(edit self, now: Duration, reading: u64) -> List<Effect> {
   }
 
   claim every effect in result {
-    effect is not :send(_, :confirmation(_))
-      and if effect is :send(_, :update(update)) { @newest(update.line) == update.version }
-  }
-
-  // A lease is counted from a heartbeat's stamp, so that has to be true.
-  claim every effect in result {
-    if effect is :send(_, :heartbeat(heartbeat)) {
-      heartbeat.boot == @boot and heartbeat.sent_at == now
-    }
-  }
-
-  // It drives only the line that it has authority for, and on from the state that it had.
-  claim every effect in result {
-    if effect is :step(line, from, to) {
-      (old self).authority(now) == line
-        and (old self).newest(line)?.state == from
-        and @newest(line)?.state == to
-    }
-  }
-
-  // It reports a shadow as caught up only if that one has confirmed all that's acknowledged.
-  claim every effect in result {
-    if effect is :send(_, :heartbeat(heartbeat)) and heartbeat.progress is some(progress) {
-      @run is some(run)
-        and progress.line == run.line
-        and progress.term == run.term
-        and progress.caught_up == run.stream.caught_up()
-    }
+    if effect is :step(line, from, _) { (old self).newest(line)?.state == from }
   }
 
   if edit @run is some(run) and now < run.lease_end {
@@ -102,7 +75,7 @@ pub fn Machine.tick(edit self, now: Duration, reading: u64) -> List<Effect> {
 }
 
 pub fn Machine.receive(edit self, now: Duration, from: Node, message: Message) -> List<Effect> {
-  claim acknowledges_only_picked(result, @run)
+  claim every effect in result { @may_do(effect, now) }
   claim if message is :orders(orders) {
     (if (old self).would_obey(orders, now) {
       @has_obeyed(orders, old self)
@@ -272,7 +245,6 @@ fn Run.renew(edit self, grant: Grant, lease_end: Duration, now: Duration) {
 
 // Takes one step, and streams the new state. Each update is whole, so none has to be sent again.
 fn Run.advance(edit self, reading: u64) -> List<Effect> {
-  claim acknowledges_only_picked(result, self)
   claim @continues(old self)
     and @stream.shadows == old @stream.shadows
     and @state.steps == old @state.steps + 1
@@ -281,7 +253,7 @@ fn Run.advance(edit self, reading: u64) -> List<Effect> {
       :step(line, from, to) => line == @line and from == old @state and to == @state
       :send(_, message) =>
         message is :update(update) and update.line == @line and update.version == @version()
-      :acknowledge(_, _) => true
+      :acknowledge(line, state) => line == @line and @stream.has_picked(state, @state)
       :start(_, _) => false
     }
   }
@@ -291,6 +263,11 @@ fn Run.advance(edit self, reading: u64) -> List<Effect> {
 
   var effects: List<Effect> = [:step(@line, from, @state)]
   for shadow in @stream.shadows {
+    invariant every effect in effects {
+      effect == :step(@line, from, @state)
+        or (effect is :send(_, :update(sent)) and sent.line == @line and sent.version == @version())
+    }
+
     update = Update { line: @line, ticket: shadow.seat.ticket, version: @version() }
     effects.push(:send(:machine(shadow.seat.machine), :update(update)))
   }
@@ -357,6 +334,9 @@ pub spec fn Run.follows(self, orders: Orders, before: Machine) -> Bool {
     and if before.run is some(run) and run.line == @line and run.term == @term {
       @state == run.state
         and @stream.acknowledged == run.stream.acknowledged
+        and (every seat in grant.shadows {
+          if run.stream.has_heard(seat.ticket) { @stream.has_heard(seat.ticket) }
+        })
         and every shadow in @stream.shadows {
           shadow.confirmed == run.stream.confirmed_under(shadow.seat.ticket)
         }
@@ -426,11 +406,26 @@ pub spec fn Machine.has_noted(self, held: Update, before: Machine) -> Bool {
     }
 }
 
-// Each acknowledgment among the effects is of the state that the stream has just picked.
-pub spec fn acknowledges_only_picked(effects: [Effect], run: Run?) -> Bool {
-  every effect in effects {
-    if effect is :acknowledge(line, state) {
-      run is some(own) and own.line == line and own.stream.has_picked(state, own.state)
-    }
+// What a machine may do, given what it holds just afterward.
+pub spec fn Machine.may_do(self, effect: Effect, now: Duration) -> Bool {
+  match effect {
+    :start(line, state) | :step(line, _, state) =>
+      @run is some(run) and run.line == line and now < run.lease_end and run.state == state
+    :acknowledge(line, state) => @run is some(run)
+      and run.line == line
+      and now < run.lease_end
+      and run.stream.has_picked(state, run.state)
+    :send(_, :heartbeat(heartbeat)) => heartbeat.boot == @boot
+      and heartbeat.sent_at == now
+      and if heartbeat.progress is some(progress) {
+        @run is some(run)
+          and progress.line == run.line
+          and progress.term == run.term
+          and every ticket in progress.caught_up { run.stream.has_caught_up(ticket) }
+      }
+    :send(_, :update(update)) => @newest(update.line) == update.version
+    :send(_, :confirmation(held)) =>
+      @newest(held.line) == held.version and @ticket_for(held.line) == held.ticket
+    :send(_, :orders(_)) => false
   }
 }

@@ -34,6 +34,12 @@ pub spec fn Stream.has_heard(self, ticket: Ticket) -> Bool {
   }
 }
 
+pub spec fn Stream.has_caught_up(self, ticket: Ticket) -> Bool {
+  any shadow in @shadows {
+    shadow.seat.ticket == ticket and shadow.confirmed is some(held) and held.steps >= @acknowledged
+  }
+}
+
 pub spec fn Stream.waits_for(self, ticket: Ticket) -> Bool {
   any shadow in @shadows {
     shadow.seat.ticket == ticket and (shadow.seat.is_ready or shadow.confirmed is not none)
@@ -64,6 +70,10 @@ pub fn Stream.set_seats(edit self, seats: [Seat], now: Duration) {
   // What was confirmed goes with the ticket, so a new one begins with nothing.
   claim every shadow in @shadows {
     shadow.confirmed == (old self).confirmed_under(shadow.seat.ticket)
+  }
+
+  claim every seat in seats {
+    if (old self).has_heard(seat.ticket) { @has_heard(seat.ticket) }
   }
 
   @shadows = seats.map(
@@ -124,14 +134,7 @@ pub fn Stream.acknowledge(edit self, latest: State) -> State? {
 
 // The shadows that have all that's acknowledged.
 pub fn Stream.caught_up(self) -> List<Ticket> {
-  claim every ticket in result {
-    any shadow in @shadows {
-      shadow.seat.ticket == ticket
-        and shadow.confirmed is some(held)
-        and held.steps >= @acknowledged
-    }
-  }
-
+  claim every ticket in result { @has_caught_up(ticket) }
   claim every shadow in @shadows {
     if shadow.has_reached(@acknowledged) { result.has(shadow.seat.ticket) }
   }
