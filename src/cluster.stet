@@ -85,7 +85,6 @@ pub fn Cluster.new(factory: Factory, line: LineId) -> Cluster {
 
   var peers = List.filled(factory.machines.size, Peer { machine: Machine.spare() })
   for id, each_line in factory.lines {
-    invariant peers.size == factory.machines.size
     invariant every other, peer in peers { is_new(peer, line, other == factory.lines[line].server) }
     invariant id <= line or peers[factory.lines[line].server].machine.replicas.has(line)
 

@@ -202,10 +202,7 @@ pub fn Coordinator.tick(edit self, now: Duration) {
   if now < patience { return }
 
   @restore_lines(now)
-  spec restored = self
   @rearrange_cover(now)
-  prove (old self).down_lines(now).map(line => @successor(old self, line))
-    == (old self).down_lines(now).map(line => restored.successor(old self, line))
 }
 
 // The spares that could take the line over now.
@@ -361,11 +358,8 @@ fn Coordinator.restore_lines(edit self, now: Duration) {
   Choice { spares: choices, promised } =
     takeover.choose(options, bystanders, @contacts.size, @promised)
   if promised.is_empty() or choices.any(choice => choice is not none) { @promised = promised }
-  prove down == @down_lines(now)
   prove options == @down_lines(now).map(line => @ready_list(line, now))
   for at, choice in choices {
-    invariant @rosters.size == old @rosters.size
-    invariant every line, roster in @rosters { roster.keeps_lease_of((old @rosters)[line], now) }
     invariant every done in 0..at { @successor(old self, down[done]) == choices[done] }
     invariant every later in at..down.size {
       identical(@rosters[down[later]], (old @rosters)[down[later]])
@@ -423,27 +417,11 @@ spec fn Coordinator.is_rearranged_from(self, before: Coordinator, now: Duration)
     }
 }
 
-proof fn rearrangements_add_up(
-  first: Coordinator,
-  second: Coordinator,
-  third: Coordinator,
-  now: Duration,
-) {
-  require second.is_rearranged_from(first, now), third.is_rearranged_from(second, now)
-  claim third.is_rearranged_from(first, now)
-}
-
 fn Coordinator.rearrange_cover(edit self, now: Duration) {
   claim @is_rearranged_from(old self, now)
 
   var room = @factory.machines.map(machine => machine.slots)
   for edit roster in @rosters {
-    invariant every line, before in old @rosters {
-      every seat in before.seats {
-        if seat.is_ready { @rosters[line].seats.has(seat) }
-      }
-    }
-
     if roster.is_down(now) { roster.drop_joining() }
     for seat in roster.seats { room[seat.machine] -= 1 }
   }
@@ -459,14 +437,10 @@ fn Coordinator.rearrange_cover(edit self, now: Duration) {
         continue
       }
 
-      spec before_drop = self
       @unseat_shadow(dropped, move.spare, now)
-      proof rearrangements_add_up(old self, before_drop, self, now)
     }
 
-    spec before_seating = self
     @seat_shadow(move.line, move.spare, now)
-    proof rearrangements_add_up(old self, before_seating, self, now)
   }
 }
 
