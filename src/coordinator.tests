@@ -14,7 +14,9 @@ fn Coordinator.hear(edit self, now: Duration, machines: [MachineId]) {
       caught_up: @rosters[line].seats.map(seat => seat.ticket),
     })
 
-    for sent_at in [now - 1ms, now] {
+    // A machine's clock doesn't go back when the coordinator's does.
+    its_time = max(now, (@contacts[machine].sent_at else 0s) + 2ms)
+    for sent_at in [its_time - 1ms, its_time] {
       _ = @answer(now, machine, Heartbeat { boot: 0, sent_at, progress })
     }
   }
@@ -104,7 +106,8 @@ test "one late heartbeat doesn't make a dead spare look ready" {
   expect coordinator.ready_spares(1, 2s).is_empty()
 }
 
-test "a line gives up an extra spare only once its owner and its other spare are heard afresh" {
+// Press has both spares, and the move that gives north to weld has just been proposed.
+fn lopsided() -> Coordinator {
   var factory = Factory.new()
   factory.add_line("press", "p1")
   factory.add_line("weld", "w1")
@@ -117,13 +120,28 @@ test "a line gives up an extra spare only once its owner and its other spare are
   coordinator.tick(900ms)
   coordinator.hear(1s, [press, weld, north, south])
   coordinator.tick(1s)
+  coordinator
+}
 
+test "a line gives up an extra spare only once its owner and its other spare are heard afresh" {
+  var coordinator = lopsided()
   silent = each(press, south)
   coordinator.hear(1100ms, [press, weld, north, south].filter(machine => machine != silent))
   coordinator.tick(1100ms)
   expect coordinator.tickets_of(north).keys() == [0]
   coordinator.hear(1200ms, [silent])
   coordinator.tick(1200ms)
+  expect coordinator.tickets_of(north).keys() == [1]
+}
+
+test "a move that was proposed before the coordinator rebooted doesn't wait on the old clock" {
+  var coordinator = lopsided()
+  coordinator.reboot()
+  for now in [500ms, 550ms] {
+    coordinator.hear(now, [press, weld, north, south])
+    coordinator.tick(now)
+  }
+
   expect coordinator.tickets_of(north).keys() == [1]
 }
 

@@ -15,6 +15,12 @@ test "a line moves aside, and keeps its old spare until the new one is ready" {
   expect plan([Line { options: [0, 1, 2], ready: [0], joining: [1] }, needy], [0, 0, 0]).is_empty()
 }
 
+test "a line that's already moving aside doesn't take a third line's extra spare as well" {
+  moving = Line { options: [0, 1, 2], ready: [0], joining: [1] }
+  lines = [moving, Line { options: [0] }, Line { options: [2, 3], ready: [2, 3] }]
+  expect plan(copy lines, [0, 0, 0, 0]).is_empty()
+}
+
 test "one line isn't uncovered to cover another" {
   expect plan([Line { options: [0] }, Line { options: [0], ready: [0] }], [0]).is_empty()
 }

@@ -101,6 +101,17 @@ test "a server acknowledges a step once its shadow confirms it in the same term"
   expect server.receive(60ms, :machine(3), :confirmation(update)) == [:acknowledge(0, state)]
 }
 
+test "a pause isn't held against a shadow, but half a second of running without it is" {
+  var spare = shadowing_spare()
+  grant = Grant { line: 0, term: 2, shadows: [Seat { machine: 3, ticket: 8, is_ready: true }] }
+  _ = spare.obey(orders_at(1s, grant), 1s)
+  _ = spare.obey(orders_at(2s, grant), 2s)
+  expect spare.run?.progress(2499ms).stalled.size == 0
+
+  _ = spare.obey(orders_at(2400ms, grant), 2400ms)
+  expect spare.run?.progress(2500ms).stalled.size == 1
+}
+
 // What the machine would go on from, for the tests of whole runs.
 pub fn state_of(machine: Machine, line: LineId) -> State? {
   if machine.run is some(run) and run.line == line { return run.state }

@@ -25,7 +25,7 @@ test "the example's report shows each takeover, and what's unprotected after it"
 test "a line that stops and resumes on the same server isn't a takeover" with scenarios {
   with_tool(() => {
     stdout = run_command("", input: "line a server a1\nat 1s isolate a1\nat 4s reconnect a1").stdout
-    expect stdout.contains("s  a stops\n") and stdout.contains("s  a resumes on a1\n")
+    expect stdout.contains("s  a stops\n") and stdout.count("s  a resumes on a1\n") == 1
     expect stdout.contains("0 takeovers in 9.00s; unprotected: a\n")
   })
 }

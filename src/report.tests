@@ -22,3 +22,24 @@ test "a takeover's list of unprotected lines counts a spare that has only just c
   takeover = report.cut_text("TAKEOVER").1 else panic("expected a takeover")
   expect takeover.lines()[2].trim() == "unprotected: press, weld"
 }
+
+test "actions that share a time happen, and are reported, in the order that they're written" {
+  plan = scenario.parse("""
+    line press server p1
+    cut p1 coordinator
+    mend p1 coordinator
+    loss 1%
+    duplicate 3%
+    delay 2ms 5ms
+    straggle 4% 1s
+    run 1s
+    """)
+  expect simulate(plan, 1).text.lines()[..6].map(line => line.trim_prefix("   0.00s  ")) == [
+    "the link between p1 and the coordinator is cut",
+    "the link between p1 and the coordinator is mended",
+    "the network loses 1% of messages",
+    "the network repeats 3% of messages",
+    "messages take from 2ms to 5ms",
+    "the network holds 4% of messages for up to 1s more",
+  ]
+}

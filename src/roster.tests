@@ -39,6 +39,22 @@ test "a shadow that keeps stalling rests for longer each time, up to a limit" {
   }
 }
 
+test "a shadow that catches up starts again from the shortest rest" {
+  var roster = seated()
+  roster.note(Progress { line: 0, term: 1, stalled: [1] }, 0s)
+  roster.seat(1)
+  roster.note(Progress { line: 0, term: 1, caught_up: [3] }, 1s)
+  roster.note(Progress { line: 0, term: 1, stalled: [3] }, 2s)
+  expect roster.is_resting(1, 2249ms) and not roster.is_resting(1, 2250ms)
+}
+
+test "a rest that was timed by the old clock ends when the coordinator reboots" {
+  var roster = seated()
+  roster.note(Progress { line: 0, term: 1, stalled: [1] }, 1h)
+  roster.reset_clock()
+  expect not roster.is_resting(1, 0s)
+}
+
 test "losing the owner doesn't shorten its lease" {
   var roster = seated()
   _ = roster.renew(0, 5s)
