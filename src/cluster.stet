@@ -33,12 +33,15 @@ pub type Cluster {
   updates: List<Update> = [],
   confirmations: List<Update> = [],
 
-  // For each term that has started, every state from the line's first to its owner's last.
+  // For each term that has started, every state from the line's first to its owner's last. A step
+  // extends the path, and a takeover begins with the path to the state that its machine held.
   paths: Map<Term, List<State>> = Map.of_pairs([(0, [State {}])]),
-  acknowledged: List<Version> = [],
+  acknowledged: List<Version> = [],  // from every `acknowledge` effect so far
 }
   claim @line < @coordinator.rosters.size
   claim @coordinator.contacts.size == @peers.size and @clocks.size == @peers.size
+
+  // These are the reasons why the two rules below hold. They're defined in proofs/.
   claim every id, peer in @peers { is_in_order(peer, @coordinator.contacts[id], @clocks[id]) }
   claim every id, peer in @peers {
     are_leases_held(id, peer, @clocks[id], @line, @coordinator.rosters[@line], @coordinator_clock)
@@ -132,18 +135,7 @@ pub fn Cluster.tick_machine(edit self, id: MachineId, sensors: u64) {
   effects = @peers[id].machine.tick(reading(@clocks[id]), sensors)
   if was_running and @peers[id].machine.run is some(run) { @paths[run.term].push(run.state) }
 
-  prove every seat in @roster().seats {
-    if (old self).is_safe(seat) { @is_safe(seat) }
-  }
-
-  prove every other in 0..@peers.size {
-    every seat in @roster().seats {
-      if seat.machine != other and (old self).has_heard(other, seat.ticket) {
-        @has_heard(other, seat.ticket)
-      }
-    }
-  }
-
+  prove @seats_stay_safe(old self) and @seats_stay_heard(old self)
   @carry_out(id, effects)
 }
 
@@ -167,18 +159,19 @@ pub fn Cluster.deliver_orders(edit self, id: MachineId, orders: Orders) {
     }
   }
 
-  prove every seat in @roster().seats {
-    if (old self).is_safe(seat) { @is_safe(seat) }
-  }
-
-  prove every other in 0..@peers.size {
+  prove @seats_stay_safe(old self) and @seats_stay_heard(old self)
+  prove if (old @peers)[id].machine.would_obey(orders, reading(@clocks[id]))
+      and @run_of(id) is some(run) {
     every seat in @roster().seats {
-      if seat.machine != other and (old self).has_heard(other, seat.ticket) {
-        @has_heard(other, seat.ticket)
+      if seat.is_ready and seat.machine != id and not (old self).has_heard(id, seat.ticket) {
+        orders.grant is some(grant)
+          and grant.shadows.has(seat)
+          and run.stream.waits_for(seat.ticket)
       }
     }
   }
 
+  prove every other in 0..@peers.size { @waits_for_ready_seats(other) }
   @carry_out(id, effects)
 }
 
@@ -195,21 +188,11 @@ pub fn Cluster.deliver_confirmation(edit self, id: MachineId, from: Node, held: 
 
   effects = @peers[id].machine.receive(reading(@clocks[id]), from, :confirmation(held))
 
-  prove every seat in @roster().seats {
-    if (old self).is_safe(seat) { @is_safe(seat) }
-  }
-
-  prove every other in 0..@peers.size {
-    every seat in @roster().seats {
-      if seat.machine != other and (old self).has_heard(other, seat.ticket) {
-        @has_heard(other, seat.ticket)
-      }
-    }
-  }
-
+  prove @seats_stay_safe(old self) and @seats_stay_heard(old self)
   @carry_out(id, effects)
 }
 
+// Whatever a machine does to the line, it has the authority for it.
 fn Cluster.carry_out(edit self, id: MachineId, effects: [Effect]) {
   proved require id < @peers.size
     and every effect in effects { @peers[id].machine.may_do(effect, reading(@clocks[id])) }

@@ -30,8 +30,7 @@ pub type Coordinator {
   pub readonly rosters: List<Roster>,
   proposed_at: Map<cover.Move, Duration> = Map(),  // moves that wait for `is_safe_to_drop`
 
-  // The only spares that the last takeover planned to keep, until the silent lines have followed
-  // it.
+  // The only spares that the last takeover planned to keep, until the silent lines follow it.
   promised: Set<MachineId> = Set(),
 }
   // A machine owns at most one line, which is the one that it's told to run.

@@ -20,48 +20,6 @@ pub type Stream { pub readonly shadows: List<Shadow> = [], pub readonly acknowle
 
 pub fn Stream.new() -> Stream { Stream {} }
 
-pub spec fn Stream.confirmed_under(self, ticket: Ticket) -> State? {
-  @shadows.first_where(shadow => shadow.seat.ticket == ticket)?.confirmed
-}
-
-pub spec fn Stream.has_ticket(self, ticket: Ticket) -> Bool {
-  any shadow in @shadows { shadow.seat.ticket == ticket }
-}
-
-pub spec fn Stream.has_heard(self, ticket: Ticket) -> Bool {
-  any shadow in @shadows {
-    shadow.seat.ticket == ticket and shadow.confirmed is not none
-  }
-}
-
-pub spec fn Stream.has_caught_up(self, ticket: Ticket) -> Bool {
-  any shadow in @shadows {
-    shadow.seat.ticket == ticket and shadow.confirmed is some(held) and held.steps >= @acknowledged
-  }
-}
-
-pub spec fn Stream.waits_for(self, ticket: Ticket) -> Bool {
-  any shadow in @shadows {
-    shadow.seat.ticket == ticket and (shadow.seat.is_ready or shadow.confirmed is not none)
-  }
-}
-
-pub spec fn Stream.has_seats(self, seats: [Seat]) -> Bool {
-  @shadows.size == seats.size and every at, seat in seats { @shadows[at].seat == seat }
-}
-
-// The state is the owner's own or a shadow's, it's the newest that's acknowledged, and every shadow
-// that's ready or has answered has confirmed that much.
-pub spec fn Stream.has_picked(self, state: State, latest: State) -> Bool {
-  state.steps == @acknowledged
-    and (state == latest or any shadow in @shadows { shadow.confirmed == state })
-    and every shadow in @shadows {
-      if shadow.seat.is_ready or shadow.confirmed is not none {
-        shadow.confirmed is some(held) and held.steps >= state.steps
-      }
-    }
-}
-
 // Only the coordinator can release the owner from waiting for a shadow, by leaving out its seat.
 pub fn Stream.set_seats(edit self, seats: [Seat], now: Duration) {
   claim @acknowledged == old @acknowledged
@@ -92,6 +50,10 @@ pub fn Stream.confirm(edit self, ticket: Ticket, state: State, now: Duration) {
       or (before.seat.ticket == ticket
         and not before.has_reached(state.steps)
         and @shadows[at] == Shadow { seat: before.seat, confirmed: state, advanced_at: now })
+  }
+
+  claim if (old self).has_ticket(ticket) {
+    @confirmed_under(ticket) is some(held) and held.steps >= state.steps
   }
 
   edit shadow = @shadows.first_where(shadow => shadow.seat.ticket == ticket) else return
@@ -150,4 +112,48 @@ pub fn Stream.stalled(self, now: Duration) -> List<Ticket> {
 // Nothing is sent while a line is paused, so the shadows can't be blamed for that time.
 pub fn Stream.resume(edit self, now: Duration) {
   for edit shadow in @shadows { shadow.advanced_at = now }
+}
+
+// The rest of this file defines the terms that the claims use.
+
+pub spec fn Stream.confirmed_under(self, ticket: Ticket) -> State? {
+  @shadows.first_where(shadow => shadow.seat.ticket == ticket)?.confirmed
+}
+
+pub spec fn Stream.has_ticket(self, ticket: Ticket) -> Bool {
+  any shadow in @shadows { shadow.seat.ticket == ticket }
+}
+
+pub spec fn Stream.has_heard(self, ticket: Ticket) -> Bool {
+  any shadow in @shadows {
+    shadow.seat.ticket == ticket and shadow.confirmed is not none
+  }
+}
+
+pub spec fn Stream.has_caught_up(self, ticket: Ticket) -> Bool {
+  any shadow in @shadows {
+    shadow.seat.ticket == ticket and shadow.confirmed is some(held) and held.steps >= @acknowledged
+  }
+}
+
+pub spec fn Stream.waits_for(self, ticket: Ticket) -> Bool {
+  any shadow in @shadows {
+    shadow.seat.ticket == ticket and (shadow.seat.is_ready or shadow.confirmed is not none)
+  }
+}
+
+pub spec fn Stream.has_seats(self, seats: [Seat]) -> Bool {
+  @shadows.size == seats.size and every at, seat in seats { @shadows[at].seat == seat }
+}
+
+// The state is the owner's own or a shadow's, it's the newest that's acknowledged, and every shadow
+// that's ready or has answered has confirmed that much.
+pub spec fn Stream.has_picked(self, state: State, latest: State) -> Bool {
+  state.steps == @acknowledged
+    and (state == latest or any shadow in @shadows { shadow.confirmed == state })
+    and every shadow in @shadows {
+      if shadow.seat.is_ready or shadow.confirmed is not none {
+        shadow.confirmed is some(held) and held.steps >= state.steps
+      }
+    }
 }

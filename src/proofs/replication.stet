@@ -1,4 +1,4 @@
-// Why a ready seat holds all that's acknowledged. Each of these is a claim on Cluster.
+// Why a ready seat holds all that's acknowledged. These are the terms of the claims on Cluster.
 part of cluster
 
 spec fn Cluster.roster(self) -> Roster { @coordinator.rosters[@line] }
@@ -201,6 +201,20 @@ spec fn Cluster.is_safe(self, seat: Seat) -> Bool {
 
 spec fn Cluster.has_heard(self, id: Int, ticket: Ticket) -> Bool {
   @run_of(id) is some(run) and run.term == @roster().term and run.stream.has_heard(ticket)
+}
+
+spec fn Cluster.seats_stay_safe(self, before: Cluster) -> Bool {
+  every seat in @roster().seats {
+    if before.is_safe(seat) { @is_safe(seat) }
+  }
+}
+
+spec fn Cluster.seats_stay_heard(self, before: Cluster) -> Bool {
+  every id in 0..@peers.size {
+    every seat in @roster().seats {
+      if seat.machine != id and before.has_heard(id, seat.ticket) { @has_heard(id, seat.ticket) }
+    }
+  }
 }
 
 // However late an owner's word arrives, the shadows that it names are still caught up.
