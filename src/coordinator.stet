@@ -53,6 +53,10 @@ pub type Coordinator {
     every machine in machines { @factory.is_wired(machine, line) }
   }
 
+  claim every id, machine in @factory.machines {
+    every line in machine.wired { line < @wired_to.size and @wired_to[line].has(id) }
+  }
+
 pub fn Coordinator.new(take factory: Factory) -> Coordinator {
   claim result.contacts.size == old factory.machines.size
     and every contact in result.contacts { contact == Contact {} }
@@ -85,7 +89,7 @@ pub fn Coordinator.reboot(edit self) {
   }
 
   claim @contacts.size == old @contacts.size and every machine, before in old @contacts {
-    @contacts[machine].boot == before.boot and @contacts[machine].sent_at == before.sent_at
+    @contacts[machine] == Contact { boot: before.boot, sent_at: before.sent_at }
   }
 
   for edit contact in @contacts {
@@ -119,6 +123,8 @@ pub fn Coordinator.answer(
       and orders.asked_at == heartbeat.sent_at
       and @contacts[from].boot == heartbeat.boot
       and @contacts[from].sent_at == heartbeat.sent_at
+      and @contacts[from].heard_at == now
+      and @contacts[from].alive_at == (old @contacts)[from].heard_at
   }
 
   claim @contacts.size == old @contacts.size and every machine, contact in @contacts {

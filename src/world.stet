@@ -94,7 +94,9 @@ pub fn World.runner(self, line: LineId) -> MachineId? {
 pub fn World.protectors(self, line: LineId) -> List<MachineId> {
   // No line is called protected by a spare that couldn't take it over for want of power or state.
   claim every spare in result {
-    @hosts[0].is_up and @hosts[spare + 1].is_up and @machines[spare].holds(line)
+    @hosts[0].is_up
+      and @hosts[spare + 1].is_up
+      and @machines[spare].replicas.get(line)?.version is not none
   }
 
   if not @is_up(:coordinator) { return [] }
