@@ -10,6 +10,10 @@
 - **Is a spare ever given back?** Not while it works. A repaired server shadows its own line, and
   only runs it again if the spare fails.
 - **May an unprotected line go on?** It does, and acknowledges state that only its server holds.
+- **What does rule 5 protect?** A spare that was a line's only one when the failure's first takeover
+  was chosen. A line with several can still lose them all to lines that fail together, even where
+  another choice would have left it one, since finding that choice is NP-hard. Should small factories
+  search for it?
 
 ## Rules that must always hold
 1. No acknowledged state is lost: a spare takes over only with all of it.

@@ -58,33 +58,50 @@ The network starts with the numbers that are shown.
 - **Takeovers** (src/coordinator.stet, src/takeover.stet, src/matching.stet). Lines are matched to
   ready spares: first those that are down, then those that have gone silent, and then the healthy ones
   with the fewest spares. Only the first kind take their spares, but the others steer the choice.
+  The only spares that a takeover plans to keep stay promised until the silent lines have followed it.
 - **Cover** (src/cover.stet). Shadows move between spares until as many lines as possible have one.
   A line gets its new spare before it gives up the old. Slots that are left hold extra shadows.
 
 ## What's proved
-- Given the ready spares of each line that's down, the assignment restores as many lines as any could.
-  It gives each line one of its own spares, and no spare two lines.
-- The coordinator never has one machine own two lines, and grants authority only to a line's owner. It
-  hands a line over only after the lease in its records has ended, and only to a spare that its
-  records show as ready.
-- A machine whose lease has ended takes no step and acknowledges nothing. The 0.2s margin is enough
-  for clocks that are 5% off.
-- An owner's stream picks a step to acknowledge only if each of its ready shadows has confirmed it.
-  A shadow confirms only what it holds, no update takes its copy backward, and a takeover starts from
-  the newest state that the machine holds.
+The rules are numbered as in NOTES.md.
 
-Each of those is about one node. **That together they lose no acknowledged state, and never let two
-machines run one line, is not proved.** It's checked in every run by an audit (src/audit.stet), which
-watches the lines from outside, and also checks that no machine runs two.
+**Of all the nodes together.** src/cluster.stet joins the real coordinator and machines in any factory,
+and lets them act in any order. Any message may be lost, repeated or late, and any node may reboot.
+- No acknowledged state is lost (1). Whichever machine runs a line, its state came by way of every
+  state that was ever acknowledged for that line.
+- Two machines never have the authority to run one line (2), and a machine starts, drives or
+  acknowledges a line only while it has that authority.
+
+Both assume that each clock's speed is within 5% of the truth, that no message is forged or altered,
+that orders reach only the machine that they're for, and that the coordinator's records and each
+machine's boot count survive a crash. They don't say that a line ever runs. The simulator
+(src/world.stet) calls the same code, but that it keeps to those assumptions isn't proved.
+
+**Of the coordinator.**
+- No machine owns two lines (3). A machine also has room to run only one.
+- Once it has been up for half a second, each tick hands over as many of the lines whose leases have
+  ended as any assignment could (4), each to one of its own ready spares. Those are exactly the ones
+  that have caught up, own no line and were heard twice in the last half second. This is about one
+  tick, and lines that fail together may lose their leases in several.
+- A spare is given only lines that it's wired to (6).
+- Rearranging the cover never takes away a line's only ready spare (7).
+
+**Of the report.** The spares that it's given as a line's protectors are up, and hold a copy of the
+line. Printing them is only tested.
+
+## What's checked as it runs
+- An audit (src/audit.stet) watches the lines from outside for a break of rule 1, 2 or 3. So it also
+  covers the simulator, and clocks that are worse than 5%.
+- If a spare had more lines than slots (6), the coordinator's next tick would panic.
 
 ## What's only tested
 - Whole runs on generated factories, with crashes, partitions and bad networks: the audit sees no rule
-  broken, wiring and slots are respected, and the lines recover.
-- Noticing which lines have failed together, and which spares are ready. The number that are restored
-  is compared with trying every assignment.
-- That another line's only spare is kept where it can be, and that the cover becomes the widest
-  possible without uncovering a line. Both are compared with trying every choice.
+  broken, slots are respected, each protector holds all that's acknowledged, and the lines recover.
+- Lines that fail together, by a crash, isolation or a cut, over all the ticks that it takes: as many
+  are restored (4), and as many other lines keep their only spares (5), as by trying every assignment.
+- That the cover becomes the widest possible (7), which is also compared with trying every choice.
+- The audit itself: it agrees with a plain model, and reports forged starts, steps and acknowledgments.
 - Reading scenarios, and writing the report.
 
-A factory of 1,000 lines runs about 20 times faster than real time, and one of 10,000 a little slower
-than real time.
+With a spare for each line, a factory of 1,000 lines runs about 5 times faster than real time, and one
+of 10,000 about 10 times slower.
