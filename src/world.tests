@@ -103,6 +103,32 @@ test "the lines pause while the coordinator is down, and no spare is spent" {
   expect world.cover(0) == ["north", "south"]
 }
 
+test "two lines that fail during a partition are both restored when it ends" {
+  nodes = each("coordinator", "north south")
+  var world =
+    world_of(shared_spares + "at 3s crash p1 w1\nat 3s isolate {nodes}\nat 6s reconnect {nodes}")
+  expect world.run_until(8s).size == 2 and world.runners() == ["south", "north"]
+}
+
+test "two lines are both restored after a partition that began as their leases ran out" {
+  var world = world_of(
+    shared_spares + """
+      at 3s crash p1 w1
+      at {3700 + 20 * each(0..10)}ms isolate coordinator
+      at 6s reconnect coordinator
+      """
+  )
+  expect world.run_until(8s).size == 2 and world.runners() == ["south", "north"]
+}
+
+test "the lines pause while the coordinator is cut off, and no spare is spent" {
+  var world = world_of(
+    shared_spares
+      + "at 3s isolate coordinator\nat {6000 + 10 * each(0..10)}ms reconnect coordinator"
+  )
+  expect world.run_until(8s).is_empty() and world.runners() == ["p1", "w1"]
+}
+
 test "a coordinator that reboots still waits out the lease of a server that it can't hear" {
   var world = world_of(shared_spares + "at 3s restart coordinator\nat 3s isolate p1")
   expect world.run_until(4100ms).is_empty() and world.run_until(5s).size == 1
