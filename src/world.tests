@@ -418,6 +418,58 @@ test "two servers that fail together don't cost both other lines their only spar
   fail_together(spares, [(0, failure), (1, failure)], 3s, each(1..=10))
 }
 
+// The ways that the coordinator can lose touch with every spare at once.
+type Outage = coordinator_down | coordinator_isolated | spares_isolated | total_loss
+
+// The actions that begin and end the outage.
+fn actions_of(outage: Outage) -> List<(Action, Action)> {
+  match outage {
+    :coordinator_down => [(:crash(:coordinator), :restart(:coordinator))]
+    :coordinator_isolated => [isolation_of(:coordinator)]
+    :spares_isolated => List.filled_by(4, spare => isolation_of(:machine(4 + spare)))
+    :total_loss => [(:network(:loss(100)), :network(:loss(5)))]
+  }
+}
+
+fn isolation_of(node: Node) -> (Action, Action) {
+  (:network(:isolate(node)), :network(:reconnect(node)))
+}
+
+// The lines fail at 3s, and the outage begins at any time until just after their leases end.
+fn fail_before_outage(spares: [SparePlan], failed: [LineId], outage: Outage, edit rng: Rng) {
+  begins_at = network.between(3s, 4500ms, edit rng)
+  ends_at = begins_at + network.between(0s, 3s, edit rng)
+
+  var plan = scenario_of(spares)
+  for server in failed {
+    plan.events.push(Event { at: 3s, action: :crash(:machine(server)) })
+  }
+
+  for (begin, end) in actions_of(outage) {
+    plan.events += [Event { at: begins_at, action: begin }, Event { at: ends_at, action: end }]
+  }
+
+  var world = World.new(plan, rng.below(1_000_000))
+  expect world.run_until(3s - 1us).is_empty()
+  options = failed.map(line => world.protectors(line))
+  takeovers = world.run_until(11s)
+  expect takeovers.all(takeover => failed.has(takeover.line))
+  expect takeovers.size == matching.most_served(options)
+}
+
+test "whenever an outage begins and ends, the most lines are restored and no other is taken over" (
+  spares: [SparePlan; 4],
+  is_crashed: [Bool; 4],
+  seed: Int,
+) {
+  set_time_limit(120s)
+  failed = List.filled_by(4, line => Size(line)).filter(line => is_crashed[line])
+  var rng = random.new(seed)
+  for outage in Outage.all {
+    for _ in 0..4 { fail_before_outage(spares, failed, outage, edit rng) }
+  }
+}
+
 table Weather | loss: Int | longest_delay: Duration | stragglers: Int {
   calm        | 0         | 5ms                     | 0
   lossy       | 40        | 30ms                    | 2
