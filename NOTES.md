@@ -31,8 +31,10 @@
   second, by the time that the first lease ends. A takeover isn't undone for a later failure.
 - A spare counts as ready only while the coordinator has had two of its heartbeats in the last half
   second. A line is *unprotected* if it has no such spare, so all are while the coordinator is down.
-- If too few spares are ready, a line that's already down wins over one whose lease is still running
-  out. Among those that are down, the one declared first wins.
+- A line that's down waits until one of its ready spares is *steady*: heard for the last half second
+  with no gap of 0.25s. So after a partition the other spares, and its own server, are heard in time.
+- If too few spares are ready, a line that's already down wins over one that's waiting, for its lease
+  to run out or for a steady spare. Among the rest, the one declared first wins.
 - A line that's down takes another line's only spare if it has no other choice.
 - Lines that fail together are restored one at a time, but as one choice. A line that had only one
   spare before the first of those takeovers keeps it ahead of lines that they have left with one.

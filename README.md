@@ -58,6 +58,7 @@ The network starts with the numbers that are shown.
 - **Takeovers** (src/coordinator.stet, src/takeover.stet, src/matching.stet). Lines are matched to
   ready spares: first those that are down, then those that have gone silent, and then the healthy ones
   with the fewest spares. Only the first kind take their spares, but the others steer the choice.
+  A line that's down first waits for a spare that's *steady*: heard for half a second without a break.
   The only spares that a takeover plans to keep stay promised until the silent lines have followed it.
 - **Cover** (src/cover.stet). Shadows move between spares until as many lines as possible have one.
   A line gets its new spare before it gives up the old. Slots that are left hold extra shadows.
@@ -79,10 +80,11 @@ machine's boot count survive a crash. They don't say that a line ever runs. The 
 
 **Of the coordinator.**
 - No machine owns two lines (3). A machine also has room to run only one.
-- Once it has been up for half a second, each tick hands over as many of the lines whose leases have
-  ended as any assignment could (4), each to one of its own ready spares. Those are exactly the ones
-  that have caught up, own no line and were heard twice in the last half second. This is about one
-  tick, and lines that fail together may lose their leases in several.
+- Once it has been up for half a second, each tick hands over as many of the lines that are due as any
+  assignment could (4), each to one of its own ready spares, and hands over no other line. A spare is
+  ready if it has caught up, owns no line and was heard twice in the last half second. A line is due if
+  its lease has ended and one of its ready spares is steady. This is about one tick, and lines that
+  fail together may fall due in several.
 - A spare is given only lines that it's wired to (6).
 - Rearranging the cover never takes away a line's only ready spare (7).
 
@@ -99,6 +101,8 @@ line. Printing them is only tested.
   broken, slots are respected, each protector holds all that's acknowledged, and the lines recover.
 - Lines that fail together, by a crash, isolation or a cut, over all the ticks that it takes: as many
   are restored (4), and as many other lines keep their only spares (5), as by trying every assignment.
+- An outage that hides every spare from the coordinator, whenever it begins and ends: as many lines
+  are restored (4), and none is taken from a healthy server.
 - That the cover becomes the widest possible (7), which is also compared with trying every choice.
 - The audit itself: it agrees with a plain model, and reports forged starts, steps and acknowledgments.
 - Reading scenarios, and writing the report.

@@ -9,6 +9,10 @@ import ./protocol {
 import ./roster { Roster }
 import ./takeover { Bystander, Choice }
 
+// A silence this long breaks a machine's contact. It's well short of `patience`, so that every
+// contact that a partition cuts is broken before the first of those machines is out of touch.
+const longest_gap = 250ms
+
 pub data Contact {
   boot: Size = 0,
   sent_at: Duration? = none,  // of its newest heartbeat, by its own clock
@@ -16,6 +20,15 @@ pub data Contact {
 
   // When the heartbeat before that arrived. One alone may be a straggler from a dead machine.
   alive_at: Duration? = none,
+  unbroken_since: Duration = 0s,  // when it was first heard after its last break
+}
+
+fn Contact.is_unbroken(self, now: Duration) -> Bool {
+  @heard_at is some(heard_at) and heard_at > now - longest_gap
+}
+
+fn Contact.is_steady(self, now: Duration) -> Bool {
+  @is_unbroken(now) and @unbroken_since <= now - patience
 }
 
 fn Contact.has_overtaken(self, heartbeat: Heartbeat) -> Bool {
@@ -127,6 +140,16 @@ pub fn Coordinator.answer(
       and @contacts[from].alive_at == (old @contacts)[from].heard_at
   }
 
+  // Only a silence of `longest_gap` breaks a contact.
+  claim if result is not none {
+    @contacts[from].unbroken_since
+      == if (old @contacts)[from].heard_at is some(last) and last > now - longest_gap {
+        (old @contacts)[from].unbroken_since
+      } else {
+        now
+      }
+  }
+
   claim @contacts.size == old @contacts.size and every machine, contact in @contacts {
     machine == from or contact == (old @contacts)[machine]
   }
@@ -181,6 +204,7 @@ pub fn Coordinator.answer(
     sent_at: heartbeat.sent_at,
     heard_at: now,
     alive_at: known.heard_at,
+    unbroken_since: if known.is_unbroken(now) { known.unbroken_since } else { now },
   }
 
   var grant: Grant? = none
@@ -199,6 +223,10 @@ pub fn Coordinator.answer(
 // Called once each `tick_period`.
 pub fn Coordinator.tick(edit self, now: Duration) {
   claim if now >= patience { @has_restored_most(old self, now) }
+  claim every line, roster in @rosters {
+    roster.term == (old @rosters)[line].term or (old self).has_waited(line, now)
+  }
+
   claim @contacts == old @contacts and @rosters.size == old @rosters.size
   claim every line, roster in @rosters { roster.keeps_lease_of((old @rosters)[line], now) }
   claim every line, roster in @rosters { roster.is_reseated_from((old @rosters)[line]) }
@@ -315,9 +343,30 @@ fn Coordinator.release_busy_shadows(edit self, line: LineId) {
   }
 }
 
-spec fn Coordinator.down_lines(self, now: Duration) -> [Int] {
-  range_list(0, @rosters.size)
-    .filter(line => @rosters.get(line) is some(roster) and now >= roster.lease_end)
+// When a partition begins or ends, the coordinator misses or hears the machines one at a time. A
+// takeover just then could take the spare that another line needs, or replace an owner that's about
+// to be heard. So a line that's down waits until one of its ready spares is heard steadily.
+fn Coordinator.is_due(self, line: LineId, now: Duration) -> Bool {
+  claim result == @has_waited(line, now)
+
+  @rosters[line].is_down(now)
+    and @ready_spares(line, now).any(spare => @contacts[spare].is_steady(now))
+}
+
+// Its lease has ended, and one of its ready spares has been heard with no break for a while.
+spec fn Coordinator.has_waited(self, line: Int, now: Duration) -> Bool {
+  @rosters.get(line) is some(roster)
+    and now >= roster.lease_end
+    and any spare in @ready_list(line, now) {
+      @contacts.get(spare) is some(contact)
+        and contact.unbroken_since <= now - patience
+        and contact.heard_at is some(heard_at)
+        and heard_at > now - longest_gap
+    }
+}
+
+spec fn Coordinator.due_lines(self, now: Duration) -> [Int] {
+  range_list(0, @rosters.size).filter(line => @has_waited(line, now))
 }
 
 // Who the line has been handed to since `before`, if anyone.
@@ -326,15 +375,19 @@ spec fn Coordinator.successor(self, before: Coordinator, line: Int) -> MachineId
   if roster.term != before.rosters.get(line)?.term { roster.owner } else { none }
 }
 
-// The lines that were down have gone to their own ready spares, and no assignment restores more.
+// The lines that were due have gone to their own ready spares, and no assignment restores more.
 spec fn Coordinator.has_restored_most(self, before: Coordinator, now: Duration) -> Bool {
-  options = before.down_lines(now).map(line => before.ready_list(line, now))
-  handed = before.down_lines(now).map(line => @successor(before, line))
+  options = before.due_lines(now).map(line => before.ready_list(line, now))
+  handed = before.due_lines(now).map(line => @successor(before, line))
   is_allowed(options, handed) and is_best(options, handed, handed.size)
 }
 
 fn Coordinator.restore_lines(edit self, now: Duration) {
   claim @has_restored_most(old self, now)
+  claim every line, roster in @rosters {
+    roster.term == (old @rosters)[line].term or (old self).has_waited(line, now)
+  }
+
   claim every line, before in old @rosters {
     @rosters[line].seats == before.seats and @rosters[line].next_ticket == before.next_ticket
   }
@@ -342,42 +395,37 @@ fn Coordinator.restore_lines(edit self, now: Duration) {
   claim @contacts == old @contacts and @rosters.size == old @rosters.size
   claim every line, roster in @rosters { roster.keeps_lease_of((old @rosters)[line], now) }
 
-  var down = List<LineId>(), bystanders = List<Bystander>()
+  var due = List<LineId>(), bystanders = List<Bystander>()
   for line in 0..@rosters.size {
-    invariant down == range_list(0, line)
-      .filter(id => @rosters.get(id) is some(roster) and now >= roster.lease_end)
-    invariant every at, earlier in down {
+    invariant due == range_list(0, line).filter(id => @has_waited(id, now))
+    invariant every at, earlier in due {
       earlier < line
         and @rosters[earlier].is_down(now)
-        and every other in down[..at] { other < earlier }
+        and every other in due[..at] { other < earlier }
     }
 
-    if @rosters[line].is_down(now) {
-      down.push(line)
-    } else {
-      bystanders.push(@bystander(line, now))
-    }
+    if @is_due(line, now) { due.push(line) } else { bystanders.push(@bystander(line, now)) }
   }
 
-  options = down.map(line => @ready_spares(line, now))
+  options = due.map(line => @ready_spares(line, now))
   Choice { spares: choices, promised } =
     takeover.choose(options, bystanders, @contacts.size, @promised)
   if promised.is_empty() or choices.any(choice => choice is not none) { @promised = promised }
-  prove options == @down_lines(now).map(line => @ready_list(line, now))
+  prove options == @due_lines(now).map(line => @ready_list(line, now))
   for at, choice in choices {
-    invariant every done in 0..at { @successor(old self, down[done]) == choices[done] }
-    invariant every later in at..down.size {
-      identical(@rosters[down[later]], (old @rosters)[down[later]])
+    invariant every done in 0..at { @successor(old self, due[done]) == choices[done] }
+    invariant every later in at..due.size {
+      identical(@rosters[due[later]], (old @rosters)[due[later]])
     }
 
     invariant every later in at..choices.size {
-      if choices[later] is some(spare) { @may_hand_over(down[later], spare, now) }
+      if choices[later] is some(spare) { @may_hand_over(due[later], spare, now) }
     }
 
-    if choice is some(spare) { @hand_over(down[at], spare, now) }
+    if choice is some(spare) { @hand_over(due[at], spare, now) }
   }
 
-  prove choices == (old self).down_lines(now).map(line => @successor(old self, line))
+  prove choices == (old self).due_lines(now).map(line => @successor(old self, line))
 }
 
 fn Coordinator.bystander(self, line: LineId, now: Duration) -> Bystander {

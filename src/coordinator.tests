@@ -22,6 +22,11 @@ fn Coordinator.hear(edit self, now: Duration, machines: [MachineId]) {
   }
 }
 
+// Hears the machines every 50ms, for the last half second up to `now`.
+fn Coordinator.hear_steadily(edit self, now: Duration, machines: [MachineId]) {
+  for count in reverse 0..=10 { @hear(now - 50ms * count, machines) }
+}
+
 fn Coordinator.owners(self) -> List<MachineId?> { @rosters.map(roster => roster.owner) }
 
 // North is ready for both lines, and south for press alone. Everyone was last heard at 1s.
@@ -43,7 +48,7 @@ fn covered() -> Coordinator {
 
 test "a line is handed over when its lease and the margin have passed, and no sooner" {
   var coordinator = covered()
-  coordinator.hear(2100ms, [weld, north, south])
+  coordinator.hear_steadily(2100ms, [weld, north, south])
   coordinator.tick(2199ms)
   expect coordinator.owners() == [press, weld]
   coordinator.tick(2200ms)
@@ -53,9 +58,36 @@ test "a line is handed over when its lease and the margin have passed, and no so
   expect orders is some(Orders { grant: none, .. })
 }
 
+test "a line that's down waits half a second for a spare that has only just been heard again" {
+  var coordinator = covered()
+  for now in [3s, 3200ms, 3400ms] { coordinator.hear(now, [south]) }
+  coordinator.tick(3499ms)
+  expect coordinator.owners() == [press, weld]
+  coordinator.tick(3500ms)
+  expect coordinator.owners() == [south, weld]
+}
+
+test "a line that's down waits while its spares are falling silent, though they're still ready" {
+  var coordinator = covered()
+  coordinator.hear_steadily(1950ms, [north, south])
+  coordinator.tick(2200ms)
+  expect coordinator.ready_spares(0, 2200ms) == [south, north]
+  expect coordinator.owners() == [press, weld]
+}
+
+test "one steady spare is enough, and a line that's waiting still steers the choice" {
+  // Line 0 has spares 2 and 3. Line 1 has only spare 2, which has just been heard again.
+  var coordinator = covered_by([[0, 1], [0, 1]], 2)
+  coordinator.rosters[1].unseat(3)
+  coordinator.hear_steadily(2200ms, [3])
+  coordinator.hear(2200ms, [2])
+  coordinator.tick(2200ms)
+  expect coordinator.owners() == [3, 1]
+}
+
 test "a spare that two failed lines share is given only one" {
   var coordinator = covered()
-  coordinator.hear(2100ms, [north])
+  coordinator.hear_steadily(2100ms, [north])
   coordinator.tick(2200ms)
   expect coordinator.owners() == [north, weld]
   coordinator.tick(2250ms)
@@ -64,8 +96,9 @@ test "a spare that two failed lines share is given only one" {
 
 test "a spare that has rebooted isn't ready, and its old heartbeats are ignored" {
   var coordinator = covered()
+  coordinator.hear_steadily(2050ms, [south])
   _ = coordinator.answer(2100ms, south, Heartbeat { boot: 1, sent_at: 0s })
-  expect coordinator.answer(2100ms, south, Heartbeat { boot: 0, sent_at: 2s }) is none
+  expect coordinator.answer(2100ms, south, Heartbeat { boot: 0, sent_at: 2075ms }) is none
   coordinator.tick(2200ms)
   expect coordinator.owners() == [press, weld]
 }
@@ -84,7 +117,7 @@ test "a repeated heartbeat doesn't renew a lease" {
 
 test "a spare that's used up is released by its other lines" {
   var coordinator = covered()
-  coordinator.hear(2100ms, [press, north, south])
+  coordinator.hear_steadily(2100ms, [press, north, south])
   coordinator.tick(2200ms)
   coordinator.hear(2250ms, [press])
   expect coordinator.owners() == [press, north] and coordinator.tickets_of(north).keys() == [1]
@@ -93,7 +126,7 @@ test "a spare that's used up is released by its other lines" {
 test "after its own reboot, the coordinator waits out any lease that it may have granted" {
   var coordinator = covered()
   coordinator.reboot()
-  coordinator.hear(1100ms, [north, south])
+  coordinator.hear_steadily(1100ms, [north, south])
   coordinator.tick(1199ms)
   expect coordinator.owners() == [press, weld]
   coordinator.tick(1200ms)

@@ -3,7 +3,7 @@
 import ./matching { Assignment, is_allowed, is_best, served }
 import ./protocol { MachineId }
 
-// A line whose owner may still have authority.
+// A line that isn't to be handed over yet, as when its owner may still have authority.
 pub data Bystander {
   ready: List<MachineId>,          // the spares that could take it over now
   wired_count: Size,               // how many free spares are wired to it
