@@ -242,3 +242,10 @@ test "a bystander is silent since its owner was last heard" {
   expect coordinator.bystander(0, 1499ms).silent_since is none
   expect coordinator.bystander(0, 1500ms).silent_since == 1s
 }
+
+test "a quiet tick doesn't take long in a factory of 10,000 lines" {
+  set_time_limit(30s)
+  var coordinator = covered_by(List.filled_by(9999, spare => [spare, spare + 1]), 10_000)
+  for count in 1..=200 { coordinator.tick(1s + 1ms * count) }
+  expect coordinator.ready_spares(5000, 1200ms).size == 2
+}
