@@ -243,9 +243,26 @@ test "a bystander is silent since its owner was last heard" {
   expect coordinator.bystander(0, 1500ms).silent_since == 1s
 }
 
-test "a quiet tick doesn't take long in a factory of 10,000 lines" {
-  set_time_limit(30s)
-  var coordinator = covered_by(List.filled_by(9999, spare => [spare, spare + 1]), 10_000)
-  for count in 1..=200 { coordinator.tick(1s + 1ms * count) }
-  expect coordinator.ready_spares(5000, 1200ms).size == 2
+// Spare N is wired to `width` lines, from line N * `stride` on.
+table Wiring | spare_count: Size | stride: Size | width: Size {
+  one_each   | 10_000            | 1            | 1
+  shared     | 1000              | 10           | 10
+  ring       | 5000              | 2            | 4
+  chain      | 9999              | 1            | 2
+}
+
+test "a quiet tick doesn't take long in a factory of 10,000 lines, however it's wired" {
+  set_time_limit(60s)
+  wiring = each(Wiring.all)
+  wires = List.filled_by(wiring.spare_count, spare => {
+    List.filled_by(wiring.width, at => Size((spare * wiring.stride + at) % 10_000))
+  })
+
+  // One more line has no spare, and so is down for good.
+  var coordinator = covered_by(wires, 10_001)
+  machines = List.filled_by(coordinator.contacts.size, id => Size(id))
+  coordinator.hear(2200ms, machines.filter(id => id != 10_000))
+  for count in 1..=200 { coordinator.tick(2200ms + 1ms * count) }
+  expect coordinator.rosters[10_000].is_down(2400ms)
+  expect not coordinator.ready_spares(5000, 2400ms).is_empty()
 }
