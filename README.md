@@ -107,5 +107,5 @@ line. Printing them is only tested.
 - The audit itself: it agrees with a plain model, and reports forged starts, steps and acknowledgments.
 - Reading scenarios, and writing the report.
 
-With a spare for each line, a factory of 1,000 lines runs about 5 times faster than real time, and one
-of 10,000 about 10 times slower.
+With a spare for each line, a factory of 1,000 lines runs about 10 times faster than real time, and one
+of 10,000 about 3 times slower. A takeover's matching can take time that grows as the square of that.

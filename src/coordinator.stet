@@ -407,6 +407,9 @@ fn Coordinator.restore_lines(edit self, now: Duration) {
     if @is_due(line, now) { due.push(line) } else { bystanders.push(@bystander(line, now)) }
   }
 
+  // Matching every line can take time that grows as the square of their number.
+  if due.is_empty() and @promised.is_empty() { return }
+
   options = due.map(line => @ready_spares(line, now))
   Choice { spares: choices, promised } =
     takeover.choose(options, bystanders, @contacts.size, @promised)
