@@ -1,6 +1,13 @@
 # Notes
 
 ## Open questions
+- **How long may a spare that can't be reached go untried?** At most 8s, so that a mended link is soon
+  used. The price is a break of rule 7: a line that's cut from a dozen or more of its spares can keep
+  trying those, never get to one that it can reach, and stay unprotected. Should the rest keep doubling
+  instead? A link that was cut for ten minutes might then go unused for ten more.
+- **Should a takeover wait for a spare that isn't heard?** It doesn't, once the line has a steady one.
+  So if one spare alone is cut off, or loses most of its messages, a line may take the spare that
+  another needed, and that one stays down. Waiting would hold up takeovers whenever a spare is dead.
 - **Who decides?** SPEC.md doesn't say. One coordinator grants authority and assigns the spares. It
   keeps its records on disk, and may crash or be cut off. Every line then stops within a second, and
   resumes when the coordinator is back. Should the coordinator be replicated?
@@ -8,12 +15,14 @@
   gone, the line stays down, since starting it afresh would lose acknowledged state. Should an
   operator be able to start it anyway?
 - **Is a spare ever given back?** Not while it works. A repaired server shadows its own line, and
-  only runs it again if the spare fails.
-- **May an unprotected line go on?** It does, and acknowledges state that only its server holds.
+  only runs it again if the spare fails. So if two lines fail and share one spare, the loser stays down
+  even after both servers are repaired, though the spare holds its state. Should the spare move over?
+- **May an unprotected line go on?** It does, and acknowledges state that only its server holds. A
+  server that's isolated for 0.7s drops all its spares, and a crash just afterward loses the line.
 - **What does rule 5 protect?** A spare that was a line's only one when the failure's first takeover
   was chosen. A line with several can still lose them all to lines that fail together, even where
-  another choice would have left it one, since finding that choice is NP-hard. Should small factories
-  search for it?
+  another choice would have left it one, since finding that choice is NP-hard. That happens in about
+  one of 400 failures in small random factories. Should they search for it?
 
 ## Rules that must always hold
 1. No acknowledged state is lost: a spare takes over only with all of it.
@@ -46,5 +55,7 @@
 - A shadow that stops answering holds up acknowledgments for half a second, and is then dropped. It's
   asked again after a rest that doubles from 0.25s to 8s.
 - If messages take over 0.25s each way, a spare may never get ready. From 0.5s, no line can run.
+- The report looks at the lines every 50ms. So it may show a stop or a resumption that much late, and
+  the time down that much short. It shows no stop for a line that never started.
 - Restarting a node that's up reboots it. A random fault from `--faults` is repaired within 3s, and
   that repair also undoes the scenario's own fault of the same kind on the same node or link.

@@ -89,7 +89,7 @@ machine's boot count survive a crash. They don't say that a line ever runs. The 
 - Rearranging the cover never takes away a line's only ready spare (7).
 
 **Of the report.** The spares that it's given as a line's protectors are up, and hold a copy of the
-line. Printing them is only tested.
+line. That none is left out, and printing them, are only tested.
 
 ## What's checked as it runs
 - An audit (src/audit.stet) watches the lines from outside for a break of rule 1, 2 or 3. So it also
@@ -97,15 +97,19 @@ line. Printing them is only tested.
 - If a spare had more lines than slots (6), the coordinator's next tick would panic.
 
 ## What's only tested
+Rules 4, 5 and 7 have limits, which the open questions in NOTES.md describe.
 - Whole runs on generated factories, with crashes, partitions and bad networks: the audit sees no rule
   broken, slots are respected, each protector holds all that's acknowledged, and the lines recover.
 - Lines that fail together, by a crash, isolation or a cut, over all the ticks that it takes: as many
   are restored (4), and as many other lines keep their only spares (5), as by trying every assignment.
+  That's on the network that a run starts with. A far worse one can hide a spare at the wrong moment.
 - An outage that hides every spare from the coordinator, whenever it begins and ends: as many lines
   are restored (4), and none is taken from a healthy server.
-- That the cover becomes the widest possible (7), which is also compared with trying every choice.
+- That the cover becomes the widest possible (7), which is also compared with trying every choice,
+  once the links between the machines are mended.
 - The audit itself: it agrees with a plain model, and reports forged starts, steps and acknowledgments.
 - Reading scenarios, and writing the report.
 
 With a spare for each line, a factory of 1,000 lines runs about 10 times faster than real time, and one
-of 10,000 about 3 times slower. A takeover's matching can take time that grows as the square of that.
+of 10,000 about 3 times slower. In the worst wiring, choosing a takeover takes time that grows as the
+square of the number of lines.
