@@ -5,24 +5,6 @@
   used. The price is a break of rule 7: a line that's cut from a dozen or more of its spares can keep
   trying those, never get to one that it can reach, and stay unprotected. Should the rest keep doubling
   instead? A link that was cut for ten minutes might then go unused for ten more.
-- **Should a takeover wait for a spare that isn't heard?** It doesn't, once the line has a steady one.
-  So if one spare alone is cut off, or loses most of its messages, a line may take the spare that
-  another needed, and that one stays down. Waiting would hold up takeovers whenever a spare is dead.
-- **Who decides?** SPEC.md doesn't say. One coordinator grants authority and assigns the spares. It
-  keeps its records on disk, and may crash or be cut off. Every line then stops within a second, and
-  resumes when the coordinator is back. Should the coordinator be replicated?
-- **What survives a crash?** Servers and spares keep a line's state only in memory. If every copy is
-  gone, the line stays down, since starting it afresh would lose acknowledged state. Should an
-  operator be able to start it anyway?
-- **Is a spare ever given back?** Not while it works. A repaired server shadows its own line, and
-  only runs it again if the spare fails. So if two lines fail and share one spare, the loser stays down
-  even after both servers are repaired, though the spare holds its state. Should the spare move over?
-- **May an unprotected line go on?** It does, and acknowledges state that only its server holds. A
-  server that's isolated for 0.7s drops all its spares, and a crash just afterward loses the line.
-- **What does rule 5 protect?** A spare that was a line's only one when the failure's first takeover
-  was chosen. A line with several can still lose them all to lines that fail together, even where
-  another choice would have left it one, since finding that choice is NP-hard. That happens in about
-  one of 400 failures in small random factories. Should they search for it?
 
 ## Rules that must always hold
 1. No acknowledged state is lost: a spare takes over only with all of it.
@@ -30,12 +12,20 @@
    has expired.
 3. A spare never runs two lines.
 4. When several lines fail together, as many are restored as the ready spares allow.
-5. A takeover doesn't spend another line's only spare if a different choice would cost nothing.
+5. A takeover doesn't spend another line's only spare if a different choice would cost nothing. That
+   protects only a spare that was the line's only one when the failure's first takeover was chosen.
 6. A spare shadows only lines that it's wired to, and no more than it has room for.
 7. The cover is rearranged to protect as many lines as it can, and no line loses its only ready
    spare along the way.
 
 ## Other rules
+- One coordinator grants authority and assigns the spares, and keeps its records on disk. While it's
+  away, every line stops within a second, and resumes when it's back.
+- A line's state is only in memory. A line whose every copy is gone stays down.
+- An unprotected line goes on running, and acknowledges state that only its server holds.
+- A working spare isn't given back by itself. A repaired server shadows its own line, and only runs it
+  again if the spare fails.
+- Once a line that's down has a steady spare, its takeover doesn't wait for one that isn't heard.
 - Lines have failed *together* if the coordinator has missed all their servers, which takes half a
   second, by the time that the first lease ends. A takeover isn't undone for a later failure.
 - A spare counts as ready only while the coordinator has had two of its heartbeats in the last half

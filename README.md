@@ -63,6 +63,18 @@ The network starts with the numbers that are shown.
 - **Cover** (src/cover.stet). Shadows move between spares until as many lines as possible have one.
   A line gets its new spare before it gives up the old. Slots that are left hold extra shadows.
 
+## Limits
+- A takeover doesn't wait for a spare that isn't heard. So if one spare alone is cut off, or loses most
+  of its messages, a line may take the spare that another needed, and that one stays down.
+- There's one coordinator, and no line runs for more than a second without it.
+- State is only in memory. An unprotected line goes on running, and is down for good if its server
+  then crashes.
+- A working spare isn't given back. If two lines fail and share one spare, the loser stays down even
+  after both servers are repaired, though the spare holds its state.
+- A takeover protects only a spare that was a line's only one. A line with several can lose them all to
+  lines that fail together, even where another choice would have left it one. That happens in about one
+  of 400 failures in small random factories.
+
 ## What's proved
 The rules are numbered as in NOTES.md.
 
@@ -97,7 +109,6 @@ line. That none is left out, and printing them, are only tested.
 - If a spare had more lines than slots (6), the coordinator's next tick would panic.
 
 ## What's only tested
-Rules 4, 5 and 7 have limits, which the open questions in NOTES.md describe.
 - Whole runs on generated factories, with crashes, partitions and bad networks: the audit sees no rule
   broken, slots are respected, each protector holds all that's acknowledged, and the lines recover.
 - Lines that fail together, by a crash, isolation or a cut, over all the ticks that it takes: as many
