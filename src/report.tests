@@ -43,3 +43,118 @@ test "actions that share a time happen, and are reported, in the order that they
     "the network holds 4% of messages for up to 1s more",
   ]
 }
+
+test "a dead spare is dropped after half a second, if its line's server is in touch" {
+  plan = scenario.parse("""
+    line press server p1
+    spare north slots 1 wired press
+    at 3s crash north
+    run 6s
+    """)
+  expect simulate(plan, 1).text == """
+       0.65s  cover changes
+                north is ready for press
+                unprotected: none
+       3.00s  north crashes
+       3.00s  cover changes
+                north is ready for no line
+                unprotected: press
+
+    line   runs on  acknowledged  ready spares
+    press  p1                120  (none)
+
+    0 takeovers in 6.00s; unprotected: press
+    The network lost 15 of 469 messages.
+    The audit saw no rule broken.
+
+    """
+}
+
+test "a takeover leaves a waiting line the spare that it's waiting for" {
+  plan = scenario.parse("""
+    line press server p1
+    line weld server w1
+    line paint server t1
+    spare north slots 2 wired press weld
+    spare south slots 2 wired press paint
+    at 3s crash p1 w1
+    at 3.7s isolate north
+    at 4s reconnect north
+    run 4.7s
+    """)
+  expect simulate(plan, 1).text == """
+       0.75s  cover changes
+                north is ready for press, weld
+                south is ready for press, paint
+                unprotected: none
+       3.00s  p1 crashes
+       3.00s  w1 crashes
+       3.00s  press stops
+       3.00s  weld stops
+       3.70s  north is isolated
+       4.00s  north is reconnected
+       4.22s  TAKEOVER: south takes press from p1, after 1.22s down
+                starts from step 59, with 59 acknowledged
+                unprotected: paint
+       4.25s  cover changes
+                south is used up
+                unprotected: paint
+       4.57s  TAKEOVER: north takes weld from w1, after 1.57s down
+                starts from step 61, with 60 acknowledged
+                unprotected: press, weld, paint
+       4.60s  cover changes
+                north is used up
+                unprotected: press, weld, paint
+
+    line   runs on  acknowledged  ready spares
+    press  south              59  (none)
+    weld   north              60  (none)
+    paint  t1                 87  (none)
+
+    2 takeovers in 4.70s; unprotected: press, weld, paint
+    The network lost 61 of 1,239 messages.
+    The audit saw no rule broken.
+
+    """
+}
+
+test "a takeover doesn't wait for a spare that isn't heard" {
+  plan = scenario.parse("""
+    line press server p1
+    line weld server w1
+    spare north slots 2 wired press weld
+    spare south slots 1 wired press
+    at 3s crash p1 w1
+    at 3s isolate south
+    run 4.5s
+    """)
+  expect simulate(plan, 4).text == """
+       0.75s  cover changes
+                north is ready for press, weld
+                south is ready for press
+                unprotected: none
+       3.00s  p1 crashes
+       3.00s  w1 crashes
+       3.00s  south is isolated
+       3.00s  press stops
+       3.00s  weld stops
+       3.45s  cover changes
+                south is ready for no line
+                unprotected: none
+       4.26s  TAKEOVER: north takes press from p1, after 1.26s down
+                starts from step 58, with 58 acknowledged
+                unprotected: press, weld (down)
+       4.30s  cover changes
+                north is used up
+                unprotected: press, weld (down)
+
+    line   runs on  acknowledged  ready spares
+    press  north              58  (none)
+    weld   (down)             57  (none)
+
+    1 takeover in 4.50s; unprotected: press, weld (down)
+    The network lost 77 of 833 messages.
+    The audit saw no rule broken.
+
+    """
+}
