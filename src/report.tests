@@ -158,3 +158,13 @@ test "a takeover doesn't wait for a spare that isn't heard" {
 
     """
 }
+
+test "a line that's cut from fourteen of its spares gets the fifteenth" {
+  var text = "line weld server w1\nline press server p1\n"
+  for spare in 1..=15 { text.add("spare x{spare} slots 1 wired weld press\n") }
+  for spare in 1..=14 { text.add("cut p1 x{spare}\n") }
+
+  report = simulate(scenario.parse(text + "run 19s"), each(1..=5)).text
+  expect report.lines().any(row => row.starts_with("press  p1 ") and row.ends_with("  x15"))
+  expect report.contains("0 takeovers in 19.00s; unprotected: none\n")
+}
