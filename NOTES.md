@@ -1,10 +1,11 @@
 # Notes
 
 ## Open questions
-- **How long may a spare that can't be reached go untried?** At most 8s, so that a mended link is soon
-  used. The price is a break of rule 7: a line that's cut from a dozen or more of its spares can keep
-  trying those, never get to one that it can reach, and stay unprotected. Should the rest keep doubling
-  instead? A link that was cut for ten minutes might then go unused for ten more.
+- **Does rule 8's deadline apply while other unprotected lines want the same slot?** It's taken not to,
+  since the slot is then neither free nor an extra. A bad link is found only by trying it, so each line
+  that can't reach the spare may first hold the slot for about 0.7s. Should servers probe their links?
+- **May a rest be cut short?** An 8s rest would break rule 8's 5s for a link that has just been mended.
+  So the longest rest is 8s, but a line with no ready spare asks again after at most 3s.
 
 ## Rules that must always hold
 1. No acknowledged state is lost: a spare takes over only with all of it.
@@ -17,6 +18,9 @@
 6. A spare shadows only lines that it's wired to, and no more than it has room for.
 7. The cover is rearranged to protect as many lines as it can, and no line loses its only ready
    spare along the way.
+8. A running line doesn't stay unprotected while a spare that it can reach has room, or holds only an
+   extra shadow in a slot. On the starting network it's protected within 5s, plus 1s for each wired
+   spare that it can't reach.
 
 ## Other rules
 - One coordinator grants authority and assigns the spares, and keeps its records on disk. While it's
@@ -43,7 +47,9 @@
   kept or taken on again as a shadow.
 - A takeover may keep or drop steps that were never acknowledged.
 - A shadow that stops answering holds up acknowledgments for half a second, and is then dropped. It's
-  asked again after a rest that doubles from 0.25s to 8s.
+  asked again after a rest that doubles from 0.25s to 8s, or to 3s while the line is unprotected.
+- A line asks the spares that haven't stalled for it before those that have, and goes on looking while
+  it asks one of those again. For a slot that several lines have stalled on, they take turns.
 - If messages take over 0.25s each way, a spare may never get ready. From 0.5s, no line can run.
 - The report looks at the lines every 50ms. So it may show a stop or a resumption that much late, and
   the time down that much short. It shows no stop for a line that never started.

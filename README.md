@@ -62,6 +62,7 @@ The network starts with the numbers that are shown.
   The only spares that a takeover plans to keep stay promised until the silent lines have followed it.
 - **Cover** (src/cover.stet). Shadows move between spares until as many lines as possible have one.
   A line gets its new spare before it gives up the old. Slots that are left hold extra shadows.
+  A spare that has stalled for a line is asked again, but never holds up the search for another.
 
 ## Limits
 - A takeover doesn't wait for a spare that isn't heard. So if one spare alone is cut off, or loses most
@@ -74,6 +75,8 @@ The network starts with the numbers that are shown.
 - A takeover protects only a spare that was a line's only one. A line with several can lose them all to
   lines that fail together, even where another choice would have left it one. That happens in about one
   of 400 failures in small random factories.
+- A bad link is found only by trying it, which holds a slot for about 0.7s. So a line can miss rule 8's
+  deadline if several other unprotected lines want the same spare and can't reach it.
 
 ## What's proved
 The rules are numbered as in NOTES.md.
@@ -117,7 +120,8 @@ line. That none is left out, and printing them, are only tested.
 - An outage that hides every spare from the coordinator, whenever it begins and ends: as many lines
   are restored (4), and none is taken from a healthy server.
 - That the cover becomes the widest possible (7), which is also compared with trying every choice,
-  once the links between the machines are mended.
+  both after faults are repaired and with many links cut for good.
+- That a line with up to 30 bad links gets the one spare that it can reach in time (8).
 - The audit itself: it agrees with a plain model, and reports forged starts, steps and acknowledgments.
 - Reading scenarios, and writing the report.
 

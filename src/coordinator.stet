@@ -534,11 +534,16 @@ fn Coordinator.cover_of(self, line: LineId, now: Duration) -> cover.Line {
   if not @is_healthy(line, now) { return cover.Line {} }
 
   roster = @rosters[line]
-  options =
-    @wired_to[line].filter(spare => @is_available(spare, now) and not roster.is_resting(spare, now))
+  ready = @ready_spares(line, now)
+  options = @wired_to[line].filter(spare => {
+    @is_available(spare, now)
+      and not roster.is_resting(spare, now, is_protected: not ready.is_empty())
+  })
+
   cover.Line {
-    ready: @ready_spares(line, now),
+    ready,
     joining: options.filter(spare => roster.seat_of(spare) is some(seat) and not seat.is_ready),
     options,
+    stalled_at: roster.stalled_at(),
   }
 }

@@ -95,3 +95,31 @@ test "from any cover, the rounds reach the widest one, and never uncover a line"
     == most_covered(lines.map(line => line.options), capacity)
   expect lines.all(line => line.candidates().all(spare => room[spare] == 0))
 }
+
+fn stalled(times: [(MachineId, Duration)]) -> Map<MachineId, Duration> { Map.of_pairs(copy times) }
+
+test "a line takes an extra shadow's slot, though it's asking a spare that has stalled" {
+  needy = Line { options: [0, 1], joining: [0], stalled_at: stalled([(0, 1s)]) }
+  expect plan([Line { options: [1, 2], ready: [1, 2] }, needy], [0, 0, 0])
+    == [Move { spare: 1, line: 1, instead_of: 0 }]
+}
+
+test "a slot goes to a line that hasn't stalled on it, or else to the one that did longest ago" {
+  lines = [3s, 1s, 2s].map(at => Line { options: [0], stalled_at: stalled([(0, at)]) })
+  expect plan(copy lines, [1]) == [Move { spare: 0, line: 1 }]
+  expect plan(lines + [Line { options: [0] }], [1]) == [Move { spare: 0, line: 3 }]
+}
+
+test "a line that has had its turn at one spare doesn't go first at the next" {
+  expect plan(
+    [Line { options: [1], stalled_at: stalled([(0, 1s)]) }, Line { options: [1] }],
+    [0, 1],
+  ) == [Move { spare: 1, line: 1 }]
+}
+
+test "a line moves aside for one that has stalled on its spare, even to a spare in doubt" {
+  needy = Line { options: [0], stalled_at: stalled([(0, 1s)]) }
+  holder = Line { options: [0, 1], ready: [0], stalled_at: stalled([(each(1, 2), 2s)]) }
+  expect plan([needy, holder, Line { options: [1, 2], ready: [1, 2] }], [0, 0, 0])
+    == [Move { spare: 1, line: 1, instead_of: 2 }]
+}

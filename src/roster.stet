@@ -6,7 +6,10 @@ import ./protocol { Grant, LineId, MachineId, Progress, Seat, Term, Ticket, leas
 const first_rest = 250ms
 const longest_rest = 8s
 
-data Rest { until: Duration, length: Duration }
+// A line with no ready spare has only 5s to take up a mended link, so it cuts a rest short.
+const longest_unprotected_rest = 3s
+
+data Rest { since: Duration, length: Duration }
 
 pub type Roster {
   pub readonly owner: MachineId?,  // none once the owner is known to have lost its memory
@@ -76,8 +79,22 @@ pub spec fn Roster.keeps_owners_seat(self, before: Roster) -> Bool {
   if @owner is some(owner) and before.has_ready(owner) { @has_ready(owner) }
 }
 
-pub fn Roster.is_resting(self, machine: MachineId, now: Duration) -> Bool {
-  @rests.get(machine) is some(rest) and now < rest.until
+pub fn Roster.is_resting(
+  self,
+  machine: MachineId,
+  now: Duration,
+  is_protected: Bool = true,
+) -> Bool {
+  rest = @rests.get(machine) else return false
+  length = if is_protected { rest.length } else { min(rest.length, longest_unprotected_rest) }
+  now < rest.since + length
+}
+
+// When each machine last stalled, unless it has caught up since.
+pub fn Roster.stalled_at(self) -> Map<MachineId, Duration> {
+  var times = Map<MachineId, Duration>()
+  for machine, rest in @rests { times[machine] = rest.since }
+  times
 }
 
 // The only way that a line gets a new owner. The old one keeps its seat, like the other shadows, in
@@ -119,9 +136,9 @@ pub fn Roster.note(edit self, progress: Progress, now: Duration) {
   if progress.term != @term { return }
   for edit seat in @seats {
     if progress.stalled.has(seat.ticket) {
-      last = @rests.get(seat.machine)
-      length = if last is some(rest) { min(rest.length * 2, longest_rest) } else { first_rest }
-      @rests[seat.machine] = Rest { until: now + length, length }
+      last = @rests.get(seat.machine)?.length else 0s
+      length = min(max(last * 2, first_rest), longest_rest)
+      @rests[seat.machine] = Rest { since: now, length }
     } else if progress.caught_up.has(seat.ticket) {
       seat.is_ready = true
       _ = @rests.swap_remove(seat.machine)
@@ -145,8 +162,9 @@ pub fn Roster.unseat(edit self, machine: MachineId) {
 // Nobody is streaming a line that's down, so its new shadows would only waste their slots.
 pub fn Roster.drop_joining(edit self) { @seats.retain(seat => seat.is_ready) }
 
-// The coordinator's clock has started again, and it may have renewed the lease just before.
+// The coordinator's clock has started again, and it may have renewed the lease just before. Every
+// rest is over, but it still knows which shadows have stalled.
 pub fn Roster.reset_clock(edit self) {
   @lease_end = lease_with_margin
-  @rests.clear()
+  for _, edit rest in @rests { rest = Rest { since: 0s, length: 0s } }
 }

@@ -36,6 +36,8 @@ test "a shadow that keeps stalling rests for longer each time, up to a limit" {
     roster.note(Progress { line: 0, term: 1, stalled: [roster.seats[1].ticket] }, 0s)
     expect roster.seat_of(1) is none
     expect roster.is_resting(1, length - 1ms) and not roster.is_resting(1, length)
+    expect roster.is_resting(1, min(length, 3s) - 1ms, is_protected: false)
+    expect not roster.is_resting(1, min(length, 3s), is_protected: false)
   }
 }
 
@@ -52,7 +54,7 @@ test "a rest that was timed by the old clock ends when the coordinator reboots" 
   var roster = seated()
   roster.note(Progress { line: 0, term: 1, stalled: [1] }, 1h)
   roster.reset_clock()
-  expect not roster.is_resting(1, 0s)
+  expect not roster.is_resting(1, 0s) and roster.stalled_at().keys() == [1]
 }
 
 test "losing the owner doesn't shorten its lease" {
