@@ -168,3 +168,62 @@ test "a line that's cut from fourteen of its spares gets the fifteenth" {
   expect report.lines().any(row => row.starts_with("press  p1 ") and row.ends_with("  x15"))
   expect report.contains("0 takeovers in 19.00s; unprotected: none\n")
 }
+
+test "a server that falters and then crashes is replaced by its spare" {
+  plan = scenario.parse("""
+    line press server p1
+    spare north slots 1 wired press
+    at 3s isolate p1
+    at 3.7s reconnect p1
+    at 4s crash p1
+    run 5.5s
+    """)
+  expect simulate(plan, 1).text == """
+       0.65s  cover changes
+                north is ready for press
+                unprotected: none
+       3.00s  p1 is isolated
+       3.70s  p1 is reconnected
+       4.00s  p1 crashes
+       4.00s  press stops
+       5.23s  TAKEOVER: north takes press from p1, after 1.23s down
+                starts from step 80, with 80 acknowledged
+                unprotected: press
+       5.25s  cover changes
+                north is used up
+                unprotected: press
+
+    line   runs on  acknowledged  ready spares
+    press  north              80  (none)
+
+    1 takeover in 5.50s; unprotected: press
+    The network lost 43 of 497 messages.
+    The audit saw no rule broken.
+
+    """
+}
+
+test "a server that comes back from isolation keeps its spare" {
+  plan = scenario.parse("""
+    line press server p1
+    spare north slots 1 wired press
+    at 3s isolate p1
+    at 3.7s reconnect p1
+    run 6s
+    """)
+  expect simulate(plan, 1).text == """
+       0.65s  cover changes
+                north is ready for press
+                unprotected: none
+       3.00s  p1 is isolated
+       3.70s  p1 is reconnected
+
+    line   runs on  acknowledged  ready spares
+    press  p1                120  north
+
+    0 takeovers in 6.00s; unprotected: none
+    The network lost 57 of 663 messages.
+    The audit saw no rule broken.
+
+    """
+}
