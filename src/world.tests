@@ -2,7 +2,7 @@ import ./chaos
 import ./cover
 import ./matching
 import ./network { DelayRange }
-import ./protocol { Grant, Orders, Update, Version }
+import ./protocol { Grant, Orders, Seat, Update, Version }
 import ./scenario { Event }
 import ./takeover { Bystander }
 
@@ -594,4 +594,72 @@ test "however many links are bad, the cover becomes the widest that the good one
   set_time_limit(120s)
   var rng = random.new(seed)
   for _ in 0..3 { cut_at_random(edit rng) }
+}
+
+// The seats of press's ready spares. One that's dropped and taken on again has a new ticket.
+fn World.ready_seats(self) -> List<Seat> {
+  @coordinator.rosters[0].seats.filter(seat => seat.is_ready and seat.machine != p1)
+}
+
+// From 3s on, p1 is isolated and reconnected `count` times. Returns the scenario and when it's
+// back.
+fn faltering(count: Int, away: Duration, back: Duration) -> (Text, Duration) {
+  var text: Text = shared_spares, at = 3s
+  for _ in 0..count {
+    text.add("at {at.ms()}ms isolate p1\nat {(at + away).ms()}ms reconnect p1\n")
+    at += away + back
+  }
+
+  // A server that's away for long keeps its line only if there's no spare to hand it to.
+  if away > 800ms or back < 100ms {
+    for spare in ["north", "south"] {
+      text.add("at 3s cut coordinator {spare}\nat {(at + 1s).ms()}ms mend coordinator {spare}\n")
+    }
+  }
+
+  (text, at - back)
+}
+
+fn expect_spares_kept(text: Str, returned_at: Duration) {
+  var world = world_of(text)
+  _ = world.run_until(3s)
+  seats = world.ready_seats()
+  expect seats.size == 2
+  expect world.run_until(returned_at + 3s).is_empty() and world.ready_seats() == seats
+  expect world.cover(0) == ["north", "south"]
+}
+
+test "a server keeps its spares through an isolation of any length, on a quick or a slow network" {
+  set_time_limit(120s)
+  (text, returned_at) = faltering(1, each(30ms * each(1..=50), 1s * each(2, 5, 20)), 0s)
+  expect_spares_kept(text + each("", "loss 0%\nstraggle 0% 0s\ndelay 180ms 200ms"), returned_at)
+}
+
+test "a server keeps its spares however often it falters" {
+  set_time_limit(120s)
+  (text, returned_at) =
+    faltering(10, each(110ms, 160ms, 210ms, 400ms, 1100ms), each(40ms, 70ms, 300ms))
+  expect_spares_kept(text, returned_at)
+}
+
+test "a spare that's really gone is dropped within a second of the server's return" {
+  set_time_limit(120s)
+  (text, returned_at) = faltering(1, 100ms * each(1..=15), 0s)
+  fault = each("crash north", "isolate north", "cut p1 north")
+  var world = world_of(text + "at {each(2700, 3000, returned_at.ms())}ms {fault}")
+  _ = world.run_until(2700ms)
+  others = world.ready_seats().filter(seat => seat.machine != north)
+  _ = world.run_until(returned_at)
+
+  // Nothing is acknowledged without it until then, and afterward the line goes on.
+  while world.ready_seats().any(seat => seat.machine == north) {
+    expect world.now < returned_at + 1s
+    expect machine.state_of(world.machines[north], 0) is some(state)
+      and audit.would_accept(world.audit, 0, state)
+    _ = world.run_until(world.now + 10ms)
+  }
+
+  before = world.audit.lines[0].acknowledged.steps
+  expect world.run_until(returned_at + 2s).is_empty() and world.ready_seats() == others
+  expect world.audit.lines[0].acknowledged.steps > before
 }
