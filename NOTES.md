@@ -4,11 +4,15 @@
 - **Does rule 8's deadline apply while other unprotected lines want the same slot?** It's taken not to,
   since the slot is then neither free nor an extra. A bad link is found only by trying it, so each line
   that can't reach the spare may first hold the slot for about 0.7s. Should servers probe their links?
+- **When has a server lost touch?** A very short outage looks just like lost messages. It's taken to
+  have if four of its heartbeats in a row, or over half of its last ten, didn't get through. So on a
+  bad network, a dead spare is sometimes dropped later than half a second, with no isolation at all.
 - **May a rest be cut short?** An 8s rest would break rule 8's 5s for a link that has just been mended.
   So the longest rest is 8s, but a line with no ready spare asks again after at most 3s.
 
 ## Rules that must always hold
-1. No acknowledged state is lost: a spare takes over only with all of it.
+1. No acknowledged state is lost: a spare takes over only with all of it, and nothing is acknowledged
+   without a spare that still counts as ready.
 2. Two machines never run one line at once: a spare takes over only after the old server's authority
    has expired.
 3. A spare never runs two lines.
@@ -21,6 +25,8 @@
 8. A running line doesn't stay unprotected while a spare that it can reach has room, or holds only an
    extra shadow in a slot. On the starting network it's protected within 5s, plus 1s for each wired
    spare that it can't reach.
+9. A server's own outage never costs its line a healthy spare. If it comes back and still has its line,
+   it keeps each ready spare that's up and reachable.
 
 ## Other rules
 - One coordinator grants authority and assigns the spares, and keeps its records on disk. While it's
@@ -48,6 +54,8 @@
 - A takeover may keep or drop steps that were never acknowledged.
 - A shadow that stops answering holds up acknowledgments for half a second, and is then dropped. It's
   asked again after a rest that doubles from 0.25s to 8s, or to 3s while the line is unprotected.
+- No shadow is dropped on the word of a server that has lost touch, until it has been back for half a
+  second. On the starting network, one that's dead or cut off goes within a second of its return.
 - A line asks the spares that haven't stalled for it before those that have, and goes on looking while
   it asks one of those again. For a slot that several lines have stalled on, they take turns.
 - If messages take over 0.25s each way, a spare may never get ready. From 0.5s, no line can run.

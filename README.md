@@ -54,7 +54,8 @@ The network starts with the numbers that are shown.
   hands the line over. That's safe while every clock's speed is within 5% of the truth.
 - **State** (src/machine.stet, src/stream.stet). A line takes a step every 50ms, and its owner streams
   the state to its shadows. A shadow is *ready* once it has caught up, and from then on nothing is
-  acknowledged without it, until the coordinator releases it.
+  acknowledged without it, until the coordinator releases it. That happens when the owner says that it
+  has stopped answering, but only if the owner itself was on the network meanwhile (src/attendance.stet).
 - **Takeovers** (src/coordinator.stet, src/takeover.stet, src/matching.stet). Lines are matched to
   ready spares: first those that are down, then those that have gone silent, and then the healthy ones
   with the fewest spares. Only the first kind take their spares, but the others steer the choice.
@@ -77,6 +78,9 @@ The network starts with the numbers that are shown.
   of 400 failures in small random factories.
 - A bad link is found only by trying it, which holds a slot for about 0.7s. So a line can miss rule 8's
   deadline if several other unprotected lines want the same spare and can't reach it.
+- A spare whose answers are all lost for half a second is dropped, though it's healthy. An outage too
+  short to notice, under 0.2s, can be part of that half second. On the starting network this takes a
+  rare run of losses as well, or a server that falters about ten times a second.
 
 ## What's proved
 The rules are numbered as in NOTES.md.
@@ -122,6 +126,8 @@ line. That none is left out, and printing them, are only tested.
 - That the cover becomes the widest possible (7), which is also compared with trying every choice,
   both after faults are repaired and with many links cut for good.
 - That a line with up to 30 bad links gets the one spare that it can reach in time (8).
+- That a server keeps its spares through one isolation of any length, or ten in a row (9), and that a
+  spare that's really gone is still dropped in time.
 - The audit itself: it agrees with a plain model, and reports forged starts, steps and acknowledgments.
 - Reading scenarios, and writing the report.
 

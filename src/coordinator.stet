@@ -1,10 +1,11 @@
 // The rules that the coordinator follows. It answers heartbeats with orders, hands lines that are
 // down to spares, and rearranges the cover. All but its clock readings is saved before it answers.
+import ./attendance { Attendance }
 import ./cover
 import ./factory { Factory }
 import ./matching { is_allowed, is_best }
 import ./protocol {
-  Grant, Heartbeat, LineId, MachineId, Orders, Ticket, lease_with_margin, patience,
+  Grant, Heartbeat, LineId, MachineId, Orders, Progress, Ticket, lease_with_margin, patience,
 }
 import ./roster { Roster }
 import ./takeover { Bystander, Choice }
@@ -16,6 +17,7 @@ const longest_gap = 250ms
 pub data Contact {
   boot: Size = 0,
   sent_at: Duration? = none,  // of its newest heartbeat, by its own clock
+  attendance: Attendance = Attendance {},
   heard_at: Duration? = none,
 
   // When the heartbeat before that arrived. One alone may be a straggler from a dead machine.
@@ -102,11 +104,16 @@ pub fn Coordinator.reboot(edit self) {
   }
 
   claim @contacts.size == old @contacts.size and every machine, before in old @contacts {
-    @contacts[machine] == Contact { boot: before.boot, sent_at: before.sent_at }
+    @contacts[machine]
+      == Contact { boot: before.boot, sent_at: before.sent_at, attendance: before.attendance }
   }
 
   for edit contact in @contacts {
-    contact = Contact { boot: contact.boot, sent_at: contact.sent_at }
+    contact = Contact {
+      boot: contact.boot,
+      sent_at: contact.sent_at,
+      attendance: contact.attendance,
+    }
   }
 
   @proposed_at.clear()
@@ -199,9 +206,11 @@ pub fn Coordinator.answer(
   known = @contacts[from]
   if known.has_overtaken(heartbeat) { return none }
   if heartbeat.boot != known.boot { @forget(from) }
+  attendance = if heartbeat.boot == known.boot { known.attendance } else { Attendance {} }
   @contacts[from] = Contact {
     boot: heartbeat.boot,
     sent_at: heartbeat.sent_at,
+    attendance: attendance.after(heartbeat.sent_at),
     heard_at: now,
     alive_at: known.heard_at,
     unbroken_since: if known.is_unbroken(now) { known.unbroken_since } else { now },
@@ -210,7 +219,13 @@ pub fn Coordinator.answer(
   var grant: Grant? = none
   if @owned_line[from] is some(line) {
     if heartbeat.progress is some(progress) and progress.line == line {
-      @rosters[line].note(progress, now)
+      // An owner that has been away can't tell its shadows' silence from its own outage.
+      if @contacts[from].attendance.was_present() {
+        @rosters[line].note(progress, now)
+      } else {
+        @rosters[line].note(Progress { ..progress, stalled: [] }, now)
+      }
+
       @release_busy_shadows(line)
     }
 

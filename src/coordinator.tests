@@ -266,3 +266,29 @@ test "a quiet tick doesn't take long in a factory of 10,000 lines, however it's 
   expect coordinator.rosters[10_000].is_down(2400ms)
   expect not coordinator.ready_spares(5000, 2400ms).is_empty()
 }
+
+// Press sends a heartbeat every 50ms from 1.05s until `last`, and then says at 1.5s that its
+// shadows have stalled. The one that it sent last arrives at `arrives_at`.
+fn is_believed(edit coordinator: Coordinator, last: Duration, arrives_at: Duration) -> Bool {
+  var sent_at = 1050ms
+  while sent_at <= last {
+    now = if sent_at == last { arrives_at } else { sent_at }
+    _ = coordinator.answer(now, press, Heartbeat { boot: 0, sent_at })
+    sent_at += 50ms
+  }
+
+  progress = Progress { line: 0, term: 1, stalled: [1, 2, 3] }
+  _ = coordinator.answer(1500ms, press, Heartbeat { boot: 0, sent_at: 1500ms, progress })
+  coordinator.rosters[0].seats.size == 1
+}
+
+test "a shadow is dropped at the first word of a server that never lost touch" {
+  var coordinator = covered()
+  if each(false, true) { coordinator.reboot() }
+  expect is_believed(edit coordinator, 1450ms, 1450ms)
+}
+
+test "a straggler that arrives during a server's outage doesn't hide it" {
+  var coordinator = covered()
+  expect not is_believed(edit coordinator, 1250ms, 1400ms)
+}

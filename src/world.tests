@@ -663,3 +663,15 @@ test "a spare that's really gone is dropped within a second of the server's retu
   expect world.run_until(returned_at + 2s).is_empty() and world.ready_seats() == others
   expect world.audit.lines[0].acknowledged.steps > before
 }
+
+test "a server that has rebooted and taken its line back still drops a dead spare" {
+  var world = world_of("""
+    spare north slots 1 wired press
+    at 20s crash p1
+    at 22s restart p1
+    at 24s restart north
+    at 27s crash north
+    """)
+  expect world.run_until(27s).size == 2 and world.ready_seats().size == 1
+  expect world.run_until(27700ms).is_empty() and world.ready_seats().is_empty()
+}
