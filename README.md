@@ -102,8 +102,11 @@ machine's boot count survive a crash. They don't say that a line ever runs. The 
 - Once it has been up for half a second, each tick hands over as many of the lines that are due as any
   assignment could (4), each to one of its own ready spares, and hands over no other line. A spare is
   ready if it has caught up, owns no line and was heard twice in the last half second. A line is due if
-  its lease has ended and one of its ready spares is steady. This is about one tick, and lines that
-  fail together may fall due in several.
+  its lease has ended and one of its ready spares is steady.
+- That choice leaves room for the lines that are down but still waiting (4). The lines that a tick hands
+  over, plus the most waiting lines that the ready spares left over could serve, are as many as any
+  assignment of all the lines that are down could restore. Both of these are about one tick, and the
+  spares that were ready when it began. That the waiting lines are later restored is only tested.
 - A spare is given only lines that it's wired to (6).
 - Rearranging the cover never takes away a line's only ready spare (7).
 

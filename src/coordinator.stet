@@ -3,7 +3,7 @@
 import ./attendance { Attendance }
 import ./cover
 import ./factory { Factory }
-import ./matching { is_allowed, is_best }
+import ./matching { is_allowed, is_best, is_best_start }
 import ./protocol {
   Grant, Heartbeat, LineId, MachineId, Orders, Progress, Ticket, lease_with_margin, patience,
 }
@@ -384,6 +384,15 @@ spec fn Coordinator.due_lines(self, now: Duration) -> [Int] {
   range_list(0, @rosters.size).filter(line => @has_waited(line, now))
 }
 
+// The lines whose leases have ended, but that aren't due.
+spec fn Coordinator.waiting_lines(self, now: Duration) -> [Int] {
+  range_list(0, @rosters.size).filter(line => @is_waiting(line, now))
+}
+
+spec fn Coordinator.is_waiting(self, line: Int, now: Duration) -> Bool {
+  @rosters.get(line) is some(roster) and now >= roster.lease_end and not @has_waited(line, now)
+}
+
 // Who the line has been handed to since `before`, if anyone.
 spec fn Coordinator.successor(self, before: Coordinator, line: Int) -> MachineId? {
   roster = try @rosters.get(line)
@@ -391,10 +400,15 @@ spec fn Coordinator.successor(self, before: Coordinator, line: Int) -> MachineId
 }
 
 // The lines that were due have gone to their own ready spares, and no assignment restores more.
+// With the most waiting lines that the spares left over could serve, they're as many as any
+// assignment of all the lines that were down could restore.
 spec fn Coordinator.has_restored_most(self, before: Coordinator, now: Duration) -> Bool {
   options = before.due_lines(now).map(line => before.ready_list(line, now))
   handed = before.due_lines(now).map(line => @successor(before, line))
-  is_allowed(options, handed) and is_best(options, handed, handed.size)
+  waiting = before.waiting_lines(now).map(line => before.ready_list(line, now))
+  is_allowed(options, handed)
+    and is_best(options, handed, handed.size)
+    and is_best_start(options + waiting, handed)
 }
 
 fn Coordinator.restore_lines(edit self, now: Duration) {
@@ -413,6 +427,8 @@ fn Coordinator.restore_lines(edit self, now: Duration) {
   var due = List<LineId>(), bystanders = List<Bystander>()
   for line in 0..@rosters.size {
     invariant due == range_list(0, line).filter(id => @has_waited(id, now))
+    invariant takeover.waiting_options(bystanders)
+      == range_list(0, line).filter(id => @is_waiting(id, now)).map(id => @ready_list(id, now))
     invariant every at, earlier in due {
       earlier < line
         and @rosters[earlier].is_down(now)
@@ -455,6 +471,7 @@ fn Coordinator.bystander(self, line: LineId, now: Duration) -> Bystander {
     } else {
       @rosters[line].lease_end - lease_with_margin
     },
+    is_down: @rosters[line].is_down(now),
   }
 }
 

@@ -1,7 +1,7 @@
 // Pairs lines with spares, so that no spare gets two lines. Lines are served in order: an earlier
 // line may be moved to another of its spares to make room for a later one, but is never left out
 // for it.
-part proofs/matching
+part proofs/matching, proofs/reordering
 
 // For each line, the spare that it gets, if any.
 pub type Assignment = List<Size?>
@@ -30,6 +30,19 @@ pub spec fn is_served(assignment: [Size?], line: Int) -> Bool {
 pub spec fn is_best(options: [List<Size>], assignment: [Size?], count: Int) -> Bool {
   every rival: Assignment {
     if is_allowed(options, rival) { served(rival, count) <= served(assignment, count) }
+  }
+}
+
+// `chosen` is for the first lines. Together with the most later lines that the spares left over
+// could serve, it serves as many as any assignment of all the lines does.
+pub spec fn is_best_start(options: [List<Size>], chosen: [Size?]) -> Bool {
+  every rival: Assignment {
+    if is_allowed(options, rival) {
+      any rest: Assignment {
+        is_allowed(options, chosen + rest)
+          and served(rival, options.size) <= served(chosen + rest, options.size)
+      }
+    }
   }
 }
 

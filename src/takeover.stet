@@ -1,6 +1,6 @@
 // Chooses the spares for the lines that are down. The other lines are matched too, after them,
 // which steers the choice away from the spares that those lines can least do without.
-import ./matching { Assignment, is_allowed, is_best, served }
+import ./matching { Assignment, is_allowed, is_best, is_best_start, served }
 import ./protocol { MachineId }
 
 // A line that isn't to be handed over yet, as when its owner may still have authority.
@@ -8,6 +8,11 @@ pub data Bystander {
   ready: List<MachineId>,          // the spares that could take it over now
   wired_count: Size,               // how many free spares are wired to it
   silent_since: Duration? = none,  // when its owner was last heard, if that's too long ago
+  is_down: Bool = false,           // Its lease has ended, and it's waiting for a steady spare.
+}
+
+pub spec fn waiting_options(bystanders: [Bystander]) -> [List<MachineId>] {
+  bystanders.filter(line => line.is_down).map(line => line.ready)
 }
 
 pub data Choice {
@@ -28,12 +33,28 @@ pub fn choose(
 ) -> Choice {
   claim result.spares.size == down.size and is_allowed(down, result.spares)
   claim is_best(down, result.spares, down.size)
+  claim is_best_start(down + waiting_options(bystanders), result.spares)
 
-  others = by_need(bystanders, machine_count, promised)
+  // The waiting lines come straight after those that are due, so the choice is best for them all.
+  ranked = by_need(bystanders, machine_count, promised)
+  others = ranked.filter(line => line.is_down) + ranked.filter(line => not line.is_down)
   assignment = matching.assign(down + others.map(line => line.ready), machine_count)
   spares = copy assignment[..down.size]
 
   proof matching.same_lines_served(assignment, spares, down.size)
+  proof permutation_filter(ranked, bystanders, line => line.is_down)
+  proof permutation_map(
+    ranked.filter(line => line.is_down),
+    bystanders.filter(line => line.is_down),
+    line => line.ready,
+  )
+  proof matching.best_start_in_any_order(
+    down,
+    waiting_options(ranked),
+    waiting_options(bystanders),
+    down + others.map(line => line.ready),
+    assignment,
+  )
 
   Choice { spares, promised: promises(others, assignment[down.size..]) }
 }
@@ -61,6 +82,8 @@ fn by_need(
   machine_count: Size,
   promised: Set<MachineId>,
 ) -> List<Bystander> {
+  claim is_permutation(result, bystanders)
+
   var lines_relying_on = List.filled(machine_count, 0)
   for line in bystanders {
     if line.ready is [only] { lines_relying_on[only] += 1 }

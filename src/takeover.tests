@@ -24,6 +24,12 @@ test "a spare is held back for a line that has gone silent, even at a healthy li
   expect choose([[0, 1]], [healthy([1]), healthy([1]), silent], 2).spares == [1]
 }
 
+test "a spare is held back for a line that's waiting, ahead of one whose lease has yet to end" {
+  silent = Bystander { ..healthy([1]), silent_since: 1s }
+  waiting = Bystander { ..healthy([0]), silent_since: 1s, is_down: true }
+  expect choose([[0, 1]], [silent, waiting], 2).spares == [1]
+}
+
 test "two lines that are down don't use up both spares of a third" {
   expect choose([[0, 2], [1, 3]], [healthy([0, 1])], 4).spares != [0, 1]
 }
