@@ -42,12 +42,6 @@ pub fn choose(
   spares = copy assignment[..down.size]
 
   proof matching.same_lines_served(assignment, spares, down.size)
-  proof permutation_filter(ranked, bystanders, line => line.is_down)
-  proof permutation_map(
-    ranked.filter(line => line.is_down),
-    bystanders.filter(line => line.is_down),
-    line => line.ready,
-  )
   proof matching.best_start_in_any_order(
     down,
     waiting_options(ranked),

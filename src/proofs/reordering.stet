@@ -18,8 +18,6 @@ pub proof fn best_start_in_any_order(
 
   count = first.size + ranked.size
   ours = reordered(first, ranked, listed, assignment[..count])
-  permutation_size(ranked, listed)
-  prove is_allowed(first + ranked, assignment[..count])
   same_lines_served(assignment, assignment[..count], count)
   reordering_serves_as_many(first, ranked, listed, assignment[..count])
   prove ours == assignment[..first.size] + ours[first.size..]
@@ -27,7 +25,6 @@ pub proof fn best_start_in_any_order(
     if is_allowed(first + listed, rival) { served(rival, count) <= served(ours, count) }
   } by {
     reordering_serves_as_many(first, listed, ranked, rival)
-    prove is_allowed(options, reordered(first, listed, ranked, rival))
   }
 }
 
@@ -59,9 +56,10 @@ proof fn source_is_undone(from: [List<Size>], to: [List<Size>], line: Int) {
   claim 0 <= source(from, to, line) < from.size and from[source(from, to, line)] == to[line]
   claim source(to, from, source(from, to, line)) == line
 
-  permutation_count_of(from, to, to[line])
   counts_grow(to, line, to.size)
   back = source(to, from, source(from, to, line))
+
+  // Any other line that's alike has a different number of them before it.
   if back < line { counts_grow(to, back, line) }
   if back > line { counts_grow(to, line, back) }
 }
@@ -108,10 +106,8 @@ proof fn reordering_serves_as_many(
     reordered(first, from, to, assignment)[..first.size] == assignment[..first.size]
   }
 
-  permutation_size(from, to)
   count = first.size + to.size
   moved = reordered(first, from, to, assignment)
-  prove is_permutation(to, from)
   prove every line in 0..count {
     0 <= origin(first.size, from, to, line) < count
       and (first + from)[origin(first.size, from, to, line)] == (first + to)[line]
