@@ -5,8 +5,9 @@
   since the slot is then neither free nor an extra. A bad link is found only by trying it, so each line
   that can't reach the spare may first hold the slot for about 0.7s. Should servers probe their links?
 - **When has a server lost touch?** A very short outage looks just like lost messages. It's taken to
-  have if four of its heartbeats in a row, or over half of its last ten, didn't get through. So on a
-  bad network, a dead spare is sometimes dropped later than half a second, with no isolation at all.
+  have if four of its heartbeats in a row, or over half of its last ten, didn't get through. So with
+  no isolation at all, a dead spare is sometimes dropped a little late: about once in 5,000 times on the
+  starting network, and once in 40 at 20% loss.
 - **May a rest be cut short?** An 8s rest would break rule 8's 5s for a link that has just been mended.
   So the longest rest is 8s, but a line with no ready spare asks again after at most 3s.
 
@@ -56,8 +57,9 @@
   asked again after a rest that doubles from 0.25s to 8s, or to 3s while the line is unprotected.
 - No shadow is dropped on the word of a server that has lost touch, until it has been back for half a
   second. On the starting network, one that's dead or cut off goes within a second of its return.
-- A line asks the spares that haven't stalled for it before those that have, and goes on looking while
-  it asks one of those again. For a slot that several lines have stalled on, they take turns.
+- A spare that stops answering a line while the coordinator hears it is *in doubt*, until it catches up.
+  The line asks its other spares first, and goes on looking while it asks that one again. Lines that
+  all doubt a spare take turns at its slot.
 - If messages take over 0.25s each way, a spare may never get ready. From 0.5s, no line can run.
 - The report looks at the lines every 50ms. So it may show a stop or a resumption that much late, and
   the time down that much short. It shows no stop for a line that never started.

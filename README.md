@@ -63,7 +63,7 @@ The network starts with the numbers that are shown.
   The only spares that a takeover plans to keep stay promised until the silent lines have followed it.
 - **Cover** (src/cover.stet). Shadows move between spares until as many lines as possible have one.
   A line gets its new spare before it gives up the old. Slots that are left hold extra shadows.
-  A spare that has stalled for a line is asked again, but never holds up the search for another.
+  A spare that a line has failed to reach is asked again, but never holds up the search for another.
 
 ## Limits
 - A takeover doesn't wait for a spare that isn't heard. So if one spare alone is cut off, or loses most

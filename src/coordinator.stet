@@ -221,7 +221,7 @@ pub fn Coordinator.answer(
     if heartbeat.progress is some(progress) and progress.line == line {
       // An owner that has been away can't tell its shadows' silence from its own outage.
       if @contacts[from].attendance.was_present() {
-        @rosters[line].note(progress, now)
+        @rosters[line].note(progress, now, @unheard_among(line, progress.stalled, now))
       } else {
         @rosters[line].note(Progress { ..progress, stalled: [] }, now)
       }
@@ -319,6 +319,20 @@ fn Coordinator.tickets_of(self, machine: MachineId) -> Map<LineId, Ticket> {
   }
 
   tickets
+}
+
+// The holders of these tickets that the coordinator isn't hearing.
+fn Coordinator.unheard_among(
+  self,
+  line: LineId,
+  tickets: [Ticket],
+  now: Duration,
+) -> List<MachineId> {
+  @rosters[line].seats
+    .filter(
+      seat => tickets.has(seat.ticket) and not @was_alive_after(seat.machine, now - longest_gap)
+    )
+    .map(seat => seat.machine)
 }
 
 // The machine has rebooted, so its copies are gone.

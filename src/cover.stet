@@ -6,15 +6,17 @@
 // that shadow is ready, the slot before it holds an extra one, which the next round can give away.
 // So no line loses its only ready spare.
 //
-// A spare that has stalled for a line is in *doubt*, since the line may not be able to reach it.
-// It's asked again, but only with what the other moves leave, and nothing waits for its answer.
+// A spare that was up, and yet stalled for a line, is in *doubt*: the line may be unable to reach
+// it. It's asked again, but only with what the other moves leave, and nothing waits for its answer.
 import ./protocol { LineId, MachineId }
 
 pub data Line {
   options: List<MachineId> = [],  // the spares that may be asked to shadow it
   ready: List<MachineId> = [],
-  joining: List<MachineId> = [],                 // those that were asked, and haven't caught up yet
-  stalled_at: Map<MachineId, Duration> = Map(),  // the spares that are in doubt, and since when
+  joining: List<MachineId> = [],  // those that were asked, and haven't caught up yet
+
+  // The spares that are in doubt, and when each last stalled.
+  stalled_at: Map<MachineId, Duration> = Map(),
 }
 
 fn Line.shadow_count(self) -> Int { @ready.size + @joining.size }

@@ -9,7 +9,11 @@ const longest_rest = 8s
 // A line with no ready spare has only 5s to take up a mended link, so it cuts a rest short.
 const longest_unprotected_rest = 3s
 
-data Rest { since: Duration, length: Duration }
+data Rest {
+  since: Duration,
+  length: Duration,
+  is_link_in_doubt: Bool,  // It has stalled while the coordinator could hear it.
+}
 
 pub type Roster {
   pub readonly owner: MachineId?,  // none once the owner is known to have lost its memory
@@ -90,10 +94,13 @@ pub fn Roster.is_resting(
   now < rest.since + length
 }
 
-// When each machine last stalled, unless it has caught up since.
+// The machines whose links to the owner are in doubt, and when each last stalled.
 pub fn Roster.stalled_at(self) -> Map<MachineId, Duration> {
   var times = Map<MachineId, Duration>()
-  for machine, rest in @rests { times[machine] = rest.since }
+  for machine, rest in @rests {
+    if rest.is_link_in_doubt { times[machine] = rest.since }
+  }
+
   times
 }
 
@@ -122,7 +129,8 @@ pub fn Roster.renew(edit self, line: LineId, now: Duration) -> Grant {
 
 // Only the current owner knows who has all that's acknowledged. And a seat is given up as stalled
 // only on its word, since the ready seats of a line that's down may be all that is left of it.
-pub fn Roster.note(edit self, progress: Progress, now: Duration) {
+// `unheard` has those of the stalled machines that the coordinator can't hear either.
+pub fn Roster.note(edit self, progress: Progress, now: Duration, unheard: [MachineId] = []) {
   claim if progress.term != @term { identical(self, old self) }
   claim @promotes_only(old self, progress.caught_up)
 
@@ -136,9 +144,12 @@ pub fn Roster.note(edit self, progress: Progress, now: Duration) {
   if progress.term != @term { return }
   for edit seat in @seats {
     if progress.stalled.has(seat.ticket) {
-      last = @rests.get(seat.machine)?.length else 0s
-      length = min(max(last * 2, first_rest), longest_rest)
-      @rests[seat.machine] = Rest { since: now, length }
+      last = @rests.get(seat.machine) else Rest { since: now, length: 0s, is_link_in_doubt: false }
+      @rests[seat.machine] = Rest {
+        since: now,
+        length: min(max(last.length * 2, first_rest), longest_rest),
+        is_link_in_doubt: last.is_link_in_doubt or not unheard.has(seat.machine),
+      }
     } else if progress.caught_up.has(seat.ticket) {
       seat.is_ready = true
       _ = @rests.swap_remove(seat.machine)
@@ -163,8 +174,8 @@ pub fn Roster.unseat(edit self, machine: MachineId) {
 pub fn Roster.drop_joining(edit self) { @seats.retain(seat => seat.is_ready) }
 
 // The coordinator's clock has started again, and it may have renewed the lease just before. Every
-// rest is over, but it still knows which shadows have stalled.
+// rest is over, but it still knows which links are in doubt.
 pub fn Roster.reset_clock(edit self) {
   @lease_end = lease_with_margin
-  for _, edit rest in @rests { rest = Rest { since: 0s, length: 0s } }
+  for _, edit rest in @rests { rest = Rest { ..rest, since: 0s, length: 0s } }
 }

@@ -675,3 +675,13 @@ test "a server that has rebooted and taken its line back still drops a dead spar
   expect world.run_until(27s).size == 2 and world.ready_seats().size == 1
   expect world.run_until(27700ms).is_empty() and world.ready_seats().is_empty()
 }
+
+test "a machine that stalled because it was down or isolated isn't doubted once it's back" {
+  (fault, repair) = each(("crash", "restart"), ("isolate", "reconnect"))
+  node = each("p1", "north")
+  var world = world_of(shared_spares + "at 3s {fault} {node}\nat 6s {repair} {node}")
+  while world.now < 7s {
+    _ = world.run_until(world.now + 50ms)
+    expect world.coordinator.rosters.all(roster => roster.stalled_at().is_empty())
+  }
+}
