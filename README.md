@@ -129,7 +129,7 @@ line. That none is left out, and printing them, are only tested.
 - That the cover becomes the widest possible (7), which is also compared with trying every choice,
   both after faults are repaired and with many links cut for good.
 - That a line with up to 30 bad links gets the one spare that it can reach in time (8).
-- That a server keeps its spares through one isolation of any length, or ten in a row (9), and that a
+- That a server keeps its spares through an isolation of 30ms to 20s, or ten in a row (9), and that a
   spare that's really gone is still dropped in time.
 - The audit itself: it agrees with a plain model, and reports forged starts, steps and acknowledgments.
 - Reading scenarios, and writing the report.
