@@ -1,21 +1,17 @@
 # Notes
 
 ## Open questions
-- **Does rule 8's deadline apply while other unprotected lines want the same slot?** It's taken not to,
-  since the slot is then neither free nor an extra. A bad link is found only by trying it, so each line
-  that can't reach the spare may first hold the slot for about 0.7s. Should servers probe their links?
-- **When has a server lost touch?** A very short outage looks just like lost messages. It's taken to
-  have if four of its heartbeats in a row, or over half of its last ten, didn't get through. So with
-  no isolation at all, a dead spare is sometimes dropped a little late: about once in 5,000 times on the
-  starting network, and once in 40 at 20% loss.
-- **May a rest be cut short?** An 8s rest would break rule 8's 5s for a link that has just been mended.
-  So the longest rest is 8s, but a line with no ready spare asks again after at most 3s.
+- **Whose clock times `auto-handback TIME`?** It's taken to be the coordinator's, like every other wait,
+  since no node knows the true time. So a wait of 20s can be a second longer or shorter.
+- **Is a server "cut off" if only its link to the spare is cut?** It's taken not to be. A handback that
+  has begun doesn't need that link, so it finishes, and the spare is then dropped like any other shadow
+  that stops answering.
 
 ## Rules that must always hold
 1. No acknowledged state is lost: a spare takes over only with all of it, and nothing is acknowledged
    without a spare that still counts as ready.
 2. Two machines never run one line at once: a spare takes over only after the old server's authority
-   has expired.
+   has expired, and a server takes its line back only after the spare has given up its own.
 3. A spare never runs two lines.
 4. When several lines fail together, as many are restored as the ready spares allow.
 5. A takeover doesn't spend another line's only spare if a different choice would cost nothing. That
@@ -25,17 +21,21 @@
    spare along the way.
 8. A running line doesn't stay unprotected while a spare that it can reach has room, or holds only an
    extra shadow in a slot. On the starting network it's protected within 5s, plus 1s for each wired
-   spare that it can't reach.
+   spare that it can't reach. That deadline doesn't apply while other unprotected lines want the slot.
 9. A server's own outage never costs its line a healthy spare. If it comes back and still has its line,
    it keeps each ready spare that's up and reachable.
+10. A handback drops no step, acknowledged or not. Rules 1 to 3 hold at every moment of one, on any
+    network.
+11. A handback that fails partway never costs the line the spare that was running it, if that spare
+    stays healthy.
 
 ## Other rules
 - One coordinator grants authority and assigns the spares, and keeps its records on disk. While it's
   away, every line stops within a second, and resumes when it's back.
-- A line's state is only in memory. A line whose every copy is gone stays down.
+- A line's state is only in memory, but for the last step that a handback passes through the
+  coordinator. A line stays down once no machine has a copy.
 - An unprotected line goes on running, and acknowledges state that only its server holds.
-- A working spare isn't given back by itself. A repaired server shadows its own line, and only runs it
-  again if the spare fails.
+- A repaired server shadows its own line, and only runs it again after a handback, or if the spare fails.
 - Once a line that's down has a steady spare, its takeover doesn't wait for one that isn't heard.
 - Lines have failed *together* if the coordinator has missed all their servers, which takes half a
   second, by the time that the first lease ends. A takeover isn't undone for a later failure.
@@ -55,6 +55,9 @@
 - A takeover may keep or drop steps that were never acknowledged.
 - A shadow that stops answering holds up acknowledgments for half a second, and is then dropped. It's
   asked again after a rest that doubles from 0.25s to 8s, or to 3s while the line is unprotected.
+- Servers don't probe their links. A bad one is found only by trying it.
+- A server has *lost touch* if four of its heartbeats in a row, or over half of its last ten, didn't get
+  through, whether that was an outage or ordinary loss.
 - No shadow is dropped on the word of a server that has lost touch, until it has been back for half a
   second. On the starting network, one that's dead or cut off goes within a second of its return.
 - A spare that stops answering a line while the coordinator hears it is *in doubt*, until it catches up.
@@ -65,3 +68,23 @@
   the time down that much short. It shows no stop for a line that never started.
 - Restarting a node that's up reboots it. A random fault from `--faults` is repaired within 3s, and
   that repair also undoes the scenario's own fault of the same kind on the same node or link.
+
+### Handbacks
+- A request is refused if the coordinator is down, or has the line's own server as its owner with a
+  lease that hasn't ended. Otherwise it stands, through a restart of the coordinator too, until the
+  coordinator hears the line running on that server. Asking twice changes nothing.
+- A handback may begin once a spare runs the line, and its server is ready for it and steady. Unless it
+  was requested, the server must also have been ready for the `auto-handback` time without a break. A
+  restart of the coordinator is a break.
+- On the starting network, 99 handbacks in 100 begin within 0.5s of when they may, and stop the line for
+  under 0.5s. Several lines can go back at once.
+- From when the spare stops until the coordinator hears the server running, the spare is *kept*: it's
+  ready for that line and no other. Afterward it's free, and still ready for that line. If it holds the
+  state of a line that's down, it takes that over by the usual rules.
+- If the server crashes or is cut off before then, the line returns to the kept spare, ahead of any
+  other, within 3s on the starting network. The report shows a takeover if the server had started, and
+  otherwise that the line resumes.
+- If the spare fails before the coordinator hears that it has stopped, the usual takeover follows. If it
+  fails later, the handback goes on.
+- A handback isn't counted as a takeover. One too quick for the report to see the stop is 0.00s down.
+- Random faults include no handbacks.
