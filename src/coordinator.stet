@@ -227,6 +227,9 @@ pub fn Coordinator.answer(
       }
 
       @release_busy_shadows(line)
+      if progress.term == @rosters[line].term and from == @rosters[line].server {
+        @rosters[line].note_home()
+      }
     }
 
     grant = @rosters[line].renew(line, now)
@@ -251,6 +254,11 @@ pub fn Coordinator.tick(edit self, now: Duration) {
 
   @restore_lines(now)
   @rearrange_cover(now)
+}
+
+// Returns false if the line is on its own server.
+pub fn Coordinator.request_handback(edit self, line: LineId, now: Duration) -> Bool {
+  @rosters[line].request_handback(now)
 }
 
 // The spares that could take the line over now.

@@ -292,3 +292,16 @@ test "a straggler that arrives during a server's outage doesn't hide it" {
   var coordinator = covered()
   expect not is_believed(edit coordinator, 1250ms, 1400ms)
 }
+
+test "a request is refused until the server's lease ends, and then stands until it's heard running" {
+  var coordinator = covered()
+  expect not coordinator.request_handback(0, 2199ms)
+  expect not coordinator.rosters[0].is_handback_requested
+  expect coordinator.request_handback(0, 2200ms)
+
+  coordinator.reboot()
+  _ = coordinator.answer(50ms, press, Heartbeat { boot: 0, sent_at: 3s })
+  expect not coordinator.request_handback(0, 50ms) and coordinator.rosters[0].is_handback_requested
+  coordinator.hear(100ms, [press])
+  expect not coordinator.rosters[0].is_handback_requested
+}

@@ -47,6 +47,8 @@ test "random faults depend only on the seed" with scenarios {
   })
 }
 
+const one_line = "line press server p1\nspare north slots 1 wired press\n"
+
 fn refusal(message: Str) -> CommandResult {
   CommandResult { exit_code: 2, stderr: "spares: {message}\n" }
 }
@@ -57,6 +59,8 @@ test "a scenario that can't be read is refused" with scenarios {
     expect run_command("x") == refusal("\"x\": no such file or folder")
     expect run_command("binary") == refusal("the scenario isn't UTF-8")
     expect run_command("", input: "crash x") == refusal("line 1: no machine is named x")
+    expect run_command("", input: one_line + "at 4s handback p1\n")
+      == refusal("line 3: no line is named p1")
   })
 }
 

@@ -4,7 +4,7 @@ import ./audit { Breach }
 import ./network { Change }
 import ./protocol { LineId, MachineId, Node, tick_period }
 import ./scenario { Action, Scenario }
-import ./world { Start, World }
+import ./world { Refusal, Start, World }
 
 pub data Report { text: Text, is_safe: Bool }
 
@@ -24,7 +24,7 @@ pub fn simulate(scenario: Scenario, seed: Int) -> Report {
   }
 
   Report {
-    text: reporter.timeline + "\n" + reporter.summary(),
+    text: reporter.timeline + "\n" + reporter.summary(scenario.has_handbacks()),
     is_safe: reporter.breaches.is_empty(),
   }
 }
@@ -37,6 +37,7 @@ type Reporter {
   shown_cover: List<List<LineId>>,  // for each machine, the lines that it was last shown to protect
   settled_at: Duration = 0s,
   takeover_count: Size = 0,
+  handback_count: Size = 0,
   breaches: Set<Breach> = Set(),
   timeline: Text = "",
 }
@@ -44,7 +45,7 @@ type Reporter {
 fn Reporter.watch_until(edit self, until: Duration) {
   while @world.next(until) is some(happening) {
     match happening {
-      :fault(action) => @note(@action_text(action))
+      :action(action, refusal) => @note(@action_text(action, refusal))
       :start(start) => @note_start(start)
       :breach(breach) => if @breaches.add(breach) { @note("RULE BROKEN: {@breach_text(breach)}") }
     }
@@ -126,7 +127,16 @@ fn Reporter.unprotected_text(self) -> Text {
   "unprotected: {listed(names, "none")}"
 }
 
-fn Reporter.summary(self) -> Text {
+fn Reporter.on_spares_text(self) -> Text {
+  var names = List<Text>()
+  for id, line in @world.factory.lines {
+    if @world.runner(id) is some(runner) and runner != line.server { names.push(line.name) }
+  }
+
+  "on a spare: {listed(names, "none")}"
+}
+
+fn Reporter.summary(self, has_handbacks: Bool) -> Text {
   var rows: List<List<Text>> = [["line", "runs on", "acknowledged", "ready spares"]]
   for id, line in @world.factory.lines {
     rows.push([
@@ -135,6 +145,12 @@ fn Reporter.summary(self) -> Text {
       "{@world.audit.lines[id].acknowledged.steps}",
       listed(@world.protectors(id).map(spare => @name(spare)), "(none)"),
     ])
+  }
+
+  var counts = "{@takeover_count.with_noun("takeover", "takeovers")} in {seconds(@world.now)}"
+  counts.add("; {@unprotected_text()}")
+  if has_handbacks {
+    counts.add("\n{@handback_count.with_noun("handback", "handbacks")}; {@on_spares_text()}")
   }
 
   network = @world.network
@@ -146,19 +162,26 @@ fn Reporter.summary(self) -> Text {
 
   """
     {unicode.format_table(rows, [:left, :left, :right, :left])}
-    {@takeover_count.with_noun("takeover", "takeovers")} in {seconds(@world.now)}; {@unprotected_text()}
+    {counts}
     The network lost {network.lost.with_commas()} of {network.sent.with_noun("message", "messages")}.
     {verdict}
 
     """
 }
 
-fn Reporter.action_text(self, action: Action) -> Text {
+fn Reporter.action_text(self, action: Action, refusal: Refusal?) -> Text {
   match action {
     :crash(node) => "{@node_name(node)} crashes"
     :restart(node) => "{@node_name(node)} restarts"
     :network(change) => @change_text(change)
+    :handback(line) => "handback of {@line_name(line)} is {answer_text(refusal)}"
   }
+}
+
+table answer_text(refusal: Refusal?) -> Str {
+  some(:coordinator_down) => "refused: the coordinator is down"
+  some(:on_own_server)    => "refused: it's on its own server"
+  none                    => "requested"
 }
 
 fn Reporter.change_text(self, change: Change) -> Text {

@@ -16,12 +16,14 @@ data Rest {
 }
 
 pub type Roster {
+  pub readonly server: MachineId,  // the line's own
   pub readonly owner: MachineId?,  // none once the owner is known to have lost its memory
   pub readonly term: Term = 1,
   pub readonly lease_end: Duration = lease_with_margin,
   pub readonly seats: List<Seat>,  // The owner has one too.
   pub readonly next_ticket: Ticket = 1,
   rests: Map<MachineId, Rest> = Map(),
+  pub readonly is_handback_requested: Bool = false,
 }
   // A machine has one seat at most, and no ticket is issued twice.
   claim every at, seat in @seats {
@@ -38,7 +40,7 @@ pub type Roster {
   }
 
 pub fn Roster.new(server: MachineId) -> Roster {
-  Roster { owner: server, seats: [Seat { machine: server, ticket: 0, is_ready: true }] }
+  Roster { server, owner: server, seats: [Seat { machine: server, ticket: 0, is_ready: true }] }
 }
 
 // True if no machine can have the authority to run the line.
@@ -158,6 +160,16 @@ pub fn Roster.note(edit self, progress: Progress, now: Duration, unheard: [Machi
 
   @seats.retain(seat => not progress.stalled.has(seat.ticket))
 }
+
+// Returns false if the line is on its own server.
+pub fn Roster.request_handback(edit self, now: Duration) -> Bool {
+  if @owner == @server and not @is_down(now) { return false }
+  @is_handback_requested = true
+  true
+}
+
+// The line has been heard running on its own server.
+pub fn Roster.note_home(edit self) { @is_handback_requested = false }
 
 pub fn Roster.seat(edit self, machine: MachineId) {
   if @seat_of(machine) is not none { panic("a machine is seated only once for a line") }

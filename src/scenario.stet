@@ -7,7 +7,7 @@ import ./protocol { LineId, Node }
 // to show what goes wrong then.
 pub type Speed = Int where 50 <= it <= 200
 
-pub type Action = crash(Node) | restart(Node) | network(Change)
+pub type Action = crash(Node) | restart(Node) | network(Change) | handback(LineId)
 pub data Event { at: Duration, action: Action }
 
 pub data Scenario {
@@ -16,6 +16,8 @@ pub data Scenario {
   events: List<Event> = [],
   length: Duration = 0s,
 }
+
+pub fn Scenario.has_handbacks(self) -> Bool { @events.any(event => event.action is :handback(_)) }
 
 // How long a run goes on after its last event, unless the file says.
 const settling_time = 5s
@@ -79,8 +81,7 @@ fn Parser.add_spare(edit self, name: Str, slots: Str, lines: [Str]) {
 
   var wired = Set<LineId>()
   for line in lines {
-    some(:line(id)) = @names.get(line) else fail Invalid { message: "no line is named {line}" }
-    if not wired.add(id) { fail Invalid { message: "{name} is wired to {line} twice" } }
+    if not wired.add(@line(line)) { fail Invalid { message: "{name} is wired to {line} twice" } }
   }
 
   @declare(name, :node(:machine(@scenario.factory.machines.size)))
@@ -98,6 +99,11 @@ fn Parser.declare(edit self, name: Str, named: Named) {
   @names[name] = named
 }
 
+fn Parser.line(self, name: Str) -> LineId {
+  some(:line(id)) = @names.get(name) else fail Invalid { message: "no line is named {name}" }
+  id
+}
+
 fn Parser.node(self, name: Str) -> Node {
   match @names.get(name) {
     some(:node(node)) => node
@@ -113,6 +119,8 @@ fn Parser.add_events(edit self, at: Duration, words: [Str]) {
     ["isolate", _, ..] => words[1..].map(name => :network(:isolate(@node(name))))
     ["reconnect", _, ..] => words[1..].map(name => :network(:reconnect(@node(name))))
     ["crash" | "restart" | "isolate" | "reconnect"] => fail expected("{words[0]} NODE...")
+    ["handback", _, ..] => words[1..].map(name => :handback(@line(name)))
+    ["handback"] => fail expected("handback LINE...")
     else => [:network(@change(words))]
   }
 

@@ -43,6 +43,8 @@ test "each mistake is explained" {
   expect complaint("spare s slots 1 wired weld weld") == "s is wired to weld twice"
   expect complaint("at 1s crash press") == "press is a line, so name its server instead"
   expect complaint("at 1s isolate x") == "no machine is named x"
+  expect complaint("at 1s handback") == "expected handback LINE..."
+  expect complaint("at 4s handback press p1") == "no line is named p1"
   expect complaint("at 1s explode p1") == "explode isn't an action"
   expect complaint("loss 101%") == "expected a share from 0% to 100%, but found 101%"
   expect complaint("clock p1 0%") == "expected a speed from 50% to 200%, but found 0%"
@@ -55,7 +57,7 @@ test "each mistake is explained" {
 
 const vocabulary: List<Text> = """
   line server spare slots wired clock run at crash restart isolate reconnect cut mend loss duplicate
-  delay straggle press p1 coordinator new 1 9223372036854775807 1s 5ms 60% -1%
+  delay straggle handback press p1 coordinator new 1 9223372036854775807 1s 5ms 60% -1%
   """.words()
   .map(word => "{word}")
 

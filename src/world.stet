@@ -10,7 +10,10 @@ import ./protocol { LineId, MachineId, Message, Node, State, max_drift_percent, 
 import ./scenario { Action, Scenario, Speed }
 
 // What the world stops to tell its observer about.
-pub type Happening = fault(Action) | start(Start) | breach(Breach)
+pub type Happening = action(Action, refusal: Refusal?) | start(Start) | breach(Breach)
+
+// Why a request for a handback was refused.
+pub type Refusal = coordinator_down | on_own_server
 
 // `from` is the machine that ran the line before, which is `to` itself unless this is a takeover.
 pub data Start { line: LineId, from: MachineId, to: MachineId, state: State, acknowledged: State }
@@ -140,13 +143,21 @@ fn World.schedule(edit self, at: Duration, take job: Job) {
 }
 
 fn World.act(edit self, action: Action) {
+  var refusal: Refusal? = none
   match action {
     :crash(node) => @hosts[host_index(node)].is_up = false
     :restart(node) => @restart(node)
     :network(change) => @network.apply(change)
+    :handback(line) => refusal = @request_handback(line)
   }
 
-  @untold.push_back(:fault(action))
+  @untold.push_back(:action(action, refusal))
+}
+
+// A request goes straight to the coordinator, and not over the network.
+fn World.request_handback(edit self, line: LineId) -> Refusal? {
+  if not @is_up(:coordinator) { return :coordinator_down }
+  if @coordinator.request_handback(line, @uptime(:coordinator)) { none } else { :on_own_server }
 }
 
 fn World.restart(edit self, node: Node) {
