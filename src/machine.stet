@@ -2,8 +2,8 @@
 // for, and runs at most one of them, while its lease lasts. It keeps only its boot count on disk.
 import splitmix
 import ./protocol {
-  Grant, Heartbeat, LineId, MachineId, Message, Node, Orders, Progress, State, Term, Ticket, Update,
-  Version, lease,
+  Grant, Heartbeat, LineId, MachineId, Message, Node, Orders, Progress, State, Stop, Term, Ticket,
+  Update, Version, lease,
 }
 import ./stream { Stream }
 
@@ -17,7 +17,14 @@ pub type Effect =
 // A machine's copy of a line's state, which is empty until the first update arrives.
 pub data Replica { ticket: Ticket, version: Version? }
 
-pub data Run { line: LineId, term: Term, state: State, lease_end: Duration, stream: Stream }
+pub data Run {
+  line: LineId,
+  term: Term,
+  state: State,
+  lease_end: Duration,
+  stream: Stream,
+  is_recalled: Bool = false,
+}
 
 pub type Machine {
   pub readonly boot: Size,
@@ -71,7 +78,15 @@ pub fn Machine.tick(edit self, now: Duration, reading: u64) -> List<Effect> {
     return effects
   }
 
-  [:send(:coordinator, :heartbeat(Heartbeat { boot: @boot, sent_at: now }))]
+  [:send(:coordinator, :heartbeat(Heartbeat { boot: @boot, sent_at: now, stop: @stop() }))]
+}
+
+fn Machine.stop(self) -> Stop? {
+  if @run is some(run) and run.is_recalled {
+    Stop { line: run.line, last: run.version() }
+  } else {
+    none
+  }
 }
 
 pub fn Machine.receive(edit self, now: Duration, from: Node, message: Message) -> List<Effect> {
@@ -120,7 +135,8 @@ pub fn Machine.receive(edit self, now: Duration, from: Node, message: Message) -
 
 // Returns the line and its state, if these orders make the machine take one on.
 fn Machine.obey(edit self, orders: Orders, now: Duration) -> (LineId, State)? {
-  // It starts only on fresh orders for this boot, and from the copy that their ticket names.
+  // It starts only on fresh orders for this boot, and from the copy that their ticket names, or
+  // the last step that they hand back.
   claim if result is some((line, state)) {
     orders.boot == @boot
       and now < orders.asked_at + lease
@@ -128,7 +144,7 @@ fn Machine.obey(edit self, orders: Orders, now: Duration) -> (LineId, State)? {
       and grant.line == line
       and (old @replicas).get(line) is some(replica)
       and orders.tickets.get(line) == replica.ticket
-      and (old self).newest(line)?.state == state
+      and (old self).origin(grant)?.state == state
   }
 
   claim if (old self).would_obey(orders, now) {
@@ -143,13 +159,14 @@ fn Machine.obey(edit self, orders: Orders, now: Duration) -> (LineId, State)? {
   @obeyed = orders.asked_at
 
   if edit @run is some(run) and orders.grant is some(grant) and run.is_for(grant) {
-    run.renew(grant, lease_end, now)
+    run.renew(grant, orders.lease_end(), now)
+    run.is_recalled = orders.is_recall()
   } else {
     @step_down()
   }
 
   @keep_replicas(orders.tickets)
-  if @run is not none { return none }
+  if @run is not none or orders.is_recall() { return none }
   @take_on(try orders.grant, lease_end, now)
 }
 
@@ -188,10 +205,11 @@ fn Machine.take_on(
   held = try (try @replicas.get(grant.line)).version
   if held.term >= grant.term { return none }
 
+  state = if grant.handback is some(:returning(last)) { last.state } else { held.state }
   var stream = Stream.new()
   stream.set_seats(grant.shadows, now)
-  @run = Run { line: grant.line, term: grant.term, state: held.state, lease_end, stream }
-  (grant.line, held.state)
+  @run = Run { line: grant.line, term: grant.term, state, lease_end, stream }
+  (grant.line, state)
 }
 
 // Stores an update if it's news, and returns what to confirm.
@@ -308,6 +326,11 @@ pub spec fn Machine.newest(self, line: LineId) -> Version? {
   }
 }
 
+// The version that the machine would start from, under this grant.
+pub spec fn Machine.origin(self, grant: Grant) -> Version? {
+  if grant.handback is some(:returning(last)) { last } else { @newest(grant.line) }
+}
+
 // Orders are obeyed if they're for this boot, newer than the last, and not yet a lease old.
 pub spec fn Machine.would_obey(self, orders: Orders, now: Duration) -> Bool {
   orders.boot == @boot
@@ -320,16 +343,19 @@ pub spec fn Run.continues(self, before: Run) -> Bool {
   @line == before.line
     and @term == before.term
     and @lease_end == before.lease_end
+    and @is_recalled == before.is_recalled
     and @stream.acknowledged >= before.stream.acknowledged
 }
 
 // The machine runs the line in the grant, and waits for the grant's seats. It goes on as it was, or
-// else starts from the newest state that it held under the same ticket, with nothing confirmed.
+// else starts from the newest state that it held under the same ticket, or that was handed back to
+// it, with nothing confirmed.
 pub spec fn Run.follows(self, orders: Orders, before: Machine) -> Bool {
   orders.grant is some(grant)
     and @line == grant.line
     and @term == grant.term
-    and @lease_end == orders.asked_at + lease
+    and @lease_end == orders.lease_end()
+    and @is_recalled == orders.is_recall()
     and @stream.has_seats(grant.shadows)
     and if before.run is some(run) and run.line == @line and run.term == @term {
       @state == run.state
@@ -343,7 +369,8 @@ pub spec fn Run.follows(self, orders: Orders, before: Machine) -> Bool {
     } else {
       before.newest(@line) is some(held)
         and held.term < @term
-        and @state == held.state
+        and not @is_recalled
+        and @state == before.origin(grant)?.state
         and before.ticket_for(@line) == orders.tickets.get(@line)
         and every shadow in @stream.shadows { shadow.confirmed is none }
     }
@@ -417,6 +444,12 @@ pub spec fn Machine.may_do(self, effect: Effect, now: Duration) -> Bool {
       and run.stream.has_picked(state, run.state)
     :send(_, :heartbeat(heartbeat)) => heartbeat.boot == @boot
       and heartbeat.sent_at == now
+      and (if heartbeat.stop is some(stop) {
+        @run is some(run)
+          and run.is_recalled
+          and stop.line == run.line
+          and stop.last == Version { term: run.term, state: run.state }
+      })
       and if heartbeat.progress is some(progress) {
         @run is some(run)
           and progress.line == run.line

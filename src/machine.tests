@@ -112,6 +112,42 @@ test "a pause isn't held against a shadow, but half a second of running without 
   expect spare.run?.progress(2500ms).stalled.size == 1
 }
 
+fn recall_of(line: LineId, term: Term) -> Grant {
+  Grant { ..grant_of(line, term), handback: :recalled }
+}
+
+test "a spare that's recalled stops at once, whatever older orders arrive, and says where" {
+  var spare = shadowing_spare()
+  _ = spare.obey(orders_at(1s, grant_of(0, 2)), 1s)
+  _ = spare.tick(1s, 0)
+  stop = Stop { line: 0, last: Version { term: 2, state: state_of(spare, 0) else State {} } }
+
+  _ = spare.obey(orders_at(1100ms, recall_of(0, 2)), 1100ms)
+  _ = spare.obey(orders_at(1050ms, grant_of(0, 2)), 1100ms)
+  expect spare.authority(1100ms) is none and stop.last.state.steps == 6
+  expect spare.tick(1150ms, 0)
+    == [:send(:coordinator, :heartbeat(Heartbeat { boot: 0, sent_at: 1150ms, stop }))]
+
+  // If the handback fails, it goes on from there in a new term.
+  expect spare.obey(orders_at(1200ms, grant_of(0, 3)), 1200ms) == (0, stop.last.state)
+  expect spare.authority(1200ms) == 0 and spare.stop() is none
+}
+
+test "a recall doesn't start a line" {
+  var spare = shadowing_spare()
+  expect spare.obey(orders_at(1s, recall_of(0, 2)), 1s) is none and spare.run is none
+}
+
+test "a line that's handed back goes on from the last step, though that was never streamed" {
+  var server = shadowing_spare()
+  grant = Grant { ..grant_of(0, 2), handback: :returning(Version { term: 1, state: state_at(7) }) }
+  expect server.obey(orders_at(1s, grant), 1s) == (0, state_at(7))
+
+  // The next grant says the same, and doesn't take it back there.
+  _ = server.tick(1s, 0)
+  expect server.obey(orders_at(1050ms, grant), 1050ms) is none and state_of(server, 0)?.steps == 8
+}
+
 // What the machine would go on from, for the tests of whole runs.
 pub fn state_of(machine: Machine, line: LineId) -> State? {
   if machine.run is some(run) and run.line == line { return run.state }

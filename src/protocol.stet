@@ -67,7 +67,10 @@ pub type Message =
   | update(Update)        // from a line's owner to a shadow
   | confirmation(Update)  // the answer to an update, with what the shadow now holds
 
-pub data Heartbeat { boot: Size, sent_at: Duration, progress: Progress? = none }
+pub data Heartbeat { boot: Size, sent_at: Duration, progress: Progress? = none, stop: Stop? = none }
+
+// A spare's word that it has been recalled from a line, and will take no more steps in this term.
+pub data Stop { line: LineId, last: Version }
 
 // What a line's owner knows about its shadows.
 pub data Progress {
@@ -80,7 +83,21 @@ pub data Progress {
 // All that a machine should be doing. `boot` and `asked_at` name the heartbeat that they answer.
 pub data Orders { boot: Size, asked_at: Duration, tickets: Map<LineId, Ticket>, grant: Grant? }
 
+// When the authority that the orders give ends. A recall gives none.
+pub fn Orders.lease_end(self) -> Duration {
+  if @is_recall() { @asked_at } else { @asked_at + lease }
+}
+
+pub fn Orders.is_recall(self) -> Bool { @grant?.handback is some(:recalled | :stopped(_)) }
+
 // The authority to run a line.
-pub data Grant { line: LineId, term: Term, shadows: List<Seat> }
+pub data Grant { line: LineId, term: Term, shadows: List<Seat>, handback: Handback? = none }
+
+// How far a line has got on its way from a spare to its own server. The last step goes by way of
+// the coordinator, so once a handback has begun, it doesn't need the link between the two.
+pub type Handback =
+  | recalled                  // The spare is told to stop, for the rest of its term.
+  | stopped(last: Version)    // It has said that it has.
+  | returning(last: Version)  // The server has the next term, and is to go on from there.
 
 pub data Update { line: LineId, ticket: Ticket, version: Version }
