@@ -41,7 +41,7 @@ pub type Coordinator {
   factory: Factory,
   wired_to: List<List<MachineId>>,
   pub readonly contacts: List<Contact>,
-  owned_line: List<LineId?>,  // by machine
+  assigned_line: List<LineId?>,  // by machine
   pub readonly rosters: List<Roster>,
   proposed_at: Map<cover.Move, Duration> = Map(),  // moves that wait for `is_safe_to_drop`
 
@@ -50,10 +50,12 @@ pub type Coordinator {
 }
   // A machine owns at most one line, which is the one that it's told to run.
   claim every line, roster in @rosters {
-    if roster.owner is some(owner) { owner < @owned_line.size and @owned_line[owner] == line }
+    if roster.owner is some(owner) {
+      owner < @assigned_line.size and @assigned_line[owner] == line
+    }
   }
 
-  claim every machine, owned in @owned_line {
+  claim every machine, owned in @assigned_line {
     if owned is some(line) { line < @rosters.size and @rosters[line].owner == machine }
   }
 
@@ -79,13 +81,13 @@ pub fn Coordinator.new(take factory: Factory) -> Coordinator {
     identical(result.rosters[id], Roster.new(line.server))
   }
 
-  var owned_line: List<LineId?> = List.filled(factory.machines.size, none)
-  for id, line in factory.lines { owned_line[line.server] = id }
+  var assigned_line: List<LineId?> = List.filled(factory.machines.size, none)
+  for id, line in factory.lines { assigned_line[line.server] = id }
 
   Coordinator {
     wired_to: factory.machines_by_line(),
     contacts: List.filled(factory.machines.size, Contact {}),
-    owned_line,
+    assigned_line,
     rosters: factory.lines.map(line => Roster.new(line.server)),
     factory,
   }
@@ -217,7 +219,7 @@ pub fn Coordinator.answer(
   }
 
   var grant: Grant? = none
-  if @owned_line[from] is some(line) {
+  if @assigned_line[from] is some(line) {
     if heartbeat.progress is some(progress) and progress.line == line {
       // An owner that has been away can't tell its shadows' silence from its own outage.
       if @contacts[from].attendance.was_present() {
@@ -274,7 +276,7 @@ pub fn Coordinator.ready_spares(self, line: LineId, now: Duration) -> List<Machi
 spec fn Coordinator.is_ready(self, spare: MachineId, line: Int, now: Duration) -> Bool {
   @rosters.get(line) is some(roster)
     and roster.has_ready(spare)
-    and @owned_line.get(spare) is some(none)
+    and @assigned_line.get(spare) is some(none)
     and @contacts.get(spare)?.alive_at is some(alive_at)
     and alive_at > now - patience
 }
@@ -302,7 +304,7 @@ fn Coordinator.is_in_touch(self, machine: MachineId, now: Duration) -> Bool {
 }
 
 fn Coordinator.is_available(self, machine: MachineId, now: Duration) -> Bool {
-  @owned_line[machine] is none and @is_in_touch(machine, now)
+  @assigned_line[machine] is none and @is_in_touch(machine, now)
 }
 
 fn Coordinator.is_healthy(self, line: LineId, now: Duration) -> Bool {
@@ -351,7 +353,7 @@ fn Coordinator.forget(edit self, machine: MachineId) {
       and every seat in @rosters[line].seats { seat.machine != machine }
   }
 
-  if @owned_line[machine].take() is some(line) { @rosters[line].unseat(machine) }
+  if @assigned_line[machine].take() is some(line) { @rosters[line].unseat(machine) }
   for at, line in @factory.machines[machine].wired {
     invariant @rosters.size == old @rosters.size
     invariant every id, before in old @rosters {
@@ -370,13 +372,13 @@ fn Coordinator.forget(edit self, machine: MachineId) {
 
 // A spare that has been used up is no cover for its other lines.
 fn Coordinator.release_busy_shadows(edit self, line: LineId) {
-  claim @owned_line == old @owned_line
+  claim @assigned_line == old @assigned_line
   claim @rosters.size == old @rosters.size and every id, before in old @rosters {
     @rosters[id].promotes_only(before, []) and @rosters[id].keeps_owners_seat(before)
   }
 
   for machine in @rosters[line].seats.map(seat => seat.machine) {
-    if @owned_line[machine] is some(owned) and owned != line { @rosters[line].unseat(machine) }
+    if @assigned_line[machine] is some(owned) and owned != line { @rosters[line].unseat(machine) }
   }
 }
 
@@ -502,14 +504,14 @@ spec fn Coordinator.may_hand_over(self, line: LineId, spare: MachineId, now: Dur
   line < @rosters.size
     and now >= @rosters[line].lease_end
     and @rosters[line].has_ready(spare)
-    and @owned_line.get(spare) is some(none)
+    and @assigned_line.get(spare) is some(none)
 }
 
 fn Coordinator.hand_over(edit self, line: LineId, spare: MachineId, now: Duration) {
   proved require @may_hand_over(line, spare, now)
 
-  if @rosters[line].owner is some(former) { @owned_line[former] = none }
-  @owned_line[spare] = line
+  if @rosters[line].owner is some(former) { @assigned_line[former] = none }
+  @assigned_line[spare] = line
   @rosters[line].hand_over(spare, now)
 }
 

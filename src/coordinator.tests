@@ -8,7 +8,7 @@ const south: MachineId = 3
 // Sends two heartbeats from each machine. A line's owner says that all its shadows have caught up.
 fn Coordinator.hear(edit self, now: Duration, machines: [MachineId]) {
   for machine in machines {
-    progress = @owned_line[machine].map(line => Progress {
+    progress = @assigned_line[machine].map(line => Progress {
       line,
       term: @rosters[line].term,
       caught_up: @rosters[line].seats.map(seat => seat.ticket),
