@@ -1,5 +1,8 @@
 // The rules that the coordinator follows. It answers heartbeats with orders, hands lines that are
 // down to spares, and rearranges the cover. All but its clock readings is saved before it answers.
+//
+// A handback is a takeover that the spare agrees to. The spare is recalled, and its word that it
+// has stopped ends its lease. The line is then down, and the next tick hands it to its server.
 import ./attendance { Attendance }
 import ./cover
 import ./factory { Factory }
@@ -41,7 +44,7 @@ pub type Coordinator {
   factory: Factory,
   wired_to: List<List<MachineId>>,
   pub readonly contacts: List<Contact>,
-  assigned_line: List<LineId?>,  // by machine
+  assigned_line: List<LineId?>,  // by machine: the line that it owns, or is kept for
   pub readonly rosters: List<Roster>,
   proposed_at: Map<cover.Move, Duration> = Map(),  // moves that wait for `is_safe_to_drop`
 
@@ -55,8 +58,17 @@ pub type Coordinator {
     }
   }
 
-  claim every machine, owned in @assigned_line {
-    if owned is some(line) { line < @rosters.size and @rosters[line].owner == machine }
+  // A spare is kept for at most one line, and owns no other meanwhile.
+  claim every line, roster in @rosters {
+    if roster.kept is some(spare) {
+      spare < @assigned_line.size and @assigned_line[spare] == line
+    }
+  }
+
+  claim every machine, assigned in @assigned_line {
+    if assigned is some(line) {
+      line < @rosters.size and (@rosters[line].owner == machine or @rosters[line].kept == machine)
+    }
   }
 
   claim @contacts.size == @factory.machines.size
@@ -219,7 +231,7 @@ pub fn Coordinator.answer(
   }
 
   var grant: Grant? = none
-  if @assigned_line[from] is some(line) {
+  if @assigned_line[from] is some(line) and @rosters[line].owner == from {
     if heartbeat.progress is some(progress) and progress.line == line {
       // An owner that has been away can't tell its shadows' silence from its own outage.
       if @contacts[from].attendance.was_present() {
@@ -229,9 +241,13 @@ pub fn Coordinator.answer(
       }
 
       @release_busy_shadows(line)
-      if progress.term == @rosters[line].term and from == @rosters[line].server {
-        @rosters[line].note_home()
-      }
+      if progress.term == @rosters[line].term { @note_running(line, now) }
+    }
+
+    if heartbeat.stop is some(stop)
+        and stop.line == line
+        and stop.last.term == @rosters[line].term {
+      @rosters[line].note_stop(stop.last, now)
     }
 
     grant = @rosters[line].renew(line, now)
@@ -267,16 +283,19 @@ pub fn Coordinator.request_handback(edit self, line: LineId, now: Duration) -> B
 pub fn Coordinator.ready_spares(self, line: LineId, now: Duration) -> List<MachineId> {
   claim result == @ready_list(line, now)
 
-  @wired_to[line].filter(spare => {
-    @is_available(spare, now) and @rosters[line].seat_of(spare) is some(seat) and seat.is_ready
-  })
+  @wired_to[line].filter(spare => { @is_ready_for(spare, line, now) })
 }
 
-// A spare is ready if it has caught up, runs no line, and has been heard twice in the last while.
+fn Coordinator.is_ready_for(self, spare: MachineId, line: LineId, now: Duration) -> Bool {
+  @is_available(spare, line, now) and @rosters[line].seat_of(spare) is some(seat) and seat.is_ready
+}
+
+// A spare is ready if it has caught up, runs no line, isn't kept for another, and has been heard
+// twice in the last while.
 spec fn Coordinator.is_ready(self, spare: MachineId, line: Int, now: Duration) -> Bool {
   @rosters.get(line) is some(roster)
     and roster.has_ready(spare)
-    and @assigned_line.get(spare) is some(none)
+    and (@assigned_line.get(spare) is some(none) or roster.kept == spare)
     and @contacts.get(spare)?.alive_at is some(alive_at)
     and alive_at > now - patience
 }
@@ -303,8 +322,8 @@ fn Coordinator.is_in_touch(self, machine: MachineId, now: Duration) -> Bool {
   @was_alive_after(machine, now - patience)
 }
 
-fn Coordinator.is_available(self, machine: MachineId, now: Duration) -> Bool {
-  @assigned_line[machine] is none and @is_in_touch(machine, now)
+fn Coordinator.is_available(self, machine: MachineId, line: LineId, now: Duration) -> Bool {
+  (@assigned_line[machine] is none or @rosters[line].kept == machine) and @is_in_touch(machine, now)
 }
 
 fn Coordinator.is_healthy(self, line: LineId, now: Duration) -> Bool {
@@ -382,6 +401,48 @@ fn Coordinator.release_busy_shadows(edit self, line: LineId) {
   }
 }
 
+// The line's owner has been heard running it, which may end a handback or begin one.
+fn Coordinator.note_running(edit self, line: LineId, now: Duration) {
+  if @rosters[line].owner == @rosters[line].server {
+    if @rosters[line].kept is some(spare) { @assigned_line[spare] = none }
+    @rosters[line].note_home()
+  } else if @may_hand_back(line, now) {
+    @rosters[line].recall()
+  }
+}
+
+fn Coordinator.may_hand_back(self, line: LineId, now: Duration) -> Bool {
+  server = @rosters[line].server
+  @rosters[line].is_handback_requested
+    and @is_ready_for(server, line, now)
+    and @contacts[server].is_steady(now)
+}
+
+// The ready spares that a takeover may choose from. A line that has stopped for a handback goes to
+// its server, or failing that to the kept spare, since only those two are sure of every step. No
+// other line could use either.
+fn Coordinator.candidates(self, line: LineId, now: Duration) -> List<MachineId> {
+  claim result == @candidate_list(line, now)
+
+  roster = @rosters[line]
+  if roster.handback is some(:stopped(_)) and @is_ready_for(roster.server, line, now) {
+    return [roster.server]
+  }
+
+  if roster.kept is some(spare) and @is_ready_for(spare, line, now) { return [spare] }
+  @ready_spares(line, now)
+}
+
+spec fn Coordinator.candidate_list(self, line: Int, now: Duration) -> [MachineId] {
+  roster = @rosters.get(line) else return []
+  if roster.handback is some(:stopped(_)) and @is_ready(roster.server, line, now) {
+    return [roster.server]
+  }
+
+  if roster.kept is some(spare) and @is_ready(spare, line, now) { return [spare] }
+  @ready_list(line, now)
+}
+
 // When a partition begins or ends, the coordinator misses or hears the machines one at a time. A
 // takeover just then could take the spare that another line needs, or replace an owner that's about
 // to be heard. So a line that's down waits until one of its ready spares is heard steadily.
@@ -427,9 +488,9 @@ spec fn Coordinator.successor(self, before: Coordinator, line: Int) -> MachineId
 // With the most waiting lines that the spares left over could serve, they're as many as any
 // assignment of all the lines that were down could restore.
 spec fn Coordinator.has_restored_most(self, before: Coordinator, now: Duration) -> Bool {
-  options = before.due_lines(now).map(line => before.ready_list(line, now))
+  options = before.due_lines(now).map(line => before.candidate_list(line, now))
   handed = before.due_lines(now).map(line => @successor(before, line))
-  waiting = before.waiting_lines(now).map(line => before.ready_list(line, now))
+  waiting = before.waiting_lines(now).map(line => before.candidate_list(line, now))
   is_allowed(options, handed)
     and is_best(options, handed, handed.size)
     and is_best_start(options + waiting, handed)
@@ -452,7 +513,7 @@ fn Coordinator.restore_lines(edit self, now: Duration) {
   for line in 0..@rosters.size {
     invariant due == range_list(0, line).filter(id => @has_waited(id, now))
     invariant takeover.waiting_options(bystanders)
-      == range_list(0, line).filter(id => @is_waiting(id, now)).map(id => @ready_list(id, now))
+      == range_list(0, line).filter(id => @is_waiting(id, now)).map(id => @candidate_list(id, now))
     invariant every at, earlier in due {
       earlier < line
         and @rosters[earlier].is_down(now)
@@ -465,11 +526,11 @@ fn Coordinator.restore_lines(edit self, now: Duration) {
   // Matching every line can take time that grows as the square of their number.
   if due.is_empty() and @promised.is_empty() { return }
 
-  options = due.map(line => @ready_spares(line, now))
+  options = due.map(line => @candidates(line, now))
   Choice { spares: choices, promised } =
     takeover.choose(options, bystanders, @contacts.size, @promised)
   if promised.is_empty() or choices.any(choice => choice is not none) { @promised = promised }
-  prove options == @due_lines(now).map(line => @ready_list(line, now))
+  prove options == @due_lines(now).map(line => @candidate_list(line, now))
   for at, choice in choices {
     invariant every done in 0..at { @successor(old self, due[done]) == choices[done] }
     invariant every later in at..due.size {
@@ -488,8 +549,8 @@ fn Coordinator.restore_lines(edit self, now: Duration) {
 
 fn Coordinator.bystander(self, line: LineId, now: Duration) -> Bystander {
   Bystander {
-    ready: @ready_spares(line, now),
-    wired_count: @wired_to[line].count(spare => @is_available(spare, now)),
+    ready: @candidates(line, now),
+    wired_count: @wired_to[line].count(spare => @is_available(spare, line, now)),
     silent_since: if @is_healthy(line, now) {
       none
     } else {
@@ -504,15 +565,17 @@ spec fn Coordinator.may_hand_over(self, line: LineId, spare: MachineId, now: Dur
   line < @rosters.size
     and now >= @rosters[line].lease_end
     and @rosters[line].has_ready(spare)
-    and @assigned_line.get(spare) is some(none)
+    and (@assigned_line.get(spare) is some(none) or @rosters[line].kept == spare)
 }
 
 fn Coordinator.hand_over(edit self, line: LineId, spare: MachineId, now: Duration) {
   proved require @may_hand_over(line, spare, now)
 
   if @rosters[line].owner is some(former) { @assigned_line[former] = none }
-  @assigned_line[spare] = line
+  if @rosters[line].kept is some(kept) { @assigned_line[kept] = none }
   @rosters[line].hand_over(spare, now)
+  @assigned_line[spare] = line
+  if @rosters[line].kept is some(kept) { @assigned_line[kept] = line }
 }
 
 // Only shadows have come and gone, and no line has lost its only ready spare.
@@ -592,7 +655,7 @@ fn Coordinator.cover_of(self, line: LineId, now: Duration) -> cover.Line {
   roster = @rosters[line]
   ready = @ready_spares(line, now)
   options = @wired_to[line].filter(spare => {
-    @is_available(spare, now)
+    @is_available(spare, line, now)
       and not roster.is_resting(spare, now, is_protected: not ready.is_empty())
   })
 

@@ -1,4 +1,4 @@
-import ./protocol { Progress }
+import ./protocol { Progress, State, Stop, Version }
 
 const press: MachineId = 0
 const weld: MachineId = 1
@@ -304,4 +304,92 @@ test "a request is refused until the server's lease ends, and then stands until 
   expect not coordinator.request_handback(0, 50ms) and coordinator.rosters[0].is_handback_requested
   coordinator.hear(100ms, [press])
   expect not coordinator.rosters[0].is_handback_requested
+}
+
+// North has taken press, and weld is down. Press's server is ready, and steady from 2.75s.
+fn on_a_spare() -> Coordinator {
+  var coordinator = covered()
+  coordinator.hear_steadily(2200ms, [north])
+  coordinator.tick(2200ms)
+  coordinator.hear_steadily(2750ms, [press, north, south])
+  expect coordinator.owners() == [north, weld] and coordinator.rosters[0].handback is none
+  coordinator
+}
+
+const last_step = Version { term: 2, state: State { steps: 9 } }
+
+// These machines are heard, and aren't running anything.
+fn Coordinator.hear_idle(edit self, now: Duration, machines: [MachineId], stop: Stop? = none) {
+  for machine in machines {
+    sent_at = max(now, (@contacts[machine].sent_at else 0s) + 1ms)
+    _ = @answer(now, machine, Heartbeat { boot: @contacts[machine].boot, sent_at, stop })
+  }
+}
+
+// North has just said that it has stopped, at 2.85s.
+fn stopped_for_handback() -> Coordinator {
+  var coordinator = on_a_spare()
+  expect coordinator.request_handback(0, 2750ms)
+  coordinator.hear(2800ms, [press, north, south])
+  coordinator.tick(2800ms)
+  expect coordinator.owners() == [north, weld] and coordinator.rosters[0].handback == :recalled
+  coordinator.hear_idle(2850ms, [north], Stop { line: 0, last: last_step })
+  coordinator
+}
+
+test "a requested handback waits until the server is steady" {
+  var coordinator = on_a_spare()
+  coordinator.hear(3s, [north, press])  // That's a break for both.
+  expect coordinator.request_handback(0, 3s)
+  for now in [3200ms, 3400ms, 3499ms] { coordinator.hear(now, [press, north]) }
+  expect coordinator.rosters[0].handback is none
+  coordinator.hear(3500ms, [north])
+  expect coordinator.rosters[0].handback == :recalled
+}
+
+test "the spare is kept until the server is heard running, and then takes a line that's down" {
+  var coordinator = stopped_for_handback()
+  if each(false, true) { coordinator.tick(2850ms) }
+  coordinator.tick(2900ms)
+  orders = coordinator.answer(2900ms, press, Heartbeat { boot: 0, sent_at: 2900ms })
+  expect orders?.grant?.handback == :returning(last_step)
+  coordinator.tick(2950ms)
+  expect coordinator.owners() == [press, weld] and coordinator.rosters[0].is_handback_requested
+  expect coordinator.ready_spares(0, 2950ms).has(north)
+    and coordinator.ready_spares(1, 2950ms).is_empty()
+
+  coordinator.hear(2950ms, [press])
+  expect coordinator.ready_spares(0, 2950ms).has(north)
+  coordinator.tick(3s)
+  expect coordinator.owners() == [press, north] and not coordinator.rosters[0].is_handback_requested
+}
+
+test "if the server never starts, the line returns to the kept spare, and the request stands" {
+  var coordinator = stopped_for_handback()
+  coordinator.tick(2900ms)
+  for count in 1..=24 {
+    expect coordinator.owners() == [press, weld]
+    coordinator.hear_idle(2900ms + 50ms * count, [north, south])
+    coordinator.tick(2900ms + 50ms * count)
+  }
+
+  expect coordinator.owners() == [north, weld] and coordinator.rosters[0].is_handback_requested
+}
+
+test "if the server has rebooted by the time that the spare stops, the spare goes straight on" {
+  var coordinator = stopped_for_handback()
+  _ = coordinator.answer(2850ms, press, Heartbeat { boot: 1, sent_at: 0s })
+  coordinator.tick(2900ms)
+  stop = Stop { line: 0, last: last_step }
+  orders = coordinator.answer(2900ms, north, Heartbeat { boot: 0, sent_at: 2900ms, stop })
+  expect orders?.grant is some(Grant { line: 0, term: 3, handback: none, .. })
+  expect not coordinator.rosters[0].is_down(2900ms)  // Its word was about the term before.
+}
+
+test "a handback goes on if the spare reboots after it has stopped" {
+  var coordinator = stopped_for_handback()
+  _ = coordinator.answer(2860ms, north, Heartbeat { boot: 1, sent_at: 0s })
+  coordinator.tick(2900ms)
+  expect coordinator.owners() == [press, weld] and coordinator.assigned_line[north] is none
+  expect coordinator.rosters[0].handback == :returning(last_step)
 }

@@ -1,5 +1,7 @@
 // The coordinator's record of one line: who may run it, until when, and who else holds its state.
-import ./protocol { Grant, LineId, MachineId, Progress, Seat, Term, Ticket, lease_with_margin }
+import ./protocol {
+  Grant, Handback, LineId, MachineId, Progress, Seat, Term, Ticket, Version, lease_with_margin,
+}
 
 // A shadow that stalls may be unable to reach the line's owner, though both reach the coordinator.
 // So it rests before it's asked again, for longer each time, and other spares get their chance.
@@ -24,6 +26,10 @@ pub type Roster {
   pub readonly next_ticket: Ticket = 1,
   rests: Map<MachineId, Rest> = Map(),
   pub readonly is_handback_requested: Bool = false,
+  pub readonly handback: Handback? = none,
+
+  // The spare that has stopped for a handback. It's held for this line, in case the server fails.
+  pub readonly kept: MachineId? = none,
 }
   // A machine has one seat at most, and no ticket is issued twice.
   claim every at, seat in @seats {
@@ -115,18 +121,32 @@ pub fn Roster.hand_over(edit self, spare: MachineId, now: Duration) {
   @owner = spare
   @term += 1
   @lease_end = now + lease_with_margin
+  if @handback is some(:stopped(last)) and spare == @server {
+    @handback = :returning(last)
+  } else {
+    @handback = none
+    @kept = none
+  }
 }
 
-// Answers a heartbeat from the owner, even if its lease has run out.
+// Answers a heartbeat from the owner, even if its lease has run out. A spare that's recalled is
+// waited for as usual until it has stopped, so that a lost order can't cost it the line.
 pub fn Roster.renew(edit self, line: LineId, now: Duration) -> Grant {
-  claim @lease_end == now + lease_with_margin and result.line == line and result.term == @term
+  claim result.line == line and result.term == @term and result.handback == @handback
+  claim @lease_end
+    == if @handback is some(:stopped(_)) { old @lease_end } else { now + lease_with_margin }
 
   // The owner is told of every other seat, so it waits for every ready one.
   claim every seat in @seats { seat.machine == @owner or result.shadows.has(seat) }
   claim every seat in result.shadows { @seats.has(seat) }
 
-  @lease_end = now + lease_with_margin
-  Grant { line, term: @term, shadows: @seats.filter(seat => seat.machine != @owner) }
+  if @handback is not some(:stopped(_)) { @lease_end = now + lease_with_margin }
+  Grant {
+    line,
+    term: @term,
+    shadows: @seats.filter(seat => seat.machine != @owner),
+    handback: @handback,
+  }
 }
 
 // Only the current owner knows who has all that's acknowledged. And a seat is given up as stalled
@@ -168,8 +188,25 @@ pub fn Roster.request_handback(edit self, now: Duration) -> Bool {
   true
 }
 
+// A recall is never withdrawn, since the spare's word that it has stopped may be on its way. If the
+// handback fails, the spare gets a new term.
+pub fn Roster.recall(edit self) {
+  if @handback is none { @handback = :recalled }
+}
+
+// The owner has given up its authority, so there's no lease to wait out.
+pub fn Roster.note_stop(edit self, last: Version, now: Duration) {
+  @handback = :stopped(last)
+  @kept = @owner
+  @lease_end = now
+}
+
 // The line has been heard running on its own server.
-pub fn Roster.note_home(edit self) { @is_handback_requested = false }
+pub fn Roster.note_home(edit self) {
+  @is_handback_requested = false
+  @handback = none
+  @kept = none
+}
 
 pub fn Roster.seat(edit self, machine: MachineId) {
   if @seat_of(machine) is not none { panic("a machine is seated only once for a line") }
@@ -180,6 +217,7 @@ pub fn Roster.seat(edit self, machine: MachineId) {
 pub fn Roster.unseat(edit self, machine: MachineId) {
   @seats.retain(seat => seat.machine != machine)
   if @owner == machine { @owner = none }
+  if @kept == machine { @kept = none }
 }
 
 // Nobody is streaming a line that's down, so its new shadows would only waste their slots.
