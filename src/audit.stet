@@ -5,14 +5,16 @@ import ./factory { Factory }
 import ./protocol { LineId, MachineId, State }
 
 pub type Breach =
-  | lost_state(MachineId, LineId)  // It went on from a state that lacks something acknowledged.
-  | two_owners(MachineId, LineId)  // It ran a line that another machine was entitled to run.
-  | two_lines(MachineId, LineId)   // It ran this line as well as another.
+  | lost_state(MachineId, LineId)    // It went on from a state that lacks something acknowledged.
+  | two_owners(MachineId, LineId)    // It ran a line that another machine was entitled to run.
+  | two_lines(MachineId, LineId)     // It ran this line as well as another.
+  | dropped_step(MachineId, LineId)  // It took the line back, but not from the last step taken.
 
 pub type History {
   pub readonly runner: MachineId,  // the last machine to take the line on
   pub readonly acknowledged: State = State {},
-  parents: Map<State, State> = Map(),  // where each step since then came from
+  pub readonly latest: State = State {},  // where the runner has got to
+  parents: Map<State, State> = Map(),     // where each unacknowledged step came from
 }
 
 fn History.has_all_acknowledged(self, state: State) -> Bool {
@@ -34,7 +36,9 @@ pub fn Audit.start(
   line: LineId,
   state: State,
   entitled: [(MachineId, LineId)],
+  is_handback: Bool = false,
 ) -> Breach? {
+  taken = replace(edit @lines[line].latest, state)
   @lines[line].runner = machine
   @line_of[machine] = line
   for (other, other_line) in entitled {
@@ -42,11 +46,13 @@ pub fn Audit.start(
     if other == machine and other_line != line { return :two_lines(machine, line) }
   }
 
+  if is_handback and state != taken { return :dropped_step(machine, line) }
   @check(machine, line, state)
 }
 
 pub fn Audit.step(edit self, machine: MachineId, line: LineId, from: State, to: State) -> Breach? {
   @lines[line].parents[to] = from
+  if @lines[line].runner == machine { @lines[line].latest = to }
   @check(machine, line, to)
 }
 

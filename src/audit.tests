@@ -49,6 +49,26 @@ test "a spare that takes on a second line is a breach" {
   expect audit.step(spare, 0, step(3), step(4)) == :two_lines(spare, 0)
 }
 
+test "a handback has to go on from the very last step, acknowledged or not" {
+  var audit = under_way()
+  expect audit.start(spare, 0, step(3), []) is none
+  if each(false, true) { expect audit.step(spare, 0, step(3), step(4)) is none }
+
+  last = audit.lines[0].latest
+  state = each(step(1), step(2), step(3), step(4), State { ..last, checksum: 99 })
+  expect audit.start(server, 0, state, [], is_handback: true)
+    == if state == last { none } else { :dropped_step(server, 0) }
+}
+
+test "only the runner's steps count as taken" {
+  var audit = under_way()
+  _ = audit.start(spare, 0, step(2), [])
+  expect audit.lines[0].latest == step(2)
+  _ = audit.step(spare, 0, step(2), step(3))
+  _ = audit.step(server, 0, step(3), step(4))
+  expect audit.lines[0].latest == step(3)
+}
+
 type Few = Size where it < 6
 data Move { is_acknowledgment: Bool, from: Few }
 

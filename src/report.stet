@@ -67,18 +67,24 @@ fn Reporter.add_detail(edit self, text: Str) { @timeline.add("{" ".repeat(12)}{t
 fn Reporter.note_start(edit self, start: Start) {
   if start.from == start.to { return }
 
-  @takeover_count += 1
-  outage = if @statuses[start.line] is :stopped(since) {
-    ", after {seconds(@world.now - since)} down"
-  } else {
-    ""
+  outage = match replace(edit @statuses[start.line], :running) {
+    :stopped(since) => outage_text(@world.now - since)
+    // A handback always stops its line, though that may be over between two looks.
+    :starting | :running => if start.is_handback { outage_text(0s) } else { "" }
   }
 
-  @statuses[start.line] = :running
-  @note(
-    "TAKEOVER: {@name(start.to)} takes {@line_name(start.line)} from {@name(start.from)}{outage}"
-  )
-  @add_detail("starts from step {start.state.steps}, with {start.acknowledged.steps} acknowledged")
+  taking = "{@name(start.to)} takes {@line_name(start.line)}"
+  origin = "starts from step {start.state.steps}"
+  if start.is_handback {
+    @handback_count += 1
+    @note("HANDBACK: {taking} back from {@name(start.from)}{outage}")
+    @add_detail("{origin}, with {start.taken.steps} taken")
+  } else {
+    @takeover_count += 1
+    @note("TAKEOVER: {taking} from {@name(start.from)}{outage}")
+    @add_detail("{origin}, with {start.acknowledged.steps} acknowledged")
+  }
+
   @add_detail(@unprotected_text())
 }
 
@@ -204,6 +210,8 @@ fn Reporter.breach_text(self, breach: Breach) -> Text {
     :two_owners(machine, line) =>
       "{@name(machine)} runs {@line_name(line)} while another machine may"
     :two_lines(machine, line) => "{@name(machine)} runs {@line_name(line)} as well as another line"
+    :dropped_step(machine, line) =>
+      "{@name(machine)} takes {@line_name(line)} back without every step that was taken"
   }
 }
 
@@ -217,5 +225,7 @@ fn Reporter.node_name(self, node: Node) -> Text {
 fn listed(names: [Text], if_empty: Str) -> Text {
   if names.is_empty() { if_empty } else { names.join(", ") }
 }
+
+fn outage_text(length: Duration) -> Text { ", after {seconds(length)} down" }
 
 fn seconds(time: Duration) -> Text { "{time.float_seconds().to_fixed(2)}s" }

@@ -7,6 +7,8 @@ test "each kind of breach is put in words" {
     == "north runs press without all its acknowledged state"
   expect reporter.breach_text(:two_owners(1, 0)) == "north runs press while another machine may"
   expect reporter.breach_text(:two_lines(1, 0)) == "north runs press as well as another line"
+  expect reporter.breach_text(:dropped_step(0, 0))
+    == "p1 takes press back without every step that was taken"
 }
 
 test "a takeover's list of unprotected lines counts a spare that has only just crashed" {
@@ -406,4 +408,45 @@ test "a request for a line that's down changes nothing" {
     The audit saw no rule broken.
 
     """
+}
+
+test "a handback is laid out like a takeover, and counted apart" {
+  plan = scenario.parse("""
+    line press server p1
+    line weld server w1
+    spare north slots 2 wired press weld
+    at 2s crash p1
+    at 2.5s crash w1
+    at 5s restart p1
+    at 6s handback press
+    run 9s
+    """)
+  report = simulate(plan, 1).text
+  expect report.contains("""
+       6.00s  handback of press is requested
+       6.10s  press stops
+       6.29s  HANDBACK: p1 takes press back from north, after 0.19s down
+                starts from step 94, with 94 taken
+                unprotected: weld (down)
+       6.41s  TAKEOVER: north takes weld from w1, after 3.91s down
+    """)
+  expect report.contains(
+    "\n2 takeovers in 9.00s; unprotected: press, weld\n1 handback; on a spare: weld\n"
+  )
+}
+
+test "a handback says how long the line was down, however short that was" {
+  plan = scenario.parse("""
+    line press server p1
+    spare north slots 1 wired press
+    loss 0%
+    delay 0s 0s
+    at 2s crash p1
+    at 4s restart p1
+    at 5s handback press
+    run 6s
+    """)
+  report = simulate(plan, each(1..=30)).text
+  expect report.count("HANDBACK: p1 takes press back from north, after 0.") == 1
+  expect report.contains("\n1 handback; on a spare: none\n")
 }

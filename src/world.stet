@@ -15,8 +15,17 @@ pub type Happening = action(Action, refusal: Refusal?) | start(Start) | breach(B
 // Why a request for a handback was refused.
 pub type Refusal = coordinator_down | on_own_server
 
-// `from` is the machine that ran the line before, which is `to` itself unless this is a takeover.
-pub data Start { line: LineId, from: MachineId, to: MachineId, state: State, acknowledged: State }
+// `from` is the machine that ran the line before, which is `to` itself unless this is a takeover or
+// a handback. `taken` is where it stopped.
+pub data Start {
+  line: LineId,
+  from: MachineId,
+  to: MachineId,
+  state: State,
+  acknowledged: State,
+  taken: State,
+  is_handback: Bool,
+}
 
 // The computer that a node runs on.
 data Host { speed: Speed, booted_at: Duration = 0s, is_up: Bool = true }
@@ -108,9 +117,10 @@ pub fn World.protectors(self, line: LineId) -> List<MachineId> {
 }
 
 // True while some spare is still catching up with a line, or has yet to start one that it was
-// given.
+// given, or while a line is being handed back.
 pub fn World.is_rearranging(self) -> Bool {
   for line, roster in @coordinator.rosters {
+    if roster.handback is not none and not @protectors(line).is_empty() { return true }
     if roster.owner is some(owner) and owner != @audit.lines[line].runner {
       if not roster.is_down(@uptime(:coordinator)) { return true }
     }
@@ -225,16 +235,20 @@ fn World.start(edit self, machine: MachineId, line: LineId, state: State, held: 
   }
 
   history = @audit.lines[line]
+  is_handback = machine == @factory.lines[line].server
+    and @coordinator.rosters[line].handback is some(:returning(_))
   start = Start {
     line,
     from: history.runner,
     to: machine,
     state,
     acknowledged: history.acknowledged,
+    taken: history.latest,
+    is_handback,
   }
 
   @untold.push_back(:start(start))
-  @tell(@audit.start(machine, line, state, entitled))
+  @tell(@audit.start(machine, line, state, entitled, is_handback))
 }
 
 fn World.tell(edit self, finding: Breach?) {

@@ -265,6 +265,18 @@ test "the audit sees a takeover by a spare whose confirmations were forged" {
   panic("no breach was seen")
 }
 
+test "the audit sees a handback from a state that lacks a step" {
+  var world = world_of(shared_spares + "at 2s crash p1\nat 4s restart p1\nat 6s handback press")
+  while world.coordinator.rosters[0].handback is not some(:returning(_)) {
+    _ = world.run_until(world.timers.peek()?.at else panic("the nodes always tick"))
+    expect world.now < 7s
+  }
+
+  last = world.audit.lines[0].latest
+  world.carry_out(p1, [:start(0, State { ..last, steps: last.steps - 1 })], none)
+  expect world.breaches() == [:dropped_step(p1, 0)]
+}
+
 type Slots = Size where 1 <= it <= 3
 data SparePlan { slots: Slots, wires: [Bool; 4] }
 
