@@ -26,6 +26,7 @@ pub data Contact {
   // When the heartbeat before that arrived. One alone may be a straggler from a dead machine.
   alive_at: Duration? = none,
   unbroken_since: Duration = 0s,  // when it was first heard after its last break
+  in_touch_since: Duration = 0s,
 }
 
 fn Contact.is_unbroken(self, now: Duration) -> Bool {
@@ -42,6 +43,7 @@ fn Contact.has_overtaken(self, heartbeat: Heartbeat) -> Bool {
 
 pub type Coordinator {
   factory: Factory,
+  auto_handback: Duration?,  // how long a server has to be ready, to get its line unasked
   wired_to: List<List<MachineId>>,
   pub readonly contacts: List<Contact>,
   assigned_line: List<LineId?>,  // by machine: the line that it owns, or is kept for
@@ -86,7 +88,7 @@ pub type Coordinator {
     every line in machine.wired { line < @wired_to.size and @wired_to[line].has(id) }
   }
 
-pub fn Coordinator.new(take factory: Factory) -> Coordinator {
+pub fn Coordinator.new(take factory: Factory, auto_handback: Duration? = none) -> Coordinator {
   claim result.contacts.size == old factory.machines.size
     and every contact in result.contacts { contact == Contact {} }
   claim result.rosters.size == old factory.lines.size and every id, line in old factory.lines {
@@ -102,6 +104,7 @@ pub fn Coordinator.new(take factory: Factory) -> Coordinator {
     assigned_line,
     rosters: factory.lines.map(line => Roster.new(line.server)),
     factory,
+    auto_handback,
   }
 }
 
@@ -228,6 +231,7 @@ pub fn Coordinator.answer(
     heard_at: now,
     alive_at: known.heard_at,
     unbroken_since: if known.is_unbroken(now) { known.unbroken_since } else { now },
+    in_touch_since: if @is_in_touch(from, now) { known.in_touch_since } else { now },
   }
 
   var grant: Grant? = none
@@ -412,10 +416,11 @@ fn Coordinator.note_running(edit self, line: LineId, now: Duration) {
 }
 
 fn Coordinator.may_hand_back(self, line: LineId, now: Duration) -> Bool {
-  server = @rosters[line].server
-  @rosters[line].is_handback_requested
-    and @is_ready_for(server, line, now)
-    and @contacts[server].is_steady(now)
+  roster = @rosters[line]
+  wait = if roster.is_handback_requested { 0s } else { @auto_handback else return false }
+  contact = @contacts[roster.server]
+  ready_since = max(roster.server_caught_up_at, contact.in_touch_since)
+  @is_ready_for(roster.server, line, now) and now - ready_since >= wait and contact.is_steady(now)
 }
 
 // The ready spares that a takeover may choose from. A line that has stopped for a handback goes to

@@ -393,3 +393,42 @@ test "a handback goes on if the spare reboots after it has stopped" {
   expect coordinator.owners() == [press, weld] and coordinator.assigned_line[north] is none
   expect coordinator.rosters[0].handback == :returning(last_step)
 }
+
+// Hears press and north every 50ms, and returns when a handback begins.
+fn Coordinator.recalled_at(edit self, from: Duration) -> Duration {
+  for count in 0..100 {
+    @hear(from + 50ms * count, [press, north])
+    if @rosters[0].handback is not none { return from + 50ms * count }
+  }
+
+  panic("no handback began")
+}
+
+test "an unasked handback waits until the server has been ready for that long without a break" {
+  // The server has been ready since 2.25s. The two gaps aren't steady, but only one is a break.
+  var coordinator = on_a_spare()
+  coordinator.auto_handback = 2s
+  (heard_again_at, due_at) = each((2800ms, 4250ms), (3200ms, 4250ms), (3250ms, 5250ms))
+  expect coordinator.recalled_at(heard_again_at) == due_at
+}
+
+test "the wait for an unasked handback starts again with the coordinator, or with a new seat" {
+  var coordinator = on_a_spare()
+  coordinator.auto_handback = 2s
+  if each(false, true) {
+    coordinator.reboot()
+    expect coordinator.recalled_at(100ms) == 2100ms
+  } else {
+    coordinator.rosters[0].unseat(press)
+    coordinator.rosters[0].seat(press)
+    expect coordinator.recalled_at(2800ms) == 4800ms
+  }
+}
+
+test "a request doesn't wait for the auto-handback time, and stands through a restart" {
+  var coordinator = on_a_spare()
+  coordinator.auto_handback = 1h
+  expect coordinator.request_handback(0, 2750ms)
+  coordinator.reboot()
+  expect coordinator.recalled_at(100ms) == 600ms
+}

@@ -61,6 +61,8 @@ test "a scenario that can't be read is refused" with scenarios {
     expect run_command("", input: "crash x") == refusal("line 1: no machine is named x")
     expect run_command("", input: one_line + "at 4s handback p1\n")
       == refusal("line 3: no line is named p1")
+    expect run_command("", input: one_line + "auto-handback soon\n")
+      == refusal("line 3: expected a time such as 20ms or 1.5s, but found soon")
   })
 }
 

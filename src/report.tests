@@ -450,3 +450,112 @@ test "a handback says how long the line was down, however short that was" {
   expect report.count("HANDBACK: p1 takes press back from north, after 0.") == 1
   expect report.contains("\n1 handback; on a spare: none\n")
 }
+
+test "the last auto-handback counts, and a reboot or an outage starts its wait again" {
+  plan = scenario.parse("""
+    line press server p1
+    spare north slots 1 wired press
+    auto-handback 1s
+    auto-handback 3s
+    at 2s crash p1
+    at 4s restart p1
+    at 6.5s restart p1
+    at 9s isolate p1
+    at 10s reconnect p1
+    run 12.5s
+    """)
+  expect simulate(plan, 1).text == """
+       0.65s  cover changes
+                north is ready for press
+                unprotected: none
+       2.00s  p1 crashes
+       2.00s  press stops
+       3.26s  TAKEOVER: north takes press from p1, after 1.26s down
+                starts from step 40, with 39 acknowledged
+                unprotected: press
+       3.30s  cover changes
+                north is used up
+                unprotected: press
+       4.00s  p1 restarts
+       4.25s  cover changes
+                p1 is ready for press
+                unprotected: none
+       6.50s  p1 restarts
+       6.50s  cover changes
+                p1 is ready for no line
+                unprotected: press
+       6.75s  cover changes
+                p1 is ready for press
+                unprotected: none
+       9.00s  p1 is isolated
+       9.40s  cover changes
+                p1 is ready for no line
+                unprotected: press
+      10.00s  p1 is reconnected
+      10.30s  cover changes
+                p1 is ready for press
+                unprotected: none
+
+    line   runs on  acknowledged  ready spares
+    press  north             227  p1
+
+    1 takeover in 12.50s; unprotected: none
+    0 handbacks; on a spare: press
+    The network lost 97 of 1,248 messages.
+    The audit saw no rule broken.
+
+    """
+}
+
+test "auto-handback leaves alone the lines that are on their own servers" {
+  plan = scenario.parse("""
+    line press server p1
+    line weld server w1
+    spare north slots 2 wired press weld
+    auto-handback 0s
+    run 3s
+    """)
+  expect simulate(plan, 1).text == """
+       0.70s  cover changes
+                north is ready for press, weld
+                unprotected: none
+
+    line   runs on  acknowledged  ready spares
+    press  p1                 59  north
+    weld   w1                 60  north
+
+    0 takeovers in 3.00s; unprotected: none
+    0 handbacks; on a spare: none
+    The network lost 18 of 546 messages.
+    The audit saw no rule broken.
+
+    """
+}
+
+test "one spare takes two lines in turn, and hands both back" {
+  plan = scenario.parse("""
+    line press server p1
+    line weld server w1
+    spare north slots 2 wired press weld
+    auto-handback 1s
+    at 2s crash p1
+    at 2.5s crash w1
+    at 5s restart p1 w1
+    run 12s
+    """)
+  rows = simulate(plan, each(1..=20)).text.lines().map(row => row.words().list().join(" "))
+  moves = rows
+    .filter(row => row.contains(" takes "))
+    .map(row => row.cut(',').0.words().list()[1..].join(" "))
+  expect moves == [
+    "TAKEOVER: north takes press from p1",
+    "HANDBACK: p1 takes press back from north",
+    "TAKEOVER: north takes weld from w1",
+    "HANDBACK: w1 takes weld back from north",
+  ]
+
+  expect rows.any(row => row.starts_with("press p1 ") and row.ends_with(" north"))
+  expect rows.any(row => row.starts_with("weld w1 ") and row.ends_with(" north"))
+  expect rows.has("2 takeovers in 12.00s; unprotected: none")
+  expect rows.has("2 handbacks; on a spare: none") and rows.has("The audit saw no rule broken.")
+}

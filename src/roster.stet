@@ -25,6 +25,8 @@ pub type Roster {
   pub readonly seats: List<Seat>,  // The owner has one too.
   pub readonly next_ticket: Ticket = 1,
   rests: Map<MachineId, Rest> = Map(),
+  // when it last became a shadow with a ready seat
+  pub readonly server_caught_up_at: Duration = 0s,
   pub readonly is_handback_requested: Bool = false,
   pub readonly handback: Handback? = none,
 
@@ -118,6 +120,7 @@ pub fn Roster.hand_over(edit self, spare: MachineId, now: Duration) {
   proved require now >= @lease_end and @has_ready(spare)
   claim @owner == spare and @term == old @term + 1 and @seats == old @seats
 
+  if @owner == @server { @server_caught_up_at = now }
   @owner = spare
   @term += 1
   @lease_end = now + lease_with_margin
@@ -173,6 +176,7 @@ pub fn Roster.note(edit self, progress: Progress, now: Duration, unheard: [Machi
         is_link_in_doubt: last.is_link_in_doubt or not unheard.has(seat.machine),
       }
     } else if progress.caught_up.has(seat.ticket) {
+      if seat.machine == @server and not seat.is_ready { @server_caught_up_at = now }
       seat.is_ready = true
       _ = @rests.swap_remove(seat.machine)
     }
@@ -227,5 +231,6 @@ pub fn Roster.drop_joining(edit self) { @seats.retain(seat => seat.is_ready) }
 // rest is over, but it still knows which links are in doubt.
 pub fn Roster.reset_clock(edit self) {
   @lease_end = lease_with_margin
+  @server_caught_up_at = 0s
   for _, edit rest in @rests { rest = Rest { ..rest, since: 0s, length: 0s } }
 }

@@ -15,9 +15,12 @@ pub data Scenario {
   speeds: Map<Node, Speed> = Map(),
   events: List<Event> = [],
   length: Duration = 0s,
+  auto_handback: Duration? = none,  // how long a server has to be ready, to get its line unasked
 }
 
-pub fn Scenario.has_handbacks(self) -> Bool { @events.any(event => event.action is :handback(_)) }
+pub fn Scenario.has_handbacks(self) -> Bool {
+  @auto_handback is not none or @events.any(event => event.action is :handback(_))
+}
 
 // How long a run goes on after its last event, unless the file says.
 const settling_time = 5s
@@ -63,6 +66,8 @@ fn Parser.read(edit self, words: [Str]) {
     ["clock", ..] => fail expected("clock NODE PERCENT")
     ["run", length] => @length = parse_time(length)
     ["run", ..] => fail expected("run TIME")
+    ["auto-handback", wait] => @scenario.auto_handback = parse_time(wait)
+    ["auto-handback", ..] => fail expected("auto-handback TIME")
     ["at", at, _, ..] => @add_events(parse_time(at), words[2..])
     ["at", ..] => fail expected("at TIME ACTION")
     else => @add_events(0s, words)

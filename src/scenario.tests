@@ -45,6 +45,9 @@ test "each mistake is explained" {
   expect complaint("at 1s isolate x") == "no machine is named x"
   expect complaint("at 1s handback") == "expected handback LINE..."
   expect complaint("at 4s handback press p1") == "no line is named p1"
+  expect complaint("auto-handback") == "expected auto-handback TIME"
+  expect complaint("auto-handback 1s 2s") == "expected auto-handback TIME"
+  expect complaint("at 1s auto-handback 1s") == "auto-handback isn't an action"
   expect complaint("at 1s explode p1") == "explode isn't an action"
   expect complaint("loss 101%") == "expected a share from 0% to 100%, but found 101%"
   expect complaint("clock p1 0%") == "expected a speed from 50% to 200%, but found 0%"
@@ -52,12 +55,13 @@ test "each mistake is explained" {
   expect complaint("run 1s\nat 2s crash p1") == "the run ends at 1s, before the event at 2s"
 
   time = each("5", "-1s", "nans", "infs", "1e99s")
-  expect complaint("run {time}") == "expected a time such as 20ms or 1.5s, but found {time}"
+  expect complaint("{each("run", "auto-handback")} {time}")
+    == "expected a time such as 20ms or 1.5s, but found {time}"
 }
 
 const vocabulary: List<Text> = """
   line server spare slots wired clock run at crash restart isolate reconnect cut mend loss duplicate
-  delay straggle handback press p1 coordinator new 1 9223372036854775807 1s 5ms 60% -1%
+  delay straggle handback auto-handback press p1 coordinator new 1 9223372036854775807 1s 5ms 60% -1%
   """.words()
   .map(word => "{word}")
 

@@ -58,7 +58,7 @@ pub fn World.new(scenario: Scenario, seed: Int) -> World {
     factory,
     network: Network.new(),
     audit: Audit.new(factory),
-    coordinator: Coordinator.new(factory),
+    coordinator: Coordinator.new(factory, scenario.auto_handback),
     machines,
     rng: random.new(seed),
   }
