@@ -81,7 +81,9 @@
 - From when the spare stops until the coordinator hears the server running, the spare is *kept*: it's
   ready for that line and no other. Afterward it's free, and still ready for that line. If it holds the
   state of a line that's down, it takes that over by the usual rules.
-- If the server crashes or is cut off before then, the line returns to the kept spare, ahead of any
+- A heartbeat that comes after a silence of 0.25s doesn't count as hearing the server run the line, since
+  it may be a straggler from a dead one. The next does.
+- If the server crashes or is cut off before it's heard, the line returns to the kept spare, ahead of any
   other, within 3s on the starting network. The report shows a takeover if the server had started, and
   otherwise that the line resumes.
 - If the spare fails before the coordinator hears that it has stopped, the usual takeover follows. If it

@@ -407,11 +407,12 @@ fn Coordinator.release_busy_shadows(edit self, line: LineId) {
 
 // The line's owner has been heard running it, which may end a handback or begin one.
 fn Coordinator.note_running(edit self, line: LineId, now: Duration) {
-  if @rosters[line].owner == @rosters[line].server {
+  server = @rosters[line].server
+  if @rosters[line].owner != server {
+    if @may_hand_back(line, now) { @rosters[line].recall() }
+  } else if @was_alive_after(server, now - longest_gap) {  // It isn't a dead server's straggler.
     if @rosters[line].kept is some(spare) { @assigned_line[spare] = none }
     @rosters[line].note_home()
-  } else if @may_hand_back(line, now) {
-    @rosters[line].recall()
   }
 }
 

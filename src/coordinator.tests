@@ -376,6 +376,14 @@ test "if the server never starts, the line returns to the kept spare, and the re
   expect coordinator.owners() == [north, weld] and coordinator.rosters[0].is_handback_requested
 }
 
+test "a straggler from a server that started and then died doesn't free the spare" {
+  var coordinator = stopped_for_handback()
+  coordinator.tick(2900ms)
+  progress = Progress { line: 0, term: 3 }
+  _ = coordinator.answer(3050ms, press, Heartbeat { boot: 0, sent_at: 2950ms, progress })
+  expect coordinator.rosters[0].kept == north and coordinator.rosters[0].is_handback_requested
+}
+
 test "if the server has rebooted by the time that the spare stops, the spare goes straight on" {
   var coordinator = stopped_for_handback()
   _ = coordinator.answer(2850ms, press, Heartbeat { boot: 1, sent_at: 0s })
