@@ -3,6 +3,7 @@ import server/scenarios { CommandResult, run_command, start_command, write_file 
 
 const plant: [u8] = embed "../examples/plant.txt"
 const plant_report: [u8] = embed "../test/plant.out"
+const handback: [u8] = embed "../examples/handback.txt"
 const slow_clock: [u8] = embed "../examples/slow-clock.txt"
 
 fn with_tool(scene: fn()) {
@@ -19,6 +20,17 @@ test "the example's report shows each takeover, and what's unprotected after it"
     expect run_command("plant") == expected
     expect run_command("--seed 1", input: plant.utf8_lossy()) == expected
     expect run_command("plant --seed 2") != expected
+  })
+}
+
+test "the example's five servers fail in turn, and only handbacks save every line" with scenarios {
+  with_tool(() => {
+    command = "--seed {each(1..=5)}"
+    text = handback.utf8_lossy()
+    expect run_command(command, input: text).stdout
+      .contains("5 takeovers in 29.00s; unprotected: none\n5 handbacks; on a spare: none\n")
+    expect run_command(command, input: text.replace("auto-handback 1s", "")).stdout
+      .contains("  (down)  ")
   })
 }
 

@@ -697,3 +697,143 @@ test "a machine that stalled because it was down or isolated isn't doubted once 
     expect world.coordinator.rosters.all(roster => roster.stalled_at().is_empty())
   }
 }
+
+// Runs on to the next moment at which anything happens.
+fn World.run_a_moment(edit self) -> List<Start> {
+  @run_until(@timers.peek()?.at else panic("the nodes always tick"))
+}
+
+// Four lines lose their servers to spares of their own. Returns how many of them then begin their
+// handbacks within 0.5s of when they may, and stop for under 0.5s.
+fn count_prompt_handbacks(is_requested: Bool, seed: Int) -> Int {
+  var plan = scenario_of([])
+  for line in 0..4 {
+    plan.factory.add_spare("own{line}", 1, [line])
+    plan.events.push(Event { at: 1500ms, action: :restart(:machine(line)) })
+    if is_requested { plan.events.push(Event { at: 6s, action: :handback(line) }) }
+  }
+
+  if not is_requested { plan.auto_handback = 1s }
+
+  var world = World.new(plan, seed)
+  var may_at: [Duration?; 4] = [none; 4], stopped_at: [Duration?; 4] = [none; 4], count = 0
+  while world.now < 8s {
+    for start in world.run_a_moment().filter(start => start.is_handback) {
+      (some(may), some(stopped)) = (may_at[start.line], stopped_at[start.line]) else {
+        panic("the server was ready, and then the spare stopped")
+      }
+
+      expect start.state == start.taken and stopped > may - 50ms  // The clocks aren't exact.
+      if stopped - may <= 500ms and world.now - stopped < 500ms { count += 1 }
+    }
+
+    for line in 0..4 {
+      if may_at[line] is none
+          and world.runner(line) == 4 + line
+          and world.protectors(line) == [line] {
+        may_at[line] = if is_requested { 6s } else { world.now + 1s }
+      } else if may_at[line] is not none
+          and stopped_at[line] is none
+          and world.runner(line) is none {
+        stopped_at[line] = world.now
+      }
+    }
+  }
+
+  expect world.runners() == ["server0", "server1", "server2", "server3"]
+  expect world.whole_cover() == [[4], [5], [6], [7]]
+  count
+}
+
+test "with several lines at once, 99 handbacks in 100 begin within 0.5s and take under 0.5s" {
+  set_time_limit(120s)
+  is_requested = each(false, true)
+  expect List.filled_by(100, seed => count_prompt_handbacks(is_requested, seed)).sum() >= 396
+}
+
+// North runs weld, which is asked for at 6s. Press is down, and would win north in a tie. South has
+// only just been repaired, so it may lag. This runs on for some moments after the handback begins,
+// and returns none if it's over by then.
+fn partway_through_handback(moments: Int) -> World? {
+  var world = world_of("""
+    spare south slots 1 wired weld
+    spare north slots 2 wired press weld
+    crash south
+    straggle 0% 0s
+    at 2s crash w1
+    at 2500ms crash p1
+    at 4s straggle 1% 3s
+    at 4s restart w1 {each("", "south")}
+    at 6s handback weld
+    """)
+  _ = world.run_until(6s)
+  expect world.runners() == ["down", "north"]
+  while world.coordinator.rosters[1].handback is none { _ = world.run_a_moment() }
+  for _ in 0..moments {
+    _ = world.run_a_moment()
+    if world.coordinator.rosters[1].handback is none { return none }
+  }
+
+  world
+}
+
+const w1: Node = :machine(1)
+
+// Whether the server's word that it's running is already on its way, and so can't be stopped.
+fn World.is_about_to_hear_w1(self) -> Bool {
+  @timers.unordered().any(timer => {
+    timer.at < @now + 250ms
+      and timer.job is :deliver(from, _, :heartbeat(heartbeat))
+      and from == w1
+      and heartbeat.progress is not none
+  })
+}
+
+test "whenever the server fails in a handback, the spare has the line again within 3s" {
+  set_time_limit(120s)
+  var world = partway_through_handback(each(0..80)) else return
+  if world.is_about_to_hear_w1() { return }
+
+  (fault, repair): (Action, Action) = each(
+    (:crash(w1), :restart(w1)),
+    isolation_of(w1),
+    (:network(:cut(w1, :coordinator)), :network(:mend(w1, :coordinator))),
+  )
+
+  taken = world.audit.lines[1].latest
+  world.act(fault)
+  moves = world.run_until(world.now + 3s)
+  expect world.runners() == ["down", "north"] and moves.all(move => move.line == 1)
+  expect moves.all(move => move.state.steps >= taken.steps)
+
+  // The request still stands.
+  world.act(repair)
+  _ = world.run_until(world.now + 6s)
+  expect world.runners() == ["north", "w1"]
+}
+
+test "whenever the spare fails in a handback, another machine soon has the line" {
+  set_time_limit(120s)
+  var world = partway_through_handback(each(0..80)) else return
+  world.act(action_of(each(Failure.all), :machine(3)))
+  _ = world.run_until(world.now + 3s)
+  expect world.runner(1) is not none
+  _ = world.run_until(world.now + 2s)
+  expect world.runners() == ["down", "w1"]
+}
+
+test "a handback is finished whenever the coordinator goes away, or the link to the spare is cut" {
+  set_time_limit(120s)
+  var world = partway_through_handback(each(0..80)) else return
+  (fault, repair): (Action, Action) = each(
+    (:crash(:coordinator), :restart(:coordinator)),
+    isolation_of(:coordinator),
+    (:network(:cut(w1, :machine(3))), :network(:mend(w1, :machine(3)))),
+  )
+
+  world.act(fault)
+  world.schedule(world.now + each(100ms, 2s), :act(repair))
+  moves = world.run_until(world.now + 5s)
+  expect moves.all(move => move.line == 0 or move.is_handback)
+  expect world.runners() == ["north", "w1"]
+}
