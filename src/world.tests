@@ -491,14 +491,10 @@ table Weather | loss: Int | longest_delay: Duration | stragglers: Int {
 
 type FaultCount = Size where it <= 30
 
-test "whatever fails, no rule is broken, and the factory recovers when the faults end" (
-  spares: [SparePlan; 3],
-  weather: Weather,
-  fault_count: FaultCount,
-  seed: Int,
-) {
-  set_time_limit(120s)
-  var plan = Scenario { ..scenario_of(spares), length: 10s }
+// Adds ten seconds of faults and bad weather to the plan, and returns the world once it's
+// recovered.
+fn survive_faults(take plan: Scenario, weather: Weather, fault_count: Size, seed: Int) -> World {
+  plan.length = 10s
   chaos.add_faults(edit plan, fault_count, seed)
   for (at, now) in [(1s, weather), (10s, Weather.calm)] {
     plan.events += [
@@ -528,6 +524,47 @@ test "whatever fails, no rule is broken, and the factory recovers when the fault
     } else {
       // Every machine that still has its state is running another line.
       expect roster.seats.all(seat => world.authority(seat.machine) is not none)
+    }
+  }
+
+  world
+}
+
+test "whatever fails, no rule is broken, and the factory recovers when the faults end" (
+  spares: [SparePlan; 3],
+  weather: Weather,
+  fault_count: FaultCount,
+  seed: Int,
+) {
+  set_time_limit(120s)
+  _ = survive_faults(scenario_of(spares), weather, fault_count, seed)
+}
+
+test "whatever fails during handbacks, no rule is broken, and every line ends up at home" (
+  spares: [SparePlan; 3],
+  weather: Weather,
+  fault_count: FaultCount,
+  is_requested: Bool,
+  seed: Int,
+) {
+  set_time_limit(120s)
+  var plan = scenario_of(spares), rng = random.new(seed)
+  if not is_requested { plan.auto_handback = network.between(0s, 1s, edit rng) }
+  for line in 0..4 {
+    plan.events.push(Event {
+      at: network.between(1s, 8s, edit rng),
+      action: :restart(:machine(line)),
+    })
+
+    for count in 0..if is_requested { 40 } else { 0 } {
+      plan.events.push(Event { at: 500ms * count, action: :handback(line) })
+    }
+  }
+
+  world = survive_faults(plan, weather, fault_count, seed)
+  for line, roster in world.coordinator.rosters {
+    if world.runner(line) is some(runner) {
+      expect runner == line and roster.kept is none and not roster.is_handback_requested
     }
   }
 }
