@@ -31,7 +31,9 @@ pub data Start {
 data Host { speed: Speed, booted_at: Duration = 0s, is_up: Bool = true }
 
 type Job = act(Action) | tick(Node) | deliver(from: Node, to: Node, Message)
-data Timer { at: Duration, serial: Size, job: Job }
+
+// The job is boxed since messages are large, and the heap moves each timer many times.
+data Timer { at: Duration, serial: Size, job: Box<Job> }
 
 fn is_earlier(a: Timer, b: Timer) -> Bool { (a.at, a.serial) < (b.at, b.serial) }
 
@@ -83,7 +85,7 @@ pub fn World.next(edit self, until: Duration) -> Happening? {
 
     timer = @timers.pop(is_earlier) else panic("a timer is due")
     @now = timer.at
-    match timer.job {
+    match timer.job.value {
       :act(action) => @act(action)
       :tick(node) => @tick(node)
       :deliver(from, to, message) => @deliver(from, to, message)
@@ -148,7 +150,7 @@ pub fn World.authority(self, machine: MachineId) -> LineId? {
 }
 
 fn World.schedule(edit self, at: Duration, take job: Job) {
-  @timers.push(Timer { at, serial: @next_serial, job }, is_earlier)
+  @timers.push(Timer { at, serial: @next_serial, job: Box.of(job) }, is_earlier)
   @next_serial += 1
 }
 

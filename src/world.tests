@@ -350,7 +350,7 @@ data Decision { spent: List<MachineId>, cover: List<List<MachineId>> }
 fn World.watch_decisions(edit self, until: Duration) -> (List<Decision>, List<Start>) {
   var decisions = List<Decision>(), takeovers = List<Start>()
   while @timers.peek()?.at is some(at) and at <= until {
-    if @timers.peek()?.job != :tick(:coordinator) {
+    if @timers.peek()?.job.value != :tick(:coordinator) {
       takeovers += @run_until(at)
       continue
     }
@@ -820,7 +820,7 @@ const w1: Node = :machine(1)
 fn World.is_about_to_hear_w1(self) -> Bool {
   @timers.unordered().any(timer => {
     timer.at < @now + 250ms
-      and timer.job is :deliver(from, _, :heartbeat(heartbeat))
+      and timer.job.value is :deliver(from, _, :heartbeat(heartbeat))
       and from == w1
       and heartbeat.progress is not none
   })
