@@ -2,7 +2,7 @@
 // may be called in any order: any message that was ever sent may arrive at any time, again and
 // again or never, any node may stall or reboot, and each clock may change speed within its limits.
 // So the claims on Cluster hold in every run. The command doesn't use this module.
-part proofs/leases, proofs/replication
+part proofs/leases, proofs/replication, proofs/handbacks
 
 import ./coordinator { Contact, Coordinator }
 import ./factory { Factory }
@@ -34,14 +34,15 @@ pub type Cluster {
   confirmations: List<Update> = [],
 
   // For each term that has started, every state from the line's first to its owner's last. A step
-  // extends the path, and a takeover begins with the path to the state that its machine held.
+  // extends the path, and a term begins with the path to the state that its machine held or was
+  // handed.
   paths: Map<Term, List<State>> = Map.of_pairs([(0, [State {}])]),
   acknowledged: List<Version> = [],  // from every `acknowledge` effect so far
 }
   claim @line < @coordinator.rosters.size
   claim @coordinator.contacts.size == @peers.size and @clocks.size == @peers.size
 
-  // These are the reasons why the two rules below hold. They're defined in proofs/.
+  // These are the reasons why the three rules below hold. They're defined in proofs/.
   claim every id, peer in @peers { is_in_order(peer, @coordinator.contacts[id], @clocks[id]) }
   claim every id, peer in @peers {
     are_leases_held(id, peer, @clocks[id], @line, @coordinator.rosters[@line], @coordinator_clock)
@@ -59,6 +60,10 @@ pub type Cluster {
   claim every id in 0..@peers.size { @progress_is_true(id) }
   claim every id in 0..@peers.size { @waits_for_ready_seats(id) }
   claim @ready_seats_are_safe()
+  claim every id in 0..@peers.size { @recalls_last(id) }
+  claim every id in 0..@peers.size { @stops_are_true(id) }
+  claim every id in 0..@peers.size { @first_grants_agree(id) }
+  claim @handback_is_true()
 
 // Two machines never have the authority to run one line.
 pub proof fn one_machine_runs_a_line(cluster: Cluster, a: MachineId, b: MachineId) {
@@ -79,11 +84,25 @@ pub proof fn nothing_acknowledged_is_lost(cluster: Cluster, id: MachineId) {
   }
 }
 
+// The server that a line is handed back to goes on from every step that the spare took, and the
+// spare takes no more.
+pub proof fn a_handback_drops_no_step(cluster: Cluster, id: MachineId) {
+  require id < cluster.peers.size
+  claim if cluster.is_running(id) and cluster.roster().handback is some(:returning(_)) {
+    cluster.peers[id].machine.run is some(run)
+      and run.term >= 1
+      and cluster.paths.get(run.term - 1) is some(taken)
+      and cluster.paths.get(run.term) is some(path)
+      and taken.is_prefix_of(path)
+      and path.last() == run.state
+  }
+}
+
 pub fn Cluster.is_running(self, id: MachineId) -> Bool {
   @peers[id].machine.authority(reading(@clocks[id])) == @line
 }
 
-pub fn Cluster.new(factory: Factory, line: LineId) -> Cluster {
+pub fn Cluster.new(factory: Factory, line: LineId, auto_handback: Duration? = none) -> Cluster {
   require line < factory.lines.size
 
   var peers = List.filled(factory.machines.size, Peer { machine: Machine.spare() })
@@ -94,7 +113,12 @@ pub fn Cluster.new(factory: Factory, line: LineId) -> Cluster {
     peers[each_line.server].machine = Machine.server(id)
   }
 
-  Cluster { line, coordinator: Coordinator.new(factory), clocks: List.filled(peers.size, 0), peers }
+  Cluster {
+    line,
+    coordinator: Coordinator.new(factory, auto_handback),
+    clocks: List.filled(peers.size, 0),
+    peers,
+  }
 }
 
 pub fn Cluster.wait(edit self, micros: Size, coordinator_speed: Speed, speeds: [Speed]) {
@@ -104,6 +128,10 @@ pub fn Cluster.wait(edit self, micros: Size, coordinator_speed: Speed, speeds: [
 }
 
 pub fn Cluster.tick_coordinator(edit self) { @coordinator.tick(reading(@coordinator_clock)) }
+
+pub fn Cluster.request_handback(edit self, line: LineId) {
+  _ = @coordinator.request_handback(line, reading(@coordinator_clock))
+}
 
 pub fn Cluster.reboot_coordinator(edit self) {
   @coordinator.reboot()
@@ -146,11 +174,22 @@ pub fn Cluster.deliver_orders(edit self, id: MachineId, orders: Orders) {
   effects = @peers[id].machine.receive(reading(@clocks[id]), :coordinator, :orders(orders))
   if @peers[id].machine.run is some(run)
       and run.line == @line
-      and held is some(from)
-      and from.term != run.term {
+      and held is some(own)
+      and own.term != run.term {
+    from = if orders.grant?.handback is some(:returning(last)) { last } else { own }
     @paths[run.term] = copy @paths[from.term][..from.state.steps + 1]
   }
 
+  prove every seat in @roster().seats {
+    if (old @peers)[id].machine.ticket_for(@line) == seat.ticket {
+      @peers[id].machine.ticket_for(@line) == seat.ticket
+        and if held is some(own) {
+          @peers[id].machine.newest(@line) is some(version) and is_at_least(version, own)
+        }
+    }
+  }
+
+  prove @confirmations_are_true()
   prove if (old @peers)[id].machine.would_obey(orders, reading(@clocks[id])) {
     every seat in @roster().seats {
       if seat.machine != id and (old self).has_heard(id, seat.ticket) {
@@ -161,7 +200,8 @@ pub fn Cluster.deliver_orders(edit self, id: MachineId, orders: Orders) {
 
   prove @seats_stay_safe(old self) and @seats_stay_heard(old self)
   prove if (old @peers)[id].machine.would_obey(orders, reading(@clocks[id]))
-      and @run_of(id) is some(run) {
+      and @run_of(id) is some(run)
+      and run.term == @roster().term {
     every seat in @roster().seats {
       if seat.is_ready and seat.machine != id and not (old self).has_heard(id, seat.ticket) {
         orders.grant is some(grant)

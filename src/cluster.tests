@@ -3,11 +3,11 @@
 const server: MachineId = 0
 const spare: MachineId = 1
 
-fn press_with_a_spare() -> Cluster {
+fn press_with_a_spare(auto_handback: Duration? = none) -> Cluster {
   var factory = Factory.new()
   factory.add_line("press", "p1")
   factory.add_spare("north", 1, [0])
-  Cluster.new(factory, 0)
+  Cluster.new(factory, 0, auto_handback)
 }
 
 test "a server gains its authority, and loses it a lease after it asked" {
@@ -45,4 +45,21 @@ test "a line is taken over and taken back, through reboots, and goes on being ac
   }
 
   expect cluster.acknowledged.size > 60 and cluster.paths[3].size > cluster.acknowledged.size
+}
+
+test "a line is handed back, on request or unasked, from the spare's last step" {
+  is_requested = each(false, true)
+  var cluster = press_with_a_spare(if is_requested { none } else { 0s })
+  for _ in 0..30 { cluster.round([server, spare]) }
+  cluster.reboot_machine(server)
+  for _ in 0..30 { cluster.round([spare]) }
+  expect cluster.is_running(spare)
+
+  if is_requested { cluster.request_handback(0) }
+  for _ in 0..20 {
+    if not cluster.is_running(server) { cluster.round([spare, server]) }
+  }
+
+  expect cluster.is_running(server) and cluster.paths[3] == cluster.paths[2]
+  expect cluster.coordinator.rosters[0].handback is some(:returning(_))
 }

@@ -8,7 +8,8 @@ import ./cover
 import ./factory { Factory }
 import ./matching { is_allowed, is_best, is_best_start }
 import ./protocol {
-  Grant, Heartbeat, LineId, MachineId, Orders, Progress, Ticket, lease_with_margin, patience,
+  Grant, Handback, Heartbeat, LineId, MachineId, Orders, Progress, Ticket, lease_with_margin,
+  patience,
 }
 import ./roster { Roster }
 import ./takeover { Bystander, Choice }
@@ -118,6 +119,9 @@ pub fn Coordinator.reboot(edit self) {
       and @rosters[line].term == before.term
       and @rosters[line].seats == before.seats
       and @rosters[line].next_ticket == before.next_ticket
+      and @rosters[line].is_handback_requested == before.is_handback_requested
+      and @rosters[line].handback == before.handback
+      and @rosters[line].kept == before.kept
   }
 
   claim @contacts.size == old @contacts.size and every machine, before in old @contacts {
@@ -145,11 +149,14 @@ pub fn Coordinator.answer(
   from: MachineId,
   heartbeat: Heartbeat,
 ) -> Orders? {
-  // Authority goes only to a line's owner, and the coordinator then waits it out.
+  // Authority goes only to a line's owner, and the coordinator then waits it out. It waits as long
+  // for a spare that's recalled, until that has stopped.
   claim if result is some(orders) and orders.grant is some(grant) {
     @rosters[grant.line].owner == from
-      and @rosters[grant.line].lease_end == now + lease_with_margin
+      and (grant.handback is some(:stopped(_))
+        or @rosters[grant.line].lease_end == now + lease_with_margin)
       and grant.term == @rosters[grant.line].term
+      and grant.handback == @rosters[grant.line].handback
   }
 
   // It answers each heartbeat that's newer than the last, and ignores the rest.
@@ -188,6 +195,23 @@ pub fn Coordinator.answer(
       } else {
         @rosters[line].owner == from and result?.grant?.line == line
       }
+  }
+
+  // A handback moves on only at the word of the line's owner, in its own term.
+  claim every line, before in old @rosters {
+    @rosters[line].handback == before.handback
+      or (result is not none
+        and @rosters[line].owner == from
+        and is_moved_on_by(heartbeat, line, before, @rosters[line].handback))
+  }
+
+  // A spare stays kept, with its seat, until it reboots or the line is heard running.
+  claim every line, before in old @rosters {
+    if before.kept is some(spare)
+        and not (from == spare and heartbeat.boot != (old @contacts)[from].boot)
+        and not (before.owner == from and heartbeat.progress?.line == line) {
+      @rosters[line].still_has(spare, before)
+    }
   }
 
   // A seat becomes ready only on the word of the line's owner, in its own term.
@@ -248,9 +272,7 @@ pub fn Coordinator.answer(
       if progress.term == @rosters[line].term { @note_running(line, now) }
     }
 
-    if heartbeat.stop is some(stop)
-        and stop.line == line
-        and stop.last.term == @rosters[line].term {
+    if heartbeat.stop is some(stop) and stop.line == line {
       @rosters[line].note_stop(stop.last, now)
     }
 
@@ -258,6 +280,18 @@ pub fn Coordinator.answer(
   }
 
   Orders { boot: heartbeat.boot, asked_at: heartbeat.sent_at, tickets: @tickets_of(from), grant }
+}
+
+// The heartbeat is one that takes the line's handback from where it was to `after`.
+spec fn is_moved_on_by(heartbeat: Heartbeat, line: Int, before: Roster, after: Handback?) -> Bool {
+  is_running =
+    heartbeat.progress is some(progress) and progress.line == line and progress.term == before.term
+  match after {
+    some(:recalled) => is_running and before.handback is none
+    some(:stopped(last)) => heartbeat.stop is some(stop) and stop.line == line and stop.last == last
+    some(:returning(_)) => false
+    none => is_running and before.handback is some(:returning(_))
+  }
 }
 
 // Called once each `tick_period`.
@@ -270,6 +304,13 @@ pub fn Coordinator.tick(edit self, now: Duration) {
   claim @contacts == old @contacts and @rosters.size == old @rosters.size
   claim every line, roster in @rosters { roster.keeps_lease_of((old @rosters)[line], now) }
   claim every line, roster in @rosters { roster.is_reseated_from((old @rosters)[line]) }
+
+  // A line never loses a kept spare that's ready, to another line or to another of its spares.
+  claim every line, before in old @rosters {
+    if before.kept is some(spare) and (old self).is_ready(spare, line, now) {
+      @rosters[line].still_has(spare, before)
+    }
+  }
 
   // Until it has had time to hear from everyone, it can't tell which spares are alive.
   if now < patience { return }
@@ -373,6 +414,9 @@ fn Coordinator.forget(edit self, machine: MachineId) {
   claim @rosters.size == old @rosters.size and every line, before in old @rosters {
     @rosters[line].promotes_only(before, [])
       and @rosters[line].keeps_owners_seat(before)
+      and (if before.kept is some(spare) and spare != machine {
+        @rosters[line].still_has(spare, before)
+      })
       and every seat in @rosters[line].seats { seat.machine != machine }
   }
 
@@ -381,6 +425,10 @@ fn Coordinator.forget(edit self, machine: MachineId) {
     invariant @rosters.size == old @rosters.size
     invariant every id, before in old @rosters {
       @rosters[id].promotes_only(before, []) and @rosters[id].keeps_owners_seat(before)
+    }
+
+    invariant every id, before in old @rosters {
+      if before.kept is some(spare) and spare != machine { @rosters[id].still_has(spare, before) }
     }
 
     invariant every id, roster in @rosters {
@@ -512,6 +560,12 @@ fn Coordinator.restore_lines(edit self, now: Duration) {
     @rosters[line].seats == before.seats and @rosters[line].next_ticket == before.next_ticket
   }
 
+  claim every line, before in old @rosters {
+    if before.kept is some(spare) and (old self).is_ready(spare, line, now) {
+      @rosters[line].still_has(spare, before)
+    }
+  }
+
   claim @contacts == old @contacts and @rosters.size == old @rosters.size
   claim every line, roster in @rosters { roster.keeps_lease_of((old @rosters)[line], now) }
 
@@ -547,6 +601,14 @@ fn Coordinator.restore_lines(edit self, now: Duration) {
       if choices[later] is some(spare) { @may_hand_over(due[later], spare, now) }
     }
 
+    invariant every line, roster in @rosters { roster.keeps_lease_of((old @rosters)[line], now) }
+    invariant every line, before in old @rosters {
+      if before.kept is some(spare) and (old self).is_ready(spare, line, now) {
+        @rosters[line].owner == spare or @rosters[line].kept == spare
+      }
+    }
+
+    prove if choice is some(spare) { (old self).candidate_list(due[at], now).has(spare) }
     if choice is some(spare) { @hand_over(due[at], spare, now) }
   }
 
@@ -576,6 +638,11 @@ spec fn Coordinator.may_hand_over(self, line: LineId, spare: MachineId, now: Dur
 
 fn Coordinator.hand_over(edit self, line: LineId, spare: MachineId, now: Duration) {
   proved require @may_hand_over(line, spare, now)
+  claim @rosters[line].keeps_lease_of((old @rosters)[line], now)
+  claim @assigned_line.size == old @assigned_line.size
+    and every machine, before in old @assigned_line {
+      if before is none and machine != spare { @assigned_line[machine] is none }
+    }
 
   if @rosters[line].owner is some(former) { @assigned_line[former] = none }
   if @rosters[line].kept is some(kept) { @assigned_line[kept] = none }
@@ -593,7 +660,10 @@ spec fn Coordinator.is_rearranged_from(self, before: Coordinator, now: Duration)
       @rosters[line].owner == was.owner
         and @rosters[line].term == was.term
         and @rosters[line].lease_end == was.lease_end
+        and @rosters[line].handback == was.handback
+        and @rosters[line].kept == was.kept
         and @rosters[line].is_reseated_from(was)
+        and (if was.kept is some(spare) { @rosters[line].still_has(spare, was) })
         and if before.is_protected(line, now) { @is_protected(line, now) }
     }
 }
@@ -640,7 +710,7 @@ fn Coordinator.is_safe_to_drop(
 }
 
 fn Coordinator.unseat_shadow(edit self, line: LineId, machine: MachineId, now: Duration) {
-  require @rosters[line].owner != machine
+  require @rosters[line].owner != machine, @rosters[line].kept != machine
   proved require any other in @ready_list(line, now) { other != machine }
   claim @is_rearranged_from(old self, now)
 

@@ -40,6 +40,15 @@ pub type Roster {
     }
   }
 
+  // Only a spare is recalled, and only that spare is kept.
+  claim match @handback {
+    none => @kept is none
+    some(:recalled) => @owner != @server and @kept is none
+    some(:stopped(last)) => @owner != @server and @kept == @owner and last.term == @term
+    some(:returning(last)) =>
+      (@owner is none or @owner == @server) and @kept != @server and last.term + 1 == @term
+  }
+
   // Only `note` makes a seat ready.
   claim every method except [note] {
     every seat in @seats {
@@ -54,6 +63,8 @@ pub fn Roster.new(server: MachineId) -> Roster {
 // True if no machine can have the authority to run the line.
 pub fn Roster.is_down(self, now: Duration) -> Bool { now >= @lease_end }
 
+pub fn Roster.is_recalled(self) -> Bool { @handback is some(:recalled | :stopped(_)) }
+
 pub fn Roster.seat_of(self, machine: MachineId) -> Seat? {
   @seats.first_where(seat => seat.machine == machine)
 }
@@ -65,13 +76,26 @@ pub spec fn Roster.has_ready(self, machine: MachineId) -> Bool {
 // The owner is the same as before, unless its lease had ended and a new term has begun.
 pub spec fn Roster.keeps_lease_of(self, before: Roster, now: Duration) -> Bool {
   if @term == before.term {
-    @owner == before.owner and @lease_end == before.lease_end
+    @owner == before.owner
+      and @lease_end == before.lease_end
+      and @handback == before.handback
+      and @kept == before.kept
   } else {
     @term == before.term + 1
       and now >= before.lease_end
       and @owner is some(owner)
       and before.has_ready(owner)
+      and if before.handback is some(:stopped(last)) and owner == before.server {
+        @handback == :returning(last) and @kept == before.kept
+      } else {
+        @handback is none
+      }
   }
+}
+
+// The machine that was kept is still this line's, as its owner or its kept spare, with its seat.
+pub spec fn Roster.still_has(self, spare: MachineId, before: Roster) -> Bool {
+  (@owner == spare or @kept == spare) and if before.has_ready(spare) { @has_ready(spare) }
 }
 
 // Each seat was there before, and if it has become ready, its ticket is among those caught up.
@@ -195,11 +219,14 @@ pub fn Roster.request_handback(edit self, now: Duration) -> Bool {
 // A recall is never withdrawn, since the spare's word that it has stopped may be on its way. If the
 // handback fails, the spare gets a new term.
 pub fn Roster.recall(edit self) {
+  proved require @owner != @server
+
   if @handback is none { @handback = :recalled }
 }
 
 // The owner has given up its authority, so there's no lease to wait out.
 pub fn Roster.note_stop(edit self, last: Version, now: Duration) {
+  if last.term != @term or not @is_recalled() { return }
   @handback = :stopped(last)
   @kept = @owner
   @lease_end = now
@@ -207,6 +234,8 @@ pub fn Roster.note_stop(edit self, last: Version, now: Duration) {
 
 // The line has been heard running on its own server.
 pub fn Roster.note_home(edit self) {
+  proved require @owner == @server
+
   @is_handback_requested = false
   @handback = none
   @kept = none
