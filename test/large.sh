@@ -17,3 +17,15 @@ echo 'run 30s' >> factory
 "$PROGRAM" factory --faults 3000 > out
 grep -q 'TAKEOVER' out
 grep -q '^The audit saw no rule broken' out
+
+# The servers are all repaired at once, and every line goes home, even the one that had no spare left.
+cp blackout repair
+awk 'BEGIN { printf "at 5s restart"; for (n = 0; n < 1000; n++) printf " s" n; print "" }' >> repair
+echo 'auto-handback 1s' >> repair
+"$PROGRAM" repair > out
+grep -q '^1,000 handbacks; on a spare: none' out
+
+echo 'auto-handback 0s' >> factory
+"$PROGRAM" factory --faults 3000 > out
+grep -q 'HANDBACK' out
+grep -q '^The audit saw no rule broken' out
