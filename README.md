@@ -7,6 +7,7 @@ and the lines that are left unprotected.
     stet build
     tmp/main examples/plant.txt
     tmp/main examples/plant.txt --seed 7 --faults 10    # adds random crashes and partitions
+    tmp/main examples/handback.txt                      # moves lines home once they're repaired
     tmp/main examples/slow-clock.txt                    # breaks a rule on purpose
 
 Here is part of the first report. The same scenario and seed always give the same one.
@@ -20,6 +21,16 @@ Here is part of the first report. The same scenario and seed always give the sam
                 north is used up
                 east is ready for weld
                 unprotected: press
+
+A line can be handed back to its repaired server, which frees the spare. "Taken" is the step at which
+the spare stopped.
+
+       6.29s  HANDBACK: p1 takes press back from north, after 0.19s down
+                starts from step 94, with 94 taken
+                unprotected: weld (down)
+
+If the scenario has `handback` or `auto-handback`, the count of takeovers is followed by a line such as
+`1 handback; on a spare: weld`, which lists the lines that spares are running at the end.
 
 The exit code is 1 if a rule was broken, 2 if the scenario or an option is wrong, and 3 if the report
 couldn't be written.
@@ -35,6 +46,7 @@ Declare a name before you use it. A NODE is a server, a spare or `coordinator`. 
 | `spare NAME slots 2 wired LINE...` | A spare that can shadow two of these lines |
 | `clock NODE 97%` | A clock's speed, from 50% to 200%. Otherwise it's drawn from 95% to 105% |
 | `run TIME` | The run's length. Otherwise it ends 5s after the last action |
+| `auto-handback TIME` | Hands any line back unasked, once its server has been ready for it this long. The last one counts |
 | `at TIME ACTION` | One of the actions below. Without `at TIME`, it happens at the start |
 
 | Action | Meaning |
@@ -42,6 +54,7 @@ Declare a name before you use it. A NODE is a server, a spare or `coordinator`. 
 | `crash NODE...`, `restart NODE...` | Stops or boots nodes. A machine boots with an empty memory |
 | `isolate NODE...`, `reconnect NODE...` | Blocks or unblocks all of a node's messages |
 | `cut NODE NODE`, `mend NODE NODE` | Blocks or unblocks one link, in both directions |
+| `handback LINE...` | Asks the coordinator directly to move these lines back to their own servers, as soon as those are ready |
 | `loss 5%`, `duplicate 2%` | How many messages are lost, or repeated |
 | `delay 1ms 20ms` | How long a message takes |
 | `straggle 1% 3s` | How many are held up on top of that, and for how long at most |
@@ -61,6 +74,10 @@ The network starts with the numbers that are shown.
   with the fewest spares. Only the first kind take their spares, but the others steer the choice.
   A line that's down first waits for a spare that's *steady*: heard for half a second without a break.
   The only spares that a takeover plans to keep stay promised until the silent lines have followed it.
+- **Handbacks** (src/coordinator.stet, src/roster.stet). The coordinator recalls the spare, which stops
+  and tells it the last step. That ends the lease early, and the server is handed the line with that
+  step. The spare is *kept* for the line until the server is heard running it, and gets it again if the
+  server fails first.
 - **Cover** (src/cover.stet). Shadows move between spares until as many lines as possible have one.
   A line gets its new spare before it gives up the old. Slots that are left hold extra shadows.
   A spare that a line has failed to reach is asked again, but never holds up the search for another.
@@ -71,8 +88,12 @@ The network starts with the numbers that are shown.
 - There's one coordinator, and no line runs for more than a second without it.
 - State is only in memory. An unprotected line goes on running, and is down for good if its server
   then crashes.
-- A working spare isn't given back. If two lines fail and share one spare, the loser stays down even
-  after both servers are repaired, though the spare holds its state.
+- A working spare is given back only by a handback. Without one, if two lines fail and share one spare,
+  the loser stays down even after both servers are repaired, though the spare holds its state.
+- A handback is over as soon as the server is heard running. If the spare then takes a line that's down,
+  and the server crashes a moment later, the line that went home has lost its spare.
+- If the server dies in a handback, each of its heartbeats that straggles in renews its lease, as in any
+  takeover. The longest wait in thousands of such failures was 2.6s, but a rare one could pass 3s.
 - A takeover protects only a spare that was a line's only one. A line with several can lose them all to
   lines that fail together, even where another choice would have left it one. That happens in about one
   of 400 failures in small random factories.
@@ -91,32 +112,40 @@ and lets them act in any order. Any message may be lost, repeated or late, and a
   state that was ever acknowledged for that line.
 - Two machines never have the authority to run one line (2), and a machine starts, drives or
   acknowledges a line only while it has that authority.
+- A handback drops no step (10). The server's state came by way of every step that the spare took.
 
-Both assume that each clock's speed is within 5% of the truth, that no message is forged or altered,
-that orders reach only the machine that they're for, and that the coordinator's records and each
-machine's boot count survive a crash. They don't say that a line ever runs. The simulator
-(src/world.stet) calls the same code, but that it keeps to those assumptions isn't proved.
+These cover handbacks at any moment, requested or not. They assume that each clock's speed is within
+5% of the truth, that no message is forged or altered, that orders reach only the machine that they're
+for, and that the coordinator's records and each machine's boot count survive a crash. They don't say
+that a line ever runs. The simulator (src/world.stet) calls the same code, but that it keeps to those
+assumptions isn't proved.
 
 **Of the coordinator.**
-- No machine owns two lines (3). A machine also has room to run only one.
+- No machine owns two lines (3), or owns one while it's kept for another. A machine also has room to run
+  only one.
 - Once it has been up for half a second, each tick hands over as many of the lines that are due as any
   assignment could (4), each to one of its own ready spares, and hands over no other line. A spare is
-  ready if it has caught up, owns no line and was heard twice in the last half second. A line is due if
-  its lease has ended and one of its ready spares is steady.
+  ready if it has caught up, has no line or is kept for this one, and was heard twice in the last half
+  second. A line is due if its lease has ended and one of its ready spares is steady. In a handback, a
+  line's only choice is its server once the spare has stopped, or else the kept spare, if that's ready.
 - That choice leaves room for the lines that are down but still waiting (4). The lines that a tick hands
   over, plus the most waiting lines that the ready spares left over could serve, are as many as any
   assignment of all the lines that are down could restore. Both of these are about one tick, and the
   spares that were ready when it began. That the waiting lines are later restored is only tested.
 - A spare is given only lines that it's wired to (6).
 - Rearranging the cover never takes away a line's only ready spare (7).
+- A line doesn't lose a kept spare that's ready, to another line or in a takeover by another spare (11).
+  It stays kept, or gets the line again, unless it reboots or the line is heard running. That the line
+  then runs again is only tested.
 
 **Of the report.** The spares that it's given as a line's protectors are up, and hold a copy of the
 line. That none is left out, and printing them, are only tested.
 
 ## What's checked as it runs
-- An audit (src/audit.stet) watches the lines from outside for a break of rule 1, 2 or 3. So it also
-  covers the simulator, and clocks that are worse than 5%.
-- If a spare had more lines than slots (6), the coordinator's next tick would panic.
+- An audit (src/audit.stet) watches the lines from outside for a break of rule 1, 2, 3 or 10. So it
+  also covers the simulator, and clocks that are worse than 5%.
+- If a spare had more lines than slots (6), the coordinator's next tick would panic. So would a
+  change of cover that dropped a kept spare (11).
 
 ## What's only tested
 - Whole runs on generated factories, with crashes, partitions and bad networks: the audit sees no rule
@@ -131,6 +160,10 @@ line. That none is left out, and printing them, are only tested.
 - That a line with up to 30 bad links gets the one spare that it can reach in time (8).
 - That a server keeps its spares through an isolation of 30ms to 20s, or ten in a row (9), and that a
   spare that's really gone is still dropped in time.
+- When a handback begins, and how long it takes, with four lines at once. Which requests are refused,
+  and how long one stands.
+- A failure at each moment of a handback, of the server, the spare, the coordinator or a link: the line
+  runs again in time, and goes home in the end (11). Also handbacks under random faults on bad networks.
 - The audit itself: it agrees with a plain model, and reports forged starts, steps and acknowledgments.
 - Reading scenarios, and writing the report.
 
