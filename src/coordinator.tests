@@ -293,7 +293,7 @@ test "a straggler that arrives during a server's outage doesn't hide it" {
   expect not is_believed(edit coordinator, 1250ms, 1400ms)
 }
 
-test "a request is refused until the server's lease ends, and then stands until it's heard running" {
+test "a request is refused until the server's lease ends, and stands until it's heard running" {
   var coordinator = covered()
   expect not coordinator.request_handback(0, 2199ms)
   expect not coordinator.rosters[0].is_handback_requested

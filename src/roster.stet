@@ -25,7 +25,8 @@ pub type Roster {
   pub readonly seats: List<Seat>,  // The owner has one too.
   pub readonly next_ticket: Ticket = 1,
   rests: Map<MachineId, Rest> = Map(),
-  // when it last became a shadow with a ready seat
+
+  // When the server last became a shadow with a ready seat.
   pub readonly server_caught_up_at: Duration = 0s,
   pub readonly is_handback_requested: Bool = false,
   pub readonly handback: Handback? = none,

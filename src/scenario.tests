@@ -61,7 +61,8 @@ test "each mistake is explained" {
 
 const vocabulary: List<Text> = """
   line server spare slots wired clock run at crash restart isolate reconnect cut mend loss duplicate
-  delay straggle handback auto-handback press p1 coordinator new 1 9223372036854775807 1s 5ms 60% -1%
+  delay straggle handback auto-handback press p1 coordinator new 1 9223372036854775807 1s 5ms 60%
+  -1%
   """.words()
   .map(word => "{word}")
 

@@ -61,7 +61,7 @@ proof fn source_is_undone(from: [List<Size>], to: [List<Size>], line: Int) {
 
   // Any other line that's alike has a different number of them before it.
   if back < line { counts_grow(to, back, line) }
-  if back > line { counts_grow(to, line, back) }
+  if back > line { counts_grow(to, line, back) }  // The same, the other way around.
 }
 
 // The same for a whole list of lines, of which the `fixed` first ones stay where they are.
