@@ -1,17 +1,19 @@
 # Notes
 
 ## Open questions
-- **Whose clock times `auto-handback TIME`?** It's taken to be the coordinator's, like every other wait,
-  since no node knows the true time. So a wait of 20s can be a second longer or shorter.
-- **Is a server "cut off" if only its link to the spare is cut?** It's taken not to be. A handback that
-  has begun doesn't need that link, so it finishes, and the spare is then dropped like any other shadow
-  that stops answering.
+- **How soon are takeovers quick again, once the lease is set back?** Only when the longer leases have
+  been waited out, since a server that missed the change still has one (rule 2). So after `lease 60s`
+  and then `lease 1s`, no line that had the long lease is taken over for 72s. To be quicker, heartbeats
+  would have to say which lease their machine has.
+- **Does a run with no `run` go on for longer under a long lease?** It's taken not to: the 5s after the
+  last action isn't a deadline. So with `lease 5s`, such a run ends before a last crash's takeover.
 
 ## Rules that must always hold
 1. No acknowledged state is lost: a spare takes over only with all of it, and nothing is acknowledged
    without a spare that still counts as ready.
 2. Two machines never run one line at once: a spare takes over only after the old server's authority
-   has expired, and a server takes its line back only after the spare has given up its own.
+   has expired, and a server takes its line back only after the spare has given up its own. That holds
+   however the lease is changed, and through a restart of the coordinator.
 3. A spare never runs two lines.
 4. When several lines fail together, as many are restored as the ready spares allow.
 5. A takeover doesn't spend another line's only spare if a different choice would cost nothing. That
@@ -22,16 +24,20 @@
 8. A running line doesn't stay unprotected while a spare that it can reach has room, or holds only an
    extra shadow in a slot. On the starting network it's protected within 5s, plus 1s for each wired
    spare that it can't reach. That deadline doesn't apply while other unprotected lines want the slot.
+   It grows with the takeover's wait if the coordinator can't hear the owner of the line that has the
+   slot, and doesn't run while it can't hear this line's.
 9. A server's own outage never costs its line a healthy spare. If it comes back and still has its line,
    it keeps each ready spare that's up and reachable.
 10. A handback drops no step, acknowledged or not. Rules 1 to 3 hold at every moment of one, on any
     network.
 11. A handback that fails partway never costs the line the spare that was running it, if that spare
     stays healthy.
+12. On the starting network, a coordinator outage of up to half a line's lease doesn't stop that line,
+    unless it's being handed back.
 
 ## Other rules
 - One coordinator grants authority and assigns the spares, and keeps its records on disk. While it's
-  away, every line stops within a second, and resumes when it's back.
+  away, every line stops when its lease ends, and resumes when it's back.
 - A line's state is only in memory, but for the last step that a handback passes through the
   coordinator. A line stays down once no machine has a copy.
 - An unprotected line goes on running, and acknowledges state that only its server holds.
@@ -53,8 +59,9 @@
 - A server that was only cut off resumes its line, unless the line has been handed over. Then it's
   kept or taken on again as a shadow.
 - A takeover may keep or drop steps that were never acknowledged.
-- A shadow that stops answering holds up acknowledgments for half a second, and is then dropped. It's
-  asked again after a rest that doubles from 0.25s to 8s, or to 3s while the line is unprotected.
+- A shadow that stops answering holds up acknowledgments for half a second, and is then dropped. Only
+  the coordinator can drop it, so they wait for that too. It's asked again after a rest that doubles
+  from 0.25s to 8s, or to 3s while the line is unprotected.
 - Servers don't probe their links. A bad one is found only by trying it.
 - A server has *lost touch* if four of its heartbeats in a row, or over half of its last ten, didn't get
   through, whether that was an outage or ordinary loss.
@@ -63,11 +70,23 @@
 - A spare that stops answering a line while the coordinator hears it is *in doubt*, until it catches up.
   The line asks its other spares first, and goes on looking while it asks that one again. Lines that
   all doubt a spare take turns at its slot.
-- If messages take over 0.25s each way, a spare may never get ready. From 0.5s, no line can run.
+- If messages take over 0.25s each way, a spare may never get ready. From half a lease, no line can run.
 - The report looks at the lines every 50ms. So it may show a stop or a resumption that much late, and
   the time down that much short. It shows no stop for a line that never started.
 - Restarting a node that's up reboots it. A random fault from `--faults` is repaired within 3s, and
   that repair also undoes the scenario's own fault of the same kind on the same node or link.
+
+### Leases
+- The lease is one setting for all lines, from 1s to 60s, and a run starts with 1s. It stands until it's
+  set again, through a restart of the coordinator too. It's refused only if the coordinator is down, and
+  then nothing changes.
+- A line gets the new length with its next orders, longer or shorter. One that's cut off keeps the lease
+  that it has. Late orders never cut a longer lease to under half a second from when they arrive.
+- The coordinator waits a fifth longer than each lease that it grants, whatever is set afterward.
+  Deadlines that include that wait grow by as much as it does. No other timing depends on the lease.
+- After a restart, the coordinator waits for a line's whole lease again, and a fifth. For one that's
+  longer than the setting, it waits only what was left of that wait, or the setting's if that's more.
+- Random faults never set the lease.
 
 ### Handbacks
 - A request is refused if the coordinator is down, or has the line's own server as its owner with a
@@ -76,17 +95,20 @@
 - A handback may begin once a spare runs the line, and its server is ready for it and steady. Unless it
   was requested, the server must also have been ready for the `auto-handback` time without a break. A
   restart of the coordinator is a break.
+- The `auto-handback` time goes by the coordinator's clock, so 20s can be a second longer or shorter.
 - On the starting network, 99 handbacks in 100 begin within 0.5s of when they may, and stop the line for
-  under 0.5s. Several lines can go back at once.
+  under 0.5s, whatever the lease. Several lines can go back at once.
 - From when the spare stops until the coordinator hears the server running, the spare is *kept*: it's
   ready for that line and no other. Afterward it's free, and still ready for that line. If it holds the
   state of a line that's down, it takes that over by the usual rules.
 - A heartbeat that comes after a silence of 0.25s doesn't count as hearing the server run the line, since
   it may be a straggler from a dead one. The next does.
 - If the server crashes or is cut off before it's heard, the line returns to the kept spare, ahead of any
-  other, within 3s on the starting network. The report shows a takeover if the server had started, and
-  otherwise that the line resumes.
+  other. On the starting network that's within 1.8s more than a takeover's wait, so 3s with a 1s lease.
+  The report shows a takeover if the server had started, and otherwise that the line resumes.
+- A server isn't cut off if only its link to the spare is cut. A handback that has begun finishes, and
+  the spare is then dropped like any other shadow that stops answering.
 - If the spare fails before the coordinator hears that it has stopped, the usual takeover follows. If it
-  fails later, the handback goes on.
+  fails later, the handback goes on, and a long lease doesn't slow it even if the coordinator restarts.
 - A handback isn't counted as a takeover. One too quick for the report to see the stop is 0.00s down.
 - Random faults include no handbacks.
