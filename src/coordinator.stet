@@ -619,11 +619,7 @@ fn Coordinator.bystander(self, line: LineId, now: Duration) -> Bystander {
   Bystander {
     ready: @candidates(line, now),
     wired_count: @wired_to[line].count(spare => @is_available(spare, line, now)),
-    silent_since: if @is_healthy(line, now) {
-      none
-    } else {
-      @rosters[line].lease_end - lease_with_margin
-    },
+    due_at: if @is_healthy(line, now) { none } else { @rosters[line].lease_end },
     is_down: @rosters[line].is_down(now),
   }
 }

@@ -237,10 +237,10 @@ test "a bystander's count of wired spares leaves out those that are silent or ru
   expect coordinator.bystander(1, 2200ms) == Bystander { ready: [4], wired_count: 1 }
 }
 
-test "a bystander is silent since its owner was last heard" {
+test "a bystander is due at the end of its lease, once its owner has gone silent" {
   var coordinator = covered()
-  expect coordinator.bystander(0, 1499ms).silent_since is none
-  expect coordinator.bystander(0, 1500ms).silent_since == 1s
+  expect coordinator.bystander(0, 1499ms).due_at is none
+  expect coordinator.bystander(0, 1500ms).due_at == 2200ms
 }
 
 // Spare N is wired to `width` lines, from line N * `stride` on.

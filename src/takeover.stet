@@ -5,10 +5,10 @@ import ./protocol { MachineId }
 
 // A line that isn't to be handed over yet, as when its owner may still have authority.
 pub data Bystander {
-  ready: List<MachineId>,          // the spares that could take it over now
-  wired_count: Size,               // how many free spares are wired to it
-  silent_since: Duration? = none,  // when its owner was last heard, if that's too long ago
-  is_down: Bool = false,           // Its lease has ended, and it's waiting for a steady spare.
+  ready: List<MachineId>,    // the spares that could take it over now
+  wired_count: Size,         // how many free spares are wired to it
+  due_at: Duration? = none,  // when its lease ends, if its owner has gone silent
+  is_down: Bool = false,     // Its lease has ended, and it's waiting for a steady spare.
 }
 
 pub spec fn waiting_options(bystanders: [Bystander]) -> [List<MachineId>] {
@@ -58,7 +58,7 @@ fn promises(bystanders: [Bystander], assignment: [Size?]) -> Set<MachineId> {
   var promised = Set<MachineId>(), is_takeover_due = false
   for at, line in bystanders {
     spare = assignment[at] else continue
-    if line.silent_since is not none {
+    if line.due_at is not none {
       is_takeover_due = true
     } else if is_takeover_due and line.ready.size == 1 {
       promised.add(spare)
@@ -87,8 +87,8 @@ fn by_need(
     reliance = if line.ready is [only] { lines_relying_on[only] } else { 0 }
     is_promised = line.ready is [only] and promised.has(only)
     (
-      line.silent_since is none,
-      line.silent_since else 0s,
+      line.due_at is none,
+      line.due_at else 0s,
       line.ready.size,
       not is_promised,
       -reliance,

@@ -20,13 +20,13 @@ test "a line that could be covered again gives up its spare before one that coul
 }
 
 test "a spare is held back for a line that has gone silent, even at a healthy line's cost" {
-  silent = Bystander { ..healthy([0]), silent_since: 1s }
+  silent = Bystander { ..healthy([0]), due_at: 1s }
   expect choose([[0, 1]], [healthy([1]), healthy([1]), silent], 2).spares == [1]
 }
 
 test "a spare is held back for a line that's waiting, ahead of one whose lease has yet to end" {
-  silent = Bystander { ..healthy([1]), silent_since: 1s }
-  waiting = Bystander { ..healthy([0]), silent_since: 1s, is_down: true }
+  silent = Bystander { ..healthy([1]), due_at: 1s }
+  waiting = Bystander { ..healthy([0]), due_at: 1s, is_down: true }
   expect choose([[0, 1]], [silent, waiting], 2).spares == [1]
 }
 
@@ -35,7 +35,7 @@ test "two lines that are down don't use up both spares of a third" {
 }
 
 test "only spares are promised while a silent line has yet to take its own" {
-  silent = Bystander { ..healthy([1, 2]), silent_since: 1s }
+  silent = Bystander { ..healthy([1, 2]), due_at: 1s }
   expect choose([[0]], [healthy([2]), healthy([3, 4]), silent], 5).promised == Set.of([2])
   expect choose([[0]], [healthy([2])], 5).promised.is_empty()
 }
