@@ -9,7 +9,7 @@ import ./factory { Factory }
 import ./machine { Effect, Machine, Run }
 import ./protocol {
   Heartbeat, LineId, MachineId, Message, Node, Orders, Seat, State, Term, Ticket, Update, Version,
-  lease, lease_with_margin, max_drift_percent,
+  max_drift_percent,
 }
 import ./roster { Roster }
 

@@ -8,8 +8,8 @@ import ./cover
 import ./factory { Factory }
 import ./matching { is_allowed, is_best, is_best_start }
 import ./protocol {
-  Grant, Handback, Heartbeat, LineId, MachineId, Orders, Progress, Ticket, lease_with_margin,
-  patience,
+  Grant, Handback, Heartbeat, LineId, MachineId, Orders, Progress, Ticket, patience, shortest_lease,
+  with_margin,
 }
 import ./roster { Roster }
 import ./takeover { Bystander, Choice }
@@ -111,7 +111,7 @@ pub fn Coordinator.new(take factory: Factory, auto_handback: Duration? = none) -
 
 pub fn Coordinator.reboot(edit self) {
   // Whatever it granted before the crash, it waits a whole lease.
-  claim every roster in @rosters { roster.lease_end == lease_with_margin }
+  claim every roster in @rosters { roster.lease_end == with_margin(shortest_lease) }
 
   // It forgets nothing but its clock readings.
   claim @rosters.size == old @rosters.size and every line, before in old @rosters {
@@ -154,7 +154,7 @@ pub fn Coordinator.answer(
   claim if result is some(orders) and orders.grant is some(grant) {
     @rosters[grant.line].owner == from
       and (grant.handback is some(:stopped(_))
-        or @rosters[grant.line].lease_end == now + lease_with_margin)
+        or @rosters[grant.line].lease_end == now + with_margin(shortest_lease))
       and grant.term == @rosters[grant.line].term
       and grant.handback == @rosters[grant.line].handback
   }
@@ -279,7 +279,13 @@ pub fn Coordinator.answer(
     grant = @rosters[line].renew(line, now)
   }
 
-  Orders { boot: heartbeat.boot, asked_at: heartbeat.sent_at, tickets: @tickets_of(from), grant }
+  Orders {
+    boot: heartbeat.boot,
+    asked_at: heartbeat.sent_at,
+    lease: shortest_lease,
+    tickets: @tickets_of(from),
+    grant,
+  }
 }
 
 // The heartbeat is one that takes the line's handback from where it was to `after`.

@@ -106,7 +106,7 @@ test "a spare that has rebooted isn't ready, and its old heartbeats are ignored"
 test "a server that has rebooted doesn't get its line back without the state" {
   var coordinator = covered()
   expect coordinator.answer(1100ms, press, Heartbeat { boot: 1, sent_at: 0s })
-    == Orders { boot: 1, asked_at: 0s, tickets: Map(), grant: none }
+    == Orders { boot: 1, asked_at: 0s, lease: 1s, tickets: Map(), grant: none }
 }
 
 test "a repeated heartbeat doesn't renew a lease" {

@@ -3,7 +3,7 @@
 import splitmix
 import ./protocol {
   Grant, Heartbeat, LineId, MachineId, Message, Node, Orders, Progress, State, Stop, Term, Ticket,
-  Update, Version, lease,
+  Update, Version,
 }
 import ./stream { Stream }
 
@@ -139,7 +139,7 @@ fn Machine.obey(edit self, orders: Orders, now: Duration) -> (LineId, State)? {
   // the last step that they hand back.
   claim if result is some((line, state)) {
     orders.boot == @boot
-      and now < orders.asked_at + lease
+      and now < orders.asked_at + orders.lease
       and orders.grant is some(grant)
       and grant.line == line
       and (old @replicas).get(line) is some(replica)
@@ -153,7 +153,7 @@ fn Machine.obey(edit self, orders: Orders, now: Duration) -> (LineId, State)? {
     identical(self, old self)
   }
 
-  lease_end = orders.asked_at + lease
+  lease_end = orders.asked_at + orders.lease
   is_overtaken = @obeyed is some(obeyed) and orders.asked_at <= obeyed
   if orders.boot != @boot or is_overtaken or now >= lease_end { return none }
   @obeyed = orders.asked_at
@@ -334,7 +334,7 @@ pub spec fn Machine.origin(self, grant: Grant) -> Version? {
 // Orders are obeyed if they're for this boot, newer than the last, and not yet a lease old.
 pub spec fn Machine.would_obey(self, orders: Orders, now: Duration) -> Bool {
   orders.boot == @boot
-    and now < orders.asked_at + lease
+    and now < orders.asked_at + orders.lease
     and if @obeyed is some(obeyed) { orders.asked_at > obeyed }
 }
 

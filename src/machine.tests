@@ -1,10 +1,10 @@
-import ./protocol { Seat }
+import ./protocol { Lease, Seat }
 
 fn state_at(steps: Size) -> State { State { steps, checksum: u64(steps) } }
 
 // Orders to shadow lines 0 and 1, under ticket 7.
-fn orders_at(asked_at: Duration, take grant: Grant? = none) -> Orders {
-  Orders { boot: 0, asked_at, tickets: Map.of_pairs([(0, 7), (1, 7)]), grant }
+fn orders_at(asked_at: Duration, take grant: Grant? = none, lease: Lease = 1s) -> Orders {
+  Orders { boot: 0, asked_at, lease, tickets: Map.of_pairs([(0, 7), (1, 7)]), grant }
 }
 
 fn grant_of(line: LineId, term: Term) -> Grant { Grant { line, term, shadows: [] } }
@@ -46,6 +46,20 @@ test "authority ends one lease after it was asked for, however late it came" {
 
   expect spare.obey(orders_at(3s, grant_of(0, 2)), 3s) is none  // It resumes, and doesn't restart.
   expect spare.authority(3s) == 0
+}
+
+test "authority lasts for the lease in the newest orders, whether that's longer or shorter" (
+  first: Lease,
+  second: Lease,
+) {
+  var spare = shadowing_spare()
+  _ = spare.obey(orders_at(1s, grant_of(0, 2), first), 1s + first - 1us)
+  expect spare.authority(1s + first - 1us) == 0 and spare.authority(1s + first) is none
+
+  spare = shadowing_spare()
+  _ = spare.obey(orders_at(1s, grant_of(0, 2), first), 1s)
+  _ = spare.obey(orders_at(1050ms, grant_of(0, 2), second), 1050ms)
+  expect spare.authority(1050ms + second - 1us) == 0 and spare.authority(1050ms + second) is none
 }
 
 test "expired and overtaken orders are ignored" {
@@ -90,7 +104,7 @@ test "an owner that missed its successor's term starts again from its own last s
 test "a server acknowledges a step once its shadow confirms it in the same term" {
   var server = Machine.server(0)
   grant = Grant { line: 0, term: 1, shadows: [Seat { machine: 3, ticket: 7, is_ready: true }] }
-  _ = server.obey(Orders { boot: 0, asked_at: 0s, tickets: Map.of_pairs([(0, 0)]), grant }, 0s)
+  _ = server.obey(Orders { ..orders_at(0s, grant), tickets: Map.of_pairs([(0, 0)]) }, 0s)
 
   effects = server.tick(50ms, 1)
   [:step(0, _, state), :send(:machine(3), :update(update)), :send(:coordinator, _)] = effects else {

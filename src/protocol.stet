@@ -22,17 +22,21 @@ pub const tick_period = 50ms
 // A node that has been silent for this long is suspected. That never ends anyone's authority.
 pub const patience = 500ms
 
-// A machine's authority lasts this long, from when it *sent* the heartbeat that was answered.
-pub const lease = 1s
+// How long a machine's authority lasts, from when it *sent* the heartbeat that was answered.
+pub type Lease = Duration where 1s <= it <= 60s
+
+// A run starts with this one.
+pub const shortest_lease: Lease = 1s
 
 // The coordinator waits this long, from when it *received* that heartbeat, to replace the machine.
-pub const lease_with_margin = 1200ms
+pub fn with_margin(lease: Lease) -> Duration { lease + lease / 5 }
 
 // How far a clock's speed may be from the truth.
 pub const max_drift_percent = 5
 
 // The slowest machine's lease ends before the fastest coordinator's wait does.
 pub proof fn margin_covers_drift(
+  lease: Lease,
   held: Int,
   waited: Int,
   machine_speed: Int,
@@ -41,7 +45,7 @@ pub proof fn margin_covers_drift(
   require 0 <= waited <= held  // True microseconds since the heartbeat was received, and was sent.
   require machine_speed >= 100 - max_drift_percent,
     0 <= coordinator_speed <= 100 + max_drift_percent
-  claim if waited * coordinator_speed / 100 >= lease_with_margin.micros() {
+  claim if waited * coordinator_speed / 100 >= with_margin(lease).micros() {
     held * machine_speed / 100 > lease.micros()
   }
 }
@@ -81,11 +85,17 @@ pub data Progress {
 }
 
 // All that a machine should be doing. `boot` and `asked_at` name the heartbeat that they answer.
-pub data Orders { boot: Size, asked_at: Duration, tickets: Map<LineId, Ticket>, grant: Grant? }
+pub data Orders {
+  boot: Size,
+  asked_at: Duration,
+  lease: Lease,
+  tickets: Map<LineId, Ticket>,
+  grant: Grant?,
+}
 
 // When the authority that the orders give ends. A recall gives none.
 pub fn Orders.lease_end(self) -> Duration {
-  if @is_recall() { @asked_at } else { @asked_at + lease }
+  if @is_recall() { @asked_at } else { @asked_at + @lease }
 }
 
 pub fn Orders.is_recall(self) -> Bool { @grant?.handback is some(:recalled | :stopped(_)) }

@@ -1,6 +1,7 @@
 // The coordinator's record of one line: who may run it, until when, and who else holds its state.
 import ./protocol {
-  Grant, Handback, LineId, MachineId, Progress, Seat, Term, Ticket, Version, lease_with_margin,
+  Grant, Handback, LineId, MachineId, Progress, Seat, Term, Ticket, Version, shortest_lease,
+  with_margin,
 }
 
 // A shadow that stalls may be unable to reach the line's owner, though both reach the coordinator.
@@ -21,7 +22,7 @@ pub type Roster {
   pub readonly server: MachineId,  // the line's own
   pub readonly owner: MachineId?,  // none once the owner is known to have lost its memory
   pub readonly term: Term = 1,
-  pub readonly lease_end: Duration = lease_with_margin,
+  pub readonly lease_end: Duration = with_margin(shortest_lease),
   pub readonly seats: List<Seat>,  // The owner has one too.
   pub readonly next_ticket: Ticket = 1,
   rests: Map<MachineId, Rest> = Map(),
@@ -148,7 +149,7 @@ pub fn Roster.hand_over(edit self, spare: MachineId, now: Duration) {
   if @owner == @server { @server_caught_up_at = now }
   @owner = spare
   @term += 1
-  @lease_end = now + lease_with_margin
+  @lease_end = now + with_margin(shortest_lease)
   if @handback is some(:stopped(last)) and spare == @server {
     @handback = :returning(last)
   } else {
@@ -162,13 +163,17 @@ pub fn Roster.hand_over(edit self, spare: MachineId, now: Duration) {
 pub fn Roster.renew(edit self, line: LineId, now: Duration) -> Grant {
   claim result.line == line and result.term == @term and result.handback == @handback
   claim @lease_end
-    == if @handback is some(:stopped(_)) { old @lease_end } else { now + lease_with_margin }
+    == if @handback is some(:stopped(_)) {
+      old @lease_end
+    } else {
+      now + with_margin(shortest_lease)
+    }
 
   // The owner is told of every other seat, so it waits for every ready one.
   claim every seat in @seats { seat.machine == @owner or result.shadows.has(seat) }
   claim every seat in result.shadows { @seats.has(seat) }
 
-  if @handback is not some(:stopped(_)) { @lease_end = now + lease_with_margin }
+  if @handback is not some(:stopped(_)) { @lease_end = now + with_margin(shortest_lease) }
   Grant {
     line,
     term: @term,
@@ -260,7 +265,7 @@ pub fn Roster.drop_joining(edit self) { @seats.retain(seat => seat.is_ready) }
 // The coordinator's clock has started again, and it may have renewed the lease just before. Every
 // rest is over, but it still knows which links are in doubt.
 pub fn Roster.reset_clock(edit self) {
-  @lease_end = lease_with_margin
+  @lease_end = with_margin(shortest_lease)
   @server_caught_up_at = 0s
   for _, edit rest in @rests { rest = Rest { ..rest, since: 0s, length: 0s } }
 }

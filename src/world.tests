@@ -236,6 +236,7 @@ test "the audit sees a spare that's ordered onto a second line while it runs the
   orders = Orders {
     boot: 0,
     asked_at: world.uptime(:machine(north)),
+    lease: 1s,
     tickets: Map.of_pairs([(idle, seat.ticket)]),
     grant: Grant { line: idle, term: 2, shadows: [] },
   }

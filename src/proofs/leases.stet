@@ -24,8 +24,7 @@ spec fn is_in_order(peer: Peer, contact: Contact, clock: Clock) -> Bool {
     and (every orders in peer.orders { has_answered(contact, orders.boot, orders.asked_at) })
     and (if machine.obeyed is some(asked_at) { has_answered(contact, machine.boot, asked_at) })
     and if machine.run is some(run) {
-      machine.obeyed is some(asked_at)
-        and run.lease_end == if run.is_recalled { asked_at } else { asked_at + lease }
+      machine.obeyed is some(asked_at) and if run.is_recalled { run.lease_end == asked_at }
     }
 }
 
@@ -66,7 +65,7 @@ spec fn are_leases_held(
           and not orders.is_recall()
           and orders.grant is some(grant)
           and grant.line == line {
-        is_held(id, grant.term, orders.asked_at + lease, clock, roster, coordinator_clock)
+        is_held(id, grant.term, orders.asked_at + orders.lease, clock, roster, coordinator_clock)
       }
     }
 }
