@@ -8,8 +8,8 @@ import ./cover
 import ./factory { Factory }
 import ./matching { is_allowed, is_best, is_best_start }
 import ./protocol {
-  Grant, Handback, Heartbeat, LineId, MachineId, Orders, Progress, Ticket, patience, shortest_lease,
-  with_margin,
+  Grant, Handback, Heartbeat, Lease, LineId, MachineId, Orders, Progress, Ticket, patience,
+  shortest_lease, with_margin,
 }
 import ./roster { Roster }
 import ./takeover { Bystander, Choice }
@@ -45,6 +45,7 @@ fn Contact.has_overtaken(self, heartbeat: Heartbeat) -> Bool {
 pub type Coordinator {
   factory: Factory,
   auto_handback: Duration?,  // how long a server has to be ready, to get its line unasked
+  pub readonly lease: Lease = shortest_lease,  // the length of those that it grants from now on
   wired_to: List<List<MachineId>>,
   pub readonly contacts: List<Contact>,
   assigned_line: List<LineId?>,  // by machine: the line that it owns, or is kept for
@@ -110,13 +111,14 @@ pub fn Coordinator.new(take factory: Factory, auto_handback: Duration? = none) -
 }
 
 pub fn Coordinator.reboot(edit self) {
-  // Whatever it granted before the crash, it waits a whole lease.
-  claim every roster in @rosters { roster.lease_end == with_margin(shortest_lease) }
+  // Whatever it granted before the crash, it waits that out.
+  claim every roster in @rosters { roster.lease_end == roster.reboot_wait }
 
   // It forgets nothing but its clock readings.
   claim @rosters.size == old @rosters.size and every line, before in old @rosters {
     @rosters[line].owner == before.owner
       and @rosters[line].term == before.term
+      and @rosters[line].reboot_wait == before.reboot_wait
       and @rosters[line].seats == before.seats
       and @rosters[line].next_ticket == before.next_ticket
       and @rosters[line].is_handback_requested == before.is_handback_requested
@@ -154,7 +156,8 @@ pub fn Coordinator.answer(
   claim if result is some(orders) and orders.grant is some(grant) {
     @rosters[grant.line].owner == from
       and (grant.handback is some(:stopped(_))
-        or @rosters[grant.line].lease_end == now + with_margin(shortest_lease))
+        or @rosters[grant.line].lease_end
+          == max((old @rosters)[grant.line].lease_end, now + with_margin(orders.lease)))
       and grant.term == @rosters[grant.line].term
       and grant.handback == @rosters[grant.line].handback
   }
@@ -276,13 +279,13 @@ pub fn Coordinator.answer(
       @rosters[line].note_stop(stop.last, now)
     }
 
-    grant = @rosters[line].renew(line, now)
+    grant = @rosters[line].renew(line, now, @lease)
   }
 
   Orders {
     boot: heartbeat.boot,
     asked_at: heartbeat.sent_at,
-    lease: shortest_lease,
+    lease: @lease,
     tickets: @tickets_of(from),
     grant,
   }
@@ -318,6 +321,8 @@ pub fn Coordinator.tick(edit self, now: Duration) {
     }
   }
 
+  for edit roster in @rosters { roster.count_down(now, @lease) }
+
   // Until it has had time to hear from everyone, it can't tell which spares are alive.
   if now < patience { return }
 
@@ -329,6 +334,8 @@ pub fn Coordinator.tick(edit self, now: Duration) {
 pub fn Coordinator.request_handback(edit self, line: LineId, now: Duration) -> Bool {
   @rosters[line].request_handback(now)
 }
+
+pub fn Coordinator.set_lease(edit self, lease: Lease) { @lease = lease }
 
 // The spares that could take the line over now.
 pub fn Coordinator.ready_spares(self, line: LineId, now: Duration) -> List<MachineId> {
@@ -648,7 +655,7 @@ fn Coordinator.hand_over(edit self, line: LineId, spare: MachineId, now: Duratio
 
   if @rosters[line].owner is some(former) { @assigned_line[former] = none }
   if @rosters[line].kept is some(kept) { @assigned_line[kept] = none }
-  @rosters[line].hand_over(spare, now)
+  @rosters[line].hand_over(spare, now, @lease)
   @assigned_line[spare] = line
   if @rosters[line].kept is some(kept) { @assigned_line[kept] = line }
 }

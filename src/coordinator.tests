@@ -440,3 +440,69 @@ test "a request doesn't wait for the auto-handback time, and stands through a re
   coordinator.reboot()
   expect coordinator.recalled_at(100ms) == 600ms
 }
+
+// Both servers were last granted leases of 10s, at 2s.
+fn on_long_leases() -> Coordinator {
+  var coordinator = covered()
+  coordinator.set_lease(10s)
+  coordinator.hear(2s, [press, weld])
+  coordinator
+}
+
+// Hears these machines and ticks every 50ms, and returns when press is handed over.
+fn Coordinator.handed_over_at(edit self, from: Duration, machines: [MachineId]) -> Duration {
+  term = @rosters[0].term
+  for count in 0..300 {
+    @hear_idle(from + 50ms * count, machines)
+    @tick(from + 50ms * count)
+    if @rosters[0].term != term { return from + 50ms * count }
+  }
+
+  panic("press wasn't handed over")
+}
+
+test "the lease that's set is granted, through a reboot too, and the wait is a fifth longer" {
+  var coordinator = on_long_leases()
+  (from, due_at) = each((2s, 14s), (0s, 12s))
+  if from == 0s { coordinator.reboot() }
+  expect coordinator.answer(from, weld, Heartbeat { boot: 0, sent_at: 3s })?.lease == 10s
+  expect coordinator.handed_over_at(from, [south]) == due_at
+}
+
+test "a long lease is waited out though a shorter one follows it" {
+  var coordinator = on_long_leases()
+  coordinator.set_lease(1s)
+  expect coordinator.answer(3s, press, Heartbeat { boot: 0, sent_at: 3s })?.lease == 1s
+  expect coordinator.handed_over_at(3s, [south]) == 14s
+}
+
+test "after a reboot, the wait is what was left of a long lease's, or else that of the one set" {
+  var coordinator = on_long_leases()
+  coordinator.set_lease(2s)
+  (crashed_at, due_at) = each((2s, 12s), (9s, 5s), (13s, 2400ms), (1h, 2400ms))
+  if each(false, true) { coordinator.hear(crashed_at, [press]) }
+  coordinator.tick(crashed_at)
+  for _ in 0..each(1, 2) { coordinator.reboot() }
+  expect coordinator.handed_over_at(0s, [south]) == due_at
+}
+
+test "a longer lease doesn't hold up the takeover of a line that was never granted it" {
+  var coordinator = covered()
+  coordinator.set_lease(60s)
+  (from, due_at) = each((1s, 2200ms), (0s, 1200ms))
+  coordinator.tick(1s)
+  if from == 0s { coordinator.reboot() }
+  expect coordinator.handed_over_at(from, [south]) == due_at
+}
+
+test "a spare's stop ends a long lease, even if the spare dies and the coordinator reboots" {
+  var coordinator = on_a_spare()
+  coordinator.set_lease(60s)
+  expect coordinator.request_handback(0, 2750ms)
+  coordinator.hear(2800ms, [press, north])
+  coordinator.hear_idle(2850ms, [north], Stop { line: 0, last: last_step })
+  (from, due_at) = each((2850ms, 2850ms), (0s, 1200ms))
+  if from == 0s { coordinator.reboot() }
+  expect coordinator.handed_over_at(from, [press]) == due_at
+  expect coordinator.rosters[0].handback == :returning(last_step)
+}

@@ -1,6 +1,6 @@
 // The coordinator's record of one line: who may run it, until when, and who else holds its state.
 import ./protocol {
-  Grant, Handback, LineId, MachineId, Progress, Seat, Term, Ticket, Version, shortest_lease,
+  Grant, Handback, Lease, LineId, MachineId, Progress, Seat, Term, Ticket, Version, shortest_lease,
   with_margin,
 }
 
@@ -26,6 +26,10 @@ pub type Roster {
   pub readonly seats: List<Seat>,  // The owner has one too.
   pub readonly next_ticket: Ticket = 1,
   rests: Map<MachineId, Rest> = Map(),
+
+  // `lease_end` means nothing once the coordinator has rebooted, so it then waits this long, which
+  // outlasts every lease that it has granted. Those may be longer than the one that's now set.
+  pub readonly reboot_wait: Duration = with_margin(shortest_lease),
 
   // When the server last became a shadow with a ready seat.
   pub readonly server_caught_up_at: Duration = 0s,
@@ -142,14 +146,14 @@ pub fn Roster.stalled_at(self) -> Map<MachineId, Duration> {
 
 // The only way that a line gets a new owner. The old one keeps its seat, like the other shadows, in
 // case the new one never starts.
-pub fn Roster.hand_over(edit self, spare: MachineId, now: Duration) {
+pub fn Roster.hand_over(edit self, spare: MachineId, now: Duration, lease: Lease) {
   proved require now >= @lease_end and @has_ready(spare)
   claim @owner == spare and @term == old @term + 1 and @seats == old @seats
 
   if @owner == @server { @server_caught_up_at = now }
   @owner = spare
   @term += 1
-  @lease_end = now + with_margin(shortest_lease)
+  @wait_out(lease, now)
   if @handback is some(:stopped(last)) and spare == @server {
     @handback = :returning(last)
   } else {
@@ -160,26 +164,37 @@ pub fn Roster.hand_over(edit self, spare: MachineId, now: Duration) {
 
 // Answers a heartbeat from the owner, even if its lease has run out. A spare that's recalled is
 // waited for as usual until it has stopped, so that a lost order can't cost it the line.
-pub fn Roster.renew(edit self, line: LineId, now: Duration) -> Grant {
+pub fn Roster.renew(edit self, line: LineId, now: Duration, lease: Lease) -> Grant {
   claim result.line == line and result.term == @term and result.handback == @handback
   claim @lease_end
     == if @handback is some(:stopped(_)) {
       old @lease_end
     } else {
-      now + with_margin(shortest_lease)
+      max(old @lease_end, now + with_margin(lease))
     }
 
   // The owner is told of every other seat, so it waits for every ready one.
   claim every seat in @seats { seat.machine == @owner or result.shadows.has(seat) }
   claim every seat in result.shadows { @seats.has(seat) }
 
-  if @handback is not some(:stopped(_)) { @lease_end = now + with_margin(shortest_lease) }
+  if @handback is not some(:stopped(_)) { @wait_out(lease, now) }
   Grant {
     line,
     term: @term,
     shadows: @seats.filter(seat => seat.machine != @owner),
     handback: @handback,
   }
+}
+
+// A shorter lease doesn't shorten the wait, since the owner may never get the orders that carry it.
+fn Roster.wait_out(edit self, lease: Lease, now: Duration) {
+  @lease_end = max(@lease_end, now + with_margin(lease))
+  @reboot_wait = max(@reboot_wait, with_margin(lease))
+}
+
+// As a lease that's longer than the one now set runs out, a reboot has less of it to wait for.
+pub fn Roster.count_down(edit self, now: Duration, lease: Lease) {
+  @reboot_wait = min(@reboot_wait, max(@lease_end - now, with_margin(lease)))
 }
 
 // Only the current owner knows who has all that's acknowledged. And a seat is given up as stalled
@@ -236,6 +251,7 @@ pub fn Roster.note_stop(edit self, last: Version, now: Duration) {
   @handback = :stopped(last)
   @kept = @owner
   @lease_end = now
+  @reboot_wait = with_margin(shortest_lease)
 }
 
 // The line has been heard running on its own server.
@@ -265,7 +281,7 @@ pub fn Roster.drop_joining(edit self) { @seats.retain(seat => seat.is_ready) }
 // The coordinator's clock has started again, and it may have renewed the lease just before. Every
 // rest is over, but it still knows which links are in doubt.
 pub fn Roster.reset_clock(edit self) {
-  @lease_end = with_margin(shortest_lease)
+  @lease_end = @reboot_wait
   @server_caught_up_at = 0s
   for _, edit rest in @rests { rest = Rest { ..rest, since: 0s, length: 0s } }
 }

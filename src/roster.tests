@@ -15,10 +15,10 @@ test "a seat becomes ready on the word of the current owner" {
   roster.note(Progress { line: 0, term: 1, caught_up: [1] }, 0s)
   expect roster.ready_machines() == [0, 1]
 
-  roster.hand_over(1, 2s)
+  roster.hand_over(1, 2s, 1s)
   roster.note(Progress { line: 0, term: 1, caught_up: [2] }, 2s)
   expect roster.ready_machines() == [0, 1]
-  expect roster.renew(0, 2s).shadows.map(seat => seat.machine) == [0, 2]
+  expect roster.renew(0, 2s, 1s).shadows.map(seat => seat.machine) == [0, 2]
 }
 
 test "a late word about an old ticket doesn't make the new seat ready" {
@@ -59,7 +59,7 @@ test "a rest that was timed by the old clock ends when the coordinator reboots" 
 
 test "losing the owner doesn't shorten its lease" {
   var roster = seated()
-  _ = roster.renew(0, 5s)
+  _ = roster.renew(0, 5s, 1s)
   roster.unseat(0)
   expect roster.owner is none and not roster.is_down(6199ms) and roster.is_down(6200ms)
 }
