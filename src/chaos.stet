@@ -5,7 +5,7 @@ import ./network
 import ./protocol { Node }
 import ./scenario { Action, Event, Scenario }
 
-// Each fault is undone within this time, which is long enough for a takeover to happen meanwhile.
+// Each fault is undone within this time, which is long enough for a takeover on the shortest lease.
 pub const longest_fault = 3s
 
 pub fn add_faults(edit scenario: Scenario, count: Size, seed: Int) {

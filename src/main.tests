@@ -75,6 +75,10 @@ test "a scenario that can't be read is refused" with scenarios {
       == refusal("line 3: no line is named p1")
     expect run_command("", input: one_line + "auto-handback soon\n")
       == refusal("line 3: expected a time such as 20ms or 1.5s, but found soon")
+    expect run_command("", input: one_line + "at 1s lease 999ms\n")
+      == refusal("line 3: expected a time from 1s to 60s, but found 999ms")
+    expect run_command("", input: one_line + "lease 61s\n")
+      == refusal("line 3: expected a time from 1s to 60s, but found 61s")
   })
 }
 

@@ -180,14 +180,17 @@ fn Reporter.action_text(self, action: Action, refusal: Refusal?) -> Text {
     :crash(node) => "{@node_name(node)} crashes"
     :restart(node) => "{@node_name(node)} restarts"
     :network(change) => @change_text(change)
-    :handback(line) => "handback of {@line_name(line)} is {answer_text(refusal)}"
+    :handback(line) => "handback of {@line_name(line)} is {answer_text(refusal, "requested")}"
+    :lease(length) => "lease of {seconds(length)} is {answer_text(refusal, "set")}"
   }
 }
 
-table answer_text(refusal: Refusal?) -> Str {
-  some(:coordinator_down) => "refused: the coordinator is down"
-  some(:on_own_server)    => "refused: it's on its own server"
-  none                    => "requested"
+fn answer_text(refusal: Refusal?, if_accepted: Str) -> Str {
+  match refusal {
+    some(:coordinator_down) => "refused: the coordinator is down"
+    some(:on_own_server) => "refused: it's on its own server"
+    none => if_accepted
+  }
 }
 
 fn Reporter.change_text(self, change: Change) -> Text {

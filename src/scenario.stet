@@ -1,13 +1,13 @@
 // A scenario file: a factory, and what happens to it. README.md describes the format.
 import ./factory { Factory }
 import ./network { Change, Delay, DelayRange, Percent }
-import ./protocol { LineId, Node }
+import ./protocol { Lease, LineId, Node }
 
 // A clock's speed, as a percentage of the true one. It may be worse than the protocol allows for,
 // to show what goes wrong then.
 pub type Speed = Int where 50 <= it <= 200
 
-pub type Action = crash(Node) | restart(Node) | network(Change) | handback(LineId)
+pub type Action = crash(Node) | restart(Node) | network(Change) | handback(LineId) | lease(Lease)
 pub data Event { at: Duration, action: Action }
 
 pub data Scenario {
@@ -126,6 +126,8 @@ fn Parser.add_events(edit self, at: Duration, words: [Str]) {
     ["crash" | "restart" | "isolate" | "reconnect"] => fail expected("{words[0]} NODE...")
     ["handback", _, ..] => words[1..].map(name => :handback(@line(name)))
     ["handback"] => fail expected("handback LINE...")
+    ["lease", length] => [:lease(parse_lease(length))]
+    ["lease", ..] => fail expected("lease TIME")
     else => [:network(@change(words))]
   }
 
@@ -157,6 +159,11 @@ fn parse_range(from: Str, to: Str) -> DelayRange {
 
 fn parse_time(word: Str) -> Delay {
   to_time(word) else fail misread("a time such as 20ms or 1.5s", word)
+}
+
+fn parse_lease(word: Str) -> Lease {
+  if to_time(word) is some(time) and Lease.of(time) is some(lease) { return lease }
+  fail misread("a time from 1s to 60s", word)
 }
 
 fn to_time(word: Str) -> Delay? {

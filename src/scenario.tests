@@ -59,9 +59,21 @@ test "each mistake is explained" {
     == "expected a time such as 20ms or 1.5s, but found {time}"
 }
 
+test "a lease is from 1s to 60s, in any unit" {
+  (word, length) = each(("1s", 1s), ("1000ms", 1s), ("2.5s", 2500ms), ("60000ms", 60s), ("1m", 60s))
+  expect parse(two_lines + "at 2s lease {word}").events
+    == [Event { at: 2s, action: :lease(length) }]
+}
+
+test "a lease that's missing or wrong is explained" {
+  expect complaint(each("lease", "at 1s lease", "lease 1s 2s")) == "expected lease TIME"
+  time = each("0s", "999.999ms", "60.000001s", "2m", "5", "-5s", "nans", "1e99s", "press")
+  expect complaint("lease {time}") == "expected a time from 1s to 60s, but found {time}"
+}
+
 const vocabulary: List<Text> = """
   line server spare slots wired clock run at crash restart isolate reconnect cut mend loss duplicate
-  delay straggle handback auto-handback press p1 coordinator new 1 9223372036854775807 1s 5ms 60%
+  delay straggle handback auto-handback lease press p1 coordinator new 1 9223372036854775807 1s 5ms 60%
   -1%
   """.words()
   .map(word => "{word}")

@@ -6,13 +6,13 @@ import ./coordinator { Coordinator }
 import ./factory { Factory }
 import ./machine { Effect, Machine }
 import ./network { Network }
-import ./protocol { LineId, MachineId, Message, Node, State, max_drift_percent, tick_period }
+import ./protocol { Lease, LineId, MachineId, Message, Node, State, max_drift_percent, tick_period }
 import ./scenario { Action, Scenario, Speed }
 
 // What the world stops to tell its observer about.
 pub type Happening = action(Action, refusal: Refusal?) | start(Start) | breach(Breach)
 
-// Why a request for a handback was refused.
+// Why a request to the coordinator was refused.
 pub type Refusal = coordinator_down | on_own_server
 
 // `from` is the machine that ran the line before, which is `to` itself unless this is a takeover or
@@ -161,6 +161,7 @@ fn World.act(edit self, action: Action) {
     :restart(node) => @restart(node)
     :network(change) => @network.apply(change)
     :handback(line) => refusal = @request_handback(line)
+    :lease(length) => refusal = @set_lease(length)
   }
 
   @untold.push_back(:action(action, refusal))
@@ -170,6 +171,12 @@ fn World.act(edit self, action: Action) {
 fn World.request_handback(edit self, line: LineId) -> Refusal? {
   if not @is_up(:coordinator) { return :coordinator_down }
   if @coordinator.request_handback(line, @uptime(:coordinator)) { none } else { :on_own_server }
+}
+
+fn World.set_lease(edit self, lease: Lease) -> Refusal? {
+  if not @is_up(:coordinator) { return :coordinator_down }
+  @coordinator.set_lease(lease)
+  none
 }
 
 fn World.restart(edit self, node: Node) {
