@@ -3,7 +3,7 @@
 import splitmix
 import ./protocol {
   Grant, Heartbeat, LineId, MachineId, Message, Node, Orders, Progress, State, Stop, Term, Ticket,
-  Update, Version,
+  Update, Version, patience,
 }
 import ./stream { Stream }
 
@@ -159,7 +159,7 @@ fn Machine.obey(edit self, orders: Orders, now: Duration) -> (LineId, State)? {
   @obeyed = orders.asked_at
 
   if edit @run is some(run) and orders.grant is some(grant) and run.is_for(grant) {
-    run.renew(grant, orders.lease_end(), now)
+    run.renew(grant, run.next_lease_end(orders, now), now)
     run.is_recalled = orders.is_recall()
   } else {
     @step_down()
@@ -254,6 +254,17 @@ fn Machine.note_confirmation(edit self, held: Update, now: Duration) -> List<Eff
 
 fn Run.is_for(self, grant: Grant) -> Bool { @line == grant.line and @term == grant.term }
 fn Run.version(self) -> Version { Version { term: @term, state: @state } }
+
+// A shorter lease replaces a longer one. But it may answer a straggler and be nearly over, so the
+// longer one lasts for long enough that the next orders can come.
+fn Run.next_lease_end(self, orders: Orders, now: Duration) -> Duration {
+  // It takes no authority that it wasn't given, and a recall leaves it none.
+  claim orders.lease_end() <= result <= max(orders.lease_end(), @lease_end)
+  claim if orders.is_recall() { result == orders.asked_at }
+
+  if orders.is_recall() { return orders.lease_end() }
+  max(orders.lease_end(), min(@lease_end, now + patience))
+}
 
 fn Run.renew(edit self, grant: Grant, lease_end: Duration, now: Duration) {
   if now >= @lease_end { @stream.resume(now) }
@@ -354,11 +365,12 @@ pub spec fn Run.follows(self, orders: Orders, before: Machine) -> Bool {
   orders.grant is some(grant)
     and @line == grant.line
     and @term == grant.term
-    and @lease_end == orders.lease_end()
     and @is_recalled == orders.is_recall()
     and @stream.has_seats(grant.shadows)
     and if before.run is some(run) and run.line == @line and run.term == @term {
       @state == run.state
+        and orders.lease_end() <= @lease_end
+        and (@lease_end == orders.lease_end() or (not @is_recalled and @lease_end <= run.lease_end))
         and @stream.acknowledged == run.stream.acknowledged
         and (every seat in grant.shadows {
           if run.stream.has_heard(seat.ticket) { @stream.has_heard(seat.ticket) }
@@ -370,6 +382,7 @@ pub spec fn Run.follows(self, orders: Orders, before: Machine) -> Bool {
       before.newest(@line) is some(held)
         and held.term < @term
         and not @is_recalled
+        and @lease_end == orders.lease_end()
         and @state == before.origin(grant)?.state
         and before.ticket_for(@line) == orders.tickets.get(@line)
         and every shadow in @stream.shadows { shadow.confirmed is none }

@@ -62,6 +62,16 @@ test "authority lasts for the lease in the newest orders, whether that's longer 
   expect spare.authority(1050ms + second - 1us) == 0 and spare.authority(1050ms + second) is none
 }
 
+test "a short lease that's nearly over leaves half a second of a long one, but a recall doesn't" {
+  var spare = shadowing_spare()
+  _ = spare.obey(orders_at(1s, grant_of(0, 2), 10s), 1s)
+  (asked_at, grant, ends_at) =
+    each((5s, grant_of(0, 2), 6490ms), (9900ms, grant_of(0, 2), 11s), (5s, recall_of(0, 2), 5s))
+
+  _ = spare.obey(orders_at(asked_at, grant, 1s), asked_at + 990ms)
+  expect spare.run?.lease_end == ends_at
+}
+
 test "expired and overtaken orders are ignored" {
   var spare = shadowing_spare()
   expect spare.obey(orders_at(1s, grant_of(0, 2)), 2s) is none

@@ -795,3 +795,12 @@ test "takeovers are quick again once the lease is set back" {
 
     """
 }
+
+test "a straggler doesn't stop a line when the lease is set back just as the coordinator returns" {
+  set_time_limit(120s)
+  lines = List.filled_by(1000, line => "line l{line} server s{line}\n").join("")
+  plan = scenario.parse(
+    lines + "lease 10s\nat 2s crash coordinator\nat 6s restart coordinator\nat 6s lease 1s\nrun 7s"
+  )
+  expect not simulate(plan, 30).text.contains(" stops\n")  // This seed has such a straggler.
+}
