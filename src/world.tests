@@ -2,7 +2,7 @@ import ./chaos
 import ./cover
 import ./matching
 import ./network { DelayRange }
-import ./protocol { Grant, Orders, Seat, Update, Version }
+import ./protocol { Grant, Heartbeat, Orders, Seat, Update, Version }
 import ./scenario { Event }
 import ./takeover { Bystander }
 
@@ -874,4 +874,83 @@ test "a handback is finished whenever the coordinator goes away, or the link to 
   moves = world.run_until(world.now + 5s)
   expect moves.all(move => move.line == 0 or move.is_handback)
   expect world.runners() == ["north", "w1"]
+}
+
+// The coordinator is away for some part of half a lease, and the servers' clocks are the fastest.
+test "a coordinator outage of up to half a lease stops no line, on its server or on a spare" {
+  set_time_limit(120s)
+  lease = each(1s, 2500ms, 8s, 60s)
+  returned_at = 5s + lease / each(2, 5)
+  (fault, repair) = each(("crash", "restart"), ("isolate", "reconnect"))
+  var world = world_of(
+    shared_spares + """
+      clock w1 105%
+      clock south 105%
+      at 2s crash p1
+      at 4500ms lease {lease.ms()}ms
+      at 5s {fault} coordinator
+      at {returned_at.ms()}ms {repair} coordinator
+      at {returned_at.ms()}ms lease {each(lease, 1s).ms()}ms
+      """
+  )
+  _ = world.run_until(5s)
+  while world.now < returned_at + 2s {
+    expect world.run_a_moment().is_empty() and world.runner(0) is not none and world.runner(1) == 1
+  }
+
+  expect world.runners() == ["south", "w1"] and world.cover(1) == ["north"]
+}
+
+test "a server that's cut off runs on for its lease, and is replaced a fifth of a lease later" {
+  lease = each(1s, 5s, 60s)
+  var world = world_of(
+    shared_spares + """
+      clock p1 100%
+      clock coordinator 100%
+      straggle 0% 0s
+      lease {lease.ms()}ms
+      at 3s {each("isolate p1", "cut p1 coordinator")}
+      """
+  )
+  expect world.run_until(3s + lease - 250ms).is_empty() and world.runners() == ["p1", "w1"]
+  expect world.run_until(3s + lease).is_empty() and world.runners() == ["down", "w1"]
+  expect world.run_until(3s + lease * 6 / 5 - 200ms).is_empty()
+  expect world.run_until(3s + lease * 6 / 5 + 300ms).size == 1
+}
+
+// P1 is heard until 3.5s, but gets no orders after 3s, so it still has the long lease.
+test "a server that misses a shorter lease isn't replaced until its long one ends" {
+  var world = world_of(
+    shared_spares + """
+      clock p1 95%
+      clock coordinator 105%
+      lease 10s
+      at 3s cut p1 coordinator
+      at 3s lease 1s
+      {each("", "at 4s restart coordinator", "at 4s restart coordinator\nat 9s restart coordinator")}
+      """
+  )
+  while world.now < 3500ms {
+    _ = world.run_until(world.now + 50ms)
+    if world.now <= 3s { continue }
+    heartbeat = Heartbeat { boot: 0, sent_at: world.uptime(:machine(p1)) }
+    world.deliver(:machine(p1), :coordinator, :heartbeat(heartbeat))
+  }
+
+  expect world.run_until(13s).is_empty() and world.runners() == ["p1", "w1"]
+  expect world.run_until(15s).size == 1 and world.runners() == ["south", "w1"]
+}
+
+test "once a long lease has been waited out, a reboot of the coordinator doesn't bring it back" {
+  var world = world_of(
+    shared_spares + "lease 10s\nat 2s lease 1s\nat 15s restart coordinator\nat 15s crash p1"
+  )
+  expect world.run_until(16s).is_empty() and world.run_until(16600ms).size == 1
+}
+
+test "a server keeps its spares through an isolation that its lease carries it through" {
+  set_time_limit(120s)
+  returned_at = 3s + each(300ms, 600ms, 1100ms, 2s, 5s, 20s)
+  text = shared_spares + "lease 30s\nat 3s isolate p1\nat {returned_at.ms()}ms reconnect p1\n"
+  expect_spares_kept(text + each("", "loss 0%\nstraggle 0% 0s\ndelay 180ms 200ms"), returned_at)
 }
