@@ -386,11 +386,21 @@ fn expect_only_spares_kept(decisions: [Decision], failed: [LineId]) {
   expect spent.size == restored and others.size - stripped >= kept
 }
 
-fn fail_together(spares: [SparePlan], failures: [(MachineId, Failure)], at: Duration, seed: Int) {
+// How much longer a takeover waits than it does on the lease that a run starts with.
+fn extra_wait(lease: Lease) -> Duration { (lease - 1s) * 6 / 5 }
+
+fn fail_together(
+  spares: [SparePlan],
+  failures: [(MachineId, Failure)],
+  at: Duration,
+  seed: Int,
+  lease: Lease = 1s,
+) {
   dead = failures.map(failure => failure.0)
   failed = dead.filter(id => id < 4)
 
   var plan = scenario_of(spares)
+  plan.events.push(Event { at: 0s, action: :lease(lease) })
   for (id, failure) in failures {
     plan.events.push(Event { at, action: action_of(failure, :machine(id)) })
   }
@@ -400,7 +410,7 @@ fn fail_together(spares: [SparePlan], failures: [(MachineId, Failure)], at: Dura
   world.expect_widest_cover()
 
   options = failed.map(line => world.protectors(line).filter(spare => not dead.has(spare)))
-  (decisions, takeovers) = world.watch_decisions(at + 5s)
+  (decisions, takeovers) = world.watch_decisions(at + 5s + extra_wait(lease))
   expect takeovers.size == matching.most_served(options)
   expect_only_spares_kept(decisions, failed)
   world.expect_widest_cover(dead)
@@ -420,7 +430,9 @@ test "when machines fail together, the most lines are restored, keep their spare
   }
 
   if dead_spare is some((id, failure)) { failures.push((id, failure)) }
-  fail_together(spares, failures, Duration.from_ms(failure_ms), seed)
+  for lease in [1s, 5s] {
+    fail_together(spares, failures, Duration.from_ms(failure_ms), seed, lease)
+  }
 }
 
 test "two servers that fail together don't cost both other lines their only spares" {
@@ -428,7 +440,7 @@ test "two servers that fail together don't cost both other lines their only spar
     wires => SparePlan { slots: 3, wires }
   )
   failure = each(Failure.all)
-  fail_together(spares, [(0, failure), (1, failure)], 3s, each(1..=10))
+  fail_together(spares, [(0, failure), (1, failure)], 3s, each(1..=10), each(1s, 20s))
 }
 
 // The ways that the coordinator can lose touch with every spare at once.
@@ -509,8 +521,12 @@ fn survive_faults(take plan: Scenario, weather: Weather, fault_count: Size, seed
     ]
   }
 
+  // This allows for the last repair, and then a shadow's longest rest.
+  leases = plan.events.filter_map(event => if event.action is :lease(lease) { lease } else { none })
+  settled_at = 24s + extra_wait(leases.max() else 1s)
+
   var world = World.new(plan, seed)
-  while world.now < 24s {  // This allows for the last repair, and then a shadow's longest rest.
+  while world.now < settled_at {
     _ = world.run_until(world.now + 250ms)
     world.expect_seats_to_fit()
     world.expect_protectors_to_be_real()
@@ -518,7 +534,7 @@ fn survive_faults(take plan: Scenario, weather: Weather, fault_count: Size, seed
 
   world.expect_widest_cover()
   before = world.audit.lines.map(line => line.acknowledged.steps)
-  expect world.run_until(25s).is_empty()
+  expect world.run_until(settled_at + 1s).is_empty()
   for line, roster in world.coordinator.rosters {
     if world.runner(line) is not none {
       expect world.audit.lines[line].acknowledged.steps > before[line]
@@ -568,6 +584,32 @@ test "whatever fails during handbacks, no rule is broken, and every line ends up
       expect runner == line and roster.kept is none and not roster.is_handback_requested
     }
   }
+}
+
+test "whatever fails while the lease goes up and down, no rule is broken, and the lines recover" (
+  spares: [SparePlan; 3],
+  weather: Weather,
+  fault_count: FaultCount,
+  has_handbacks: Bool,
+  seed: Int,
+) {
+  set_time_limit(120s)
+  var plan = scenario_of(spares), rng = random.new(seed)
+  if has_handbacks { plan.auto_handback = 0s }
+  for count in 0..8 {
+    lease: Lease = if count % 2 == 0 { network.between(1s, 8s, edit rng) } else { 1s }
+    plan.events.push(Event { at: network.between(0s, 10s, edit rng), action: :lease(lease) })
+  }
+
+  // The random faults seldom outlast a long lease, or strike the coordinator during one.
+  (fault, repair) = isolation_of(:machine(rng.below(4)))
+  plan.events += [
+    Event { at: network.between(1s, 5s, edit rng), action: fault },
+    Event { at: network.between(1s, 10s, edit rng), action: :restart(:coordinator) },
+    Event { at: 13s, action: repair },
+  ]
+
+  _ = survive_faults(plan, weather, fault_count, seed)
 }
 
 fn cut(server: MachineId, spare: MachineId) -> Event {
@@ -743,8 +785,9 @@ fn World.run_a_moment(edit self) -> List<Start> {
 
 // Four lines lose their servers to spares of their own. Returns how many of them then begin their
 // handbacks within 0.5s of when they may, and stop for under 0.5s.
-fn count_prompt_handbacks(is_requested: Bool, seed: Int) -> Int {
+fn count_prompt_handbacks(is_requested: Bool, lease: Lease, seed: Int) -> Int {
   var plan = scenario_of([])
+  plan.events.push(Event { at: 2s, action: :lease(lease) })
   for line in 0..4 {
     plan.factory.add_spare("own{line}", 1, [line])
     plan.events.push(Event { at: 1500ms, action: :restart(:machine(line)) })
@@ -786,13 +829,14 @@ fn count_prompt_handbacks(is_requested: Bool, seed: Int) -> Int {
 test "with several lines at once, 99 handbacks in 100 begin within 0.5s and take under 0.5s" {
   set_time_limit(120s)
   is_requested = each(false, true)
-  expect List.filled_by(100, seed => count_prompt_handbacks(is_requested, seed)).sum() >= 396
+  lease = each(1s, 60s)
+  expect List.filled_by(100, seed => count_prompt_handbacks(is_requested, lease, seed)).sum() >= 396
 }
 
 // North runs weld, which is asked for at 6s. Press is down, and would win north in a tie. South has
 // only just been repaired, so it may lag. This runs on for some moments after the handback begins,
 // and returns none if it's over by then.
-fn partway_through_handback(moments: Int) -> World? {
+fn partway_through_handback(moments: Int, lease: Lease) -> World? {
   var world = world_of("""
     spare south slots 1 wired weld
     spare north slots 2 wired press weld
@@ -802,6 +846,7 @@ fn partway_through_handback(moments: Int) -> World? {
     at 2500ms crash p1
     at 4s straggle 1% 3s
     at 4s restart w1 {each("", "south")}
+    at 5s lease {lease.ms()}ms
     at 6s handback weld
     """)
   _ = world.run_until(6s)
@@ -827,9 +872,10 @@ fn World.is_about_to_hear_w1(self) -> Bool {
   })
 }
 
-test "whenever the server fails in a handback, the spare has the line again within 3s" {
+test "whenever the server fails in a handback, the spare has the line again in time" {
   set_time_limit(120s)
-  var world = partway_through_handback(each(0..80)) else return
+  lease = each(1s, 5s)
+  var world = partway_through_handback(each(0..80), lease) else return
   if world.is_about_to_hear_w1() { return }
 
   (fault, repair): (Action, Action) = each(
@@ -840,7 +886,7 @@ test "whenever the server fails in a handback, the spare has the line again with
 
   taken = world.audit.lines[1].latest
   world.act(fault)
-  moves = world.run_until(world.now + 3s)
+  moves = world.run_until(world.now + 3s + extra_wait(lease))
   expect world.runners() == ["down", "north"] and moves.all(move => move.line == 1)
   expect moves.all(move => move.state.steps >= taken.steps)
 
@@ -852,9 +898,10 @@ test "whenever the server fails in a handback, the spare has the line again with
 
 test "whenever the spare fails in a handback, another machine soon has the line" {
   set_time_limit(120s)
-  var world = partway_through_handback(each(0..80)) else return
+  lease = each(1s, 5s)
+  var world = partway_through_handback(each(0..80), lease) else return
   world.act(action_of(each(Failure.all), :machine(3)))
-  _ = world.run_until(world.now + 3s)
+  _ = world.run_until(world.now + 3s + extra_wait(lease))
   expect world.runner(1) is not none
   _ = world.run_until(world.now + 2s)
   expect world.runners() == ["down", "w1"]
@@ -862,7 +909,7 @@ test "whenever the spare fails in a handback, another machine soon has the line"
 
 test "a handback is finished whenever the coordinator goes away, or the link to the spare is cut" {
   set_time_limit(120s)
-  var world = partway_through_handback(each(0..80)) else return
+  var world = partway_through_handback(each(0..80), each(1s, 60s)) else return
   (fault, repair): (Action, Action) = each(
     (:crash(:coordinator), :restart(:coordinator)),
     isolation_of(:coordinator),
