@@ -1,15 +1,16 @@
 // The real coordinator and machines, in the worst world that the protocol allows for. Its methods
 // may be called in any order: any message that was ever sent may arrive at any time, again and
-// again or never, any node may stall or reboot, and each clock may change speed within its limits.
-// So the claims on Cluster hold in every run. The command doesn't use this module.
+// again or never, any node may stall or reboot, the lease may be set to any length, and each clock
+// may change speed within its limits. So the claims on Cluster hold in every run. The command
+// doesn't use this module.
 part proofs/leases, proofs/replication, proofs/handbacks
 
 import ./coordinator { Contact, Coordinator }
 import ./factory { Factory }
 import ./machine { Effect, Machine, Run }
 import ./protocol {
-  Heartbeat, LineId, MachineId, Message, Node, Orders, Seat, State, Term, Ticket, Update, Version,
-  max_drift_percent,
+  Heartbeat, Lease, LineId, MachineId, Message, Node, Orders, Seat, State, Term, Ticket, Update,
+  Version, max_drift_percent,
 }
 import ./roster { Roster }
 
@@ -48,6 +49,7 @@ pub type Cluster {
     are_leases_held(id, peer, @clocks[id], @line, @coordinator.rosters[@line], @coordinator_clock)
   }
 
+  claim @roster().is_ready_for_reboot(reading(@coordinator_clock))
   claim every id in 0..@peers.size { @tickets_are_its_own(id) }
   claim every id in 0..@peers.size { @terms_are_its_own(id) }
   claim every id in 0..@peers.size { @tickets_last(id) }
@@ -132,6 +134,8 @@ pub fn Cluster.tick_coordinator(edit self) { @coordinator.tick(reading(@coordina
 pub fn Cluster.request_handback(edit self, line: LineId) {
   _ = @coordinator.request_handback(line, reading(@coordinator_clock))
 }
+
+pub fn Cluster.set_lease(edit self, lease: Lease) { @coordinator.set_lease(lease) }
 
 pub fn Cluster.reboot_coordinator(edit self) {
   @coordinator.reboot()

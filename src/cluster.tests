@@ -63,3 +63,15 @@ test "a line is handed back, on request or unasked, from the spare's last step" 
   expect cluster.is_running(server) and cluster.paths[3] == cluster.paths[2]
   expect cluster.coordinator.rosters[0].handback is some(:returning(_))
 }
+
+test "a server runs out a long lease while the spare waits, though it's been set back since" {
+  var cluster = press_with_a_spare()
+  cluster.set_lease(5s)
+  for _ in 0..30 { cluster.round([server, spare]) }
+  cluster.set_lease(1s)
+  cluster.reboot_coordinator()
+  for _ in 0..99 { cluster.round([spare]) }
+  expect cluster.is_running(server)
+  for _ in 0..21 { cluster.round([spare]) }
+  expect cluster.is_running(spare) and not cluster.is_running(server)
+}

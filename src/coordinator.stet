@@ -115,6 +115,7 @@ pub fn Coordinator.reboot(edit self) {
   claim every roster in @rosters { roster.lease_end == roster.reboot_wait }
 
   // It forgets nothing but its clock readings.
+  claim @lease == old @lease
   claim @rosters.size == old @rosters.size and every line, before in old @rosters {
     @rosters[line].owner == before.owner
       and @rosters[line].term == before.term
@@ -160,6 +161,12 @@ pub fn Coordinator.answer(
           == max((old @rosters)[grant.line].lease_end, now + with_margin(orders.lease)))
       and grant.term == @rosters[grant.line].term
       and grant.handback == @rosters[grant.line].handback
+  }
+
+  // Every lease that it grants has the length that was last set.
+  claim @lease == old @lease and if result is some(orders) { orders.lease == @lease }
+  claim every line, before in old @rosters {
+    if before.is_ready_for_reboot(now) { @rosters[line].is_ready_for_reboot(now) }
   }
 
   // It answers each heartbeat that's newer than the last, and ignores the rest.
@@ -310,7 +317,7 @@ pub fn Coordinator.tick(edit self, now: Duration) {
     roster.term == (old @rosters)[line].term or (old self).has_waited(line, now)
   }
 
-  claim @contacts == old @contacts and @rosters.size == old @rosters.size
+  claim @lease == old @lease and @contacts == old @contacts and @rosters.size == old @rosters.size
   claim every line, roster in @rosters { roster.keeps_lease_of((old @rosters)[line], now) }
   claim every line, roster in @rosters { roster.is_reseated_from((old @rosters)[line]) }
 
@@ -321,13 +328,19 @@ pub fn Coordinator.tick(edit self, now: Duration) {
     }
   }
 
-  for edit roster in @rosters { roster.count_down(now, @lease) }
+  // A lease that has been set back and waited out won't slow a takeover after a reboot.
+  claim every roster in @rosters {
+    if now >= patience {
+      roster.reboot_wait <= max(roster.lease_end - now, with_margin(@lease))
+    }
+  }
 
   // Until it has had time to hear from everyone, it can't tell which spares are alive.
   if now < patience { return }
 
   @restore_lines(now)
   @rearrange_cover(now)
+  for edit roster in @rosters { roster.count_down(now, @lease) }
 }
 
 // Returns false if the line is on its own server.
@@ -335,7 +348,11 @@ pub fn Coordinator.request_handback(edit self, line: LineId, now: Duration) -> B
   @rosters[line].request_handback(now)
 }
 
-pub fn Coordinator.set_lease(edit self, lease: Lease) { @lease = lease }
+pub fn Coordinator.set_lease(edit self, lease: Lease) {
+  claim identical(self, Coordinator { ..old self, lease })
+
+  @lease = lease
+}
 
 // The spares that could take the line over now.
 pub fn Coordinator.ready_spares(self, line: LineId, now: Duration) -> List<MachineId> {
@@ -669,6 +686,7 @@ spec fn Coordinator.is_rearranged_from(self, before: Coordinator, now: Duration)
       @rosters[line].owner == was.owner
         and @rosters[line].term == was.term
         and @rosters[line].lease_end == was.lease_end
+        and @rosters[line].reboot_wait == was.reboot_wait
         and @rosters[line].handback == was.handback
         and @rosters[line].kept == was.kept
         and @rosters[line].is_reseated_from(was)

@@ -55,6 +55,8 @@ pub type Roster {
       (@owner is none or @owner == @server) and @kept != @server and last.term + 1 == @term
   }
 
+  claim @reboot_wait >= with_margin(shortest_lease)
+
   // Only `note` makes a seat ready.
   claim every method except [note] {
     every seat in @seats {
@@ -79,24 +81,31 @@ pub spec fn Roster.has_ready(self, machine: MachineId) -> Bool {
   any seat in @seats { seat.machine == machine and seat.is_ready }
 }
 
-// The owner is the same as before, unless its lease had ended and a new term has begun.
+// Were the coordinator to reboot now, it would wait no less than it's waiting.
+pub spec fn Roster.is_ready_for_reboot(self, now: Duration) -> Bool {
+  @lease_end <= now + @reboot_wait
+}
+
+// The owner is the same as before, unless its lease had ended and a new term has begun. Either way,
+// a reboot still wouldn't cut the wait short.
 pub spec fn Roster.keeps_lease_of(self, before: Roster, now: Duration) -> Bool {
-  if @term == before.term {
-    @owner == before.owner
-      and @lease_end == before.lease_end
-      and @handback == before.handback
-      and @kept == before.kept
-  } else {
-    @term == before.term + 1
-      and now >= before.lease_end
-      and @owner is some(owner)
-      and before.has_ready(owner)
-      and if before.handback is some(:stopped(last)) and owner == before.server {
-        @handback == :returning(last) and @kept == before.kept
-      } else {
-        @handback is none
-      }
-  }
+  (if before.is_ready_for_reboot(now) { @is_ready_for_reboot(now) })
+    and if @term == before.term {
+      @owner == before.owner
+        and @lease_end == before.lease_end
+        and @handback == before.handback
+        and @kept == before.kept
+    } else {
+      @term == before.term + 1
+        and now >= before.lease_end
+        and @owner is some(owner)
+        and before.has_ready(owner)
+        and if before.handback is some(:stopped(last)) and owner == before.server {
+          @handback == :returning(last) and @kept == before.kept
+        } else {
+          @handback is none
+        }
+    }
 }
 
 // The machine that was kept is still this line's, as its owner or its kept spare, with its seat.
@@ -150,10 +159,10 @@ pub fn Roster.hand_over(edit self, spare: MachineId, now: Duration, lease: Lease
   proved require now >= @lease_end and @has_ready(spare)
   claim @owner == spare and @term == old @term + 1 and @seats == old @seats
 
+  @wait_out(lease, now)
   if @owner == @server { @server_caught_up_at = now }
   @owner = spare
   @term += 1
-  @wait_out(lease, now)
   if @handback is some(:stopped(last)) and spare == @server {
     @handback = :returning(last)
   } else {
