@@ -5,6 +5,9 @@
   been waited out, since a server that missed the change still has one (rule 2). So after `lease 60s`
   and then `lease 1s`, no line that had the long lease is taken over for 72s. To be quicker, heartbeats
   would have to say which lease their machine has.
+- **Does rule 8's deadline include a takeover's wait?** It's taken to, when the slot that a line needs is
+  held by one whose server has gone silent, since that line may need every spare it has (rule 4). And a
+  server that's cut off from the coordinator now runs on for its lease, and can't be given a spare.
 - **Does a run with no `run` go on for longer under a long lease?** It's taken not to: the 5s after the
   last action isn't a deadline. So with `lease 5s`, such a run ends before a last crash's takeover.
 

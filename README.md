@@ -8,6 +8,7 @@ and the lines that are left unprotected.
     tmp/main examples/plant.txt
     tmp/main examples/plant.txt --seed 7 --faults 10    # adds random crashes and partitions
     tmp/main examples/handback.txt                      # moves lines home once they're repaired
+    tmp/main examples/reboot.txt                        # reboots the coordinator, and stops no line
     tmp/main examples/slow-clock.txt                    # breaks a rule on purpose
 
 Here is part of the first report. The same scenario and seed always give the same one.
@@ -32,6 +33,28 @@ the spare stopped.
 If the scenario has `handback` or `auto-handback`, the count of takeovers is followed by a line such as
 `1 handback; on a spare: weld`, which lists the lines that spares are running at the end.
 
+A line runs without the coordinator only until its lease ends, which at first takes a second. For a
+planned reboot, set the lease to twice the outage, at least half a second beforehand. Set it back
+afterward, since a takeover waits a fifth longer than a lease.
+
+    at 1s lease 8s
+    at 2s crash coordinator
+    at 6s restart coordinator
+    at 7s lease 1s
+
+No line stops, though they all count as unprotected while the coordinator is down.
+
+       1.00s  lease of 8.00s is set
+       2.00s  the coordinator crashes
+       2.00s  cover changes
+                north is ready for no line
+                unprotected: press, weld
+       6.00s  the coordinator restarts
+       6.10s  cover changes
+                north is ready for press, weld
+                unprotected: none
+       7.00s  lease of 1.00s is set
+
 The exit code is 1 if a rule was broken, 2 if the scenario or an option is wrong, and 3 if the report
 couldn't be written.
 
@@ -45,7 +68,7 @@ Declare a name before you use it. A NODE is a server, a spare or `coordinator`. 
 | `line NAME server NAME` | A production line and its server |
 | `spare NAME slots 2 wired LINE...` | A spare that can shadow two of these lines |
 | `clock NODE 97%` | A clock's speed, from 50% to 200%. Otherwise it's drawn from 95% to 105% |
-| `run TIME` | The run's length. Otherwise it ends 5s after the last action |
+| `run TIME` | The run's length. Otherwise it ends 5s after the last action, whatever the lease |
 | `auto-handback TIME` | Hands any line back unasked, once its server has been ready for it this long. The last one counts |
 | `at TIME ACTION` | One of the actions below. Without `at TIME`, it happens at the start |
 
@@ -55,6 +78,7 @@ Declare a name before you use it. A NODE is a server, a spare or `coordinator`. 
 | `isolate NODE...`, `reconnect NODE...` | Blocks or unblocks all of a node's messages |
 | `cut NODE NODE`, `mend NODE NODE` | Blocks or unblocks one link, in both directions |
 | `handback LINE...` | Asks the coordinator directly to move these lines back to their own servers, as soon as those are ready |
+| `lease TIME` | Tells the coordinator directly to grant leases of this length, from 1s to 60s. It's refused if the coordinator is down |
 | `loss 5%`, `duplicate 2%` | How many messages are lost, or repeated |
 | `delay 1ms 20ms` | How long a message takes |
 | `straggle 1% 3s` | How many are held up on top of that, and for how long at most |
@@ -62,9 +86,10 @@ Declare a name before you use it. A NODE is a server, a spare or `coordinator`. 
 The network starts with the numbers that are shown.
 
 ## How it works
-- **Authority** (src/protocol.stet, src/roster.stet). A machine runs a line on a 1s lease, counted
-  from when it asked the coordinator. The coordinator waits 1.2s from when it was asked, and only then
-  hands the line over. That's safe while every clock's speed is within 5% of the truth.
+- **Authority** (src/protocol.stet, src/roster.stet). A machine runs a line on a lease, counted
+  from when it asked the coordinator. The coordinator waits a fifth longer, from when it was asked, and
+  only then hands the line over. That's safe while every clock's speed is within 5% of the truth. It
+  waits out every lease that it has granted, even if it reboots or a shorter one is set.
 - **State** (src/machine.stet, src/stream.stet). A line takes a step every 50ms, and its owner streams
   the state to its shadows. A shadow is *ready* once it has caught up, and from then on nothing is
   acknowledged without it, until the coordinator releases it. That happens when the owner says that it
@@ -85,7 +110,12 @@ The network starts with the numbers that are shown.
 ## Limits
 - A takeover doesn't wait for a spare that isn't heard. So if one spare alone is cut off, or loses most
   of its messages, a line may take the spare that another needed, and that one stays down.
-- There's one coordinator, and no line runs for more than a second without it.
+- There's one coordinator, and no line runs for longer than its lease without it. Only it can change the
+  cover, so if a spare fails while it's away, that spare's lines run on and acknowledge nothing.
+- Setting the lease back doesn't speed up takeovers at once. After a lease of 60s, it takes 72s. A server
+  that's cut off meanwhile stops when its short lease ends, and its line is down for the rest of that.
+- A line whose server has gone silent keeps all its spares until its takeover. So on a long lease, a line
+  that needs one of those slots stays unprotected for that much longer.
 - State is only in memory. An unprotected line goes on running, and is down for good if its server
   then crashes.
 - A working spare is given back only by a handback. Without one, if two lines fail and share one spare,
@@ -93,7 +123,8 @@ The network starts with the numbers that are shown.
 - A handback is over as soon as the server is heard running. If the spare then takes a line that's down,
   and the server crashes a moment later, the line that went home has lost its spare.
 - If the server dies in a handback, each of its heartbeats that straggles in renews its lease, as in any
-  takeover. The longest wait in thousands of such failures was 2.6s, but a rare one could pass 3s.
+  takeover. The longest wait in thousands of such failures on a 1s lease was 2.6s, but a rare one could
+  pass 3s.
 - A takeover protects only a spare that was a line's only one. A line with several can lose them all to
   lines that fail together, even where another choice would have left it one. That happens in about one
   of 400 failures in small random factories.
@@ -107,7 +138,8 @@ The network starts with the numbers that are shown.
 The rules are numbered as in NOTES.md.
 
 **Of all the nodes together.** src/cluster.stet joins the real coordinator and machines in any factory,
-and lets them act in any order. Any message may be lost, repeated or late, and any node may reboot.
+and lets them act in any order. Any message may be lost, repeated or late, any node may reboot, and
+the lease may be set to any length at any moment.
 - No acknowledged state is lost (1). Whichever machine runs a line, its state came by way of every
   state that was ever acknowledged for that line.
 - Two machines never have the authority to run one line (2), and a machine starts, drives or
@@ -121,6 +153,7 @@ that a line ever runs. The simulator (src/world.stet) calls the same code, but t
 assumptions isn't proved.
 
 **Of the coordinator.**
+- Each lease that it grants has the length that was last set, and a reboot keeps that setting.
 - No machine owns two lines (3), or owns one while it's kept for another. A machine also has room to run
   only one.
 - Once it has been up for half a second, each tick hands over as many of the lines that are due as any
@@ -160,8 +193,11 @@ line. That none is left out, and printing them, are only tested.
 - That a line with up to 30 bad links gets the one spare that it can reach in time (8).
 - That a server keeps its spares through an isolation of 30ms to 20s, or ten in a row (9), and that a
   spare that's really gone is still dropped in time.
-- When a handback begins, and how long it takes, with four lines at once. Which requests are refused,
-  and how long one stands.
+- That a coordinator outage of up to half a lease stops no line (12), on leases from 1s to 60s. How long
+  a server that's cut off runs on, when its takeover comes, and that takeovers become quick again once
+  the lease is set back. Also random faults while the lease goes up and down.
+- When a handback begins, and how long it takes, with four lines at once, on the shortest lease and the
+  longest. Which requests are refused, and how long one stands.
 - A failure at each moment of a handback, of the server, the spare, the coordinator or a link: the line
   runs again in time, and goes home in the end (11). Also handbacks under random faults on bad networks.
 - The audit itself: it agrees with a plain model, and reports forged starts, steps and acknowledgments.
@@ -169,4 +205,5 @@ line. That none is left out, and printing them, are only tested.
 
 With a spare for each line, a factory of 1,000 lines runs about 10 times faster than real time, and one
 of 10,000 about 3 times slower. In the worst wiring, choosing a takeover takes time that grows as the
-square of the number of lines.
+square of the number of lines. The audit's time grows as the square of a line's unacknowledged steps, so
+isolating all 1,000 servers for a whole 60s lease takes about half a minute to simulate.

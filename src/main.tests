@@ -4,6 +4,7 @@ import server/scenarios { CommandResult, run_command, start_command, write_file 
 const plant: [u8] = embed "../examples/plant.txt"
 const plant_report: [u8] = embed "../test/plant.out"
 const handback: [u8] = embed "../examples/handback.txt"
+const reboot: [u8] = embed "../examples/reboot.txt"
 const slow_clock: [u8] = embed "../examples/slow-clock.txt"
 
 fn with_tool(scene: fn()) {
@@ -31,6 +32,18 @@ test "the example's five servers fail in turn, and only handbacks save every lin
       .contains("5 takeovers in 29.00s; unprotected: none\n5 handbacks; on a spare: none\n")
     expect run_command(command, input: text.replace("auto-handback 1s", "")).stdout
       .contains("  (down)  ")
+  })
+}
+
+test "the example's planned reboot stops no line, and without the lease stops both" with scenarios {
+  with_tool(() => {
+    command = "--seed {each(1..=5)}"
+    text = reboot.utf8_lossy()
+    stdout = run_command(command, input: text).stdout
+    expect stdout.contains("0 takeovers in 10.00s; unprotected: none\n")
+    expect not stdout.contains(" stops\n")
+    expect run_command(command, input: text.replace("at 1s lease 8s", "")).stdout.count(" stops\n")
+      == 2
   })
 }
 
