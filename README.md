@@ -139,40 +139,41 @@ The rules are numbered as in NOTES.md.
 
 **Of all the nodes together.** src/cluster.stet joins the real coordinator and machines in any factory,
 and lets them act in any order. Any message may be lost, repeated or late, any node may reboot, and
-the lease may be set to any length at any moment.
-- No acknowledged state is lost (1). Whichever machine runs a line, its state came by way of every
-  state that was ever acknowledged for that line.
+a handback may begin or the lease be changed at any moment.
+- No machine runs a line without all the state that was ever acknowledged for it (1). That state can
+  still be lost, if every machine that holds it crashes. The line then stays down.
 - Two machines never have the authority to run one line (2), and a machine starts, drives or
   acknowledges a line only while it has that authority.
-- A handback drops no step (10). The server's state came by way of every step that the spare took.
+- A server that's handed its line back goes on from the spare's very last step (10). If a handback
+  fails and the line is taken over instead, only the acknowledged steps are proved to survive.
 
-These cover handbacks at any moment, requested or not. They assume that each clock's speed is within
-5% of the truth, that no message is forged or altered, that orders reach only the machine that they're
-for, and that the coordinator's records and each machine's boot count survive a crash. They don't say
-that a line ever runs. The simulator (src/world.stet) calls the same code, but that it keeps to those
-assumptions isn't proved.
+These proofs assume that each clock's speed is within 5% of the truth, that no message is forged or
+altered, that orders reach only the machine that they're for, and that the coordinator's records and
+each machine's boot count survive a crash. The simulator (src/world.stet) calls the same code, but that
+it keeps to those assumptions isn't proved. Nor is it proved that a line ever runs, or how soon.
 
-**Of the coordinator.**
+**Of the coordinator.** Here a spare is *ready* for a line if it has caught up, isn't running a line or
+kept for another, and was heard twice in the last half second. That's only what the coordinator knows:
+a ready spare may have just crashed, or lost its link to the line.
 - Each lease that it grants has the length that was last set, and a reboot keeps that setting.
-- No machine owns two lines (3), or owns one while it's kept for another. A machine also has room to run
-  only one.
-- Once it has been up for half a second, each tick hands over as many of the lines that are due as any
-  assignment could (4), each to one of its own ready spares, and hands over no other line. A spare is
-  ready if it has caught up, has no line or is kept for this one, and was heard twice in the last half
-  second. A line is due if its lease has ended and one of its ready spares is steady. In a handback, a
-  line's only choice is its server once the spare has stopped, or else the kept spare, if that's ready.
-- That choice leaves room for the lines that are down but still waiting (4). The lines that a tick hands
-  over, plus the most waiting lines that the ready spares left over could serve, are as many as any
-  assignment of all the lines that are down could restore. Both of these are about one tick, and the
-  spares that were ready when it began. That the waiting lines are later restored is only tested.
+- No machine is given two lines to run (3), or is given one while it's kept for another.
 - A spare is given only lines that it's wired to (6).
 - Rearranging the cover never takes away a line's only ready spare (7).
-- A line doesn't lose a kept spare that's ready, to another line or in a takeover by another spare (11).
-  It stays kept, or gets the line again, unless it reboots or the line is heard running. That the line
-  then runs again is only tested.
+- The spare that has stopped for a handback is kept for its line until that's heard running (11). While
+  the spare is ready, no other line gets it, and no other spare gets the line.
+- A line is handed over only to one of its own ready spares, and only when it's *due*: its lease has
+  ended, and one of those spares has been heard steadily for half a second.
+- Each round of takeovers restores as many of the due lines as any choice of ready spares could (4).
+  It also leaves the most room for lines whose leases have ended, but that aren't due yet. A line in a
+  handback has only one choice: its server if that's ready, or else the kept spare if that is.
 
-**Of the report.** The spares that it's given as a line's protectors are up, and hold a copy of the
-line. That none is left out, and printing them, are only tested.
+So only part of rule 4 is proved: one round, and the lines whose leases have already ended. Lines that
+fail together often lose their leases at different times, and that the most are restored in the end is
+only tested. So is rule 5. Both can fail if another server is cut off at the takeover and then comes
+back, as REVIEWS.md shows.
+
+**Of the report.** Each spare that it counts as protecting a line is up, and holds a copy of that line.
+That the copy is up to date, that no spare is left out, and the printing are only tested.
 
 ## What's checked as it runs
 - An audit (src/audit.stet) watches the lines from outside for a break of rule 1, 2, 3 or 10. So it
