@@ -83,3 +83,79 @@ otherwise, press (on p1) and weld (on w1) share one spare, north.
   `lease` gave the same report as the program before that action was added.
 - Odd, huge and borderline times, CRLF, a byte order mark, empty input, a folder, a report as input and
   a full disk. A whole day's run, a chain of 10,000 lines, and 1,000 lines each wired to 100 spares.
+
+## 2027-01-09, a second review, of 36348aa
+
+The code is the same as above. This one looked at lines that are restored after a handback, at second
+failures, and at whether the report tells the truth.
+
+### Bug: a line's last copy is thrown away, though the spare that held it never failed
+Acknowledged state is lost, and the line is down for good, even with every machine repaired. The exit
+code is 0. Both inputs are on the starting network, and begin with this factory.
+
+    line press server p1
+    line weld  server w1
+    spare north slots 2 wired press weld
+
+**Both servers fail during a short outage of the coordinator.** Run this with `--seed 20`.
+
+    at 2s crash coordinator
+    at 3s crash p1 w1
+    at 3s restart coordinator
+    at 8s restart p1 w1
+    at 9s handback press weld
+    run 60s
+
+- *Right:* north takes press, hands it back, and then takes weld and hands that back, as on seed 1.
+  North was ready for weld after w1 had died, and never crashed or lost a link. NOTES.md says that a
+  spare that's freed takes over a line that's down if it holds its state, and that a line stays down
+  once no machine has a copy. README.md says that the spare holds the loser's state, and gives crashes
+  as the only way for acknowledged state to be lost.
+- *Seen:* `3.10s  north is ready for press, weld`, and north takes press at 4.24s. After the handback
+  it's `ready for press` alone. The run ends with `weld  (down)  57  (none)`, and north and w1 idle.
+- One of the lines is lost on 70 of seeds 1 to 1,000, such as 20, 27, 29 and 30. With
+  `straggle 0% 0s` added, it's none.
+
+**It doesn't need the coordinator to fail.** Run this with `--seed 381`.
+
+    auto-handback 1s
+    at 2s crash p1
+    at 3s crash w1
+    at 6s restart p1 w1
+    run 20s
+
+- *Right:* both lines end up at home. W1 died before north took press, so north had all of weld's state.
+- *Seen:* north takes press at 3.29s, and hands it back at 7.52s. Weld is never restored.
+- It happens on 6 of seeds 1 to 1,000, and on none with `straggle 0% 0s`.
+
+### More gaps, for the owner to decide
+README.md or NOTES.md allows the first four, and neither mentions the last two. Each was tried.
+- **Spares that are handed back together aren't shared out together, so a line can stay down.** North is
+  wired to press, paint and pack, and south to weld and paint, with a slot for each. Press's and weld's
+  servers crash at 2s, the other two at 2.3s, and the first two restart at 5s. After
+  `at 7s handback press weld`, north may be free a moment before south. It takes paint, and pack stays
+  down with south idle. That's 339 of 1,000 seeds, such as 2. It's within rule 4 only because a kept
+  spare isn't ready.
+- **A server that's already dead can be granted a longer lease.** With `at 2s crash p1` and
+  `at 2.1s lease 60s`, press is down for 74s on seed 47, where it's usually 1.2s. That's 6 of 1,000 seeds.
+- **A handback is refused for a line that has long been down.** With `lease 60s` and `at 2s crash p1`,
+  one at 30s is `refused: it's on its own server`. P1 is repaired at 35s, and press never goes home.
+- **Lines that can't reach a spare keep it from one that can.** With 30 of them and one slot, a line
+  whose link was mended waited up to 9.2s. With 10 or fewer it was under 5s.
+- **The timeline can leave out that a line was unprotected.** Press has only north, and weld only south.
+  With `cut w1 south` and `at 4s restart north`, it shows no change of cover, though press lost its only
+  spare for a moment. With the restart at 5s, it does.
+- **The report grows as the square of the lines that fail together.** For 10,000 with a spare each, it's
+  784 MB, and takes 1.6 GB of memory and 8s.
+
+### What else was tried, with nothing found
+- 30,000 random scenarios, with the timeline checked against itself and the final table: stops,
+  resumptions, who takes from whom, times down, steps and counts. Every running line went on
+  acknowledging. In 29 a line was lost though it was last shown with a spare. In the six of those that
+  were looked at, its server crashed after that spare had been given to another line.
+- About 20,000 further failures of up to three lines, after such a history had moved lines and cover
+  around, against trying every assignment (rules 4 and 5).
+- Thousands of isolations of a line's owner, server or spare, on leases of up to 20s (rule 9).
+- 20,000 breaks of six kinds in the `auto-handback` wait. No handback came early, or failed to come.
+- A scenario cut short at every byte, given twice, and read through a link and a pipe. Extreme seeds.
+  1,000 lines that compete for the 300 slots of 100 spares.
