@@ -293,6 +293,14 @@ test "a straggler that arrives during a server's outage doesn't hide it" {
   expect not is_believed(edit coordinator, 1250ms, 1400ms)
 }
 
+test "a dead server's last heartbeat doesn't drop the spares that it says have stalled" {
+  var coordinator = covered()
+  coordinator.hear_steadily(1550ms, [press])
+  progress = Progress { line: 0, term: 1, stalled: [1, 2, 3] }
+  _ = coordinator.answer(2500ms, press, Heartbeat { boot: 0, sent_at: 1600ms, progress })
+  expect coordinator.rosters[0].seats.size == 3
+}
+
 test "a request is refused until the server's lease ends, and stands until it's heard running" {
   var coordinator = covered()
   expect not coordinator.request_handback(0, 2199ms)
