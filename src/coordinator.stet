@@ -224,6 +224,20 @@ pub fn Coordinator.answer(
     }
   }
 
+  // A ready seat may be a line's last copy, and a heartbeat may be a dead server's straggler. So
+  // another machine loses one only to an owner that's still being heard: steadily, unless it says
+  // that the seat has stalled.
+  claim every line, before in old @rosters {
+    every seat in before.seats {
+      if seat.is_ready and seat.machine != from and not @rosters[line].seats.has(seat) {
+        before.owner == from
+          and (old @contacts)[from].is_unbroken(now)
+          and (@contacts[from].is_steady(now)
+            or (heartbeat.progress is some(progress) and progress.stalled.has(seat.ticket)))
+      }
+    }
+  }
+
   // A seat becomes ready only on the word of the line's owner, in its own term.
   claim every line, before in old @rosters {
     if result is not none

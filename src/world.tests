@@ -495,6 +495,45 @@ test "whenever an outage begins and ends, the most lines are restored and no oth
   }
 }
 
+// The servers die half a second or more before any takeover, and are all repaired at 8s. An outage
+// leaves more of their heartbeats to straggle in, since no newer ones have overtaken those.
+fn die_and_return(spares: [SparePlan], outage: Outage?, edit rng: Rng) {
+  var plan = scenario_of(spares)
+  plan.auto_handback = 0s
+  for server in 0..4 {
+    plan.events += [
+      Event { at: network.between(3s, 3500ms, edit rng), action: :crash(:machine(server)) },
+      Event { at: 8s, action: :restart(:machine(server)) },
+    ]
+  }
+
+  if outage is some(kind) {
+    for (begin, end) in actions_of(kind) {
+      plan.events += [Event { at: 2500ms, action: begin }, Event { at: 3500ms, action: end }]
+    }
+  }
+
+  var world = World.new(plan, rng.below(1_000_000))
+  _ = world.run_until(2500ms - 1us)
+  cover = world.whole_cover()
+  _ = world.run_until(14s)
+  for line, ready in cover {
+    if not ready.is_empty() { expect world.runner(line) == line }
+  }
+}
+
+test "a line that had a spare when its server died gets home, whichever lines the spare runs first" (
+  spares: [SparePlan; 2],
+  seed: Int,
+) {
+  set_time_limit(120s)
+  var rng = random.new(seed)
+  outages: List<Outage?> = [none, :coordinator_down, :coordinator_isolated]
+  for outage in outages {
+    for _ in 0..3 { die_and_return(spares, outage, edit rng) }
+  }
+}
+
 table Weather | loss: Int | longest_delay: Duration | stragglers: Int {
   calm        | 0         | 5ms                     | 0
   lossy       | 40        | 30ms                    | 2
