@@ -1,13 +1,6 @@
 # Notes
 
 ## Open questions
-- **How soon are takeovers quick again, once the lease is set back?** Only when the longer leases have
-  been waited out, since a server that missed the change still has one (rule 2). So after `lease 60s`
-  and then `lease 1s`, no line that had the long lease is taken over for 72s. To be quicker, heartbeats
-  would have to say which lease their machine has.
-- **Does rule 8's deadline include a takeover's wait?** It's taken to, when the slot that a line needs is
-  held by one whose server has gone silent, since that line may need every spare it has (rule 4). And a
-  server that's cut off from the coordinator now runs on for its lease, and can't be given a spare.
 - **Does a run with no `run` go on for longer under a long lease?** It's taken not to: the 5s after the
   last action isn't a deadline. So with `lease 5s`, such a run ends before a last crash's takeover.
 
@@ -27,8 +20,9 @@
 8. A running line doesn't stay unprotected while a spare that it can reach has room, or holds only an
    extra shadow in a slot. On the starting network it's protected within 5s, plus 1s for each wired
    spare that it can't reach. That deadline doesn't apply while other unprotected lines want the slot.
-   It grows with the takeover's wait if the coordinator can't hear the owner of the line that has the
-   slot, and doesn't run while it can't hear this line's.
+   It grows by the takeover's wait if the coordinator can't hear the owner of the line that has the
+   slot, since that line may need every spare it has. It doesn't run while the coordinator can't hear
+   this line's owner, which runs on for its lease and can't be given a spare.
 9. A server's own outage never costs its line a healthy spare. If it comes back and still has its line,
    it keeps each ready spare that's up and reachable.
 10. A handback drops no step, acknowledged or not. Rules 1 to 3 hold at every moment of one, on any
@@ -87,6 +81,8 @@
   that it has. Late orders never cut a longer lease to under half a second from when they arrive.
 - The coordinator waits a fifth longer than each lease that it grants, whatever is set afterward.
   Deadlines that include that wait grow by as much as it does. No other timing depends on the lease.
+- Once the lease is set back, takeovers are quick again only when the longer leases have been waited
+  out, since a server that missed the change still has one. After `lease 60s`, that takes 72s.
 - After a restart, the coordinator waits for a line's whole lease again, and a fifth. For one that's
   longer than the setting, it waits only what was left of that wait, or the setting's if that's more.
 - Random faults never set the lease.
