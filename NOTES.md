@@ -31,6 +31,8 @@
     stays healthy.
 12. On the starting network, a coordinator outage of up to half a line's lease doesn't stop that line,
     unless it's being handed back.
+13. On the starting network, a healthy spare keeps the state of a line whose server died half a second
+    or more before that spare took another line.
 
 ## Other rules
 - One coordinator grants authority and assigns the spares, and keeps its records on disk. While it's
@@ -64,6 +66,9 @@
   through, whether that was an outage or ordinary loss.
 - No shadow is dropped on the word of a server that has lost touch, until it has been back for half a
   second. On the starting network, one that's dead or cut off goes within a second of its return.
+- Nor is one dropped on a heartbeat that comes after a silence of 0.25s, which may be a dead server's.
+- A spare that takes a line goes on holding each of its others, until that line is heard running on an
+  owner that's steady. On the starting network that's at once, or within a second of the owner's return.
 - A spare that stops answering a line while the coordinator hears it is *in doubt*, until it catches up.
   The line asks its other spares first, and goes on looking while it asks that one again. Lines that
   all doubt a spare take turns at its slot.

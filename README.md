@@ -94,6 +94,7 @@ The network starts with the numbers that are shown.
   the state to its shadows. A shadow is *ready* once it has caught up, and from then on nothing is
   acknowledged without it, until the coordinator releases it. That happens when the owner says that it
   has stopped answering, but only if the owner itself was on the network meanwhile (src/attendance.stet).
+  A shadow that has taken another line is released too, once the owner is heard steadily.
 - **Takeovers** (src/coordinator.stet, src/takeover.stet, src/matching.stet). Lines are matched to
   ready spares: first those that are down, then those that have gone silent, and then the healthy ones
   with the fewest spares. Only the first kind take their spares, but the others steer the choice.
@@ -118,6 +119,10 @@ The network starts with the numbers that are shown.
   that needs one of those slots stays unprotected for that much longer.
 - State is only in memory. An unprotected line goes on running, and is down for good if its server
   then crashes.
+- A server that dies less than half a second before its spare takes another line may still look alive.
+  The spare then drops its copy, and if that was the last, the line is down for good. An earlier death
+  is mistaken only if several of the server's heartbeats straggle in, each within 0.25s of the last.
+  That's very rare on the starting network, but not on one that holds up most messages.
 - A working spare is given back only by a handback. Without one, if two lines fail and share one spare,
   the loser stays down even after both servers are repaired, though the spare holds its state.
 - A handback is over as soon as the server is heard running. If the spare then takes a line that's down,
@@ -141,7 +146,8 @@ The rules are numbered as in NOTES.md.
 and lets them act in any order. Any message may be lost, repeated or late, any node may reboot, and
 a handback may begin or the lease be changed at any moment.
 - No machine runs a line without all the state that was ever acknowledged for it (1). That state can
-  still be lost, if every machine that holds it crashes. The line then stays down.
+  still be lost, if its owner crashes and every spare has crashed or been dropped. The line then stays
+  down.
 - Two machines never have the authority to run one line (2), and a machine starts, drives or
   acknowledges a line only while it has that authority.
 - A server that's handed its line back goes on from the spare's very last step (10). If a handback
@@ -159,6 +165,10 @@ a ready spare may have just crashed, or lost its link to the line.
 - No machine is given two lines to run (3), or is given one while it's kept for another.
 - A spare is given only lines that it's wired to (6).
 - Rearranging the cover never takes away a line's only ready spare (7).
+- A heartbeat costs a line a shadow that has caught up only if that shadow has rebooted, or the heartbeat
+  is the owner's and follows another within 0.25s. Unless it says that the shadow has stopped answering,
+  the owner has also been heard steadily for half a second. That this keeps a dead server's line its
+  spares (13) is only tested.
 - The spare that has stopped for a handback is kept for its line until that's heard running (11). While
   the spare is ready, no other line gets it, and no other spare gets the line.
 - A line is handed over only to one of its own ready spares, and only when it's *due*: its lease has
@@ -194,6 +204,8 @@ That the copy is up to date, that no spare is left out, and the printing are onl
 - That a line with up to 30 bad links gets the one spare that it can reach in time (8).
 - That a server keeps its spares through an isolation of 30ms to 20s, or ten in a row (9), and that a
   spare that's really gone is still dropped in time.
+- That lines whose servers all die, with or without an outage of the coordinator, all get home through
+  the spares that they had (13), and that a line whose server is alive soon drops a busy spare.
 - That a coordinator outage of up to half a lease stops no line (12), on leases from 1s to 60s. How long
   a server that's cut off runs on, when its takeover comes, and that takeovers become quick again once
   the lease is set back. Also random faults while the lease goes up and down.

@@ -285,14 +285,16 @@ pub fn Coordinator.answer(
   var grant: Grant? = none
   if @assigned_line[from] is some(line) and @rosters[line].owner == from {
     if heartbeat.progress is some(progress) and progress.line == line {
-      // An owner that has been away can't tell its shadows' silence from its own outage.
-      if @contacts[from].attendance.was_present() {
+      // An owner that has been away can't tell its shadows' silence from its own outage. And a word
+      // that comes after a silence may be a dead one's, whose shadows are all that's left.
+      if @contacts[from].attendance.was_present() and known.is_unbroken(now) {
         @rosters[line].note(progress, now, @unheard_among(line, progress.stalled, now))
       } else {
         @rosters[line].note(Progress { ..progress, stalled: [] }, now)
       }
 
-      @release_busy_shadows(line)
+      // A dead server's stragglers can come two or three together, but they don't keep coming.
+      if @contacts[from].is_steady(now) { @release_busy_shadows(line) }
       if progress.term == @rosters[line].term { @note_running(line, now) }
     }
 
@@ -485,7 +487,8 @@ fn Coordinator.forget(edit self, machine: MachineId) {
   }
 }
 
-// A spare that has been used up is no cover for its other lines.
+// A spare that has been used up is no cover for a line that's running. One that's down has to keep
+// it, to be restored after a handback.
 fn Coordinator.release_busy_shadows(edit self, line: LineId) {
   claim @assigned_line == old @assigned_line
   claim @rosters.size == old @rosters.size and every id, before in old @rosters {

@@ -795,6 +795,18 @@ test "a spare that's really gone is dropped within a second of the server's retu
   expect world.audit.lines[0].acknowledged.steps > before
 }
 
+test "a line goes on without a busy spare, within a second of its server's return" {
+  returned_at = 3s + 100ms * each(0..=25)
+  var world = world_of("""
+    spare north slots 2 wired press weld
+    at 2s crash w1
+    at 3s isolate p1
+    at {returned_at.ms()}ms reconnect p1
+    """)
+  expect world.run_until(returned_at + 1s).size == 1 and world.runners() == ["p1", "north"]
+  expect world.ready_seats().is_empty()
+}
+
 test "a server that has rebooted and taken its line back still drops a dead spare" {
   var world = world_of("""
     spare north slots 1 wired press
