@@ -919,3 +919,88 @@ test "a spare keeps a dead server's line, though that server's last heartbeat co
 
     """
 }
+
+test "a server that's briefly cut off doesn't cost a line that has failed its only spare" {
+  plan = scenario.parse("""
+    line press server p1
+    line weld server w1
+    line paint server t1
+    spare north slots 3 wired press weld paint
+    spare south slots 2 wired press paint
+    lease 5s
+    at 2s crash p1
+    at 4.5s isolate t1
+    at 5s crash w1
+    at 8.5s reconnect t1
+    run 8.5s
+    """)
+  expect simulate(plan, 1).text == """
+       0.00s  lease of 5.00s is set
+       0.75s  cover changes
+                north is ready for press, weld, paint
+                south is ready for press, paint
+                unprotected: none
+       2.00s  p1 crashes
+       2.00s  press stops
+       4.50s  t1 is isolated
+       5.00s  w1 crashes
+       5.00s  weld stops
+       7.93s  TAKEOVER: south takes press from p1, after 5.93s down
+                starts from step 40, with 39 acknowledged
+                unprotected: none
+       7.95s  cover changes
+                south is used up
+                unprotected: none
+       8.50s  t1 is reconnected
+
+    line   runs on  acknowledged  ready spares
+    press  south              52  north
+    weld   (down)            101  north
+    paint  t1                 83  north
+
+    1 takeover in 8.50s; unprotected: none
+    The network lost 325 of 1,966 messages.
+    The audit saw no rule broken.
+
+    """
+}
+
+test "a server that's briefly cut off doesn't cost a healthy line its only spare" {
+  plan = scenario.parse("""
+    line press server p1
+    line weld server w1
+    line paint server t1
+    spare north slots 3 wired press weld paint
+    spare south slots 2 wired press paint
+    at 2s crash p1
+    at 2.5s isolate t1
+    at 3.35s reconnect t1
+    run 3.35s
+    """)
+  expect simulate(plan, 1).text == """
+       0.75s  cover changes
+                north is ready for press, weld, paint
+                south is ready for press, paint
+                unprotected: none
+       2.00s  p1 crashes
+       2.00s  press stops
+       2.50s  t1 is isolated
+       3.27s  TAKEOVER: south takes press from p1, after 1.27s down
+                starts from step 40, with 39 acknowledged
+                unprotected: none
+       3.30s  cover changes
+                south is used up
+                unprotected: none
+       3.35s  t1 is reconnected
+
+    line   runs on  acknowledged  ready spares
+    press  south              39  north
+    weld   w1                 67  north
+    paint  t1                 45  north
+
+    1 takeover in 3.35s; unprotected: none
+    The network lost 108 of 988 messages.
+    The audit saw no rule broken.
+
+    """
+}
