@@ -82,3 +82,53 @@ test "no other choice restores more lines, or as many while more keep their only
   spent = choose(down, bystanders, 4).spares.filter_map(choice => choice)
   expect merit(spent, bystanders) == best_merit(down, bystanders, [])
 }
+
+pub fn silent(take ready: List<MachineId>, due_at: Duration) -> Bystander {
+  Bystander { ..healthy(ready), due_at }
+}
+
+// Each way to give these lines their own spares, or none.
+pub fn every_choice(down: [List<MachineId>]) -> List<Assignment> {
+  spares = down.last() else return [[]]
+  var choices = List<Assignment>()
+  for earlier in every_choice(down[..down.size - 1]) {
+    choices.push(earlier + [none])
+    for spare in spares.filter(spare => not earlier.has(spare)) { choices.push(earlier + [spare]) }
+  }
+
+  choices
+}
+
+// Ranks a choice by the lines that it restores, by those that are waiting, by the best that could
+// follow if no silent server returns, and last by how things stand if they all do.
+pub fn prospects(choice: Assignment, bystanders: [Bystander]) -> List<Int> {
+  spent = choice.filter_map(spare => spare)
+  waiting = bystanders.filter(line => line.is_down).map(line => line.ready)
+  failed = bystanders.filter(line => line.due_at is not none).map(line => line.ready)
+  (restored, kept) = best_merit(failed, bystanders.filter(line => line.due_at is none), spent)
+  [spent.size, matching.most_served(waiting, spent), restored, kept, merit(spent, bystanders).1]
+}
+
+type Health = heard | silent | waiting
+
+// Some lines have one spare, as few random rows do.
+data Drawn { health: Health, spares: List<Spare> }
+
+fn Drawn.bystander(self, due_at: Duration) -> Bystander {
+  ready = Set.of(@spares.first_items(3).map(spare => Size(spare))).keys()
+  match @health {
+    :heard => healthy(ready)
+    :silent => silent(ready, due_at)
+    :waiting => Bystander { ..silent(ready, due_at), is_down: true }
+  }
+}
+
+test "no other choice is better if no silent server returns, or as good and better if all do" (
+  down_rows: [[Bool; 4]; 2],
+  others: [Drawn; 5],
+) {
+  down = down_rows[..each(1, 2)].map(row => spares_in(row))
+  bystanders = List.filled_by(5, at => others[at].bystander(1s * at))
+  expect prospects(choose(down, bystanders, 4).spares, bystanders)
+    == every_choice(down).map(choice => prospects(choice, bystanders)).max()
+}

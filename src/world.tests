@@ -443,6 +443,45 @@ test "two servers that fail together don't cost both other lines their only spar
   fail_together(spares, [(0, failure), (1, failure)], 3s, each(1..=10), each(1s, 20s))
 }
 
+// Line 0's server crashes, and the others that are `away` are cut off from before its takeover
+// until just after.
+fn fail_while_away(spares: [SparePlan], away: [LineId], seed: Int) {
+  var plan = scenario_of(spares)
+  plan.events += [
+    Event { at: 0s, action: :lease(5s) },
+    Event { at: 2s, action: :crash(:machine(0)) },
+  ]
+
+  for server in away {
+    (fault, repair) = isolation_of(:machine(server))
+    plan.events += [Event { at: 7s, action: fault }, Event { at: 9s, action: repair }]
+  }
+
+  var world = World.new(plan, seed)
+  _ = world.run_until(7s)
+
+  // A straggler from the dead server may put its takeover off until the others are back.
+  ([decision], _) = world.watch_decisions(9s) else return
+  others = List.filled_by(3, at => {
+    ready = decision.cover[at + 1]
+    if away.has(at + 1) { takeover.silent(ready, 13s) } else { takeover.healthy(ready) }
+  })
+
+  choices = takeover.every_choice([decision.cover[0]])
+  expect takeover.prospects([decision.spent[0]], others)
+    == choices.map(choice => takeover.prospects(choice, others)).max()
+}
+
+test "a takeover is as good as any, whether or not the servers that are cut off come back" (
+  wiring: [[Bool; 3]; 3],
+  seed: Int,
+) {
+  set_time_limit(120s)
+  spares = wiring.map(wires => SparePlan { slots: 3, wires: [true, wires[0], wires[1], wires[2]] })
+  away: List<LineId> = each([1], [1, 2], [1, 2, 3])
+  fail_while_away(spares[..each(2, 3)], away, seed)
+}
+
 // The ways that the coordinator can lose touch with every spare at once.
 type Outage = coordinator_down | coordinator_isolated | spares_isolated | total_loss
 
