@@ -1,0 +1,88 @@
+// Pairs lines with spares at the least total cost, by the Hungarian method. A line may go without,
+// which costs nothing, so a pair is only worth making if its cost is below zero.
+import ./matching { Assignment }
+
+// An amount on each of any number of tiers. Each tier outweighs all the later ones together.
+pub type Cost { amounts: List<(Size, Int)> = [] }  // in order of tier, leaving out each 0
+
+// Takes pairs of a tier and an amount.
+pub fn Cost.of(take amounts: List<(Size, Int)>) -> Cost {
+  amounts.sort()
+  var sums = amounts.chunks_by(pair => pair.0).map(run => (run[0].0, run.sum(pair => pair.1)))
+  sums.retain(pair => pair.1 != 0)
+  Cost { amounts: sums }
+}
+
+fn Cost.plus(self, other: Cost) -> Cost { Cost.of(@amounts + other.amounts) }
+
+fn Cost.minus(self, other: Cost) -> Cost {
+  Cost.of(@amounts + other.amounts.map(((tier, amount)) => (tier, -amount)))
+}
+
+fn Cost.is_below(self, other: Cost) -> Bool {
+  @minus(other).amounts.first() is some((_, amount)) and amount < 0
+}
+
+pub data Offer { spare: Size, cost: Cost }
+
+// `offers` lists the spares that each line could use.
+pub fn assign(take offers: List<List<Offer>>, spare_count: Size) -> Assignment {
+  // A line that goes without gets a made-up spare of its own.
+  for line, edit own in offers { own.push(Offer { spare: spare_count + line, cost: Cost {} }) }
+
+  var market = Market {
+    held: List.filled(offers.size, none),
+    line_of: List.filled(spare_count + offers.size, none),
+    prices: List.filled(spare_count + offers.size, Cost {}),
+  }
+
+  for line in 0..offers.size { market.place(offers, line) }
+  market.held.map(held => if held is some(offer) and offer.spare < spare_count {
+    offer.spare
+  } else {
+    none
+  })
+}
+
+// Each line holds its cheapest offer, once the spare's price is added, and a free spare has no
+// price. So no other way to pair those lines is cheaper.
+data Market { held: List<Offer?>, line_of: List<Size?>, prices: List<Cost> }
+
+// A line takes up an offer. `total` is what that costs, with the moves that displaced the line.
+data Step { line: Size, offer: Offer, total: Cost }
+
+fn is_cheaper(a: Step, b: Step) -> Bool { a.total.is_below(b.total) }
+
+// Finds `line` a spare, by the cheapest chain of moves that ends at a free one.
+fn Market.place(edit self, offers: [List<Offer>], line: Size) {
+  var steps = Heap<Step>(), reached = Map<Size, Step>()
+  var mover = line, so_far = Cost {}
+  loop {
+    for offer in offers[mover] {
+      if reached.has(offer.spare) { continue }
+      total = so_far.plus(@priced(offer))
+      steps.push(Step { line: mover, offer, total }, is_cheaper)
+    }
+
+    while steps.peek() is some(step) and reached.has(step.offer.spare) { steps.pop(is_cheaper) }
+    step = steps.pop(is_cheaper) else panic("the line can always go without")
+    reached[step.offer.spare] = step
+    mover = @line_of[step.offer.spare] else return @move_along(reached, step)
+    so_far = step.total.minus(@priced(@held[mover] else panic("it holds that spare")))
+  }
+}
+
+fn Market.priced(self, offer: Offer) -> Cost { offer.cost.plus(@prices[offer.spare]) }
+
+// Makes the chain of moves that ends with `last`. `reached` has the cheapest step to each spare.
+fn Market.move_along(edit self, reached: Map<Size, Step>, last: Step) {
+  for spare, step in reached {
+    @prices[spare] = @prices[spare].plus(last.total.minus(step.total))
+  }
+
+  var spare = last.offer.spare
+  while reached.get(spare) is some(step) {
+    @line_of[spare] = step.line
+    spare = replace(edit @held[step.line], step.offer)?.spare else return
+  }
+}
