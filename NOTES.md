@@ -14,6 +14,8 @@
 4. When several lines fail together, as many are restored as the ready spares allow.
 5. A takeover doesn't spend another line's only spare if a different choice would cost nothing. That
    protects only a spare that was the line's only one when the failure's first takeover was chosen.
+   Nor does it if a different choice is as good when no silent server returns, and better when they
+   all do.
 6. A spare shadows only lines that it's wired to, and no more than it has room for.
 7. The cover is rearranged to protect as many lines as it can, and no line loses its only ready
    spare along the way.
@@ -51,6 +53,9 @@
 - If too few spares are ready, a line that's already down wins over one that's waiting, for its lease
   to run out or for a steady spare. Among the rest, the one declared first wins.
 - A line that's down takes another line's only spare if it has no other choice.
+- A takeover is planned as if no silent server will return. Choices are *equally good* if they then
+  restore as many lines, and as many others keep their only spares, whichever lines those are. Of
+  those, it takes one that costs the fewest lines their only spare now, silent lines included.
 - Lines that fail together are restored one at a time, but as one choice. A line that had only one
   spare before the first of those takeovers keeps it ahead of lines that they have left with one.
 - A line that has a spare never gives it up just so that another line can have one.

@@ -98,8 +98,10 @@ The network starts with the numbers that are shown.
 - **Takeovers** (src/coordinator.stet, src/takeover.stet, src/matching.stet). Lines are matched to
   ready spares: first those that are down, then those that have gone silent, and then the healthy ones
   with the fewest spares. Only the first kind take their spares, but the others steer the choice.
-  A line that's down first waits for a spare that's *steady*: heard for half a second without a break.
-  The only spares that a takeover plans to keep stay promised until the silent lines have followed it.
+  Of the plans that are as good, one that costs the fewest lines their only spare now is taken, in case
+  the silent servers return (src/cheapest.stet). A line that's down first waits for a spare that's
+  *steady*: heard for half a second without a break. The only spares that a takeover plans to keep stay
+  promised until the silent lines have followed it.
 - **Handbacks** (src/coordinator.stet, src/roster.stet). The coordinator recalls the spare, which stops
   and tells it the last step. That ends the lease early, and the server is handed the line with that
   step. The spare is *kept* for the line until the server is heard running it, and gets it again if the
@@ -111,6 +113,10 @@ The network starts with the numbers that are shown.
 ## Limits
 - A takeover doesn't wait for a spare that isn't heard. So if one spare alone is cut off, or loses most
   of its messages, a line may take the spare that another needed, and that one stays down.
+- Nobody knows whether a silent server will return, so a takeover is planned as if none will. It may
+  spend a healthy line's only spare to leave one for a silent line that then turns out not to need it.
+  And if some silent servers return and others don't, a line can stay down that another choice would
+  have restored.
 - There's one coordinator, and no line runs for longer than its lease without it. Only it can change the
   cover, so if a spare fails while it's away, that spare's lines run on and acknowledge nothing.
 - Setting the lease back doesn't speed up takeovers at once. After a lease of 60s, it takes 72s. A server
@@ -175,12 +181,13 @@ a ready spare may have just crashed, or lost its link to the line.
   ended, and one of those spares has been heard steadily for half a second.
 - Each round of takeovers restores as many of the due lines as any choice of ready spares could (4).
   It also leaves the most room for lines whose leases have ended, but that aren't due yet. A line in a
-  handback has only one choice: its server if that's ready, or else the kept spare if that is.
+  handback has only one choice: its server if that's ready, or else the kept spare if that is. The
+  first plan is proved to do all this. The search for a better one is only tested, so its answer is
+  checked on every call, and is used only if it restores as many.
 
 So only part of rule 4 is proved: one round, and the lines whose leases have already ended. Lines that
 fail together often lose their leases at different times, and that the most are restored in the end is
-only tested. So is rule 5. Both can fail if another server is cut off at the takeover and then comes
-back, as REVIEWS.md shows.
+only tested. So is rule 5. Both have limits if a silent server comes back, as given above.
 
 **Of the report.** Each spare that it counts as protecting a line is up, and holds a copy of that line.
 That the copy is up to date, that no spare is left out, and the printing are only tested.
@@ -197,6 +204,8 @@ That the copy is up to date, that no spare is left out, and the printing are onl
 - Lines that fail together, by a crash, isolation or a cut, over all the ticks that it takes: as many
   are restored (4), and as many other lines keep their only spares (5), as by trying every assignment.
   That's on the network that a run starts with. A far worse one can hide a spare at the wrong moment.
+- A takeover while other servers are silent (5), against trying every choice: none is better if they all
+  stay away, or as good then and better if they all return.
 - An outage that hides every spare from the coordinator, whenever it begins and ends: as many lines
   are restored (4), and none is taken from a healthy server.
 - That the cover becomes the widest possible (7), which is also compared with trying every choice,

@@ -204,7 +204,15 @@ test "a spare that one takeover kept for a line isn't spent by the next, for the
   // Line 2 has only spare 5, and line 3 only spare 6. One of those has to go, but not both.
   var coordinator = covered_by([[0, 1], [1, 2], [0, 1, 3]], 4)
   coordinator.fail_in_turn([0, 1], 1050ms, 2300ms)
-  expect coordinator.owners() == [6, 4, 2, 3] and coordinator.ready_spares(2, 2300ms) == [5]
+  expect coordinator.owners() == [4, 6, 2, 3] and coordinator.ready_spares(2, 2300ms) == [5]
+}
+
+test "an only spare is kept ahead of one that the failure's first takeover left a line with" {
+  // Line 0 has to take spare 4, which leaves one of lines 2 and 3 with only spare 5.
+  (left, other): (LineId, LineId) = each((2, 3), (3, 2))
+  var coordinator = covered_by([[0, left], [1, left], [1, other]], 4)
+  coordinator.fail_in_turn([0, 1], 1050ms, 2300ms)
+  expect coordinator.owners() == [4, 5, 2, 3]
 }
 
 test "the promise ends when the silent line is restored or is heard again" {

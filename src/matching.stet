@@ -76,6 +76,31 @@ pub fn assign(options: [List<Size>], spare_count: Size) -> Assignment {
   pairs.spare_of
 }
 
+// True if the rival is allowed, and serves as many of the first `count` lines as `best` does.
+pub fn is_as_good(options: [List<Size>], rival: [Size?], best: [Size?], count: Size) -> Bool {
+  claim if result {
+    rival.size == options.size
+      and is_allowed(options, rival)
+      and served(rival, count) >= served(best, count)
+  }
+
+  if rival.size != options.size { return false }
+  var line_of = Map<Size, Size>(), lead = 0
+  for line, choice in rival {
+    if choice is some(spare) {
+      if line_of.has(spare) or not options[line].has(spare) { return false }
+      line_of[spare] = line
+    }
+  }
+
+  for line in 0..count {
+    if rival[line] is not none { lead += 1 }
+    if best[line] is not none { lead -= 1 }
+  }
+
+  lead >= 0
+}
+
 data Pairs { spare_of: Assignment, line_of: List<Size?> }
 
 // Finds `line` a spare, moving other lines along an augmenting path if it has to. If there's no

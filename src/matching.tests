@@ -41,3 +41,12 @@ test "serves as many of the first lines as trying every assignment does" (wiring
     }
   }
 }
+
+test "a rival is as good only if it's allowed, and serves as many of the first lines" {
+  options: List<List<Size>> = [[0], [0, 1], [1]]
+  best = assign(options, 2)
+  expect is_as_good(options, [0, none, 1], best, 3)
+    and not is_as_good(options, [0, none, 1], best, 2)
+  rival: Assignment = each([0, 0, 1], [1, 0, none], [0, 1])
+  expect not is_as_good(options, rival, best, 2)
+}

@@ -1,6 +1,8 @@
 // Chooses the spares for the lines that are down. The other lines are matched too, after them,
-// which steers the choice away from the spares that those lines can least do without.
-import ./matching { Assignment, is_allowed, is_best, is_best_start, served }
+// which steers the choice away from the spares that those lines can least do without. That plan is
+// made as if no silent server will return, and is then weighed against those that are as good.
+import ./cheapest { Cost, Offer }
+import ./matching { Assignment, is_allowed, is_best, is_best_start }
 import ./protocol { MachineId }
 
 // A line that isn't to be handed over yet, as when its owner may still have authority.
@@ -35,10 +37,25 @@ pub fn choose(
   claim is_best(down, result.spares, down.size)
   claim is_best_start(down + waiting_options(bystanders), result.spares)
 
+  stakes = stakes_of(bystanders, machine_count, promised)
+  ranked = by_need(bystanders, stakes)
+
   // The waiting lines come straight after those that are due, so the choice is best for them all.
-  ranked = by_need(bystanders, machine_count, promised)
-  others = ranked.filter(line => line.is_down) + ranked.filter(line => not line.is_down)
-  assignment = matching.assign(down + others.map(line => line.ready), machine_count)
+  waiting = ranked.filter(line => line.is_down)
+  others = waiting + ranked.filter(line => not line.is_down)
+  options = down + others.map(line => line.ready)
+  var assignment = matching.assign(options, machine_count)
+
+  // Weighing is slow, so it's skipped if there's nothing to gain. And it's only tested, so rule 4
+  // rests on the matching: a rival plan has to restore as many.
+  if assignment[..down.size].any(choice => choice is some(spare) and stakes[spare].lines > 0) {
+    rival = weigh(down, others, stakes, assignment)
+    if matching.is_as_good(options, rival, assignment, down.size)
+        and matching.is_as_good(options, rival, assignment, down.size + waiting.size) {
+      assignment = rival
+    }
+  }
+
   spares = copy assignment[..down.size]
 
   proof matching.same_lines_served(assignment, spares, down.size)
@@ -46,7 +63,7 @@ pub fn choose(
     down,
     waiting_options(ranked),
     waiting_options(bystanders),
-    down + others.map(line => line.ready),
+    options,
     assignment,
   )
 
@@ -71,28 +88,80 @@ fn promises(bystanders: [Bystander], assignment: [Size?]) -> Set<MachineId> {
 // Lines that fail together don't lose their leases together, so the silent ones come first: they
 // are probably about to need a spare. Then come those with the fewest spares to choose from. A
 // promise is kept first, since an earlier takeover may have spent another line's spare to allow it.
-fn by_need(
-  bystanders: [Bystander],
-  machine_count: Size,
-  promised: Set<MachineId>,
-) -> List<Bystander> {
+fn by_need(bystanders: [Bystander], stakes: [Stake]) -> List<Bystander> {
   claim is_permutation(result, bystanders)
 
-  var lines_relying_on = List.filled(machine_count, 0)
-  for line in bystanders {
-    if line.ready is [only] { lines_relying_on[only] += 1 }
-  }
-
   bystanders.sorted_by(line => {
-    reliance = if line.ready is [only] { lines_relying_on[only] } else { 0 }
-    is_promised = line.ready is [only] and promised.has(only)
+    stake = if line.ready is [only] { stakes[only] } else { Stake {} }
     (
       line.due_at is none,
       line.due_at else 0s,
       line.ready.size,
-      not is_promised,
-      -reliance,
+      not stake.is_promised,
+      -stake.lines,
       line.wired_count,
     )
   })
+}
+
+// How many bystanders have no other spare than this one, and whether it was promised to them.
+data Stake { lines: Size = 0, is_promised: Bool = false }
+
+fn stakes_of(
+  bystanders: [Bystander],
+  machine_count: Size,
+  promised: Set<MachineId>,
+) -> List<Stake> {
+  var stakes = List.filled(machine_count, Stake {})
+  for line in bystanders {
+    if line.ready is [only] {
+      stakes[only] = Stake { lines: stakes[only].lines + 1, is_promised: promised.has(only) }
+    }
+  }
+
+  stakes
+}
+
+type Need = due | waiting | silent | healthy
+
+fn Bystander.need(self) -> Need {
+  if @is_down { :waiting } else if @due_at is not none { :silent } else { :healthy }
+}
+
+// What it costs to plan a spare for a line. These are the tiers, of which the first counts most:
+// - the lines that are restored: those that are due, with those that are waiting, and with those
+//   that are silent
+// - the promises that are broken, and the lines that lose their only spare, once all those have run
+// - the lines that lose it now, which is all that's lost if the silent servers return.
+fn amounts(need: Need, stake: Stake) -> [Int; 6] {
+  broken = if stake.is_promised { 1 } else { 0 }
+  match need {
+    :due => [-1, -1, -1, broken, stake.lines, stake.lines]
+    :waiting => [0, -1, -1, broken, stake.lines, 0]
+    :silent => [0, 0, -1, broken, stake.lines, 0]
+    :healthy => [0; 6]
+  }
+}
+
+// The plan that costs least. An earlier line wins a tie, and then the `first` plan does.
+fn weigh(
+  down: [List<MachineId>],
+  others: [Bystander],
+  stakes: [Stake],
+  first: [Size?],
+) -> Assignment {
+  lines = down.map(ready => (Need.due, ready)) + others.map(line => (line.need(), line.ready))
+  offers = List.filled_by(lines.size, at => {
+    (need, ready) = lines[at]
+    ready.map(spare => {
+      var cost = List<(Size, Int)>()
+      for tier, amount in amounts(need, stakes[spare]) { cost.push((tier, amount)) }
+      ties = cost.size
+      cost.push((ties + at, -1))
+      if first[at] == spare { cost.push((ties + lines.size, -1)) }
+      Offer { spare, cost: Cost.of(cost) }
+    })
+  })
+
+  cheapest.assign(offers, stakes.size)
 }

@@ -45,6 +45,16 @@ test "a promised spare is kept ahead of another only spare, but not from a line 
   expect choose([[1]], [healthy([1])], 2, Set.of([1])).spares == [1]
 }
 
+test "a spare is left to the silent line whose only spare it is, if another does as well" {
+  expect choose([[0, 1]], [silent([0, 1], 1s), silent([0], 2s)], 2).spares == [1]
+  expect choose([[0, 1]], [silent([0], 1s), silent([1], 2s), healthy([1])], 2).spares == [0]
+}
+
+test "the plan keeps an only spare from the silent lines, though that spends another now" {
+  others = [silent([1, 2], 1s), healthy([0]), healthy([2]), healthy([2])]
+  expect choose([[0, 1]], others, 3).spares == [0]
+}
+
 fn spares_in(row: [Bool; 4]) -> List<MachineId> {
   List.filled_by(4, spare => Size(spare)).filter(spare => row[spare])
 }
