@@ -1004,3 +1004,74 @@ test "a server that's briefly cut off doesn't cost a healthy line its only spare
 
     """
 }
+
+test "spares that are handed back together are shared out together" {
+  plan = scenario.parse("""
+    line press server p1
+    line weld server w1
+    line paint server t1
+    line pack server k1
+    spare north slots 3 wired press paint pack
+    spare south slots 2 wired weld paint
+    at 2s crash p1 w1
+    at 2.3s crash t1 k1
+    at 5s restart p1 w1
+    at 7s handback press weld
+    run 7.25s
+    """)
+  expect simulate(plan, 2).text == """
+       0.80s  cover changes
+                north is ready for press, paint, pack
+                south is ready for weld, paint
+                unprotected: none
+       2.00s  p1 crashes
+       2.00s  w1 crashes
+       2.00s  press stops
+       2.00s  weld stops
+       2.30s  t1 crashes
+       2.30s  k1 crashes
+       2.30s  paint stops
+       2.30s  pack stops
+       3.29s  TAKEOVER: north takes press from p1, after 1.29s down
+                starts from step 38, with 37 acknowledged
+                unprotected: press, weld (down), paint (down), pack (down)
+       3.35s  TAKEOVER: south takes weld from w1, after 1.35s down
+                starts from step 39, with 39 acknowledged
+                unprotected: press, weld, paint (down), pack (down)
+       3.40s  cover changes
+                north is used up
+                south is used up
+                unprotected: press, weld, paint (down), pack (down)
+       5.00s  p1 restarts
+       5.00s  w1 restarts
+       5.30s  cover changes
+                p1 is ready for press
+                w1 is ready for weld
+                unprotected: paint (down), pack (down)
+       7.00s  handback of press is requested
+       7.00s  handback of weld is requested
+       7.05s  press stops
+       7.10s  weld stops
+       7.12s  HANDBACK: p1 takes press back from north, after 0.07s down
+                starts from step 115, with 115 taken
+                unprotected: paint (down), pack (down)
+       7.14s  HANDBACK: w1 takes weld back from south, after 0.04s down
+                starts from step 115, with 115 taken
+                unprotected: paint (down), pack (down)
+       7.22s  TAKEOVER: north takes pack from k1, after 4.92s down
+                starts from step 45, with 45 acknowledged
+                unprotected: press, pack
+
+    line   runs on  acknowledged  ready spares
+    press  p1                117  (none)
+    weld   w1                116  (none)
+    paint  (down)             46  (none)
+    pack   north              45  (none)
+
+    3 takeovers in 7.25s; unprotected: press, weld, paint (down), pack
+    2 handbacks; on a spare: pack
+    The network lost 86 of 1,566 messages.
+    The audit saw no rule broken.
+
+    """
+}
