@@ -923,6 +923,42 @@ test "with several lines at once, 99 handbacks in 100 begin within 0.5s and take
   expect List.filled_by(100, seed => count_prompt_handbacks(is_requested, lease, seed)).sum() >= 396
 }
 
+// Six servers crash. Those whose lines get a spare are repaired, and are handed them back together.
+fn hand_back_together(wiring: [[Bool; 6]; 3], is_requested: Bool, seed: Int) {
+  lines = List.filled_by(6, line => Size(line))
+  var plan = Scenario { factory: Factory.new() }
+  for line in lines {
+    plan.factory.add_line("line{line}", "server{line}")
+    plan.events.push(Event { at: 2s, action: :crash(:machine(line)) })
+  }
+
+  for id, wires in wiring {
+    plan.factory.add_spare("spare{id}", 6, lines.filter(line => wires[line]))
+  }
+
+  if not is_requested { plan.auto_handback = 1s }
+
+  var world = World.new(plan, seed)
+  expect world.run_until(2s - 1us).is_empty()
+  cover = world.whole_cover()
+  on_spares = world.run_until(7s).map(takeover => takeover.line)
+  for line in on_spares {
+    world.act(:restart(:machine(line)))
+    if is_requested { world.schedule(8s, :act(:handback(line))) }
+  }
+
+  options = lines.filter(line => not on_spares.has(line)).map(line => cover[line])
+  expect world.run_until(10s).count(move => not move.is_handback) == matching.most_served(options)
+}
+
+test "spares that are handed back together restore as many lines as if they were free at once" (
+  wiring: [[Bool; 6]; 3],
+  seed: Int,
+) {
+  set_time_limit(120s)
+  hand_back_together(wiring, each(false, true), seed)
+}
+
 // North runs weld, which is asked for at 6s. Press is down, and would win north in a tie. South has
 // only just been repaired, so it may lag. This runs on for some moments after the handback begins,
 // and returns none if it's over by then.
