@@ -1,6 +1,9 @@
 # Notes
 
 ## Open questions
+- **Does `auto-handback` make a spare *coming free* before its time is up?** It's taken to, however long
+  that time is. Servers that are repaired together don't get ready at the same moment, and the choice
+  restores as many lines now either way.
 - **Does a run with no `run` go on for longer under a long lease?** It's taken not to: the 5s after the
   last action isn't a deadline. So with `lease 5s`, such a run ends before a last crash's takeover.
 
@@ -51,7 +54,13 @@
 - A line that's down waits until one of its ready spares is *steady*: heard for the last half second
   with no gap of 0.25s. So after a partition the other spares, and its own server, are heard in time.
 - If too few spares are ready, a line that's already down wins over one that's waiting, for its lease
-  to run out or for a steady spare. Among the rest, the one declared first wins.
+  to run out or for a steady spare.
+- A spare is *coming free* if it's kept, or if it runs a line whose server is ready and a request or
+  `auto-handback` applies. It counts for the lines that it has caught up with, while it's heard.
+- Of the choices that restore equally many lines with the ready spares, a takeover takes one that lets
+  the most be restored once the coming spares are free: lines that are down, and then silent ones.
+  That goes ahead of keeping an only spare. No takeover waits longer for it. Among the choices that are
+  left, the line that was declared first wins.
 - A line that's down takes another line's only spare if it has no other choice.
 - A takeover is planned as if no silent server will return. Choices are *equally good* if they then
   restore as many lines, and as many others keep their only spares, whichever lines those are. Of

@@ -98,10 +98,11 @@ The network starts with the numbers that are shown.
 - **Takeovers** (src/coordinator.stet, src/takeover.stet, src/matching.stet). Lines are matched to
   ready spares: first those that are down, then those that have gone silent, and then the healthy ones
   with the fewest spares. Only the first kind take their spares, but the others steer the choice.
-  Of the plans that are as good, one that costs the fewest lines their only spare now is taken, in case
-  the silent servers return (src/cheapest.stet). A line that's down first waits for a spare that's
-  *steady*: heard for half a second without a break. The only spares that a takeover plans to keep stay
-  promised until the silent lines have followed it.
+  That plan is then weighed against the others that restore as many (src/cheapest.stet). One is better
+  if it restores more once the spares that are being handed back are free. Failing that, it's better if
+  it's as good, and costs fewer lines their only spare now, in case the silent servers return.
+  A line that's down first waits for a spare that's *steady*: heard for half a second without a break.
+  The only spares that a takeover plans to keep stay promised until the silent lines have followed it.
 - **Handbacks** (src/coordinator.stet, src/roster.stet). The coordinator recalls the spare, which stops
   and tells it the last step. That ends the lease early, and the server is handed the line with that
   step. The spare is *kept* for the line until the server is heard running it, and gets it again if the
@@ -131,6 +132,8 @@ The network starts with the numbers that are shown.
   That's very rare on the starting network, but not on one that holds up most messages.
 - A working spare is given back only by a handback. Without one, if two lines fail and share one spare,
   the loser stays down even after both servers are repaired, though the spare holds its state.
+- A takeover counts on the spares that are coming free. If such a handback fails, or another is asked
+  for only afterward, a line can stay down that a different choice would have restored.
 - A handback is over as soon as the server is heard running. If the spare then takes a line that's down,
   and the server crashes a moment later, the line that went home has lost its spare.
 - If the server dies in a handback, each of its heartbeats that straggles in renews its lease, as in any
@@ -220,6 +223,8 @@ That the copy is up to date, that no spare is left out, and the printing are onl
   the lease is set back. Also random faults while the lease goes up and down.
 - When a handback begins, and how long it takes, with four lines at once, on the shortest lease and the
   longest. Which requests are refused, and how long one stands.
+- That spares that are handed back together restore as many lines as if they were free at once, and that
+  the order of declaration settles what's left, against trying every choice.
 - A failure at each moment of a handback, of the server, the spare, the coordinator or a link: the line
   runs again in time, and goes home in the end (11). Also handbacks under random faults on bad networks.
 - The audit itself: it agrees with a plain model, and reports forged starts, steps and acknowledgments.

@@ -12,7 +12,7 @@ import ./protocol {
   shortest_lease, with_margin,
 }
 import ./roster { Roster }
-import ./takeover { Bystander, Choice }
+import ./takeover { Bystander, Choice, Due }
 
 // A silence this long breaks a machine's contact. It's well short of `patience`, so that every
 // contact that a partition cuts is broken before the first of those machines is out of touch.
@@ -544,6 +544,27 @@ spec fn Coordinator.candidate_list(self, line: Int, now: Duration) -> [MachineId
   @ready_list(line, now)
 }
 
+// The spares that would be ready for the line, but for another that they're to hand back.
+fn Coordinator.coming_spares(self, line: LineId, now: Duration) -> List<MachineId> {
+  @rosters[line].seats
+    .filter(seat => {
+      seat.is_ready
+        and @assigned_line[seat.machine] != line
+        and @is_in_touch(seat.machine, now)
+        and @is_coming_free(seat.machine, now)
+    })
+    .map(seat => seat.machine)
+}
+
+// The `auto-handback` time needn't be up, since servers that are repaired together don't get ready
+// at the same moment.
+fn Coordinator.is_coming_free(self, spare: MachineId, now: Duration) -> Bool {
+  line = @assigned_line[spare] else return false
+  roster = @rosters[line]
+  is_wanted_back = roster.is_handback_requested or @auto_handback is not none
+  roster.kept == spare or (is_wanted_back and @is_ready_for(roster.server, line, now))
+}
+
 // When a partition begins or ends, the coordinator misses or hears the machines one at a time. A
 // takeover just then could take the spare that another line needs, or replace an owner that's about
 // to be heard. So a line that's down waits until one of its ready spares is heard steadily.
@@ -633,11 +654,11 @@ fn Coordinator.restore_lines(edit self, now: Duration) {
   // Matching every line can take time that grows as the square of their number.
   if due.is_empty() and @promised.is_empty() { return }
 
-  options = due.map(line => @candidates(line, now))
+  down = due.map(line => Due { ready: @candidates(line, now), coming: @coming_spares(line, now) })
   Choice { spares: choices, promised } =
-    takeover.choose(options, bystanders, @contacts.size, @promised)
+    takeover.choose(down, bystanders, @contacts.size, @promised)
   if promised.is_empty() or choices.any(choice => choice is not none) { @promised = promised }
-  prove options == @due_lines(now).map(line => @candidate_list(line, now))
+  prove takeover.due_options(down) == @due_lines(now).map(line => @candidate_list(line, now))
   for at, choice in choices {
     invariant every done in 0..at { @successor(old self, due[done]) == choices[done] }
     invariant every later in at..due.size {
@@ -665,6 +686,7 @@ fn Coordinator.restore_lines(edit self, now: Duration) {
 fn Coordinator.bystander(self, line: LineId, now: Duration) -> Bystander {
   Bystander {
     ready: @candidates(line, now),
+    coming: if @is_healthy(line, now) { [] } else { @coming_spares(line, now) },
     wired_count: @wired_to[line].count(spare => @is_available(spare, line, now)),
     due_at: if @is_healthy(line, now) { none } else { @rosters[line].lease_end },
     is_down: @rosters[line].is_down(now),

@@ -353,6 +353,29 @@ fn stopped_for_handback() -> Coordinator {
   coordinator
 }
 
+test "a spare is coming free once its line's server is ready, and a handback applies" {
+  var coordinator = on_a_spare()
+  expect coordinator.coming_spares(1, 2750ms).is_empty()
+  if each(false, true) {
+    coordinator.auto_handback = 1h
+  } else {
+    expect coordinator.request_handback(0, 2750ms)
+  }
+
+  expect coordinator.coming_spares(1, 2750ms) == [north]
+  expect coordinator.coming_spares(0, 2750ms).is_empty()
+
+  // Either the server or the spare has gone silent.
+  coordinator.hear(3250ms, [each(press, north)])
+  expect coordinator.coming_spares(1, 3250ms).is_empty()
+}
+
+test "a kept spare is coming free" {
+  var coordinator = stopped_for_handback()
+  coordinator.tick(2900ms)
+  expect coordinator.owners() == [press, weld] and coordinator.coming_spares(1, 2900ms) == [north]
+}
+
 test "a requested handback waits until the server is steady" {
   var coordinator = on_a_spare()
   coordinator.hear(3s, [north, press])  // That's a break for both.

@@ -467,9 +467,7 @@ fn fail_while_away(spares: [SparePlan], away: [LineId], seed: Int) {
     if away.has(at + 1) { takeover.silent(ready, 13s) } else { takeover.healthy(ready) }
   })
 
-  choices = takeover.every_choice([decision.cover[0]])
-  expect takeover.prospects([decision.spent[0]], others)
-    == choices.map(choice => takeover.prospects(choice, others)).max()
+  takeover.expect_best([takeover.due(decision.cover[0])], [decision.spent[0]], others)
 }
 
 test "a takeover is as good as any, whether or not the servers that are cut off come back" (
