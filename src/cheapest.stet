@@ -7,20 +7,43 @@ pub type Cost { amounts: List<(Size, Int)> = [] }  // in order of tier, leaving 
 
 // Takes pairs of a tier and an amount.
 pub fn Cost.of(take amounts: List<(Size, Int)>) -> Cost {
-  amounts.sort()
-  var sums = amounts.chunks_by(pair => pair.0).map(run => (run[0].0, run.sum(pair => pair.1)))
-  sums.retain(pair => pair.1 != 0)
+  require every at in 1..amounts.size { amounts[at - 1].0 < amounts[at].0 }
+
+  amounts.retain(pair => pair.1 != 0)
+  Cost { amounts }
+}
+
+fn Cost.plus(self, other: Cost, times: Int = 1) -> Cost {
+  var sums = List<(Size, Int)>(), at = 0
+  sums.reserve(@amounts.size + other.amounts.size)
+  for (tier, amount) in other.amounts {
+    var sum = amount * times
+    while @amounts.get(at) is some(own) and own.0 <= tier {
+      if own.0 == tier { sum += own.1 } else { sums.push(own) }
+      at += 1
+    }
+
+    if sum != 0 { sums.push((tier, sum)) }
+  }
+
+  sums.extend(@amounts[at..])
   Cost { amounts: sums }
 }
 
-fn Cost.plus(self, other: Cost) -> Cost { Cost.of(@amounts + other.amounts) }
+fn Cost.minus(self, other: Cost) -> Cost { @plus(other, times: -1) }
 
-fn Cost.minus(self, other: Cost) -> Cost {
-  Cost.of(@amounts + other.amounts.map(((tier, amount)) => (tier, -amount)))
-}
-
+// The first tier on which they differ decides.
 fn Cost.is_below(self, other: Cost) -> Bool {
-  @minus(other).amounts.first() is some((_, amount)) and amount < 0
+  for at, (tier, amount) in @amounts {
+    (its_tier, its_amount) = other.amounts.get(at) else return amount < 0
+    if tier != its_tier {
+      return if tier < its_tier { amount < 0 } else { its_amount > 0 }
+    }
+
+    if amount != its_amount { return amount < its_amount }
+  }
+
+  other.amounts.get(@amounts.size) is some((_, amount)) and amount > 0
 }
 
 pub data Offer { spare: Size, cost: Cost }
