@@ -1075,3 +1075,67 @@ test "spares that are handed back together are shared out together" {
 
     """
 }
+
+test "a run with no length goes on past a takeover on a long lease" {
+  plan = scenario.parse("""
+    line press server p1
+    spare north slots 1 wired press
+    lease 5s
+    at 2s crash p1
+    """)
+  expect simulate(plan, 1).text == """
+       0.00s  lease of 5.00s is set
+       0.65s  cover changes
+                north is ready for press
+                unprotected: none
+       2.00s  p1 crashes
+       2.00s  press stops
+       7.98s  TAKEOVER: north takes press from p1, after 5.98s down
+                starts from step 40, with 39 acknowledged
+                unprotected: press
+       8.00s  cover changes
+                north is used up
+                unprotected: press
+
+    line   runs on  acknowledged  ready spares
+    press  north             183  (none)
+
+    1 takeover in 15.00s; unprotected: press
+    The network lost 37 of 739 messages.
+    The audit saw no rule broken.
+
+    """
+}
+
+test "a run with no length allows for a lease that has been set back" {
+  plan = scenario.parse("""
+    line press server p1
+    spare north slots 1 wired press
+    at 1s lease 2500ms
+    at 3s lease 1s
+    at 3.5s crash p1
+    """)
+  expect simulate(plan, 1).text == """
+       0.65s  cover changes
+                north is ready for press
+                unprotected: none
+       1.00s  lease of 2.50s is set
+       3.00s  lease of 1.00s is set
+       3.50s  p1 crashes
+       3.50s  press stops
+       6.00s  TAKEOVER: north takes press from p1, after 2.50s down
+                starts from step 70, with 68 acknowledged
+                unprotected: press
+       6.05s  cover changes
+                north is used up
+                unprotected: press
+
+    line   runs on  acknowledged  ready spares
+    press  north             182  (none)
+
+    1 takeover in 11.50s; unprotected: press
+    The network lost 33 of 726 messages.
+    The audit saw no rule broken.
+
+    """
+}
