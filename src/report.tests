@@ -1139,3 +1139,20 @@ test "a run with no length allows for a lease that has been set back" {
 
     """
 }
+
+type LeaseMs = Int where 1000 <= it <= 60_000
+
+// The coordinator's clock is the slowest allowed, and its restart begins the wait again.
+test "a run with no length lasts until its last failure's takeover, however the lease is set" (
+  leases: [LeaseMs?; 3],
+  seed: Int,
+) {
+  set_time_limit(120s)
+  var text = "line press server p1\nspare north slots 1 wired press\nclock coordinator 95%\n"
+  for at, lease in leases {
+    if lease is some(ms) { text.add("at {at}s lease {ms}ms\n") }
+  }
+
+  text.add(each("at 3s crash p1", "at 3s isolate p1", "at 3s restart p1 coordinator"))
+  expect simulate(scenario.parse(text), seed).text.contains("\n1 takeover in ")
+}
