@@ -4,8 +4,6 @@
 - **Does `auto-handback` make a spare *coming free* before its time is up?** It's taken to, however long
   that time is. Servers that are repaired together don't get ready at the same moment, and the choice
   restores as many lines now either way.
-- **Does a run with no `run` go on for longer under a long lease?** It's taken not to: the 5s after the
-  last action isn't a deadline. So with `lease 5s`, such a run ends before a last crash's takeover.
 
 ## Rules that must always hold
 1. No acknowledged state is lost: a spare takes over only with all of it, and nothing is acknowledged
@@ -99,7 +97,8 @@
 - A line gets the new length with its next orders, longer or shorter. One that's cut off keeps the lease
   that it has. Late orders never cut a longer lease to under half a second from when they arrive.
 - The coordinator waits a fifth longer than each lease that it grants, whatever is set afterward.
-  Deadlines that include that wait grow by as much as it does. No other timing depends on the lease.
+  Deadlines that include that wait grow by as much as it does. No other timing depends on the lease,
+  but for the length of a run with no `run`.
 - Once the lease is set back, takeovers are quick again only when the longer leases have been waited
   out, since a server that missed the change still has one. After `lease 60s`, that takes 72s.
 - After a restart, the coordinator waits for a line's whole lease again, and a fifth. For one that's

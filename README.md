@@ -68,7 +68,7 @@ Declare a name before you use it. A NODE is a server, a spare or `coordinator`. 
 | `line NAME server NAME` | A production line and its server |
 | `spare NAME slots 2 wired LINE...` | A spare that can shadow two of these lines |
 | `clock NODE 97%` | A clock's speed, from 50% to 200%. Otherwise it's drawn from 95% to 105% |
-| `run TIME` | The run's length. Otherwise it ends 5s after the last action, whatever the lease |
+| `run TIME` | The run's length. Otherwise it goes on after the last action for 3s plus twice the longest lease, even one that's refused or set back. That's 5s with no `lease` |
 | `auto-handback TIME` | Hands any line back unasked, once its server has been ready for it this long. The last one counts |
 | `at TIME ACTION` | One of the actions below. Without `at TIME`, it happens at the start |
 
@@ -228,7 +228,7 @@ That the copy is up to date, that no spare is left out, and the printing are onl
 - A failure at each moment of a handback, of the server, the spare, the coordinator or a link: the line
   runs again in time, and goes home in the end (11). Also handbacks under random faults on bad networks.
 - The audit itself: it agrees with a plain model, and reports forged starts, steps and acknowledgments.
-- Reading scenarios, and writing the report.
+- Reading scenarios, and writing the report. That a run with no `run` outlasts its last takeover's wait.
 
 With a spare for each line, a factory of 1,000 lines runs about 10 times faster than real time, and one
 of 10,000 about 3 times slower. In the worst wiring, choosing a takeover takes time that grows as the

@@ -1,7 +1,7 @@
 // A scenario file: a factory, and what happens to it. README.md describes the format.
 import ./factory { Factory }
 import ./network { Change, Delay, DelayRange, Percent }
-import ./protocol { Lease, LineId, Node }
+import ./protocol { Lease, LineId, Node, shortest_lease }
 
 // A clock's speed, as a percentage of the true one. It may be worse than the protocol allows for,
 // to show what goes wrong then.
@@ -22,8 +22,16 @@ pub fn Scenario.has_handbacks(self) -> Bool {
   @auto_handback is not none or @events.any(event => event.action is :handback(_))
 }
 
-// How long a run goes on after its last event, unless the file says.
-const settling_time = 5s
+// How long a run goes on after its last event, unless the file says. That's enough for a takeover,
+// which may have to wait out a lease that has since been set back.
+fn Scenario.settling_time(self) -> Duration {
+  var longest: Duration = shortest_lease
+  for event in @events {
+    if event.action is :lease(lease) { longest = max(longest, lease) }
+  }
+
+  3s + longest * 2
+}
 
 pub data Invalid { message: Text }
 
@@ -39,7 +47,7 @@ pub fn parse(text: Str) -> Scenario {
   if scenario.factory.lines.is_empty() { fail Invalid { message: "the factory has no lines" } }
 
   last_event = scenario.events.map(event => event.at).max() else 0s
-  scenario.length = parser.length else (last_event + settling_time)
+  scenario.length = parser.length else (last_event + scenario.settling_time())
   if last_event > scenario.length {
     fail Invalid { message: "the run ends at {scenario.length}, before the event at {last_event}" }
   }

@@ -26,6 +26,17 @@ test "a factory and its events are read, with comments and blank lines" {
 
 expect parse(two_lines + "run 2m").length == 120s
 
+test "a run goes on for 3s and twice the longest lease, even one that's refused or set back" {
+  (rest, length) = each(
+    ("", 5s),
+    ("lease 5s", 13s),
+    ("lease 5s\nrun 2s", 2s),
+    ("at 2s lease 1s\nat 1s lease 60s", 125s),
+    ("crash coordinator\nat 1s lease 2.5s", 9s),
+  )
+  expect parse(two_lines + rest).length == length
+}
+
 fn complaint(line: Str) -> Text {
   _ = parse(two_lines + line) catch e { return e.message.trim_prefix("line 3: ") }
   "none"

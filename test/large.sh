@@ -16,6 +16,7 @@ grep -q '^999 takeovers in 8.00s' out
 # On the longest lease, the coordinator is away for half of it, and no line stops.
 cp factory reboot
 printf 'lease 60s\nat 3s crash coordinator\nat 33s restart coordinator\nat 33s lease 1s\n' >> reboot
+echo 'run 38s' >> reboot
 "$PROGRAM" reboot > out
 grep -q '^0 takeovers in 38.00s; unprotected: none' out
 if grep ' stops$' out; then exit 1; fi
