@@ -1156,3 +1156,43 @@ test "a run with no length lasts until its last failure's takeover, however the 
   text.add(each("at 3s crash p1", "at 3s isolate p1", "at 3s restart p1 coordinator"))
   expect simulate(scenario.parse(text), seed).text.contains("\n1 takeover in ")
 }
+
+test "a handback is accepted for a line that has long been down, and stands" {
+  plan = scenario.parse("""
+    line press server p1
+    spare north slots 1 wired press
+    lease 60s
+    at 2s crash p1
+    at 3s handback press
+    at 30s handback press
+    at 35s restart p1
+    run 80s
+    """)
+  expect simulate(plan, 1).text == """
+       0.00s  lease of 60.00s is set
+       0.65s  cover changes
+                north is ready for press
+                unprotected: none
+       2.00s  p1 crashes
+       2.00s  press stops
+       3.00s  handback of press is refused: it's on its own server
+      30.00s  handback of press is requested
+      35.00s  p1 restarts
+      72.69s  TAKEOVER: north takes press from p1, after 70.69s down
+                starts from step 40, with 39 acknowledged
+                unprotected: press
+      72.80s  press stops
+      72.85s  HANDBACK: p1 takes press back from north, after 0.05s down
+                starts from step 42, with 42 taken
+                unprotected: none
+
+    line   runs on  acknowledged  ready spares
+    press  p1                186  north
+
+    1 takeover in 80.00s; unprotected: none
+    1 handback; on a spare: none
+    The network lost 262 of 5,344 messages.
+    The audit saw no rule broken.
+
+    """
+}
