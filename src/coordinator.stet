@@ -361,6 +361,18 @@ pub fn Coordinator.tick(edit self, now: Duration) {
 
 // Returns false if the line is on its own server.
 pub fn Coordinator.request_handback(edit self, line: LineId, now: Duration) -> Bool {
+  // Whatever the lease, it isn't there if the server has gone unheard for 1.2s, or for that long
+  // since the coordinator booted.
+  claim if not result {
+    @rosters[line].owner == @rosters[line].server
+      and now - (@contacts[@rosters[line].server].heard_at else 0s) < 1200ms
+  }
+
+  claim if result { @rosters[line].is_handback_requested } else { identical(self, old self) }
+
+  // A request never hastens a takeover.
+  claim every id, before in old @rosters { @rosters[id].lease_end == before.lease_end }
+
   @rosters[line].request_handback(now)
 }
 

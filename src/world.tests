@@ -1119,6 +1119,39 @@ test "once a long lease has been waited out, a reboot of the coordinator doesn't
   expect world.run_until(16s).is_empty() and world.run_until(16600ms).size == 1
 }
 
+// Press's server fails at 2s, and any fault is undone at 5s. Returns the answers to a request every
+// 50ms. There's no spare, so the same messages are lost whatever the lease.
+fn answers_on(lease: Lease, failure: Failure, reboot_at: Duration?, seed: Int) -> List<Refusal?> {
+  var plan = scenario_of([])
+  plan.events += [
+    Event { at: 0s, action: :lease(lease) },
+    Event { at: 2s, action: action_of(failure, :machine(p1)) },
+    Event { at: 5s, action: :network(:reconnect(:machine(p1))) },
+    Event { at: 5s, action: :network(:mend(:machine(p1), :coordinator)) },
+  ]
+
+  if reboot_at is some(at) {
+    plan.events.push(Event { at, action: :restart(:coordinator) })
+  }
+
+  var world = World.new(plan, seed), answers = List<Refusal?>()
+  while world.now < 7s {
+    _ = world.run_until(world.now + 50ms)
+    answers.push(world.request_handback(0))
+  }
+
+  answers
+}
+
+test "a request is refused just when it would be on a 1s lease" (failure: Failure, seed: Int) {
+  set_time_limit(120s)
+  var rng = random.new(seed)
+  lease: Lease = network.between(1s, 60s, edit rng)
+  reboot_at = if each(false, true) { network.between(0s, 7s, edit rng) } else { none }
+  answers = answers_on(1s, failure, reboot_at, seed)
+  expect answers.has(:on_own_server) and answers_on(lease, failure, reboot_at, seed) == answers
+}
+
 test "a server keeps its spares through an isolation that its lease carries it through" {
   set_time_limit(120s)
   returned_at = 3s + each(300ms, 600ms, 1100ms, 2s, 5s, 20s)
