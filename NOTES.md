@@ -106,9 +106,10 @@
 - Random faults never set the lease.
 
 ### Handbacks
-- A request is refused if the coordinator is down, or has the line's own server as its owner with a
-  lease that hasn't ended. Otherwise it stands, through a restart of the coordinator too, until the
-  coordinator hears the line running on that server. Asking twice changes nothing.
+- A request is refused if the coordinator is down, or has the line's own server as its owner and has
+  heard it in the last 1.2s, whatever the lease. A coordinator that restarts counts that time afresh.
+  Otherwise it stands, through a restart of the coordinator too, until the coordinator hears the line
+  running on that server. It never hastens a takeover, and asking twice changes nothing.
 - A handback may begin once a spare runs the line, and its server is ready for it and steady. Unless it
   was requested, the server must also have been ready for the `auto-handback` time without a break. A
   restart of the coordinator is a break.

@@ -178,6 +178,8 @@ a ready spare may have just crashed, or lost its link to the line.
   is the owner's and follows another within 0.25s. Unless it says that the shadow has stopped answering,
   the owner has also been heard steadily for half a second. That this keeps a dead server's line its
   spares (13) is only tested.
+- It refuses a handback just when the line's own server is its owner, and it has heard that server or
+  restarted in the last 1.2s. A request never shortens the wait for a lease.
 - The spare that has stopped for a handback is kept for its line until that's heard running (11). While
   the spare is ready, no other line gets it, and no other spare gets the line.
 - A line is handed over only to one of its own ready spares, and only when it's *due*: its lease has
@@ -222,7 +224,7 @@ That the copy is up to date, that no spare is left out, and the printing are onl
   a server that's cut off runs on, when its takeover comes, and that takeovers become quick again once
   the lease is set back. Also random faults while the lease goes up and down.
 - When a handback begins, and how long it takes, with four lines at once, on the shortest lease and the
-  longest. Which requests are refused, and how long one stands.
+  longest. That a long lease refuses the same requests as a 1s one, and how long a request stands.
 - That spares that are handed back together restore as many lines as if they were free at once, and that
   the order of declaration settles what's left, against trying every choice.
 - A failure at each moment of a handback, of the server, the spare, the coordinator or a link: the line

@@ -363,17 +363,20 @@ pub fn Coordinator.tick(edit self, now: Duration) {
 pub fn Coordinator.request_handback(edit self, line: LineId, now: Duration) -> Bool {
   // Whatever the lease, it isn't there if the server has gone unheard for 1.2s, or for that long
   // since the coordinator booted.
-  claim if not result {
-    @rosters[line].owner == @rosters[line].server
-      and now - (@contacts[@rosters[line].server].heard_at else 0s) < 1200ms
-  }
+  claim result
+    == (@rosters[line].owner != @rosters[line].server
+      or now - (@contacts[@rosters[line].server].heard_at else 0s) >= 1200ms)
 
   claim if result { @rosters[line].is_handback_requested } else { identical(self, old self) }
 
   // A request never hastens a takeover.
   claim every id, before in old @rosters { @rosters[id].lease_end == before.lease_end }
 
-  @rosters[line].request_handback(now)
+  server = @rosters[line].server
+  silence = now - (@contacts[server].heard_at else 0s)
+  if @rosters[line].owner == server and silence < with_margin(shortest_lease) { return false }
+  @rosters[line].request_handback()
+  true
 }
 
 pub fn Coordinator.set_lease(edit self, lease: Lease) {

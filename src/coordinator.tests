@@ -309,8 +309,10 @@ test "a dead server's last heartbeat doesn't drop the spares that it says have s
   expect coordinator.rosters[0].seats.size == 3
 }
 
-test "a request is refused until the server's lease ends, and stands until it's heard running" {
+test "a request is refused until the server is missed for 1.2s, and stands until it's running" {
   var coordinator = covered()
+  coordinator.set_lease(each(1s, 60s))
+  coordinator.hear(1s, [press])
   expect not coordinator.request_handback(0, 2199ms)
   expect not coordinator.rosters[0].is_handback_requested
   expect coordinator.request_handback(0, 2200ms)

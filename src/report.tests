@@ -230,7 +230,7 @@ test "a server that comes back from isolation keeps its spare" {
     """
 }
 
-test "a handback is refused while the line's own server has the lease, even if it has crashed" {
+test "a handback is refused for a line on its own server, even if that has just crashed" {
   plan = scenario.parse("""
     line press server p1
     spare north slots 1 wired press

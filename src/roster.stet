@@ -239,12 +239,7 @@ pub fn Roster.note(edit self, progress: Progress, now: Duration, unheard: [Machi
   @seats.retain(seat => not progress.stalled.has(seat.ticket))
 }
 
-// Returns false if the line is on its own server.
-pub fn Roster.request_handback(edit self, now: Duration) -> Bool {
-  if @owner == @server and not @is_down(now) { return false }
-  @is_handback_requested = true
-  true
-}
+pub fn Roster.request_handback(edit self) { @is_handback_requested = true }
 
 // A recall is never withdrawn, since the spare's word that it has stopped may be on its way. If the
 // handback fails, the spare gets a new term.
