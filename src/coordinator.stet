@@ -285,16 +285,7 @@ pub fn Coordinator.answer(
   var grant: Grant? = none
   if @assigned_line[from] is some(line) and @rosters[line].owner == from {
     if heartbeat.progress is some(progress) and progress.line == line {
-      // An owner that has been away can't tell its shadows' silence from its own outage. And a word
-      // that comes after a silence may be a dead one's, whose shadows are all that's left.
-      if @contacts[from].attendance.was_present() and known.is_unbroken(now) {
-        @rosters[line].note(progress, now, @unheard_among(line, progress.stalled, now))
-      } else {
-        @rosters[line].note(Progress { ..progress, stalled: [] }, now)
-      }
-
-      // A dead server's stragglers can come two or three together, but they don't keep coming.
-      if @contacts[from].is_steady(now) { @release_busy_shadows(line) }
+      @note_shadows(from, progress, now)
       if progress.term == @rosters[line].term { @note_running(line, now) }
     }
 
@@ -481,9 +472,19 @@ fn Coordinator.forget(edit self, machine: MachineId) {
       and every seat in @rosters[line].seats { seat.machine != machine }
   }
 
+  claim every line, before in old @rosters {
+    @rosters[line].owner == (if before.owner == machine { none } else { before.owner })
+      and every seat in before.seats { seat.machine == machine or @rosters[line].seats.has(seat) }
+  }
+
   if @assigned_line[machine].take() is some(line) { @rosters[line].unseat(machine) }
   for at, line in @factory.machines[machine].wired {
     invariant @rosters.size == old @rosters.size
+    invariant every id, before in old @rosters {
+      @rosters[id].owner == (if before.owner == machine { none } else { before.owner })
+        and every seat in before.seats { seat.machine == machine or @rosters[id].seats.has(seat) }
+    }
+
     invariant every id, before in old @rosters {
       @rosters[id].promotes_only(before, []) and @rosters[id].keeps_owners_seat(before)
     }
@@ -500,6 +501,48 @@ fn Coordinator.forget(edit self, machine: MachineId) {
 
     @rosters[line].unseat(machine)
   }
+}
+
+// Takes an owner's word about its shadows. It may be a dead one's straggler, and they may be all
+// that's left of the line, so they're dropped only while the owner is still being heard.
+fn Coordinator.note_shadows(edit self, owner: MachineId, progress: Progress, now: Duration) {
+  claim @assigned_line == old @assigned_line and @rosters.size == old @rosters.size
+  claim every line, before in old @rosters {
+    @rosters[line].owner == before.owner
+      and @rosters[line].term == before.term
+      and @rosters[line].lease_end == before.lease_end
+      and @rosters[line].reboot_wait == before.reboot_wait
+      and @rosters[line].handback == before.handback
+      and @rosters[line].kept == before.kept
+      and (line == progress.line or @rosters[line].seats == before.seats)
+  }
+
+  claim every line, before in old @rosters {
+    if line == progress.line and progress.term == before.term {
+      @rosters[line].promotes_only(before, progress.caught_up)
+    } else {
+      @rosters[line].promotes_only(before, []) and @rosters[line].keeps_owners_seat(before)
+    }
+  }
+
+  claim every seat in (old @rosters)[progress.line].seats {
+    if seat.is_ready and not @rosters[progress.line].seats.has(seat) {
+      @contacts[owner].is_steady(now)
+        or (@was_alive_after(owner, now - longest_gap) and progress.stalled.has(seat.ticket))
+    }
+  }
+
+  line = progress.line
+
+  // An owner that has been away can't tell its shadows' silence from its own outage.
+  if @contacts[owner].attendance.was_present() and @was_alive_after(owner, now - longest_gap) {
+    @rosters[line].note(progress, now, @unheard_among(line, progress.stalled, now))
+  } else {
+    @rosters[line].note(Progress { ..progress, stalled: [] }, now)
+  }
+
+  // Stragglers can come two or three together, but they don't keep coming.
+  if @contacts[owner].is_steady(now) { @release_busy_shadows(line) }
 }
 
 // A spare that has been used up is no cover for a line that's running. One that's down has to keep

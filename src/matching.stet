@@ -87,6 +87,12 @@ pub fn is_as_good(options: [List<Size>], rival: [Size?], best: [Size?], count: S
   if rival.size != options.size { return false }
   var line_of = Map<Size, Size>(), lead = 0
   for line, choice in rival {
+    invariant every earlier in 0..line {
+      if rival[earlier] is some(spare) {
+        options[earlier].has(spare) and line_of.get(spare) == earlier
+      }
+    }
+
     if choice is some(spare) {
       if line_of.has(spare) or not options[line].has(spare) { return false }
       line_of[spare] = line
@@ -94,6 +100,8 @@ pub fn is_as_good(options: [List<Size>], rival: [Size?], best: [Size?], count: S
   }
 
   for line in 0..count {
+    invariant lead == served(rival, line) - served(best, line)
+
     if rival[line] is not none { lead += 1 }
     if best[line] is not none { lead -= 1 }
   }
