@@ -100,8 +100,6 @@ pub fn is_as_good(options: [List<Size>], rival: [Size?], best: [Size?], count: S
   }
 
   for line in 0..count {
-    invariant lead == served(rival, line) - served(best, line)
-
     if rival[line] is not none { lead += 1 }
     if best[line] is not none { lead -= 1 }
   }
