@@ -225,11 +225,13 @@ pub fn Coordinator.answer(
   }
 
   // A ready seat may be a line's last copy, and a heartbeat may be a dead server's straggler. So
-  // another machine loses one only to an owner that's still being heard: steadily, unless it says
+  // one is lost only by a reboot, or to an owner that's still being heard: steadily, unless it says
   // that the seat has stalled.
   claim every line, before in old @rosters {
     every seat in before.seats {
-      if seat.is_ready and seat.machine != from and not @rosters[line].seats.has(seat) {
+      if seat.is_ready
+          and not @rosters[line].seats.has(seat)
+          and not (seat.machine == from and heartbeat.boot != (old @contacts)[from].boot) {
         before.owner == from
           and (old @contacts)[from].is_unbroken(now)
           and (@contacts[from].is_steady(now)
