@@ -37,3 +37,15 @@ echo 'auto-handback 0s' >> factory
 "$PROGRAM" factory --faults 3000 > out
 grep -q 'HANDBACK' out
 grep -q '^The audit saw no rule broken' out
+
+# Half as many spares form a ring. The lines that get them go home together, and the rest follow.
+awk 'BEGIN {
+  for (n = 0; n < 1000; n++) print "line l" n " server s" n
+  for (n = 0; n < 1000; n += 2) {
+    print "spare x" n " slots 4 wired l" n " l" n + 1 " l" (n + 2) % 1000 " l" (n + 3) % 1000
+  }
+}' > ring
+grep -Ev '^(line|spare) ' repair >> ring
+echo 'run 15s' >> ring
+"$PROGRAM" ring > out
+grep -q '^1,000 handbacks; on a spare: none' out
