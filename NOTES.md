@@ -15,8 +15,8 @@
 4. When several lines fail together, as many are restored as the ready spares allow.
 5. A takeover doesn't spend another line's only spare if a different choice would cost nothing. That
    protects only a spare that was the line's only one when the failure's first takeover was chosen.
-   Nor does it if a different choice is as good when no silent server returns, and better when they
-   all do.
+   Nor does it spend one if a different choice is as good when no silent server returns, and better
+   when they all do.
 6. A spare shadows only lines that it's wired to, and no more than it has room for.
 7. The cover is rearranged to protect as many lines as it can, and no line loses its only ready
    spare along the way.
@@ -78,9 +78,10 @@
   through, whether that was an outage or ordinary loss.
 - No shadow is dropped on the word of a server that has lost touch, until it has been back for half a
   second. On the starting network, one that's dead or cut off goes within a second of its return.
-- Nor is one dropped on a heartbeat that comes after a silence of 0.25s, which may be a dead server's.
+- Nor is one dropped on a heartbeat that comes after half a second's silence, and may be a dead server's.
 - A spare that takes a line goes on holding each of its others, until that line is heard running on an
   owner that's steady. On the starting network that's at once, or within a second of the owner's return.
+  Heavy loss or delay can put it off, since that looks like an outage. The line runs on meanwhile.
 - A spare that stops answering a line while the coordinator hears it is *in doubt*, until it catches up.
   The line asks its other spares first, and goes on looking while it asks that one again. Lines that
   all doubt a spare take turns at its slot.

@@ -175,9 +175,9 @@ a ready spare may have just crashed, or lost its link to the line.
 - A spare is given only lines that it's wired to (6).
 - Rearranging the cover never takes away a line's only ready spare (7).
 - A heartbeat costs a line a shadow that has caught up only if that shadow has rebooted, or the heartbeat
-  is the owner's and follows another within 0.25s. Unless it says that the shadow has stopped answering,
-  the owner has also been heard steadily for half a second. That this keeps a dead server's line its
-  spares (13) is only tested.
+  is the owner's and follows another within half a second. Unless it says that the shadow has stopped
+  answering, the owner has also been heard steadily. That this keeps a dead server's line its spares
+  (13) is only tested.
 - It refuses a handback just when the line's own server is its owner, and it has heard that server or
   restarted in the last 1.2s. A request never shortens the wait for a lease.
 - The spare that has stopped for a handback is kept for its line until that's heard running (11). While
@@ -187,8 +187,8 @@ a ready spare may have just crashed, or lost its link to the line.
 - Each round of takeovers restores as many of the due lines as any choice of ready spares could (4).
   It also leaves the most room for lines whose leases have ended, but that aren't due yet. A line in a
   handback has only one choice: its server if that's ready, or else the kept spare if that is. The
-  first plan is proved to do all this. The search for a better one is only tested, so its answer is
-  checked on every call, and is used only if it restores as many.
+  search for a better plan is only tested, so its answer is checked on every call, and is used only if
+  it restores as many as the first plan, which is proved.
 
 So only part of rule 4 is proved: one round, and the lines whose leases have already ended. Lines that
 fail together often lose their leases at different times, and that the most are restored in the end is

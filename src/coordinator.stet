@@ -233,7 +233,8 @@ pub fn Coordinator.answer(
           and not @rosters[line].seats.has(seat)
           and not (seat.machine == from and heartbeat.boot != (old @contacts)[from].boot) {
         before.owner == from
-          and (old @contacts)[from].is_unbroken(now)
+          and (old @contacts)[from].heard_at is some(heard_at)
+          and heard_at > now - patience
           and (@contacts[from].is_steady(now)
             or (heartbeat.progress is some(progress) and progress.stalled.has(seat.ticket)))
       }
@@ -530,14 +531,14 @@ fn Coordinator.note_shadows(edit self, owner: MachineId, progress: Progress, now
   claim every seat in (old @rosters)[progress.line].seats {
     if seat.is_ready and not @rosters[progress.line].seats.has(seat) {
       @contacts[owner].is_steady(now)
-        or (@was_alive_after(owner, now - longest_gap) and progress.stalled.has(seat.ticket))
+        or (@is_in_touch(owner, now) and progress.stalled.has(seat.ticket))
     }
   }
 
   line = progress.line
 
   // An owner that has been away can't tell its shadows' silence from its own outage.
-  if @contacts[owner].attendance.was_present() and @was_alive_after(owner, now - longest_gap) {
+  if @contacts[owner].attendance.was_present() and @is_in_touch(owner, now) {
     @rosters[line].note(progress, now, @unheard_among(line, progress.stalled, now))
   } else {
     @rosters[line].note(Progress { ..progress, stalled: [] }, now)
