@@ -234,5 +234,7 @@ That the copy is up to date, that no spare is left out, and the printing are onl
 
 With a spare for each line, a factory of 1,000 lines runs about 10 times faster than real time, and one
 of 10,000 about 3 times slower. In the worst wiring, choosing a takeover takes time that grows as the
-square of the number of lines. The audit's time grows as the square of a line's unacknowledged steps, so
-isolating all 1,000 servers for a whole 60s lease takes about half a minute to simulate.
+square of the number of lines, or faster if plans have to be weighed. That adds about a third to a run in
+which 10,000 randomly wired lines fail at once. The audit's time grows as the square of a line's
+unacknowledged steps, so isolating all 1,000 servers for a whole 60s lease takes about half a minute to
+simulate.
