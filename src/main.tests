@@ -6,6 +6,7 @@ const plant_report: [u8] = embed "../test/plant.out"
 const handback: [u8] = embed "../examples/handback.txt"
 const reboot: [u8] = embed "../examples/reboot.txt"
 const slow_clock: [u8] = embed "../examples/slow-clock.txt"
+const one_line = "line press server p1\nspare north slots 1 wired press\n"
 
 fn with_tool(scene: fn()) {
   scenarios.run(main, autostart: false, () => {
@@ -63,6 +64,35 @@ test "a broken rule is reported once, and the exit code is 1" with scenarios {
   })
 }
 
+test "each broken rule is shown when it happens" with scenarios {
+  with_tool(() => {
+    stdout = """
+         0.75s  cover changes
+                  north is ready for press
+                  unprotected: none
+         2.00s  p1 is isolated
+         3.16s  TAKEOVER: north takes press from p1
+                  starts from step 19, with 19 acknowledged
+                  unprotected: press
+         3.16s  RULE BROKEN: north runs press while another machine may
+         3.20s  cover changes
+                  north is used up
+                  unprotected: press
+         3.22s  RULE BROKEN: p1 runs press while another machine may
+
+      line   runs on  acknowledged  ready spares
+      press  north              36  (none)
+
+      1 takeover in 4.00s; unprotected: press
+      The network lost 56 of 278 messages.
+      THE AUDIT SAW A RULE BROKEN.
+
+      """
+    expect run_command("", input: one_line + "clock p1 50%\nat 2s isolate p1\nrun 4s\n")
+      == CommandResult { exit_code: 1, stdout }
+  })
+}
+
 test "random faults depend only on the seed" with scenarios {
   with_tool(() => {
     result = run_command("plant --faults 20 --seed 7")
@@ -72,7 +102,36 @@ test "random faults depend only on the seed" with scenarios {
   })
 }
 
-const one_line = "line press server p1\nspare north slots 1 wired press\n"
+test "random faults are shown like a scenario's own" with scenarios {
+  with_tool(() => {
+    write_file("factory.txt", one_line + "run 8s\n")
+    stdout = """
+         0.65s  cover changes
+                  north is ready for press
+                  unprotected: none
+         4.24s  north is isolated
+         4.65s  cover changes
+                  north is ready for no line
+                  unprotected: press
+         4.86s  north is reconnected
+         5.03s  the link between p1 and north is cut
+         6.47s  the link between p1 and north is mended
+         6.60s  cover changes
+                  north is ready for press
+                  unprotected: none
+         7.88s  north is isolated
+
+      line   runs on  acknowledged  ready spares
+      press  p1                162  north
+
+      0 takeovers in 8.00s; unprotected: none
+      The network lost 85 of 875 messages.
+      The audit saw no rule broken.
+
+      """
+    expect run_command("factory.txt --seed 7 --faults 3") == CommandResult { stdout }
+  })
+}
 
 fn refusal(message: Str) -> CommandResult {
   CommandResult { exit_code: 2, stderr: "spares: {message}\n" }
@@ -92,6 +151,8 @@ test "a scenario that can't be read is refused" with scenarios {
       == refusal("line 3: expected a time from 1s to 60s, but found 999ms")
     expect run_command("", input: one_line + "lease 61s\n")
       == refusal("line 3: expected a time from 1s to 60s, but found 61s")
+    expect run_command("", input: one_line + "run 1s\nat 2s crash p1\n")
+      == refusal("the run ends at 1s, before the event at 2s")
   })
 }
 

@@ -1196,3 +1196,255 @@ test "a handback is accepted for a line that has long been down, and stands" {
 
     """
 }
+
+test "a spare moves to the line that a takeover has left unprotected" {
+  plan = scenario.parse("""
+    line press server p1
+    line paint server t1
+    line weld server w1
+    line pack server k1
+    spare north slots 2 wired press weld
+    spare east slots 1 wired paint weld
+    spare south slots 2 wired paint pack
+    at 2s crash p1
+    run 5s
+    """)
+  expect simulate(plan, 1).text == """
+       0.75s  cover changes
+                north is ready for press, weld
+                east is ready for paint
+                south is ready for paint, pack
+                unprotected: none
+       2.00s  p1 crashes
+       2.00s  press stops
+       3.25s  TAKEOVER: north takes press from p1, after 1.25s down
+                starts from step 40, with 39 acknowledged
+                unprotected: press, weld
+       3.45s  cover changes
+                north is used up
+                east is ready for weld
+                unprotected: press
+
+    line   runs on  acknowledged  ready spares
+    press  north              76  (none)
+    paint  t1                101  south
+    weld   w1                 94  east
+    pack   k1                103  south
+
+    1 takeover in 5.00s; unprotected: press
+    The network lost 88 of 1,961 messages.
+    The audit saw no rule broken.
+
+    """
+}
+
+test "a line that's cut from its only spare is given another line's extra one" {
+  plan = scenario.parse("""
+    line press server p1
+    line weld server w1
+    spare north slots 1 wired press
+    spare south slots 1 wired press weld
+    spare east slots 1 wired weld
+    loss 1%
+    at 2s cut w1 east
+    run 5s
+    """)
+  expect simulate(plan, 1).text == """
+       0.00s  the network loses 1% of messages
+       0.70s  cover changes
+                north is ready for press
+                south is ready for press
+                east is ready for weld
+                unprotected: none
+       2.00s  the link between w1 and east is cut
+       3.40s  cover changes
+                south is ready for weld
+                east is ready for no line
+                unprotected: none
+
+    line   runs on  acknowledged  ready spares
+    press  p1                100  north
+    weld   w1                101  south
+
+    0 takeovers in 5.00s; unprotected: none
+    The network lost 48 of 1,444 messages.
+    The audit saw no rule broken.
+
+    """
+}
+
+test "a takeover counts on a spare that's coming free, though the auto-handback time isn't up" {
+  plan = scenario.parse("""
+    line press server p1
+    line paint server t1
+    line pack server k1
+    spare north slots 2 wired press paint
+    spare south slots 2 wired paint pack
+    auto-handback 10m
+    at 2s crash p1
+    at 2.3s crash t1 k1
+    at 2.3s isolate south
+    at 5s restart p1
+    at 7s reconnect south
+    at 9s handback press
+    run 10s
+    """)
+  expect simulate(plan, 1).text == """
+       0.75s  cover changes
+                north is ready for press, paint
+                south is ready for paint, pack
+                unprotected: none
+       2.00s  p1 crashes
+       2.00s  press stops
+       2.30s  t1 crashes
+       2.30s  k1 crashes
+       2.30s  south is isolated
+       2.30s  paint stops
+       2.30s  pack stops
+       2.75s  cover changes
+                south is ready for no line
+                unprotected: pack (down)
+       3.27s  TAKEOVER: north takes press from p1, after 1.27s down
+                starts from step 40, with 39 acknowledged
+                unprotected: press, paint (down), pack (down)
+       3.30s  cover changes
+                north is used up
+                unprotected: press, paint (down), pack (down)
+       5.00s  p1 restarts
+       5.35s  cover changes
+                p1 is ready for press
+                unprotected: paint (down), pack (down)
+       7.00s  south is reconnected
+       7.15s  cover changes
+                south is ready for paint, pack
+                unprotected: none
+       7.55s  TAKEOVER: south takes pack from k1, after 5.25s down
+                starts from step 42, with 42 acknowledged
+                unprotected: paint (down), pack
+       7.55s  cover changes
+                south is used up
+                unprotected: paint (down), pack
+       9.00s  handback of press is requested
+       9.05s  press stops
+       9.15s  HANDBACK: p1 takes press back from north, after 0.10s down
+                starts from step 160, with 160 taken
+                unprotected: paint (down), pack
+       9.20s  cover changes
+                p1 is used up
+                north is ready for press, paint
+                unprotected: pack
+       9.28s  TAKEOVER: north takes paint from t1, after 6.98s down
+                starts from step 46, with 45 acknowledged
+                unprotected: press, paint, pack
+       9.30s  cover changes
+                north is used up
+                unprotected: press, paint, pack
+
+    line   runs on  acknowledged  ready spares
+    press  p1                177  (none)
+    paint  north              61  (none)
+    pack   south              93  (none)
+
+    3 takeovers in 10.00s; unprotected: press, paint, pack
+    1 handback; on a spare: paint, pack
+    The network lost 166 of 1,629 messages.
+    The audit saw no rule broken.
+
+    """
+}
+
+test "a line resumes on its spare if the server crashes in a handback" {
+  plan = scenario.parse("""
+    line press server p1
+    line weld server w1
+    spare north slots 2 wired press weld
+    at 2s crash p1
+    at 2.5s crash w1
+    at 5s restart p1
+    at 6s handback press
+    at 6.1s crash p1
+    run 9s
+    """)
+  expect simulate(plan, 1).text == """
+       0.70s  cover changes
+                north is ready for press, weld
+                unprotected: none
+       2.00s  p1 crashes
+       2.00s  press stops
+       2.50s  w1 crashes
+       2.50s  weld stops
+       3.25s  TAKEOVER: north takes press from p1, after 1.25s down
+                starts from step 40, with 39 acknowledged
+                unprotected: press, weld (down)
+       3.25s  cover changes
+                north is used up
+                unprotected: press, weld (down)
+       5.00s  p1 restarts
+       5.30s  cover changes
+                p1 is ready for press
+                unprotected: weld (down)
+       6.00s  handback of press is requested
+       6.10s  p1 crashes
+       6.10s  press stops
+       6.10s  cover changes
+                p1 is ready for no line
+                unprotected: press (down), weld (down)
+       7.10s  cover changes
+                north is ready for press
+                unprotected: weld (down)
+       7.40s  cover changes
+                north is ready for no line
+                unprotected: press (down), weld (down)
+       7.45s  press resumes on north
+
+    line   runs on  acknowledged  ready spares
+    press  north             124  (none)
+    weld   (down)             50  (none)
+
+    1 takeover in 9.00s; unprotected: press, weld (down)
+    0 handbacks; on a spare: press
+    The network lost 35 of 741 messages.
+    The audit saw no rule broken.
+
+    """
+}
+
+test "a request for a line whose server is missing lapses once that server is heard running it" {
+  plan = scenario.parse("""
+    line press server p1
+    spare north slots 1 wired press
+    lease 5s
+    at 2s isolate p1
+    at 4s handback press
+    at 4.5s reconnect p1
+    at 6s restart p1
+    run 15s
+    """)
+  expect simulate(plan, 1).text == """
+       0.00s  lease of 5.00s is set
+       0.65s  cover changes
+                north is ready for press
+                unprotected: none
+       2.00s  p1 is isolated
+       4.00s  handback of press is requested
+       4.50s  p1 is reconnected
+       6.00s  p1 restarts
+       6.00s  press stops
+      11.94s  TAKEOVER: north takes press from p1, after 5.94s down
+                starts from step 120, with 120 acknowledged
+                unprotected: press
+      12.10s  cover changes
+                p1 is ready for press
+                north is used up
+                unprotected: none
+
+    line   runs on  acknowledged  ready spares
+    press  north             182  p1
+
+    1 takeover in 15.00s; unprotected: none
+    0 handbacks; on a spare: press
+    The network lost 171 of 1,423 messages.
+    The audit saw no rule broken.
+
+    """
+}
