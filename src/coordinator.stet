@@ -1,8 +1,7 @@
 // The rules that the coordinator follows. It answers heartbeats with orders, hands lines that are
 // down to spares, and rearranges the cover. All but its clock readings is saved before it answers.
-//
-// A handback is a takeover that the spare agrees to. The spare is recalled, and its word that it
-// has stopped ends its lease. The line is then down, and the next tick hands it to its server.
+part coordinator/handbacks
+
 import ./attendance { Attendance }
 import ./cover
 import ./factory { Factory }
@@ -289,13 +288,9 @@ pub fn Coordinator.answer(
   if @assigned_line[from] is some(line) and @rosters[line].owner == from {
     if heartbeat.progress is some(progress) and progress.line == line {
       @note_shadows(from, progress, now)
-      if progress.term == @rosters[line].term { @note_running(line, now) }
     }
 
-    if heartbeat.stop is some(stop) and stop.line == line {
-      @rosters[line].note_stop(stop.last, now)
-    }
-
+    @advance_handback(line, heartbeat, now)
     grant = @rosters[line].renew(line, now, @lease)
   }
 
@@ -305,18 +300,6 @@ pub fn Coordinator.answer(
     lease: @lease,
     tickets: @tickets_of(from),
     grant,
-  }
-}
-
-// The heartbeat is one that takes the line's handback from where it was to `after`.
-spec fn is_moved_on_by(heartbeat: Heartbeat, line: Int, before: Roster, after: Handback?) -> Bool {
-  is_running =
-    heartbeat.progress is some(progress) and progress.line == line and progress.term == before.term
-  match after {
-    some(:recalled) => is_running and before.handback is none
-    some(:stopped(last)) => heartbeat.stop is some(stop) and stop.line == line and stop.last == last
-    some(:returning(_)) => false
-    none => is_running and before.handback is some(:returning(_))
   }
 }
 
@@ -351,26 +334,6 @@ pub fn Coordinator.tick(edit self, now: Duration) {
   @restore_lines(now)
   @rearrange_cover(now)
   for edit roster in @rosters { roster.count_down(now, @lease) }
-}
-
-// Returns false if the line is on its own server.
-pub fn Coordinator.request_handback(edit self, line: LineId, now: Duration) -> Bool {
-  // Whatever the lease, it isn't there if the server has gone unheard for 1.2s, or for that long
-  // since the coordinator booted.
-  claim result
-    == (@rosters[line].owner != @rosters[line].server
-      or now - (@contacts[@rosters[line].server].heard_at else 0s) >= 1200ms)
-
-  claim if result { @rosters[line].is_handback_requested } else { identical(self, old self) }
-
-  // A request never hastens a takeover.
-  claim every id, before in old @rosters { @rosters[id].lease_end == before.lease_end }
-
-  server = @rosters[line].server
-  silence = now - (@contacts[server].heard_at else 0s)
-  if @rosters[line].owner == server and silence < with_margin(shortest_lease) { return false }
-  @rosters[line].request_handback()
-  true
 }
 
 pub fn Coordinator.set_lease(edit self, lease: Lease) {
@@ -559,71 +522,6 @@ fn Coordinator.release_busy_shadows(edit self, line: LineId) {
   for machine in @rosters[line].seats.map(seat => seat.machine) {
     if @assigned_line[machine] is some(owned) and owned != line { @rosters[line].unseat(machine) }
   }
-}
-
-// The line's owner has been heard running it, which may end a handback or begin one.
-fn Coordinator.note_running(edit self, line: LineId, now: Duration) {
-  server = @rosters[line].server
-  if @rosters[line].owner != server {
-    if @may_hand_back(line, now) { @rosters[line].recall() }
-  } else if @was_alive_after(server, now - longest_gap) {  // It isn't a dead server's straggler.
-    if @rosters[line].kept is some(spare) { @assigned_line[spare] = none }
-    @rosters[line].note_home()
-  }
-}
-
-fn Coordinator.may_hand_back(self, line: LineId, now: Duration) -> Bool {
-  roster = @rosters[line]
-  wait = if roster.is_handback_requested { 0s } else { @auto_handback else return false }
-  contact = @contacts[roster.server]
-  ready_since = max(roster.server_caught_up_at, contact.in_touch_since)
-  @is_ready_for(roster.server, line, now) and now - ready_since >= wait and contact.is_steady(now)
-}
-
-// The ready spares that a takeover may choose from. A line that has stopped for a handback goes to
-// its server, or failing that to the kept spare, since only those two are sure of every step. No
-// other line could use either.
-fn Coordinator.candidates(self, line: LineId, now: Duration) -> List<MachineId> {
-  claim result == @candidate_list(line, now)
-
-  roster = @rosters[line]
-  if roster.handback is some(:stopped(_)) and @is_ready_for(roster.server, line, now) {
-    return [roster.server]
-  }
-
-  if roster.kept is some(spare) and @is_ready_for(spare, line, now) { return [spare] }
-  @ready_spares(line, now)
-}
-
-spec fn Coordinator.candidate_list(self, line: Int, now: Duration) -> [MachineId] {
-  roster = @rosters.get(line) else return []
-  if roster.handback is some(:stopped(_)) and @is_ready(roster.server, line, now) {
-    return [roster.server]
-  }
-
-  if roster.kept is some(spare) and @is_ready(spare, line, now) { return [spare] }
-  @ready_list(line, now)
-}
-
-// The spares that would be ready for the line, but for another that they're to hand back.
-fn Coordinator.coming_spares(self, line: LineId, now: Duration) -> List<MachineId> {
-  @rosters[line].seats
-    .filter(seat => {
-      seat.is_ready
-        and @assigned_line[seat.machine] != line
-        and @is_in_touch(seat.machine, now)
-        and @is_coming_free(seat.machine, now)
-    })
-    .map(seat => seat.machine)
-}
-
-// The `auto-handback` time needn't be up, since servers that are repaired together don't get ready
-// at the same moment.
-fn Coordinator.is_coming_free(self, spare: MachineId, now: Duration) -> Bool {
-  line = @assigned_line[spare] else return false
-  roster = @rosters[line]
-  is_wanted_back = roster.is_handback_requested or @auto_handback is not none
-  roster.kept == spare or (is_wanted_back and @is_ready_for(roster.server, line, now))
 }
 
 // When a partition begins or ends, the coordinator misses or hears the machines one at a time. A
