@@ -1,6 +1,6 @@
 // The rules that the coordinator follows. It answers heartbeats with orders, hands lines that are
 // down to spares, and rearranges the cover. All but its clock readings is saved before it answers.
-part coordinator/handbacks
+part coordinator/takeovers, coordinator/handbacks
 
 import ./attendance { Attendance }
 import ./cover
@@ -522,157 +522,6 @@ fn Coordinator.release_busy_shadows(edit self, line: LineId) {
   for machine in @rosters[line].seats.map(seat => seat.machine) {
     if @assigned_line[machine] is some(owned) and owned != line { @rosters[line].unseat(machine) }
   }
-}
-
-// When a partition begins or ends, the coordinator misses or hears the machines one at a time. A
-// takeover just then could take the spare that another line needs, or replace an owner that's about
-// to be heard. So a line that's down waits until one of its ready spares is heard steadily.
-fn Coordinator.is_due(self, line: LineId, now: Duration) -> Bool {
-  claim result == @has_waited(line, now)
-
-  @rosters[line].is_down(now)
-    and @ready_spares(line, now).any(spare => @contacts[spare].is_steady(now))
-}
-
-// Its lease has ended, and one of its ready spares has been heard with no break for a while.
-spec fn Coordinator.has_waited(self, line: Int, now: Duration) -> Bool {
-  @rosters.get(line) is some(roster)
-    and now >= roster.lease_end
-    and any spare in @ready_list(line, now) {
-      @contacts.get(spare) is some(contact)
-        and contact.unbroken_since <= now - patience
-        and contact.heard_at is some(heard_at)
-        and heard_at > now - longest_gap
-    }
-}
-
-spec fn Coordinator.due_lines(self, now: Duration) -> [Int] {
-  range_list(0, @rosters.size).filter(line => @has_waited(line, now))
-}
-
-// The lines whose leases have ended, but that aren't due.
-spec fn Coordinator.waiting_lines(self, now: Duration) -> [Int] {
-  range_list(0, @rosters.size).filter(line => @is_waiting(line, now))
-}
-
-spec fn Coordinator.is_waiting(self, line: Int, now: Duration) -> Bool {
-  @rosters.get(line) is some(roster) and now >= roster.lease_end and not @has_waited(line, now)
-}
-
-// Who the line has been handed to since `before`, if anyone.
-spec fn Coordinator.successor(self, before: Coordinator, line: Int) -> MachineId? {
-  roster = try @rosters.get(line)
-  if roster.term != before.rosters.get(line)?.term { roster.owner } else { none }
-}
-
-// The lines that were due have gone to their own ready spares, and no assignment restores more.
-// With the most waiting lines that the spares left over could serve, they're as many as any
-// assignment of all the lines that were down could restore.
-spec fn Coordinator.has_restored_most(self, before: Coordinator, now: Duration) -> Bool {
-  options = before.due_lines(now).map(line => before.candidate_list(line, now))
-  handed = before.due_lines(now).map(line => @successor(before, line))
-  waiting = before.waiting_lines(now).map(line => before.candidate_list(line, now))
-  is_allowed(options, handed)
-    and is_best(options, handed, handed.size)
-    and is_best_start(options + waiting, handed)
-}
-
-fn Coordinator.restore_lines(edit self, now: Duration) {
-  claim @has_restored_most(old self, now)
-  claim every line, roster in @rosters {
-    roster.term == (old @rosters)[line].term or (old self).has_waited(line, now)
-  }
-
-  claim every line, before in old @rosters {
-    @rosters[line].seats == before.seats and @rosters[line].next_ticket == before.next_ticket
-  }
-
-  claim every line, before in old @rosters {
-    if before.kept is some(spare) and (old self).is_ready(spare, line, now) {
-      @rosters[line].still_has(spare, before)
-    }
-  }
-
-  claim @contacts == old @contacts and @rosters.size == old @rosters.size
-  claim every line, roster in @rosters { roster.keeps_lease_of((old @rosters)[line], now) }
-
-  var due = List<LineId>(), bystanders = List<Bystander>()
-  for line in 0..@rosters.size {
-    invariant due == range_list(0, line).filter(id => @has_waited(id, now))
-    invariant takeover.waiting_options(bystanders)
-      == range_list(0, line).filter(id => @is_waiting(id, now)).map(id => @candidate_list(id, now))
-    invariant every at, earlier in due {
-      earlier < line
-        and @rosters[earlier].is_down(now)
-        and every other in due[..at] { other < earlier }
-    }
-
-    if @is_due(line, now) { due.push(line) } else { bystanders.push(@bystander(line, now)) }
-  }
-
-  // Matching every line can take time that grows as the square of their number.
-  if due.is_empty() and @promised.is_empty() { return }
-
-  down = due.map(line => Due { ready: @candidates(line, now), coming: @coming_spares(line, now) })
-  Choice { spares: choices, promised } =
-    takeover.choose(down, bystanders, @contacts.size, @promised)
-  if promised.is_empty() or choices.any(choice => choice is not none) { @promised = promised }
-  prove takeover.due_options(down) == @due_lines(now).map(line => @candidate_list(line, now))
-  for at, choice in choices {
-    invariant every done in 0..at { @successor(old self, due[done]) == choices[done] }
-    invariant every later in at..due.size {
-      identical(@rosters[due[later]], (old @rosters)[due[later]])
-    }
-
-    invariant every later in at..choices.size {
-      if choices[later] is some(spare) { @may_hand_over(due[later], spare, now) }
-    }
-
-    invariant every line, roster in @rosters { roster.keeps_lease_of((old @rosters)[line], now) }
-    invariant every line, before in old @rosters {
-      if before.kept is some(spare) and (old self).is_ready(spare, line, now) {
-        @rosters[line].owner == spare or @rosters[line].kept == spare
-      }
-    }
-
-    prove if choice is some(spare) { (old self).candidate_list(due[at], now).has(spare) }
-    if choice is some(spare) { @hand_over(due[at], spare, now) }
-  }
-
-  prove choices == (old self).due_lines(now).map(line => @successor(old self, line))
-}
-
-fn Coordinator.bystander(self, line: LineId, now: Duration) -> Bystander {
-  Bystander {
-    ready: @candidates(line, now),
-    coming: if @is_healthy(line, now) { [] } else { @coming_spares(line, now) },
-    wired_count: @wired_to[line].count(spare => @is_available(spare, line, now)),
-    due_at: if @is_healthy(line, now) { none } else { @rosters[line].lease_end },
-    is_down: @rosters[line].is_down(now),
-  }
-}
-
-// The old owner's authority has expired, and the spare is ready for the line and runs no other.
-spec fn Coordinator.may_hand_over(self, line: LineId, spare: MachineId, now: Duration) -> Bool {
-  line < @rosters.size
-    and now >= @rosters[line].lease_end
-    and @rosters[line].has_ready(spare)
-    and (@assigned_line.get(spare) is some(none) or @rosters[line].kept == spare)
-}
-
-fn Coordinator.hand_over(edit self, line: LineId, spare: MachineId, now: Duration) {
-  proved require @may_hand_over(line, spare, now)
-  claim @rosters[line].keeps_lease_of((old @rosters)[line], now)
-  claim @assigned_line.size == old @assigned_line.size
-    and every machine, before in old @assigned_line {
-      if before is none and machine != spare { @assigned_line[machine] is none }
-    }
-
-  if @rosters[line].owner is some(former) { @assigned_line[former] = none }
-  if @rosters[line].kept is some(kept) { @assigned_line[kept] = none }
-  @rosters[line].hand_over(spare, now, @lease)
-  @assigned_line[spare] = line
-  if @rosters[line].kept is some(kept) { @assigned_line[kept] = line }
 }
 
 // Only shadows have come and gone, and no line has lost its only ready spare.
