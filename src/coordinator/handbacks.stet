@@ -94,6 +94,12 @@ fn Coordinator.is_coming_free(self, spare: MachineId, now: Duration) -> Bool {
 
 // The rest of this file defines the terms that the claims use.
 
+// A handback moves on only at the word of the line's owner, in its own term.
+spec fn Arrival.moves_handback_on(self, line: Int, before: Roster, after: Roster) -> Bool {
+  after.handback == before.handback
+    or (after.owner == @from and is_moved_on_by(@heartbeat, line, before, after.handback))
+}
+
 // The heartbeat is one that takes the line's handback from where it was to `after`.
 spec fn is_moved_on_by(heartbeat: Heartbeat, line: Int, before: Roster, after: Handback?) -> Bool {
   is_running =
@@ -103,6 +109,15 @@ spec fn is_moved_on_by(heartbeat: Heartbeat, line: Int, before: Roster, after: H
     some(:stopped(last)) => heartbeat.stop is some(stop) and stop.line == line and stop.last == last
     some(:returning(_)) => false
     none => is_running and before.handback is some(:returning(_))
+  }
+}
+
+// A spare stays kept, with its seat, until it reboots or the line is heard running.
+spec fn Arrival.leaves_spare_kept(self, line: Int, before: Roster, after: Roster) -> Bool {
+  if before.kept is some(spare)
+      and not (@from == spare and @is_after_reboot())
+      and not (before.owner == @from and @heartbeat.progress?.line == line) {
+    after.still_has(spare, before)
   }
 }
 

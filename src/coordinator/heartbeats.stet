@@ -9,123 +9,28 @@ pub fn Coordinator.answer(
   from: MachineId,
   heartbeat: Heartbeat,
 ) -> Orders? {
-  // Authority goes only to a line's owner, and the coordinator then waits it out. It waits as long
-  // for a spare that's recalled, until that has stopped.
-  claim if result is some(orders) and orders.grant is some(grant) {
-    @rosters[grant.line].owner == from
-      and (grant.handback is some(:stopped(_))
-        or @rosters[grant.line].lease_end
-          == max((old @rosters)[grant.line].lease_end, now + with_margin(orders.lease)))
-      and grant.term == @rosters[grant.line].term
-      and grant.handback == @rosters[grant.line].handback
-  }
-
-  // Every lease that it grants has the length that was last set.
-  claim @lease == old @lease and if result is some(orders) { orders.lease == @lease }
-  claim every line, before in old @rosters {
-    if before.is_ready_for_reboot(now) { @rosters[line].is_ready_for_reboot(now) }
-  }
+  spec arrival = Arrival { now, from, heartbeat, known: (old @contacts)[from] }
 
   // It answers each heartbeat that's newer than the last, and ignores the rest.
   claim (result is none) == (old @contacts)[from].has_overtaken(heartbeat)
   claim if result is none { identical(self, old self) }
+  claim @lease == old @lease and @rosters.size == old @rosters.size
+
   claim if result is some(orders) {
-    orders.boot == heartbeat.boot
-      and orders.asked_at == heartbeat.sent_at
-      and @contacts[from].boot == heartbeat.boot
-      and @contacts[from].sent_at == heartbeat.sent_at
-      and @contacts[from].heard_at == now
-      and @contacts[from].alive_at == (old @contacts)[from].heard_at
+    @has_recorded(arrival, old self)
+      and @is_true_answer(orders, arrival)
+      and @has_granted_safely(orders, arrival, old self)
   }
 
-  // Only a silence of `longest_gap` breaks a contact.
-  claim if result is not none {
-    @contacts[from].unbroken_since
-      == if (old @contacts)[from].heard_at is some(last) and last > now - longest_gap {
-        (old @contacts)[from].unbroken_since
-      } else {
-        now
-      }
-  }
-
-  claim @contacts.size == old @contacts.size and every machine, contact in @contacts {
-    machine == from or contact == (old @contacts)[machine]
-  }
-
-  // An owner loses its line here only by rebooting, and otherwise has its lease renewed.
-  claim @rosters.size == old @rosters.size and every line, before in old @rosters {
-    @rosters[line].term == before.term
-      and if result is none or before.owner != from {
-        @rosters[line].owner == before.owner and @rosters[line].lease_end == before.lease_end
-      } else if heartbeat.boot != (old @contacts)[from].boot {
-        @rosters[line].owner is none and @rosters[line].lease_end == before.lease_end
-      } else {
-        @rosters[line].owner == from and result?.grant?.line == line
-      }
-  }
-
-  // A handback moves on only at the word of the line's owner, in its own term.
   claim every line, before in old @rosters {
-    @rosters[line].handback == before.handback
-      or (result is not none
-        and @rosters[line].owner == from
-        and is_moved_on_by(heartbeat, line, before, @rosters[line].handback))
-  }
-
-  // A spare stays kept, with its seat, until it reboots or the line is heard running.
-  claim every line, before in old @rosters {
-    if before.kept is some(spare)
-        and not (from == spare and heartbeat.boot != (old @contacts)[from].boot)
-        and not (before.owner == from and heartbeat.progress?.line == line) {
-      @rosters[line].still_has(spare, before)
+    if result is some(orders) {
+      arrival.renews_owner(line, before, @rosters[line], orders)
+        and arrival.moves_handback_on(line, before, @rosters[line])
+        and arrival.leaves_spare_kept(line, before, @rosters[line])
+        and arrival.promotes_on_owners_word(line, before, @rosters[line])
+        and arrival.keeps_ready_seats(before, @rosters[line], @contacts[from])
+        and arrival.unseats_if_rebooted(@rosters[line])
     }
-  }
-
-  // A ready seat may be a line's last copy, and a heartbeat may be a dead server's straggler. So
-  // one is lost only by a reboot, or to an owner that's still being heard: steadily, unless it says
-  // that the seat has stalled.
-  claim every line, before in old @rosters {
-    every seat in before.seats {
-      if seat.is_ready
-          and not @rosters[line].seats.has(seat)
-          and not (seat.machine == from and heartbeat.boot != (old @contacts)[from].boot) {
-        before.owner == from
-          and (old @contacts)[from].heard_at is some(heard_at)
-          and heard_at > now - patience
-          and (@contacts[from].is_steady(now)
-            or (heartbeat.progress is some(progress) and progress.stalled.has(seat.ticket)))
-      }
-    }
-  }
-
-  // A seat becomes ready only on the word of the line's owner, in its own term.
-  claim every line, before in old @rosters {
-    if result is not none
-        and @rosters[line].owner == from
-        and heartbeat.progress is some(progress)
-        and progress.line == line
-        and progress.term == before.term {
-      @rosters[line].promotes_only(before, progress.caught_up)
-    } else {
-      @rosters[line].promotes_only(before, []) and @rosters[line].keeps_owners_seat(before)
-    }
-  }
-
-  // A machine that has rebooted loses every seat.
-  claim if result is not none and heartbeat.boot != (old @contacts)[from].boot {
-    every roster in @rosters {
-      every seat in roster.seats { seat.machine != from }
-    }
-  }
-
-  // The orders have the ticket of each of its seats, and a grant has all of the line's other seats.
-  claim if result is some(orders) {
-    every line, roster in @rosters { orders.tickets.get(line) == roster.seat_of(from)?.ticket }
-  }
-
-  claim if result?.grant is some(grant) {
-    (every seat in @rosters[grant.line].seats { seat.machine == from or grant.shadows.has(seat) })
-      and every seat in grant.shadows { @rosters[grant.line].seats.has(seat) }
   }
 
   known = @contacts[from]
@@ -179,4 +84,83 @@ fn Coordinator.tickets_of(self, machine: MachineId) -> Map<LineId, Ticket> {
   }
 
   tickets
+}
+
+// The rest of this file defines the terms that the claims use. Those about seats and handbacks are
+// in their own parts.
+
+// A heartbeat that has just arrived. `known` is the sender's contact until then.
+spec data Arrival { now: Duration, from: MachineId, heartbeat: Heartbeat, known: Contact }
+
+spec fn Arrival.is_after_reboot(self) -> Bool { @heartbeat.boot != @known.boot }
+
+// The sender's contact has this heartbeat, and no other has changed. Only a silence of
+// `longest_gap` breaks a contact.
+spec fn Coordinator.has_recorded(self, arrival: Arrival, before: Coordinator) -> Bool {
+  Arrival { now, from, heartbeat, known } = arrival
+  @contacts.get(from) is some(contact)
+    and contact.boot == heartbeat.boot
+    and contact.sent_at == heartbeat.sent_at
+    and contact.heard_at == now
+    and contact.alive_at == known.heard_at
+    and contact.unbroken_since
+      == (if known.heard_at is some(last) and last > now - longest_gap {
+        known.unbroken_since
+      } else {
+        now
+      })
+    and @contacts.size == before.contacts.size
+    and every machine, other in @contacts { machine == from or other == before.contacts[machine] }
+}
+
+// The orders name the heartbeat, and have the lease that was last set and the ticket of each of the
+// sender's seats.
+spec fn Coordinator.is_true_answer(self, orders: Orders, arrival: Arrival) -> Bool {
+  orders.boot == arrival.heartbeat.boot
+    and orders.asked_at == arrival.heartbeat.sent_at
+    and orders.lease == @lease
+    and every line, roster in @rosters {
+      orders.tickets.get(line) == roster.seat_of(arrival.from)?.ticket
+    }
+}
+
+// Authority goes only to a line's owner, with all of the line's other seats, and the coordinator
+// then waits it out. It waits as long for a spare that's recalled, until that has stopped.
+spec fn Coordinator.has_granted_safely(
+  self,
+  orders: Orders,
+  arrival: Arrival,
+  before: Coordinator,
+) -> Bool {
+  if orders.grant is some(grant) {
+    @rosters.get(grant.line) is some(roster)
+      and before.rosters.get(grant.line) is some(was)
+      and roster.owner == arrival.from
+      and grant.term == roster.term
+      and grant.handback == roster.handback
+      and (grant.handback is some(:stopped(_))
+        or roster.lease_end == max(was.lease_end, arrival.now + with_margin(orders.lease)))
+      and (every seat in roster.seats { seat.machine == arrival.from or grant.shadows.has(seat) })
+      and every seat in grant.shadows { roster.seats.has(seat) }
+  }
+}
+
+// An owner loses its line only by rebooting, and otherwise has its lease renewed. Either way, a
+// reboot of the coordinator still wouldn't cut the wait short.
+spec fn Arrival.renews_owner(
+  self,
+  line: Int,
+  before: Roster,
+  after: Roster,
+  orders: Orders,
+) -> Bool {
+  after.term == before.term
+    and (if before.is_ready_for_reboot(@now) { after.is_ready_for_reboot(@now) })
+    and if before.owner != @from {
+      after.owner == before.owner and after.lease_end == before.lease_end
+    } else if @is_after_reboot() {
+      after.owner is none and after.lease_end == before.lease_end
+    } else {
+      after.owner == @from and orders.grant?.line == line
+    }
 }

@@ -112,3 +112,41 @@ fn Coordinator.forget(edit self, machine: MachineId) {
     @rosters[line].unseat(machine)
   }
 }
+
+// The rest of this file defines the terms that the claims use.
+
+// A seat becomes ready only on the word of the line's owner, in its own term.
+spec fn Arrival.promotes_on_owners_word(self, line: Int, before: Roster, after: Roster) -> Bool {
+  if after.owner == @from
+      and @heartbeat.progress is some(progress)
+      and progress.line == line
+      and progress.term == before.term {
+    after.promotes_only(before, progress.caught_up)
+  } else {
+    after.promotes_only(before, []) and after.keeps_owners_seat(before)
+  }
+}
+
+// A ready seat may be a line's last copy, and a heartbeat may be a dead server's straggler. So one
+// is lost only by a reboot, or to an owner that's still being heard: steadily, unless it says that
+// the seat has stalled. `contact` is the sender's, with this heartbeat.
+spec fn Arrival.keeps_ready_seats(self, before: Roster, after: Roster, contact: Contact) -> Bool {
+  every seat in before.seats {
+    if seat.is_ready
+        and not after.seats.has(seat)
+        and not (seat.machine == @from and @is_after_reboot()) {
+      before.owner == @from
+        and @known.heard_at is some(heard_at)
+        and heard_at > @now - patience
+        and (contact.is_steady(@now)
+          or (@heartbeat.progress is some(progress) and progress.stalled.has(seat.ticket)))
+    }
+  }
+}
+
+// A machine that has rebooted loses every seat.
+spec fn Arrival.unseats_if_rebooted(self, after: Roster) -> Bool {
+  if @is_after_reboot() {
+    every seat in after.seats { seat.machine != @from }
+  }
+}
