@@ -116,16 +116,8 @@ pub fn Coordinator.reboot(edit self) {
 
   // It forgets nothing but its clock readings.
   claim @lease == old @lease
-  claim @rosters.size == old @rosters.size and every line, before in old @rosters {
-    @rosters[line].owner == before.owner
-      and @rosters[line].term == before.term
-      and @rosters[line].reboot_wait == before.reboot_wait
-      and @rosters[line].seats == before.seats
-      and @rosters[line].next_ticket == before.next_ticket
-      and @rosters[line].is_handback_requested == before.is_handback_requested
-      and @rosters[line].handback == before.handback
-      and @rosters[line].kept == before.kept
-  }
+  claim @rosters.size == old @rosters.size
+    and every line, before in old @rosters { @rosters[line].differs_only_in_times(before) }
 
   claim @contacts.size == old @contacts.size and every machine, before in old @contacts {
     @contacts[machine]

@@ -108,6 +108,27 @@ pub spec fn Roster.keeps_lease_of(self, before: Roster, now: Duration) -> Bool {
     }
 }
 
+// Shadows may have come, gone or caught up, and everything else is the same.
+pub spec fn Roster.differs_only_in_seats(self, before: Roster) -> Bool {
+  identical(self, Roster {
+    ..before,
+    seats: @seats,
+    next_ticket: @next_ticket,
+    rests: @rests,
+    server_caught_up_at: @server_caught_up_at,
+  })
+}
+
+// Everything is the same but the times that were read from the coordinator's clock.
+pub spec fn Roster.differs_only_in_times(self, before: Roster) -> Bool {
+  identical(self, Roster {
+    ..before,
+    lease_end: @lease_end,
+    rests: @rests,
+    server_caught_up_at: @server_caught_up_at,
+  })
+}
+
 // The machine that was kept is still this line's, as its owner or its kept spare, with its seat.
 pub spec fn Roster.still_has(self, spare: MachineId, before: Roster) -> Bool {
   (@owner == spare or @kept == spare) and if before.has_ready(spare) { @has_ready(spare) }

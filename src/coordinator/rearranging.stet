@@ -94,12 +94,7 @@ spec fn Coordinator.is_rearranged_from(self, before: Coordinator, now: Duration)
     and @contacts == before.contacts
     and @rosters.size == before.rosters.size
     and every line, was in before.rosters {
-      @rosters[line].owner == was.owner
-        and @rosters[line].term == was.term
-        and @rosters[line].lease_end == was.lease_end
-        and @rosters[line].reboot_wait == was.reboot_wait
-        and @rosters[line].handback == was.handback
-        and @rosters[line].kept == was.kept
+      @rosters[line].differs_only_in_seats(was)
         and @rosters[line].is_reseated_from(was)
         and (if was.kept is some(spare) { @rosters[line].still_has(spare, was) })
         and if before.is_protected(line, now) { @is_protected(line, now) }

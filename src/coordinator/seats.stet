@@ -7,12 +7,7 @@ part of coordinator
 fn Coordinator.note_shadows(edit self, owner: MachineId, progress: Progress, now: Duration) {
   claim @assigned_line == old @assigned_line and @rosters.size == old @rosters.size
   claim every line, before in old @rosters {
-    @rosters[line].owner == before.owner
-      and @rosters[line].term == before.term
-      and @rosters[line].lease_end == before.lease_end
-      and @rosters[line].reboot_wait == before.reboot_wait
-      and @rosters[line].handback == before.handback
-      and @rosters[line].kept == before.kept
+    @rosters[line].differs_only_in_seats(before)
       and (line == progress.line or @rosters[line].seats == before.seats)
   }
 
