@@ -93,7 +93,7 @@ The network starts with the numbers that are shown.
 - **State** (src/machine.stet, src/stream.stet). A line takes a step every 50ms, and its owner streams
   the state to its shadows. A shadow is *ready* once it has caught up, and from then on nothing is
   acknowledged without it, until the coordinator releases it. That happens when the owner says that it
-  has stopped answering, but only if the owner itself was on the network meanwhile (src/attendance.stet).
+  has stopped answering, but only if the owner itself was on the network meanwhile (src/contact.stet).
   A shadow that has taken another line is released too, once the owner is heard steadily.
 - **Takeovers** (src/coordinator.stet, src/takeover.stet, src/matching.stet). Lines are matched to
   ready spares: first those that are down, then those that have gone silent, and then the healthy ones

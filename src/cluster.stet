@@ -5,7 +5,8 @@
 // doesn't use this module.
 part proofs/leases, proofs/replication, proofs/handbacks
 
-import ./coordinator { Contact, Coordinator }
+import ./contact { Contact }
+import ./coordinator { Coordinator }
 import ./factory { Factory }
 import ./machine { Effect, Machine, Run }
 import ./protocol {

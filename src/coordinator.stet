@@ -3,7 +3,7 @@
 part coordinator/heartbeats, coordinator/seats, coordinator/rearranging
 part coordinator/takeovers, coordinator/handbacks
 
-import ./attendance { Attendance }
+import ./contact { Contact, longest_gap }
 import ./cover
 import ./factory { Factory }
 import ./matching { is_allowed, is_best, is_best_start }
@@ -13,34 +13,6 @@ import ./protocol {
 }
 import ./roster { Roster }
 import ./takeover { Bystander, Choice, Due }
-
-// A silence this long breaks a machine's contact. It's well short of `patience`, so that every
-// contact that a partition cuts is broken before the first of those machines is out of touch.
-const longest_gap = 250ms
-
-pub data Contact {
-  boot: Size = 0,
-  sent_at: Duration? = none,  // of its newest heartbeat, by its own clock
-  attendance: Attendance = Attendance {},
-  heard_at: Duration? = none,
-
-  // When the heartbeat before that arrived. One alone may be a straggler from a dead machine.
-  alive_at: Duration? = none,
-  unbroken_since: Duration = 0s,  // when it was first heard after its last break
-  in_touch_since: Duration = 0s,
-}
-
-fn Contact.is_unbroken(self, now: Duration) -> Bool {
-  @heard_at is some(heard_at) and heard_at > now - longest_gap
-}
-
-fn Contact.is_steady(self, now: Duration) -> Bool {
-  @is_unbroken(now) and @unbroken_since <= now - patience
-}
-
-fn Contact.has_overtaken(self, heartbeat: Heartbeat) -> Bool {
-  @sent_at is some(sent_at) and (heartbeat.boot, heartbeat.sent_at) <= (@boot, sent_at)
-}
 
 pub type Coordinator {
   factory: Factory,
@@ -124,14 +96,7 @@ pub fn Coordinator.reboot(edit self) {
       == Contact { boot: before.boot, sent_at: before.sent_at, attendance: before.attendance }
   }
 
-  for edit contact in @contacts {
-    contact = Contact {
-      boot: contact.boot,
-      sent_at: contact.sent_at,
-      attendance: contact.attendance,
-    }
-  }
-
+  for edit contact in @contacts { contact.reset_clock() }
   @proposed_at.clear()
   for edit roster in @rosters { roster.reset_clock() }
 }
@@ -186,20 +151,13 @@ fn Coordinator.is_ready_for(self, spare: MachineId, line: LineId, now: Duration)
   @is_available(spare, line, now) and @rosters[line].seat_of(spare) is some(seat) and seat.is_ready
 }
 
-fn Coordinator.was_alive_after(self, machine: MachineId, time: Duration) -> Bool {
-  @contacts[machine].alive_at is some(alive_at) and alive_at > time
-}
-
-fn Coordinator.is_in_touch(self, machine: MachineId, now: Duration) -> Bool {
-  @was_alive_after(machine, now - patience)
-}
-
 fn Coordinator.is_available(self, machine: MachineId, line: LineId, now: Duration) -> Bool {
-  (@assigned_line[machine] is none or @rosters[line].kept == machine) and @is_in_touch(machine, now)
+  (@assigned_line[machine] is none or @rosters[line].kept == machine)
+    and @contacts[machine].is_heard(now)
 }
 
 fn Coordinator.is_healthy(self, line: LineId, now: Duration) -> Bool {
-  @rosters[line].owner is some(owner) and @is_in_touch(owner, now)
+  @rosters[line].owner is some(owner) and @contacts[owner].is_heard(now)
 }
 
 // The rest of this file defines the terms that the claims use.
@@ -210,8 +168,8 @@ spec fn Coordinator.is_ready(self, spare: MachineId, line: Int, now: Duration) -
   @rosters.get(line) is some(roster)
     and roster.has_ready(spare)
     and (@assigned_line.get(spare) is some(none) or roster.kept == spare)
-    and @contacts.get(spare)?.alive_at is some(alive_at)
-    and alive_at > now - patience
+    and @contacts.get(spare)?.previous_arrival is some(previous)
+    and previous > now - patience
 }
 
 spec fn Coordinator.ready_list(self, line: Int, now: Duration) -> [MachineId] {

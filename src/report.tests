@@ -46,7 +46,7 @@ test "actions that share a time happen, and are reported, in the order that they
   ]
 }
 
-test "a dead spare is dropped after half a second, if its line's server is in touch" {
+test "a dead spare is dropped after half a second, if its line's server hasn't lost touch" {
   plan = scenario.parse("""
     line press server p1
     spare north slots 1 wired press

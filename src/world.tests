@@ -480,7 +480,7 @@ test "a takeover is as good as any, whether or not the servers that are cut off 
   fail_while_away(spares[..each(2, 3)], away, seed)
 }
 
-// The ways that the coordinator can lose touch with every spare at once.
+// The ways that the coordinator can stop hearing every spare at once.
 type Outage = coordinator_down | coordinator_isolated | spares_isolated | total_loss
 
 // The actions that begin and end the outage.

@@ -12,7 +12,7 @@ pub fn Coordinator.request_handback(edit self, line: LineId, now: Duration) -> B
   // since the coordinator booted.
   claim result
     == (@rosters[line].owner != @rosters[line].server
-      or now - (@contacts[@rosters[line].server].heard_at else 0s) >= 1200ms)
+      or now - (@contacts[@rosters[line].server].last_arrival else 0s) >= 1200ms)
 
   claim if result { @rosters[line].is_handback_requested } else { identical(self, old self) }
 
@@ -20,8 +20,7 @@ pub fn Coordinator.request_handback(edit self, line: LineId, now: Duration) -> B
   claim every id, before in old @rosters { @rosters[id].lease_end == before.lease_end }
 
   server = @rosters[line].server
-  silence = now - (@contacts[server].heard_at else 0s)
-  if @rosters[line].owner == server and silence < with_margin(shortest_lease) { return false }
+  if @rosters[line].owner == server and not @contacts[server].is_missing(now) { return false }
   @rosters[line].request_handback()
   true
 }
@@ -42,7 +41,7 @@ fn Coordinator.note_running(edit self, line: LineId, now: Duration) {
   server = @rosters[line].server
   if @rosters[line].owner != server {
     if @may_hand_back(line, now) { @rosters[line].recall() }
-  } else if @was_alive_after(server, now - longest_gap) {  // It isn't a dead server's straggler.
+  } else if @contacts[server].is_freshly_heard(now) {
     if @rosters[line].kept is some(spare) { @assigned_line[spare] = none }
     @rosters[line].note_home()
   }
@@ -52,7 +51,7 @@ fn Coordinator.may_hand_back(self, line: LineId, now: Duration) -> Bool {
   roster = @rosters[line]
   wait = if roster.is_handback_requested { 0s } else { @auto_handback else return false }
   contact = @contacts[roster.server]
-  ready_since = max(roster.server_caught_up_at, contact.in_touch_since)
+  ready_since = max(roster.server_caught_up_at, contact.silence_ended_at)
   @is_ready_for(roster.server, line, now) and now - ready_since >= wait and contact.is_steady(now)
 }
 
@@ -77,7 +76,7 @@ fn Coordinator.coming_spares(self, line: LineId, now: Duration) -> List<MachineI
     .filter(seat => {
       seat.is_ready
         and @assigned_line[seat.machine] != line
-        and @is_in_touch(seat.machine, now)
+        and @contacts[seat.machine].is_heard(now)
         and @is_coming_free(seat.machine, now)
     })
     .map(seat => seat.machine)

@@ -1,6 +1,6 @@
 import ../protocol { State, Stop, Version }
 
-test "a request is refused until the server is missed for 1.2s, and stands until it's running" {
+test "a request is refused until the server is missing, at 1.2s, and stands until it's running" {
   var coordinator = covered()
   coordinator.set_lease(each(1s, 60s))
   coordinator.hear(1s, [press])

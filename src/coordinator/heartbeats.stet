@@ -33,19 +33,9 @@ pub fn Coordinator.answer(
     }
   }
 
-  known = @contacts[from]
-  if known.has_overtaken(heartbeat) { return none }
-  if heartbeat.boot != known.boot { @forget(from) }
-  attendance = if heartbeat.boot == known.boot { known.attendance } else { Attendance {} }
-  @contacts[from] = Contact {
-    boot: heartbeat.boot,
-    sent_at: heartbeat.sent_at,
-    attendance: attendance.after(heartbeat.sent_at),
-    heard_at: now,
-    alive_at: known.heard_at,
-    unbroken_since: if known.is_unbroken(now) { known.unbroken_since } else { now },
-    in_touch_since: if @is_in_touch(from, now) { known.in_touch_since } else { now },
-  }
+  if @contacts[from].has_overtaken(heartbeat) { return none }
+  if heartbeat.boot != @contacts[from].boot { @forget(from) }
+  @contacts[from] = @contacts[from].after(heartbeat, now)
 
   var grant: Grant? = none
   if @assigned_line[from] is some(line) and @rosters[line].owner == from {
@@ -94,18 +84,18 @@ spec data Arrival { now: Duration, from: MachineId, heartbeat: Heartbeat, known:
 
 spec fn Arrival.is_after_reboot(self) -> Bool { @heartbeat.boot != @known.boot }
 
-// The sender's contact has this heartbeat, and no other has changed. Only a silence of
-// `longest_gap` breaks a contact.
+// The sender's contact has this heartbeat, and no other has changed. Nothing shorter than
+// `longest_gap` counts as a gap.
 spec fn Coordinator.has_recorded(self, arrival: Arrival, before: Coordinator) -> Bool {
   Arrival { now, from, heartbeat, known } = arrival
   @contacts.get(from) is some(contact)
     and contact.boot == heartbeat.boot
     and contact.sent_at == heartbeat.sent_at
-    and contact.heard_at == now
-    and contact.alive_at == known.heard_at
-    and contact.unbroken_since
-      == (if known.heard_at is some(last) and last > now - longest_gap {
-        known.unbroken_since
+    and contact.last_arrival == now
+    and contact.previous_arrival == known.last_arrival
+    and contact.gap_ended_at
+      == (if known.last_arrival is some(last) and last > now - longest_gap {
+        known.gap_ended_at
       } else {
         now
       })

@@ -63,8 +63,9 @@ fn Coordinator.is_safe_to_drop(
   now: Duration,
 ) -> Bool {
   @rosters[line].owner is some(owner)
-    and @was_alive_after(owner, since)
-    and @ready_spares(line, now).any(other => other != spare and @was_alive_after(other, since))
+    and @contacts[owner].is_heard_after(since)
+    and @ready_spares(line, now)
+      .any(other => other != spare and @contacts[other].is_heard_after(since))
 }
 
 fn Coordinator.unseat_shadow(edit self, line: LineId, machine: MachineId, now: Duration) {

@@ -22,24 +22,21 @@ fn Coordinator.note_shadows(edit self, owner: MachineId, progress: Progress, now
   claim every seat in (old @rosters)[progress.line].seats {
     if seat.is_ready and not @rosters[progress.line].seats.has(seat) {
       @contacts[owner].is_steady(now)
-        or (@is_in_touch(owner, now) and progress.stalled.has(seat.ticket))
+        or (@contacts[owner].is_heard(now) and progress.stalled.has(seat.ticket))
     }
   }
 
   line = progress.line
-
-  // An owner that has been away can't tell its shadows' silence from its own outage.
-  if @contacts[owner].attendance.was_present() and @is_in_touch(owner, now) {
+  if not @contacts[owner].has_lost_touch() and @contacts[owner].is_heard(now) {
     @rosters[line].note(progress, now, @unheard_among(line, progress.stalled, now))
   } else {
     @rosters[line].note(Progress { ..progress, stalled: [] }, now)
   }
 
-  // Stragglers can come two or three together, but they don't keep coming.
   if @contacts[owner].is_steady(now) { @release_busy_shadows(line) }
 }
 
-// The holders of these tickets that the coordinator isn't hearing.
+// The holders of these tickets that aren't freshly heard.
 fn Coordinator.unheard_among(
   self,
   line: LineId,
@@ -47,9 +44,7 @@ fn Coordinator.unheard_among(
   now: Duration,
 ) -> List<MachineId> {
   @rosters[line].seats
-    .filter(
-      seat => tickets.has(seat.ticket) and not @was_alive_after(seat.machine, now - longest_gap)
-    )
+    .filter(seat => tickets.has(seat.ticket) and not @contacts[seat.machine].is_freshly_heard(now))
     .map(seat => seat.machine)
 }
 
@@ -131,8 +126,8 @@ spec fn Arrival.keeps_ready_seats(self, before: Roster, after: Roster, contact: 
         and not after.seats.has(seat)
         and not (seat.machine == @from and @is_after_reboot()) {
       before.owner == @from
-        and @known.heard_at is some(heard_at)
-        and heard_at > @now - patience
+        and @known.last_arrival is some(last)
+        and last > @now - patience
         and (contact.is_steady(@now)
           or (@heartbeat.progress is some(progress) and progress.stalled.has(seat.ticket)))
     }

@@ -110,9 +110,9 @@ spec fn Coordinator.has_waited(self, line: Int, now: Duration) -> Bool {
     and now >= roster.lease_end
     and any spare in @ready_list(line, now) {
       @contacts.get(spare) is some(contact)
-        and contact.unbroken_since <= now - patience
-        and contact.heard_at is some(heard_at)
-        and heard_at > now - longest_gap
+        and contact.gap_ended_at <= now - patience
+        and contact.last_arrival is some(last)
+        and last > now - longest_gap
     }
 }
 
