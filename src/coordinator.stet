@@ -12,7 +12,7 @@ import ./protocol {
   shortest_lease, with_margin,
 }
 import ./roster { Roster }
-import ./takeover { Bystander, Choice, Due }
+import ./takeover { Choice, Standing }
 
 pub type Coordinator {
   factory: Factory,
@@ -156,7 +156,7 @@ fn Coordinator.is_available(self, machine: MachineId, line: LineId, now: Duratio
     and @contacts[machine].is_heard(now)
 }
 
-fn Coordinator.is_healthy(self, line: LineId, now: Duration) -> Bool {
+fn Coordinator.is_owner_heard(self, line: LineId, now: Duration) -> Bool {
   @rosters[line].owner is some(owner) and @contacts[owner].is_heard(now)
 }
 

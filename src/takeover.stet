@@ -5,87 +5,89 @@ import ./cheapest { Cost, Offer }
 import ./matching { Assignment, is_allowed, is_best, is_best_start }
 import ./protocol { MachineId }
 
-// A line that's to be handed over now, if there are enough spares.
-pub data Due {
+// How badly a line needs a spare, from the most to the least.
+pub type Standing =
+  | due                           // It's down, and is to be handed over now if a spare is left.
+  | waiting(lease_end: Duration)  // It's down, and none of its ready spares is steady yet.
+  | stopped                       // The same, but for a handback, so its owner is still heard.
+  | silent(lease_end: Duration)   // Its owner has gone silent, but may still have authority.
+  | healthy
+
+// It's down, but isn't to be handed over yet.
+pub fn Standing.is_waiting(self) -> Bool { self is :waiting(_) | :stopped }
+
+fn Standing.is_down(self) -> Bool { self is :due or @is_waiting() }
+
+// The end of the lease of a silent owner that has yet to be replaced.
+fn Standing.takeover_at(self) -> Duration? {
+  if self is :waiting(lease_end) | :silent(lease_end) { lease_end } else { none }
+}
+
+pub data Line {
+  standing: Standing,
   ready: List<MachineId>,        // the spares that could take it over now
-  coming: List<MachineId> = [],  // those that could after a handback
-}
-
-// A line that isn't to be handed over yet, as when its owner may still have authority.
-pub data Bystander {
-  ready: List<MachineId>,
-  coming: List<MachineId> = [],  // none, if it's healthy
+  coming: List<MachineId> = [],  // those that could after a handback, if it needs one
   wired_count: Size,             // how many free spares are wired to it
-  due_at: Duration? = none,      // when its lease ends, if its owner has gone silent
-  is_down: Bool = false,         // Its lease has ended, and it's waiting for a steady spare.
-}
-
-pub spec fn due_options(down: [Due]) -> [List<MachineId>] { down.map(line => line.ready) }
-
-pub spec fn waiting_options(bystanders: [Bystander]) -> [List<MachineId>] {
-  bystanders.filter(line => line.is_down).map(line => line.ready)
 }
 
 pub data Choice {
-  spares: Assignment,  // for the lines that are down
-
-  // The only spares of healthy lines that can be kept even once the silent lines have taken theirs.
-  // It's empty if no silent line is due to get one.
-  promised: Set<MachineId>,
+  spares: Assignment,        // for the lines that are due, in order
+  promised: Set<MachineId>,  // the only spares that the next choice for this failure should keep
 }
 
 // An earlier line wins a tie. `promised` is from the last choice for the same failure.
-pub fn choose(
-  down: [Due],
-  bystanders: [Bystander],
-  machine_count: Size,
-  promised: Set<MachineId> = Set(),
-) -> Choice {
-  claim result.spares.size == down.size and is_allowed(due_options(down), result.spares)
-  claim is_best(due_options(down), result.spares, down.size)
-  claim is_best_start(due_options(down) + waiting_options(bystanders), result.spares)
+pub fn choose(lines: [Line], machine_count: Size, promised: Set<MachineId> = Set()) -> Choice {
+  claim result.spares.size == due_options(lines).size
+  claim is_allowed(due_options(lines), result.spares)
+  claim is_best(due_options(lines), result.spares, result.spares.size)
+  claim is_best_start(due_options(lines) + waiting_options(lines), result.spares)
 
-  stakes = stakes_of(bystanders, machine_count, promised)
-  ranked = by_need(bystanders, stakes)
+  stakes = stakes_of(lines, machine_count, promised)
+  ranked = by_need(lines, stakes)
 
   // The waiting lines come straight after those that are due, so the choice is best for them all.
-  waiting = ranked.filter(line => line.is_down)
-  others = waiting + ranked.filter(line => not line.is_down)
-  options = down.map(line => line.ready) + others.map(line => line.ready)
-  var assignment = matching.assign(options, machine_count)
+  due = lines.filter(line => line.standing is :due)
+  waiting = ranked.filter(line => line.standing.is_waiting())
+  due_count = due.size
+  down_count = due.size + waiting.size
+  queue = due + waiting + ranked.filter(line => not line.standing.is_down())
+  options = queue.map(line => line.ready)
+  var plan = matching.assign(options, machine_count)
 
   // Weighing is slow, so it's skipped if there's nothing to gain. And it's only tested, so rule 4
   // rests on the matching: a rival plan has to restore as many.
-  if may_gain(down, others, stakes, assignment) {
-    rival = weigh(down, others, stakes, assignment)
-    if matching.is_as_good(options, rival, assignment, down.size)
-        and matching.is_as_good(options, rival, assignment, down.size + waiting.size) {
-      assignment = rival
+  if may_gain(queue, stakes, plan[..due_count]) {
+    rival = weigh(queue, stakes, plan)
+    if matching.is_as_good(options, rival, plan, due_count)
+        and matching.is_as_good(options, rival, plan, down_count) {
+      plan = rival
     }
   }
 
-  spares = copy assignment[..down.size]
+  spares = copy plan[..due_count]
 
-  proof matching.same_lines_served(assignment, spares, down.size)
+  proof matching.same_lines_served(plan, spares, due_count)
   proof matching.best_start_in_any_order(
-    due_options(down),
+    due_options(lines),
     waiting_options(ranked),
-    waiting_options(bystanders),
+    waiting_options(lines),
     options,
-    assignment,
+    plan,
   )
 
-  Choice { spares, promised: promises(others, assignment[down.size..]) }
+  Choice { spares, promised: promises(queue[due_count..], plan[due_count..]) }
 }
 
-// The silent lines come first among the bystanders.
-fn promises(bystanders: [Bystander], assignment: [Size?]) -> Set<MachineId> {
-  var promised = Set<MachineId>(), is_takeover_due = false
-  for at, line in bystanders {
-    spare = assignment[at] else continue
-    if line.due_at is not none {
-      is_takeover_due = true
-    } else if is_takeover_due and line.ready.size == 1 {
+// Returns the only spares that the plan leaves to lines whose owners are heard, even after the
+// silent lines have taken theirs. Those come first in the queue. If the plan gives no silent line
+// a spare, no takeover is to follow, and so nothing is promised.
+fn promises(queue: [Line], plan: [Size?]) -> Set<MachineId> {
+  var promised = Set<MachineId>(), is_takeover_to_follow = false
+  for at, line in queue {
+    spare = plan[at] else continue
+    if line.standing.takeover_at() is not none {
+      is_takeover_to_follow = true
+    } else if is_takeover_to_follow and line.ready.size == 1 {
       promised.add(spare)
     }
   }
@@ -96,14 +98,15 @@ fn promises(bystanders: [Bystander], assignment: [Size?]) -> Set<MachineId> {
 // Lines that fail together don't lose their leases together, so the silent ones come first: they
 // are probably about to need a spare. Then come those with the fewest spares to choose from. A
 // promise is kept first, since an earlier takeover may have spent another line's spare to allow it.
-fn by_need(bystanders: [Bystander], stakes: [Stake]) -> List<Bystander> {
-  claim is_permutation(result, bystanders)
+fn by_need(lines: [Line], stakes: [Stake]) -> List<Line> {
+  claim is_permutation(result, lines)
 
-  bystanders.sorted_by(line => {
+  lines.sorted_by(line => {
+    takeover_at = line.standing.takeover_at()
     stake = if line.ready is [only] { stakes[only] } else { Stake {} }
     (
-      line.due_at is none,
-      line.due_at else 0s,
+      takeover_at is none,
+      takeover_at else 0s,
       line.ready.size,
       not stake.is_promised,
       -stake.lines,
@@ -112,28 +115,19 @@ fn by_need(bystanders: [Bystander], stakes: [Stake]) -> List<Bystander> {
   })
 }
 
-// How many bystanders have no other spare than this one, and whether it was promised to them.
+// How many lines that aren't due have no other spare than this one, and whether it was promised
+// to them.
 data Stake { lines: Size = 0, is_promised: Bool = false }
 
-fn stakes_of(
-  bystanders: [Bystander],
-  machine_count: Size,
-  promised: Set<MachineId>,
-) -> List<Stake> {
+fn stakes_of(lines: [Line], machine_count: Size, promised: Set<MachineId>) -> List<Stake> {
   var stakes = List.filled(machine_count, Stake {})
-  for line in bystanders {
-    if line.ready is [only] {
+  for line in lines {
+    if line.standing is not :due and line.ready is [only] {
       stakes[only] = Stake { lines: stakes[only].lines + 1, is_promised: promised.has(only) }
     }
   }
 
   stakes
-}
-
-type Need = due | waiting | silent | healthy
-
-fn Bystander.need(self) -> Need {
-  if @is_down { :waiting } else if @due_at is not none { :silent } else { :healthy }
 }
 
 const tier_count = 8
@@ -145,47 +139,43 @@ const tier_count = 8
 //   those that are silent
 // - the promises that are broken, and the lines that lose their only spare, by the whole plan
 // - the lines that lose it now, which is all that's lost if the silent servers return.
-fn amounts(need: Need, is_ready: Bool, stake: Stake) -> [Int; tier_count] {
+fn amounts(standing: Standing, is_ready: Bool, stake: Stake) -> [Int; tier_count] {
   broken = if stake.is_promised { 1 } else { 0 }
-  match (need, is_ready) {
+  match (standing, is_ready) {
     (:due, true) => [-1, -1, -1, -1, -1, broken, stake.lines, stake.lines]
-    (:waiting, true) => [0, -1, -1, -1, -1, broken, stake.lines, 0]
-    (:silent, true) => [0, 0, -1, 0, -1, broken, stake.lines, 0]
-    (:due | :waiting, false) => [0, 0, 0, -1, -1, 0, 0, 0]
-    (:silent, false) => [0, 0, 0, 0, -1, 0, 0, 0]
+    (:waiting(_) | :stopped, true) => [0, -1, -1, -1, -1, broken, stake.lines, 0]
+    (:silent(_), true) => [0, 0, -1, 0, -1, broken, stake.lines, 0]
+    (:due | :waiting(_) | :stopped, false) => [0, 0, 0, -1, -1, 0, 0, 0]
+    (:silent(_), false) => [0, 0, 0, 0, -1, 0, 0, 0]
     (:healthy, _) => [0; tier_count]
   }
 }
 
 // The matching's plan is the best already, unless it spends an only spare or a spare is coming
 // free.
-fn may_gain(down: [Due], others: [Bystander], stakes: [Stake], plan: [Size?]) -> Bool {
-  is_any_coming =
-    down.any(line => not line.coming.is_empty()) or others.any(line => not line.coming.is_empty())
-  plan[..down.size].any(choice => {
+fn may_gain(lines: [Line], stakes: [Stake], taken_now: [Size?]) -> Bool {
+  is_any_coming = lines.any(line => not line.coming.is_empty())
+  taken_now.any(choice => {
     choice is some(spare) and (stakes[spare].lines > 0 or is_any_coming)
   })
 }
 
 // The ready spares of the plan that costs least. An earlier line wins a tie for those, and then the
 // `first` plan does.
-fn weigh(down: [Due], others: [Bystander], stakes: [Stake], first: [Size?]) -> Assignment {
-  lines = down.map(line => (Need.due, line.ready, line.coming))
-    + others.map(line => (line.need(), line.ready, line.coming))
-
+fn weigh(lines: [Line], stakes: [Stake], first: [Size?]) -> Assignment {
   // A kept spare is both ready for its own line and coming free, so those count as two.
   offers = List.filled_by(lines.size, at => {
-    (need, ready, coming) = lines[at]
+    Line { standing, ready, coming, .. } = lines[at]
     var own = List<Offer>()
     for spare in ready {
-      var cost = numbered(amounts(need, true, stakes[spare]))
+      var cost = numbered(amounts(standing, true, stakes[spare]))
       cost.push((tier_count + at, -1))
       if first[at] == spare { cost.push((tier_count + lines.size, -1)) }
       own.push(Offer { spare, cost: Cost.of(cost) })
     }
 
     for spare in coming {
-      cost = numbered(amounts(need, false, Stake {}))
+      cost = numbered(amounts(standing, false, Stake {}))
       own.push(Offer { spare: stakes.size + spare, cost: Cost.of(cost) })
     }
 
@@ -199,4 +189,14 @@ fn weigh(down: [Due], others: [Bystander], stakes: [Stake], first: [Size?]) -> A
 
 fn numbered(tiers: [Int]) -> List<(Size, Int)> {
   List.filled_by(tiers.size, tier => (Size(tier), tiers[tier]))
+}
+
+// The rest of this file defines the terms that the claims use.
+
+pub spec fn due_options(lines: [Line]) -> [List<MachineId>] {
+  lines.filter(line => line.standing is :due).map(line => line.ready)
+}
+
+pub spec fn waiting_options(lines: [Line]) -> [List<MachineId>] {
+  lines.filter(line => line.standing.is_waiting()).map(line => line.ready)
 }

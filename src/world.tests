@@ -4,7 +4,7 @@ import ./matching
 import ./network { DelayRange }
 import ./protocol { Grant, Heartbeat, Orders, Seat, Update, Version }
 import ./scenario { Event }
-import ./takeover { Bystander }
+import ./takeover
 
 // Runs on to the given time, and returns the takeovers. No rule may be broken.
 fn World.run_until(edit self, until: Duration) -> List<Start> {
@@ -370,7 +370,7 @@ fn World.watch_decisions(edit self, until: Duration) -> (List<Decision>, List<St
 // Taken together, the decisions left as many healthy lines their only spares as any could have.
 fn expect_only_spares_kept(decisions: [Decision], failed: [LineId]) {
   first = decisions.first() else return
-  var spent = List<MachineId>(), others = List<Bystander>(), stripped = 0
+  var spent = List<MachineId>(), others = List<takeover.Line>(), stripped = 0
   for decision in decisions { spent += decision.spent }
   for line, spares in first.cover {
     if failed.has(line) or spares.size != 1 { continue }

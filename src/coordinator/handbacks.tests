@@ -55,6 +55,12 @@ test "a spare is coming free once its line's server is ready, and a handback app
   expect coordinator.coming_spares(1, 3250ms).is_empty()
 }
 
+test "a line that has stopped for a handback is down though its owner is heard" {
+  var coordinator = stopped_for_handback()
+  expect coordinator.standing(0, 2850ms) == :due
+  expect coordinator.standing(0, 3100ms) == :stopped  // No spare is steady any longer.
+}
+
 test "a kept spare is coming free" {
   var coordinator = stopped_for_handback()
   coordinator.tick(2900ms)

@@ -36,7 +36,7 @@ fn Coordinator.rearrange_cover(edit self, now: Duration) {
 
 // A line whose owner is silent is left just as it is, since it may soon need every spare it has.
 fn Coordinator.cover_of(self, line: LineId, now: Duration) -> cover.Line {
-  if not @is_healthy(line, now) { return cover.Line {} }
+  if not @is_owner_heard(line, now) { return cover.Line {} }
 
   roster = @rosters[line]
   ready = @ready_spares(line, now)

@@ -21,10 +21,11 @@ fn Coordinator.restore_lines(edit self, now: Duration) {
   claim @contacts == old @contacts and @rosters.size == old @rosters.size
   claim every line, roster in @rosters { roster.keeps_lease_of((old @rosters)[line], now) }
 
-  var due = List<LineId>(), bystanders = List<Bystander>()
+  var due = List<LineId>(), lines = List<takeover.Line>()
   for line in 0..@rosters.size {
     invariant due == range_list(0, line).filter(id => @has_waited(id, now))
-    invariant takeover.waiting_options(bystanders)
+    invariant takeover.due_options(lines) == due.map(id => @candidate_list(id, now))
+    invariant takeover.waiting_options(lines)
       == range_list(0, line).filter(id => @is_waiting(id, now)).map(id => @candidate_list(id, now))
     invariant every at, earlier in due {
       earlier < line
@@ -32,17 +33,17 @@ fn Coordinator.restore_lines(edit self, now: Duration) {
         and every other in due[..at] { other < earlier }
     }
 
-    if @is_due(line, now) { due.push(line) } else { bystanders.push(@bystander(line, now)) }
+    described = @describe(line, now)
+    if described.standing is :due { due.push(line) }
+    lines.push(described)
   }
 
   // Matching every line can take time that grows as the square of their number.
   if due.is_empty() and @promised.is_empty() { return }
 
-  down = due.map(line => Due { ready: @candidates(line, now), coming: @coming_spares(line, now) })
-  Choice { spares: choices, promised } =
-    takeover.choose(down, bystanders, @contacts.size, @promised)
+  Choice { spares: choices, promised } = takeover.choose(lines, @contacts.size, @promised)
   if promised.is_empty() or choices.any(choice => choice is not none) { @promised = promised }
-  prove takeover.due_options(down) == @due_lines(now).map(line => @candidate_list(line, now))
+  prove takeover.due_options(lines) == @due_lines(now).map(line => @candidate_list(line, now))
   for at, choice in choices {
     invariant every done in 0..at { @successor(old self, due[done]) == choices[done] }
     invariant every later in at..due.size {
@@ -67,6 +68,30 @@ fn Coordinator.restore_lines(edit self, now: Duration) {
   prove choices == (old self).due_lines(now).map(line => @successor(old self, line))
 }
 
+fn Coordinator.describe(self, line: LineId, now: Duration) -> takeover.Line {
+  standing = @standing(line, now)
+  takeover.Line {
+    standing,
+    ready: @candidates(line, now),
+    coming: if standing is :healthy | :stopped { [] } else { @coming_spares(line, now) },
+    wired_count: @wired_to[line].count(spare => @is_available(spare, line, now)),
+  }
+}
+
+// An owner that's heard has its lease renewed, so its line is down only if it has stopped for a
+// handback.
+fn Coordinator.standing(self, line: LineId, now: Duration) -> Standing {
+  if @is_due(line, now) { return :due }
+
+  roster = @rosters[line]
+  match (roster.is_down(now), @is_owner_heard(line, now)) {
+    (true, false) => :waiting(roster.lease_end)
+    (true, true) => :stopped
+    (false, false) => :silent(roster.lease_end)
+    (false, true) => :healthy
+  }
+}
+
 // When a partition begins or ends, the coordinator misses or hears the machines one at a time. A
 // takeover just then could take the spare that another line needs, or replace an owner that's about
 // to be heard. So a line that's down waits until one of its ready spares is heard steadily.
@@ -75,16 +100,6 @@ fn Coordinator.is_due(self, line: LineId, now: Duration) -> Bool {
 
   @rosters[line].is_down(now)
     and @ready_spares(line, now).any(spare => @contacts[spare].is_steady(now))
-}
-
-fn Coordinator.bystander(self, line: LineId, now: Duration) -> Bystander {
-  Bystander {
-    ready: @candidates(line, now),
-    coming: if @is_healthy(line, now) { [] } else { @coming_spares(line, now) },
-    wired_count: @wired_to[line].count(spare => @is_available(spare, line, now)),
-    due_at: if @is_healthy(line, now) { none } else { @rosters[line].lease_end },
-    is_down: @rosters[line].is_down(now),
-  }
 }
 
 fn Coordinator.hand_over(edit self, line: LineId, spare: MachineId, now: Duration) {

@@ -83,16 +83,21 @@ test "lines that lose their leases in turn get as good a choice as if they lost 
   expect takeover.merit(spent, others) == takeover.best_merit(ready[..2], others, [])
 }
 
-test "a bystander's count of wired spares leaves out those that are silent or run a line" {
+test "a line's count of wired spares leaves out those that are silent or run a line" {
   // Line 1 is wired to its own server and to spares 3, 4 and 5. Spare 3 takes line 0.
   var coordinator = covered_by([[0, 1], [1], [1]], 3)
-  expect coordinator.bystander(1, 1s) == Bystander { ready: [4, 5, 3], wired_count: 3 }
+  expect coordinator.describe(1, 1s)
+    == takeover.Line { standing: :healthy, ready: [4, 5, 3], wired_count: 3 }
   coordinator.fail_in_turn([0, 5], 1050ms, 2200ms)
-  expect coordinator.bystander(1, 2200ms) == Bystander { ready: [4], wired_count: 1 }
+  expect coordinator.describe(1, 2200ms)
+    == takeover.Line { standing: :healthy, ready: [4], wired_count: 1 }
 }
 
-test "a bystander is due at the end of its lease, once its owner has gone silent" {
+test "a line whose owner has gone silent is down when its lease ends, and due with a steady spare" {
   var coordinator = covered()
-  expect coordinator.bystander(0, 1499ms).due_at is none
-  expect coordinator.bystander(0, 1500ms).due_at == 2200ms
+  expect coordinator.standing(0, 1499ms) == :healthy
+  expect coordinator.standing(0, 1500ms) == :silent(2200ms)
+  expect coordinator.standing(0, 2200ms) == :waiting(2200ms)
+  coordinator.hear_steadily(2200ms, [south])
+  expect coordinator.standing(0, 2200ms) == :due
 }
