@@ -1,6 +1,8 @@
 // Chooses the spares for the lines that are down. The other lines are matched too, after them,
 // which steers the choice away from the spares that those lines can least do without. That plan is
 // made as if no silent server will return, and is then weighed against those that are as good.
+part takeover/weighing
+
 import ./cheapest { Cost, Offer }
 import ./matching { Assignment, is_allowed, is_best, is_best_start }
 import ./protocol { MachineId }
@@ -78,9 +80,8 @@ pub fn choose(lines: [Line], machine_count: Size, promised: Set<MachineId> = Set
   Choice { spares, promised: promises(queue[due_count..], plan[due_count..]) }
 }
 
-// Returns the only spares that the plan leaves to lines whose owners are heard, even after the
-// silent lines have taken theirs. Those come first in the queue. If the plan gives no silent line
-// a spare, no takeover is to follow, and so nothing is promised.
+// Returns each only spare that the plan leaves to a line whose owner is heard, though a line that's
+// ahead of it in the queue is about to be taken over. If no takeover is to follow, it's empty.
 fn promises(queue: [Line], plan: [Size?]) -> Set<MachineId> {
   var promised = Set<MachineId>(), is_takeover_to_follow = false
   for at, line in queue {
@@ -128,67 +129,6 @@ fn stakes_of(lines: [Line], machine_count: Size, promised: Set<MachineId>) -> Li
   }
 
   stakes
-}
-
-const tier_count = 8
-
-// What it costs to plan a spare for a line. These are the tiers, of which the first counts most:
-// - the lines that ready spares restore: those that are due, with those that are waiting, and with
-//   those that are silent
-// - the lines that are restored once the coming spares are free: those that are down, and with
-//   those that are silent
-// - the promises that are broken, and the lines that lose their only spare, by the whole plan
-// - the lines that lose it now, which is all that's lost if the silent servers return.
-fn amounts(standing: Standing, is_ready: Bool, stake: Stake) -> [Int; tier_count] {
-  broken = if stake.is_promised { 1 } else { 0 }
-  match (standing, is_ready) {
-    (:due, true) => [-1, -1, -1, -1, -1, broken, stake.lines, stake.lines]
-    (:waiting(_) | :stopped, true) => [0, -1, -1, -1, -1, broken, stake.lines, 0]
-    (:silent(_), true) => [0, 0, -1, 0, -1, broken, stake.lines, 0]
-    (:due | :waiting(_) | :stopped, false) => [0, 0, 0, -1, -1, 0, 0, 0]
-    (:silent(_), false) => [0, 0, 0, 0, -1, 0, 0, 0]
-    (:healthy, _) => [0; tier_count]
-  }
-}
-
-// The matching's plan is the best already, unless it spends an only spare or a spare is coming
-// free.
-fn may_gain(lines: [Line], stakes: [Stake], taken_now: [Size?]) -> Bool {
-  is_any_coming = lines.any(line => not line.coming.is_empty())
-  taken_now.any(choice => {
-    choice is some(spare) and (stakes[spare].lines > 0 or is_any_coming)
-  })
-}
-
-// The ready spares of the plan that costs least. An earlier line wins a tie for those, and then the
-// `first` plan does.
-fn weigh(lines: [Line], stakes: [Stake], first: [Size?]) -> Assignment {
-  // A kept spare is both ready for its own line and coming free, so those count as two.
-  offers = List.filled_by(lines.size, at => {
-    Line { standing, ready, coming, .. } = lines[at]
-    var own = List<Offer>()
-    for spare in ready {
-      var cost = numbered(amounts(standing, true, stakes[spare]))
-      cost.push((tier_count + at, -1))
-      if first[at] == spare { cost.push((tier_count + lines.size, -1)) }
-      own.push(Offer { spare, cost: Cost.of(cost) })
-    }
-
-    for spare in coming {
-      cost = numbered(amounts(standing, false, Stake {}))
-      own.push(Offer { spare: stakes.size + spare, cost: Cost.of(cost) })
-    }
-
-    own
-  })
-
-  cheapest.assign(offers, 2 * stakes.size).map(choice => {
-    if choice is some(spare) and spare < stakes.size { spare } else { none }
-  })
-}
-
-fn numbered(tiers: [Int]) -> List<(Size, Int)> {
-  List.filled_by(tiers.size, tier => (Size(tier), tiers[tier]))
 }
 
 // The rest of this file defines the terms that the claims use.

@@ -82,12 +82,12 @@ pub fn best_merit(down: [List<MachineId>], bystanders: [Line], spent: [MachineId
   best
 }
 
-type Spare = Size where it < 4
+type SpareId = Size where it < 4
 
 test "no other choice restores more lines, or as many while more keep their only spare" (
   down_rows: [[Bool; 4]; 3],
   healthy_rows: [[Bool; 4]; 3],
-  only_spares: List<Spare>,
+  only_spares: List<SpareId>,
 ) {
   down = down_rows.map(row => spares_in(row))
   bystanders =
@@ -157,7 +157,7 @@ pub fn expect_best(down: [Line], chosen: Assignment, bystanders: [Line]) {
 type Health = heard | silent | waiting
 
 // Some lines have one spare, as few random rows do.
-data Drawn { health: Health, spares: List<Spare>, coming: [Bool; 2] }
+data Drawn { health: Health, spares: List<SpareId>, coming: [Bool; 2] }
 
 // Spares 4 and 5 are coming free.
 fn coming_in(row: [Bool; 2]) -> List<MachineId> {
