@@ -28,7 +28,7 @@ pub data Start {
 }
 
 // The computer that a node runs on.
-data Host { speed: Speed, booted_at: Duration = 0s, is_up: Bool = true }
+data Host { speed: Speed = 100, booted_at: Duration = 0s, is_up: Bool = true }
 
 type Job = act(Action) | tick(Node) | deliver(from: Node, to: Node, Message)
 
@@ -44,7 +44,8 @@ pub type World {
   pub readonly audit: Audit,
   coordinator: Coordinator,
   machines: List<Machine>,
-  hosts: List<Host> = [],  // the coordinator's, and then each machine's
+  coordinator_host: Host = Host {},
+  machine_hosts: List<Host>,
   rng: Rng,
   timers: Heap<Timer> = Heap(),
   next_serial: Size = 0,
@@ -61,6 +62,7 @@ pub fn World.new(scenario: Scenario, seed: Int) -> World {
     network: Network.new(),
     audit: Audit.new(factory),
     coordinator: Coordinator.new(factory, scenario.auto_handback),
+    machine_hosts: List.filled(machines.size, Host {}),
     machines,
     rng: random.new(seed),
   }
@@ -68,7 +70,7 @@ pub fn World.new(scenario: Scenario, seed: Int) -> World {
   for event in scenario.events { world.schedule(event.at, :act(event.action)) }
   for node in factory.nodes() {
     drift = world.rng.between(-max_drift_percent, max_drift_percent)
-    world.hosts.push(Host { speed: scenario.speeds.get(node) else Speed(100 + drift) })
+    world.host(node).speed = scenario.speeds.get(node) else Speed(100 + drift)
     world.schedule(network.between(0s, tick_period, edit world.rng), :tick(node))
   }
 
@@ -95,7 +97,7 @@ pub fn World.next(edit self, until: Duration) -> Happening? {
   @untold.pop_front()
 }
 
-pub fn World.is_up(self, node: Node) -> Bool { @hosts[host_index(node)].is_up }
+pub fn World.is_up(self, node: Node) -> Bool { @host(node).is_up }
 
 // The machine that's running the line, if any is.
 pub fn World.runner(self, line: LineId) -> MachineId? {
@@ -108,8 +110,8 @@ pub fn World.runner(self, line: LineId) -> MachineId? {
 pub fn World.protectors(self, line: LineId) -> List<MachineId> {
   // No line is called protected by a spare that couldn't take it over for want of power or state.
   claim every spare in result {
-    @hosts[0].is_up
-      and @hosts[spare + 1].is_up
+    @coordinator_host.is_up
+      and @machine_hosts[spare].is_up
       and @machines[spare].replicas.get(line)?.version is not none
   }
 
@@ -131,12 +133,12 @@ pub fn World.is_rearranging(self) -> Bool {
   @coordinator.is_moving_shadows()
 }
 
-fn host_index(node: Node) -> Size {
-  if node is :machine(id) { id + 1 } else { 0 }
+fn World.host(self, node: Node) -> edit Host {
+  if node is :machine(id) { @machine_hosts[id] } else { @coordinator_host }
 }
 
 fn World.uptime(self, node: Node) -> Duration {
-  host = @hosts[host_index(node)]
+  host = @host(node)
   (@now - host.booted_at) * host.speed / 100
 }
 
@@ -157,7 +159,7 @@ fn World.schedule(edit self, at: Duration, take job: Job) {
 fn World.act(edit self, action: Action) {
   var refusal: Refusal? = none
   match action {
-    :crash(node) => @hosts[host_index(node)].is_up = false
+    :crash(node) => @host(node).is_up = false
     :restart(node) => @restart(node)
     :network(change) => @network.apply(change)
     :handback(line) => refusal = @request_handback(line)
@@ -180,7 +182,7 @@ fn World.set_lease(edit self, lease: Lease) -> Refusal? {
 }
 
 fn World.restart(edit self, node: Node) {
-  edit host = @hosts[host_index(node)]
+  edit host = @host(node)
   host.is_up = true
   host.booted_at = @now
   match node {
@@ -190,7 +192,7 @@ fn World.restart(edit self, node: Node) {
 }
 
 fn World.tick(edit self, node: Node) {
-  @schedule(@now + tick_period * 100 / @hosts[host_index(node)].speed, :tick(node))
+  @schedule(@now + tick_period * 100 / @host(node).speed, :tick(node))
   if not @is_up(node) { return }
 
   now = @uptime(node)
