@@ -153,9 +153,8 @@ fn Machine.obey(edit self, orders: Orders, now: Duration) -> (LineId, State)? {
     identical(self, old self)
   }
 
-  lease_end = orders.asked_at + orders.lease
   is_overtaken = @obeyed is some(obeyed) and orders.asked_at <= obeyed
-  if orders.boot != @boot or is_overtaken or now >= lease_end { return none }
+  if orders.boot != @boot or is_overtaken or now >= orders.expires_at() { return none }
   @obeyed = orders.asked_at
 
   if edit @run is some(run) and orders.grant is some(grant) and run.is_for(grant) {
@@ -167,7 +166,7 @@ fn Machine.obey(edit self, orders: Orders, now: Duration) -> (LineId, State)? {
 
   @keep_replicas(orders.tickets)
   if @run is not none or orders.is_recall() { return none }
-  @take_on(try orders.grant, lease_end, now)
+  @take_on(try orders.grant, orders.lease_end(), now)
 }
 
 // A former owner keeps its state, and so can take the line back if its successor never starts.

@@ -93,9 +93,12 @@ pub data Orders {
   grant: Grant?,
 }
 
-// When the authority that the orders give ends. A recall gives none.
+// When the orders are too old to obey. That goes for a recall too, though it gives no authority.
+pub fn Orders.expires_at(self) -> Duration { @asked_at + @lease }
+
+// When the authority that the orders give ends. A recall's is over before it arrives.
 pub fn Orders.lease_end(self) -> Duration {
-  if @is_recall() { @asked_at } else { @asked_at + @lease }
+  if @is_recall() { @asked_at } else { @expires_at() }
 }
 
 pub fn Orders.is_recall(self) -> Bool { @grant?.handback is some(:recalled | :stopped(_)) }
