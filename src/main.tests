@@ -1,12 +1,12 @@
 // These tests run the real main on a simulated machine.
 import server/scenarios { CommandResult, run_command, start_command, write_file }
+import ./runs/factories { lone_press }
 
 const plant: [u8] = embed "../examples/plant.txt"
 const plant_report: [u8] = embed "../test/plant.out"
 const handback: [u8] = embed "../examples/handback.txt"
 const reboot: [u8] = embed "../examples/reboot.txt"
 const slow_clock: [u8] = embed "../examples/slow-clock.txt"
-const one_line = "line press server p1\nspare north slots 1 wired press\n"
 
 fn with_tool(scene: fn()) {
   scenarios.run(main, autostart: false, () => {
@@ -88,7 +88,7 @@ test "each broken rule is shown when it happens" with scenarios {
       THE AUDIT SAW A RULE BROKEN.
 
       """
-    expect run_command("", input: one_line + "clock p1 50%\nat 2s isolate p1\nrun 4s\n")
+    expect run_command("", input: "{lone_press}\nclock p1 50%\nat 2s isolate p1\nrun 4s\n")
       == CommandResult { exit_code: 1, stdout }
   })
 }
@@ -104,7 +104,7 @@ test "random faults depend only on the seed" with scenarios {
 
 test "random faults are shown like a scenario's own" with scenarios {
   with_tool(() => {
-    write_file("factory.txt", one_line + "run 8s\n")
+    write_file("factory.txt", "{lone_press}\nrun 8s\n")
     stdout = """
          0.65s  cover changes
                   north is ready for press
@@ -143,15 +143,15 @@ test "a scenario that can't be read is refused" with scenarios {
     expect run_command("x") == refusal("\"x\": no such file or folder")
     expect run_command("binary") == refusal("the scenario isn't UTF-8")
     expect run_command("", input: "crash x") == refusal("line 1: no machine is named x")
-    expect run_command("", input: one_line + "at 4s handback p1\n")
+    expect run_command("", input: "{lone_press}\nat 4s handback p1\n")
       == refusal("line 3: no line is named p1")
-    expect run_command("", input: one_line + "auto-handback soon\n")
+    expect run_command("", input: "{lone_press}\nauto-handback soon\n")
       == refusal("line 3: expected a time such as 20ms or 1.5s, but found soon")
-    expect run_command("", input: one_line + "at 1s lease 999ms\n")
+    expect run_command("", input: "{lone_press}\nat 1s lease 999ms\n")
       == refusal("line 3: expected a time from 1s to 60s, but found 999ms")
-    expect run_command("", input: one_line + "lease 61s\n")
+    expect run_command("", input: "{lone_press}\nlease 61s\n")
       == refusal("line 3: expected a time from 1s to 60s, but found 61s")
-    expect run_command("", input: one_line + "run 1s\nat 2s crash p1\n")
+    expect run_command("", input: "{lone_press}\nrun 1s\nat 2s crash p1\n")
       == refusal("the run ends at 1s, before the event at 2s")
   })
 }

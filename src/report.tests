@@ -1,7 +1,8 @@
+import ./runs/factories { lone_press, north_and_south, plan_for, shared_north, three_lines }
 import ./scenario
 
 test "each kind of breach is put in words" {
-  plan = scenario.parse("line press server p1\nspare north slots 1 wired press")
+  plan = plan_for(lone_press)
   reporter = Reporter { world: World.new(plan, 1), statuses: [], shown_cover: [] }
   expect reporter.breach_text(:lost_state(1, 0))
     == "north runs press without all its acknowledged state"
@@ -47,9 +48,7 @@ test "actions that share a time happen, and are reported, in the order that they
 }
 
 test "a dead spare is dropped after half a second, if its line's server hasn't lost touch" {
-  plan = scenario.parse("""
-    line press server p1
-    spare north slots 1 wired press
+  plan = plan_for(lone_press, """
     at 3s crash north
     run 6s
     """)
@@ -121,11 +120,7 @@ test "a takeover leaves a waiting line the spare that it's waiting for" {
 }
 
 test "a takeover doesn't wait for a spare that isn't heard" {
-  plan = scenario.parse("""
-    line press server p1
-    line weld server w1
-    spare north slots 2 wired press weld
-    spare south slots 1 wired press
+  plan = plan_for(north_and_south, """
     at 3s crash p1 w1
     at 3s isolate south
     run 4.5s
@@ -172,9 +167,7 @@ test "a line that's cut from fourteen of its spares gets the fifteenth" {
 }
 
 test "a server that falters and then crashes is replaced by its spare" {
-  plan = scenario.parse("""
-    line press server p1
-    spare north slots 1 wired press
+  plan = plan_for(lone_press, """
     at 3s isolate p1
     at 3.7s reconnect p1
     at 4s crash p1
@@ -206,9 +199,7 @@ test "a server that falters and then crashes is replaced by its spare" {
 }
 
 test "a server that comes back from isolation keeps its spare" {
-  plan = scenario.parse("""
-    line press server p1
-    spare north slots 1 wired press
+  plan = plan_for(lone_press, """
     at 3s isolate p1
     at 3.7s reconnect p1
     run 6s
@@ -231,9 +222,7 @@ test "a server that comes back from isolation keeps its spare" {
 }
 
 test "a handback is refused for a line on its own server, even if that has just crashed" {
-  plan = scenario.parse("""
-    line press server p1
-    spare north slots 1 wired press
+  plan = plan_for(lone_press, """
     at 1s handback press
     at 2s crash p1
     at 2.5s handback press
@@ -319,9 +308,7 @@ test "each line in a request gets its own answer, and a request waits for the se
 }
 
 test "a handback is refused while the coordinator is down, and isn't remembered" {
-  plan = scenario.parse("""
-    line press server p1
-    spare north slots 1 wired press
+  plan = plan_for(lone_press, """
     at 2s crash p1
     at 4s restart p1
     at 6s crash coordinator
@@ -366,11 +353,8 @@ test "a handback is refused while the coordinator is down, and isn't remembered"
     """
 }
 
-test "a request for a line that's down changes nothing" {
-  plan = scenario.parse("""
-    line press server p1
-    line weld server w1
-    spare north slots 2 wired press weld
+test "a request for a line that's down stands, and waits for a spare to run the line" {
+  plan = plan_for(shared_north, """
     at 2s crash p1
     at 2.5s crash w1
     at 5s restart p1 w1
@@ -411,10 +395,7 @@ test "a request for a line that's down changes nothing" {
 }
 
 test "a handback is laid out like a takeover, and counted apart" {
-  plan = scenario.parse("""
-    line press server p1
-    line weld server w1
-    spare north slots 2 wired press weld
+  plan = plan_for(shared_north, """
     at 2s crash p1
     at 2.5s crash w1
     at 5s restart p1
@@ -436,9 +417,7 @@ test "a handback is laid out like a takeover, and counted apart" {
 }
 
 test "a handback says how long the line was down, however short that was" {
-  plan = scenario.parse("""
-    line press server p1
-    spare north slots 1 wired press
+  plan = plan_for(lone_press, """
     loss 0%
     delay 0s 0s
     at 2s crash p1
@@ -452,9 +431,7 @@ test "a handback says how long the line was down, however short that was" {
 }
 
 test "the last auto-handback counts, and a reboot or an outage starts its wait again" {
-  plan = scenario.parse("""
-    line press server p1
-    spare north slots 1 wired press
+  plan = plan_for(lone_press, """
     auto-handback 1s
     auto-handback 3s
     at 2s crash p1
@@ -508,10 +485,7 @@ test "the last auto-handback counts, and a reboot or an outage starts its wait a
 }
 
 test "auto-handback leaves alone the lines that are on their own servers" {
-  plan = scenario.parse("""
-    line press server p1
-    line weld server w1
-    spare north slots 2 wired press weld
+  plan = plan_for(shared_north, """
     auto-handback 0s
     run 3s
     """)
@@ -533,10 +507,7 @@ test "auto-handback leaves alone the lines that are on their own servers" {
 }
 
 test "one spare takes two lines in turn, and hands both back" {
-  plan = scenario.parse("""
-    line press server p1
-    line weld server w1
-    spare north slots 2 wired press weld
+  plan = plan_for(shared_north, """
     auto-handback 1s
     at 2s crash p1
     at 2.5s crash w1
@@ -561,10 +532,7 @@ test "one spare takes two lines in turn, and hands both back" {
 }
 
 test "a long lease carries the lines through a reboot of the coordinator" {
-  plan = scenario.parse("""
-    line press server p1
-    line weld server w1
-    spare north slots 2 wired press weld
+  plan = plan_for(shared_north, """
     at 1s lease 5s
     at 2s crash coordinator
     at 6s restart coordinator
@@ -596,9 +564,7 @@ test "a long lease carries the lines through a reboot of the coordinator" {
 }
 
 test "the last lease that's set counts, and a line stops when it runs out" {
-  plan = scenario.parse("""
-    line press server p1
-    spare north slots 1 wired press
+  plan = plan_for(lone_press, """
     lease 60s
     lease 3s
     at 2s crash coordinator
@@ -633,9 +599,7 @@ test "the last lease that's set counts, and a line stops when it runs out" {
 }
 
 test "a lease stands through a restart, and a server that's cut off runs on until it ends" {
-  plan = scenario.parse("""
-    line press server p1
-    spare north slots 1 wired press
+  plan = plan_for(lone_press, """
     lease 5s
     at 2s restart coordinator
     at 4s isolate p1
@@ -673,9 +637,7 @@ test "a lease stands through a restart, and a server that's cut off runs on unti
 }
 
 test "a long lease slows a takeover, but not a handback" {
-  plan = scenario.parse("""
-    line press server p1
-    spare north slots 1 wired press
+  plan = plan_for(lone_press, """
     lease 5s
     at 2s crash p1
     at 9s restart p1
@@ -721,9 +683,7 @@ test "a long lease slows a takeover, but not a handback" {
 }
 
 test "a lease that's refused changes nothing" {
-  plan = scenario.parse("""
-    line press server p1
-    spare north slots 1 wired press
+  plan = plan_for(lone_press, """
     at 1s crash coordinator
     at 1.2s lease 5s
     at 1.4s restart coordinator
@@ -763,9 +723,7 @@ test "a lease that's refused changes nothing" {
 }
 
 test "takeovers are quick again once the lease is set back" {
-  plan = scenario.parse("""
-    line press server p1
-    spare north slots 1 wired press
+  plan = plan_for(lone_press, """
     at 1s lease 2500ms
     at 3s lease 1s
     at 12s crash p1
@@ -806,10 +764,7 @@ test "a straggler doesn't stop a line when the lease is set back just as the coo
 }
 
 test "a spare keeps a line whose server died during an outage of the coordinator" {
-  plan = scenario.parse("""
-    line press server p1
-    line weld server w1
-    spare north slots 2 wired press weld
+  plan = plan_for(shared_north, """
     at 2s crash coordinator
     at 3s crash p1 w1
     at 3s restart coordinator
@@ -867,10 +822,7 @@ test "a spare keeps a line whose server died during an outage of the coordinator
 }
 
 test "a spare keeps a dead server's line, though that server's last heartbeat comes late" {
-  plan = scenario.parse("""
-    line press server p1
-    line weld server w1
-    spare north slots 2 wired press weld
+  plan = plan_for(shared_north, """
     auto-handback 1s
     at 2s crash p1
     at 3s crash w1
@@ -921,12 +873,7 @@ test "a spare keeps a dead server's line, though that server's last heartbeat co
 }
 
 test "a server that's briefly cut off doesn't cost a line that has failed its only spare" {
-  plan = scenario.parse("""
-    line press server p1
-    line weld server w1
-    line paint server t1
-    spare north slots 3 wired press weld paint
-    spare south slots 2 wired press paint
+  plan = plan_for(three_lines, """
     lease 5s
     at 2s crash p1
     at 4.5s isolate t1
@@ -966,12 +913,7 @@ test "a server that's briefly cut off doesn't cost a line that has failed its on
 }
 
 test "a server that's briefly cut off doesn't cost a healthy line its only spare" {
-  plan = scenario.parse("""
-    line press server p1
-    line weld server w1
-    line paint server t1
-    spare north slots 3 wired press weld paint
-    spare south slots 2 wired press paint
+  plan = plan_for(three_lines, """
     at 2s crash p1
     at 2.5s isolate t1
     at 3.35s reconnect t1
@@ -1077,9 +1019,7 @@ test "spares that are handed back together are shared out together" {
 }
 
 test "a run with no length goes on past a takeover on a long lease" {
-  plan = scenario.parse("""
-    line press server p1
-    spare north slots 1 wired press
+  plan = plan_for(lone_press, """
     lease 5s
     at 2s crash p1
     """)
@@ -1108,9 +1048,7 @@ test "a run with no length goes on past a takeover on a long lease" {
 }
 
 test "a run with no length allows for a lease that has been set back" {
-  plan = scenario.parse("""
-    line press server p1
-    spare north slots 1 wired press
+  plan = plan_for(lone_press, """
     at 1s lease 2500ms
     at 3s lease 1s
     at 3.5s crash p1
@@ -1148,19 +1086,17 @@ test "a run with no length lasts until its last failure's takeover, however the 
   seed: Int,
 ) {
   set_time_limit(120s)
-  var text = "line press server p1\nspare north slots 1 wired press\nclock coordinator 95%\n"
+  var text = "clock coordinator 95%\n"
   for at, lease in leases {
     if lease is some(ms) { text.add("at {at}s lease {ms}ms\n") }
   }
 
   text.add(each("at 3s crash p1", "at 3s isolate p1", "at 3s restart p1 coordinator"))
-  expect simulate(scenario.parse(text), seed).text.contains("\n1 takeover in ")
+  expect simulate(plan_for(lone_press, text), seed).text.contains("\n1 takeover in ")
 }
 
 test "a handback is accepted for a line that has long been down, and stands" {
-  plan = scenario.parse("""
-    line press server p1
-    spare north slots 1 wired press
+  plan = plan_for(lone_press, """
     lease 60s
     at 2s crash p1
     at 3s handback press
@@ -1354,10 +1290,7 @@ test "a takeover counts on a spare that's coming free, though the auto-handback 
 }
 
 test "a line resumes on its spare if the server crashes in a handback" {
-  plan = scenario.parse("""
-    line press server p1
-    line weld server w1
-    spare north slots 2 wired press weld
+  plan = plan_for(shared_north, """
     at 2s crash p1
     at 2.5s crash w1
     at 5s restart p1
@@ -1410,9 +1343,7 @@ test "a line resumes on its spare if the server crashes in a handback" {
 }
 
 test "a request for a line whose server is missing lapses once that server is heard running it" {
-  plan = scenario.parse("""
-    line press server p1
-    spare north slots 1 wired press
+  plan = plan_for(lone_press, """
     lease 5s
     at 2s isolate p1
     at 4s handback press
