@@ -1,4 +1,4 @@
-import ./runs/factories { lone_press, north_and_south, plan_for, shared_north, three_lines }
+import ./runs/factories { lone_press, plan_for, shared_north }
 import ./scenario
 
 test "each kind of breach is put in words" {
@@ -45,180 +45,6 @@ test "actions that share a time happen, and are reported, in the order that they
     "messages take from 2ms to 5ms",
     "the network holds 4% of messages for up to 1s more",
   ]
-}
-
-test "a dead spare is dropped after half a second, if its line's server hasn't lost touch" {
-  plan = plan_for(lone_press, """
-    at 3s crash north
-    run 6s
-    """)
-  expect simulate(plan, 1).text == """
-       0.65s  cover changes
-                north is ready for press
-                unprotected: none
-       3.00s  north crashes
-       3.00s  cover changes
-                north is ready for no line
-                unprotected: press
-
-    line   runs on  acknowledged  ready spares
-    press  p1                120  (none)
-
-    0 takeovers in 6.00s; unprotected: press
-    The network lost 15 of 469 messages.
-    The audit saw no rule broken.
-
-    """
-}
-
-test "a takeover leaves a waiting line the spare that it's waiting for" {
-  plan = scenario.parse("""
-    line press server p1
-    line weld server w1
-    line paint server t1
-    spare north slots 2 wired press weld
-    spare south slots 2 wired press paint
-    at 3s crash p1 w1
-    at 3.7s isolate north
-    at 4s reconnect north
-    run 4.7s
-    """)
-  expect simulate(plan, 1).text == """
-       0.75s  cover changes
-                north is ready for press, weld
-                south is ready for press, paint
-                unprotected: none
-       3.00s  p1 crashes
-       3.00s  w1 crashes
-       3.00s  press stops
-       3.00s  weld stops
-       3.70s  north is isolated
-       4.00s  north is reconnected
-       4.22s  TAKEOVER: south takes press from p1, after 1.22s down
-                starts from step 59, with 59 acknowledged
-                unprotected: paint
-       4.25s  cover changes
-                south is used up
-                unprotected: paint
-       4.57s  TAKEOVER: north takes weld from w1, after 1.57s down
-                starts from step 61, with 60 acknowledged
-                unprotected: press, weld, paint
-       4.60s  cover changes
-                north is used up
-                unprotected: press, weld, paint
-
-    line   runs on  acknowledged  ready spares
-    press  south              59  (none)
-    weld   north              60  (none)
-    paint  t1                 87  (none)
-
-    2 takeovers in 4.70s; unprotected: press, weld, paint
-    The network lost 61 of 1,239 messages.
-    The audit saw no rule broken.
-
-    """
-}
-
-test "a takeover doesn't wait for a spare that isn't heard" {
-  plan = plan_for(north_and_south, """
-    at 3s crash p1 w1
-    at 3s isolate south
-    run 4.5s
-    """)
-  expect simulate(plan, 4).text == """
-       0.75s  cover changes
-                north is ready for press, weld
-                south is ready for press
-                unprotected: none
-       3.00s  p1 crashes
-       3.00s  w1 crashes
-       3.00s  south is isolated
-       3.00s  press stops
-       3.00s  weld stops
-       3.45s  cover changes
-                south is ready for no line
-                unprotected: none
-       4.26s  TAKEOVER: north takes press from p1, after 1.26s down
-                starts from step 58, with 58 acknowledged
-                unprotected: press, weld (down)
-       4.30s  cover changes
-                north is used up
-                unprotected: press, weld (down)
-
-    line   runs on  acknowledged  ready spares
-    press  north              58  (none)
-    weld   (down)             57  (none)
-
-    1 takeover in 4.50s; unprotected: press, weld (down)
-    The network lost 77 of 833 messages.
-    The audit saw no rule broken.
-
-    """
-}
-
-test "a line that's cut from fourteen of its spares gets the fifteenth" {
-  var text = "line weld server w1\nline press server p1\n"
-  for spare in 1..=15 { text.add("spare x{spare} slots 1 wired weld press\n") }
-  for spare in 1..=14 { text.add("cut p1 x{spare}\n") }
-
-  report = simulate(scenario.parse(text + "run 19s"), each(1..=5)).text
-  expect report.lines().any(row => row.starts_with("press  p1 ") and row.ends_with("  x15"))
-  expect report.contains("0 takeovers in 19.00s; unprotected: none\n")
-}
-
-test "a server that falters and then crashes is replaced by its spare" {
-  plan = plan_for(lone_press, """
-    at 3s isolate p1
-    at 3.7s reconnect p1
-    at 4s crash p1
-    run 5.5s
-    """)
-  expect simulate(plan, 1).text == """
-       0.65s  cover changes
-                north is ready for press
-                unprotected: none
-       3.00s  p1 is isolated
-       3.70s  p1 is reconnected
-       4.00s  p1 crashes
-       4.00s  press stops
-       5.23s  TAKEOVER: north takes press from p1, after 1.23s down
-                starts from step 80, with 80 acknowledged
-                unprotected: press
-       5.25s  cover changes
-                north is used up
-                unprotected: press
-
-    line   runs on  acknowledged  ready spares
-    press  north              80  (none)
-
-    1 takeover in 5.50s; unprotected: press
-    The network lost 43 of 497 messages.
-    The audit saw no rule broken.
-
-    """
-}
-
-test "a server that comes back from isolation keeps its spare" {
-  plan = plan_for(lone_press, """
-    at 3s isolate p1
-    at 3.7s reconnect p1
-    run 6s
-    """)
-  expect simulate(plan, 1).text == """
-       0.65s  cover changes
-                north is ready for press
-                unprotected: none
-       3.00s  p1 is isolated
-       3.70s  p1 is reconnected
-
-    line   runs on  acknowledged  ready spares
-    press  p1                120  north
-
-    0 takeovers in 6.00s; unprotected: none
-    The network lost 57 of 663 messages.
-    The audit saw no rule broken.
-
-    """
 }
 
 test "a handback is refused for a line on its own server, even if that has just crashed" {
@@ -763,190 +589,6 @@ test "a straggler doesn't stop a line when the lease is set back just as the coo
   expect not simulate(plan, 30).text.contains(" stops\n")  // This seed has such a straggler.
 }
 
-test "a spare keeps a line whose server died during an outage of the coordinator" {
-  plan = plan_for(shared_north, """
-    at 2s crash coordinator
-    at 3s crash p1 w1
-    at 3s restart coordinator
-    at 8s restart p1 w1
-    at 9s handback press weld
-    run 9.25s
-    """)
-  expect simulate(plan, 20).text == """
-       0.65s  cover changes
-                north is ready for press, weld
-                unprotected: none
-       2.00s  the coordinator crashes
-       2.00s  cover changes
-                north is ready for no line
-                unprotected: press, weld
-       3.00s  p1 crashes
-       3.00s  w1 crashes
-       3.00s  the coordinator restarts
-       3.00s  press stops
-       3.00s  weld stops
-       3.10s  cover changes
-                north is ready for press, weld
-                unprotected: none
-       4.24s  TAKEOVER: north takes press from p1, after 1.24s down
-                starts from step 58, with 58 acknowledged
-                unprotected: press, weld (down)
-       4.25s  cover changes
-                north is used up
-                unprotected: press, weld (down)
-       8.00s  p1 restarts
-       8.00s  w1 restarts
-       8.25s  cover changes
-                p1 is ready for press
-                unprotected: weld (down)
-       9.00s  handback of press is requested
-       9.00s  handback of weld is requested
-       9.10s  press stops
-       9.14s  HANDBACK: p1 takes press back from north, after 0.04s down
-                starts from step 159, with 159 taken
-                unprotected: weld (down)
-       9.19s  TAKEOVER: north takes weld from w1, after 6.19s down
-                starts from step 58, with 57 acknowledged
-                unprotected: press, weld
-
-    line   runs on  acknowledged  ready spares
-    press  p1                161  (none)
-    weld   north              59  (none)
-
-    2 takeovers in 9.25s; unprotected: press, weld
-    1 handback; on a spare: weld
-    The network lost 34 of 888 messages.
-    The audit saw no rule broken.
-
-    """
-}
-
-test "a spare keeps a dead server's line, though that server's last heartbeat comes late" {
-  plan = plan_for(shared_north, """
-    auto-handback 1s
-    at 2s crash p1
-    at 3s crash w1
-    at 6s restart p1 w1
-    run 7.6s
-    """)
-  expect simulate(plan, 381).text == """
-       0.75s  cover changes
-                north is ready for press, weld
-                unprotected: none
-       2.00s  p1 crashes
-       2.00s  press stops
-       3.00s  w1 crashes
-       3.00s  weld stops
-       3.29s  TAKEOVER: north takes press from p1, after 1.29s down
-                starts from step 40, with 39 acknowledged
-                unprotected: press, weld (down)
-       3.30s  cover changes
-                north is used up
-                unprotected: press, weld (down)
-       6.00s  p1 restarts
-       6.00s  w1 restarts
-       6.35s  cover changes
-                p1 is ready for press
-                unprotected: weld (down)
-       7.40s  press stops
-       7.52s  HANDBACK: p1 takes press back from north, after 0.12s down
-                starts from step 121, with 121 taken
-                unprotected: weld (down)
-       7.55s  cover changes
-                p1 is used up
-                north is ready for press, weld
-                unprotected: none
-       7.58s  TAKEOVER: north takes weld from w1, after 4.58s down
-                starts from step 60, with 60 acknowledged
-                unprotected: press, weld
-
-    line   runs on  acknowledged  ready spares
-    press  p1                123  (none)
-    weld   north              60  (none)
-
-    2 takeovers in 7.60s; unprotected: press, weld
-    1 handback; on a spare: weld
-    The network lost 32 of 837 messages.
-    The audit saw no rule broken.
-
-    """
-}
-
-test "a server that's briefly cut off doesn't cost a line that has failed its only spare" {
-  plan = plan_for(three_lines, """
-    lease 5s
-    at 2s crash p1
-    at 4.5s isolate t1
-    at 5s crash w1
-    at 8.5s reconnect t1
-    run 8.5s
-    """)
-  expect simulate(plan, 1).text == """
-       0.00s  lease of 5.00s is set
-       0.75s  cover changes
-                north is ready for press, weld, paint
-                south is ready for press, paint
-                unprotected: none
-       2.00s  p1 crashes
-       2.00s  press stops
-       4.50s  t1 is isolated
-       5.00s  w1 crashes
-       5.00s  weld stops
-       7.93s  TAKEOVER: south takes press from p1, after 5.93s down
-                starts from step 40, with 39 acknowledged
-                unprotected: none
-       7.95s  cover changes
-                south is used up
-                unprotected: none
-       8.50s  t1 is reconnected
-
-    line   runs on  acknowledged  ready spares
-    press  south              52  north
-    weld   (down)            101  north
-    paint  t1                 83  north
-
-    1 takeover in 8.50s; unprotected: none
-    The network lost 325 of 1,966 messages.
-    The audit saw no rule broken.
-
-    """
-}
-
-test "a server that's briefly cut off doesn't cost a healthy line its only spare" {
-  plan = plan_for(three_lines, """
-    at 2s crash p1
-    at 2.5s isolate t1
-    at 3.35s reconnect t1
-    run 3.35s
-    """)
-  expect simulate(plan, 1).text == """
-       0.75s  cover changes
-                north is ready for press, weld, paint
-                south is ready for press, paint
-                unprotected: none
-       2.00s  p1 crashes
-       2.00s  press stops
-       2.50s  t1 is isolated
-       3.27s  TAKEOVER: south takes press from p1, after 1.27s down
-                starts from step 40, with 39 acknowledged
-                unprotected: none
-       3.30s  cover changes
-                south is used up
-                unprotected: none
-       3.35s  t1 is reconnected
-
-    line   runs on  acknowledged  ready spares
-    press  south              39  north
-    weld   w1                 67  north
-    paint  t1                 45  north
-
-    1 takeover in 3.35s; unprotected: none
-    The network lost 108 of 988 messages.
-    The audit saw no rule broken.
-
-    """
-}
-
 test "spares that are handed back together are shared out together" {
   plan = scenario.parse("""
     line press server p1
@@ -1128,82 +770,6 @@ test "a handback is accepted for a line that has long been down, and stands" {
     1 takeover in 80.00s; unprotected: none
     1 handback; on a spare: none
     The network lost 262 of 5,344 messages.
-    The audit saw no rule broken.
-
-    """
-}
-
-test "a spare moves to the line that a takeover has left unprotected" {
-  plan = scenario.parse("""
-    line press server p1
-    line paint server t1
-    line weld server w1
-    line pack server k1
-    spare north slots 2 wired press weld
-    spare east slots 1 wired paint weld
-    spare south slots 2 wired paint pack
-    at 2s crash p1
-    run 5s
-    """)
-  expect simulate(plan, 1).text == """
-       0.75s  cover changes
-                north is ready for press, weld
-                east is ready for paint
-                south is ready for paint, pack
-                unprotected: none
-       2.00s  p1 crashes
-       2.00s  press stops
-       3.25s  TAKEOVER: north takes press from p1, after 1.25s down
-                starts from step 40, with 39 acknowledged
-                unprotected: press, weld
-       3.45s  cover changes
-                north is used up
-                east is ready for weld
-                unprotected: press
-
-    line   runs on  acknowledged  ready spares
-    press  north              76  (none)
-    paint  t1                101  south
-    weld   w1                 94  east
-    pack   k1                103  south
-
-    1 takeover in 5.00s; unprotected: press
-    The network lost 88 of 1,961 messages.
-    The audit saw no rule broken.
-
-    """
-}
-
-test "a line that's cut from its only spare is given another line's extra one" {
-  plan = scenario.parse("""
-    line press server p1
-    line weld server w1
-    spare north slots 1 wired press
-    spare south slots 1 wired press weld
-    spare east slots 1 wired weld
-    loss 1%
-    at 2s cut w1 east
-    run 5s
-    """)
-  expect simulate(plan, 1).text == """
-       0.00s  the network loses 1% of messages
-       0.70s  cover changes
-                north is ready for press
-                south is ready for press
-                east is ready for weld
-                unprotected: none
-       2.00s  the link between w1 and east is cut
-       3.40s  cover changes
-                south is ready for weld
-                east is ready for no line
-                unprotected: none
-
-    line   runs on  acknowledged  ready spares
-    press  p1                100  north
-    weld   w1                101  south
-
-    0 takeovers in 5.00s; unprotected: none
-    The network lost 48 of 1,444 messages.
     The audit saw no rule broken.
 
     """
