@@ -3,6 +3,7 @@ import ./cover
 import ./matching
 import ./network { DelayRange }
 import ./protocol { Grant, Heartbeat, Orders, Seat, Update, Version }
+import ./runs/faults { Failure, Fault, Outage, cut_link }
 import ./scenario { Event }
 import ./takeover
 
@@ -29,8 +30,10 @@ fn World.cover(self, line: LineId) -> List<Text> {
 }
 
 // Each test runs with several seeds.
-fn world_of(rest: Str) -> World {
-  World.new(scenario.parse("line press server p1\nline weld server w1\n{rest}"), each(1..=10))
+fn world_of(rest: Str, events: [Event] = []) -> World {
+  var plan = scenario.parse("line press server p1\nline weld server w1\n{rest}")
+  plan.events += events
+  World.new(plan, each(1..=10))
 }
 
 const shared_spares = "spare north slots 2 wired press weld\nspare south slots 1 wired press\n"
@@ -332,13 +335,6 @@ fn World.expect_widest_cover(self, out_of_reach: [MachineId] = []) {
 
 type SpareId = Size where 4 <= it < 8
 type FailureTime = Int where 3000 <= it <= 3100
-type Failure = crash | isolation | cut_from_coordinator
-
-table action_of(failure: Failure, node: Node) -> Action {
-  :crash                | _ => :crash(node)
-  :isolation            | _ => :network(:isolate(node))
-  :cut_from_coordinator | _ => :network(:cut(node, :coordinator))
-}
 
 fn World.whole_cover(self) -> List<List<MachineId>> {
   List.filled_by(@factory.lines.size, line => @protectors(line))
@@ -401,9 +397,7 @@ fn fail_together(
 
   var plan = scenario_of(spares)
   plan.events.push(Event { at: 0s, action: :lease(lease) })
-  for (id, failure) in failures {
-    plan.events.push(Event { at, action: action_of(failure, :machine(id)) })
-  }
+  for (id, failure) in failures { plan.events.push(failure.of(id).from(at)) }
 
   var world = World.new(plan, seed)
   expect world.run_until(at - 1us).is_empty()
@@ -447,15 +441,8 @@ test "two servers that fail together don't cost both other lines their only spar
 // until just after.
 fn fail_while_away(spares: [SparePlan], away: [LineId], seed: Int) {
   var plan = scenario_of(spares)
-  plan.events += [
-    Event { at: 0s, action: :lease(5s) },
-    Event { at: 2s, action: :crash(:machine(0)) },
-  ]
-
-  for server in away {
-    (fault, repair) = isolation_of(:machine(server))
-    plan.events += [Event { at: 7s, action: fault }, Event { at: 9s, action: repair }]
-  }
+  plan.events += [Event { at: 0s, action: :lease(5s) }, Failure.crash.of(0).from(2s)]
+  for server in away { plan.events += Failure.isolation.of(server).between(7s, 9s) }
 
   var world = World.new(plan, seed)
   _ = world.run_until(7s)
@@ -480,36 +467,14 @@ test "a takeover is as good as any, whether or not the servers that are cut off 
   fail_while_away(spares[..each(2, 3)], away, seed)
 }
 
-// The ways that the coordinator can stop hearing every spare at once.
-type Outage = coordinator_down | coordinator_isolated | spares_isolated | total_loss
-
-// The actions that begin and end the outage.
-fn actions_of(outage: Outage) -> List<(Action, Action)> {
-  match outage {
-    :coordinator_down => [(:crash(:coordinator), :restart(:coordinator))]
-    :coordinator_isolated => [isolation_of(:coordinator)]
-    :spares_isolated => List.filled_by(4, spare => isolation_of(:machine(4 + spare)))
-    :total_loss => [(:network(:loss(100)), :network(:loss(5)))]
-  }
-}
-
-fn isolation_of(node: Node) -> (Action, Action) {
-  (:network(:isolate(node)), :network(:reconnect(node)))
-}
-
 // The lines fail at 3s, and the outage begins at any time until just after their leases end.
 fn fail_before_outage(spares: [SparePlan], failed: [LineId], outage: Outage, edit rng: Rng) {
   begins_at = network.between(3s, 4500ms, edit rng)
   ends_at = begins_at + network.between(0s, 3s, edit rng)
 
   var plan = scenario_of(spares)
-  for server in failed {
-    plan.events.push(Event { at: 3s, action: :crash(:machine(server)) })
-  }
-
-  for (begin, end) in actions_of(outage) {
-    plan.events += [Event { at: begins_at, action: begin }, Event { at: ends_at, action: end }]
-  }
+  for server in failed { plan.events.push(Failure.crash.of(server).from(3s)) }
+  plan.events += outage.between(begins_at, ends_at)
 
   var world = World.new(plan, rng.below(1_000_000))
   expect world.run_until(3s - 1us).is_empty()
@@ -538,17 +503,10 @@ fn die_and_return(spares: [SparePlan], outage: Outage?, edit rng: Rng) {
   var plan = scenario_of(spares)
   plan.auto_handback = 0s
   for server in 0..4 {
-    plan.events += [
-      Event { at: network.between(3s, 3500ms, edit rng), action: :crash(:machine(server)) },
-      Event { at: 8s, action: :restart(:machine(server)) },
-    ]
+    plan.events += Failure.crash.of(server).between(network.between(3s, 3500ms, edit rng), 8s)
   }
 
-  if outage is some(kind) {
-    for (begin, end) in actions_of(kind) {
-      plan.events += [Event { at: 2500ms, action: begin }, Event { at: 3500ms, action: end }]
-    }
-  }
+  if outage is some(kind) { plan.events += kind.between(2500ms, 3500ms) }
 
   var world = World.new(plan, rng.below(1_000_000))
   _ = world.run_until(2500ms - 1us)
@@ -678,18 +636,11 @@ test "whatever fails while the lease goes up and down, no rule is broken, and th
   }
 
   // The random faults seldom outlast a long lease, or strike the coordinator during one.
-  (fault, repair) = isolation_of(:machine(rng.below(4)))
-  plan.events += [
-    Event { at: network.between(1s, 5s, edit rng), action: fault },
-    Event { at: network.between(1s, 10s, edit rng), action: :restart(:coordinator) },
-    Event { at: 13s, action: repair },
-  ]
+  isolation = Failure.isolation.of(rng.below(4))
+  plan.events += isolation.between(network.between(1s, 5s, edit rng), 13s)
+  plan.events.push(Event { at: network.between(1s, 10s, edit rng), action: :restart(:coordinator) })
 
   _ = survive_faults(plan, weather, fault_count, seed)
-}
-
-fn cut(server: MachineId, spare: MachineId) -> Event {
-  Event { at: 0s, action: :network(:cut(:machine(server), :machine(spare))) }
 }
 
 // What else a spare of line 3 is wired to. Line 0 reaches all its spares, and so fills them with
@@ -710,10 +661,10 @@ fn cut_from_most(others: [Use], last: Use, reachable_at: Duration, edit rng: Rng
   var plan = scenario_of(spares)
   for line in 0..3 { plan.factory.add_spare("own{line}", 1, [line]) }
   for spare in 4..4 + spares.size {
-    for server in 1..4 { plan.events.push(cut(server, spare)) }
+    for server in 1..4 { plan.events.push(cut_link(server, spare).from(0s)) }
   }
 
-  plan.events.push(Event { at: reachable_at, action: :network(:mend(:machine(3), :machine(good))) })
+  plan.events.push(Event { at: reachable_at, action: cut_link(3, good).repair() })
 
   var world = World.new(plan, rng.below(1_000_000))
   while world.protectors(3) != [good] {
@@ -743,7 +694,7 @@ fn cut_at_random(edit rng: Rng) {
       if (line == 0 or few.has(spare)) and rng.below(4) > 0 {
         reachable[line].push(4 + spare)
       } else {
-        plan.events.push(cut(line, 4 + spare))
+        plan.events.push(cut_link(line, 4 + spare).from(0s))
       }
     }
   }
@@ -857,9 +808,8 @@ test "a server that has rebooted and taken its line back still drops a dead spar
 }
 
 test "a machine that stalled because it was down or isolated isn't doubted once it's back" {
-  (fault, repair) = each(("crash", "restart"), ("isolate", "reconnect"))
-  node = each("p1", "north")
-  var world = world_of(shared_spares + "at 3s {fault} {node}\nat 6s {repair} {node}")
+  fault = each(Failure.crash, Failure.isolation).of(each(p1, north))
+  var world = world_of(shared_spares, fault.between(3s, 6s))
   while world.now < 7s {
     _ = world.run_until(world.now + 50ms)
     expect world.coordinator.rosters.all(roster => roster.stalled_at().is_empty())
@@ -927,7 +877,7 @@ fn hand_back_together(wiring: [[Bool; 6]; 3], is_requested: Bool, seed: Int) {
   var plan = Scenario { factory: Factory.new() }
   for line in lines {
     plan.factory.add_line("line{line}", "server{line}")
-    plan.events.push(Event { at: 2s, action: :crash(:machine(line)) })
+    plan.events.push(Failure.crash.of(line).from(2s))
   }
 
   for id, wires in wiring {
@@ -984,14 +934,14 @@ fn partway_through_handback(moments: Int, lease: Lease) -> World? {
   world
 }
 
-const w1: Node = :machine(1)
+const w1: MachineId = 1
 
 // Whether the server's word that it's running is already on its way, and so can't be stopped.
 fn World.is_about_to_hear_w1(self) -> Bool {
   @timers.unordered().any(timer => {
     timer.at < @now + 250ms
       and timer.job.value is :deliver(from, _, :heartbeat(heartbeat))
-      and from == w1
+      and from == :machine(w1)
       and heartbeat.progress is not none
   })
 }
@@ -1002,20 +952,15 @@ test "whenever the server fails in a handback, the spare has the line again in t
   var world = partway_through_handback(each(0..80), lease) else return
   if world.is_about_to_hear_w1() { return }
 
-  (fault, repair): (Action, Action) = each(
-    (:crash(w1), :restart(w1)),
-    isolation_of(w1),
-    (:network(:cut(w1, :coordinator)), :network(:mend(w1, :coordinator))),
-  )
-
+  fault = each(Failure.all).of(w1)
   taken = world.audit.lines[1].latest
-  world.act(fault)
+  world.act(fault.onset())
   moves = world.run_until(world.now + 3s + extra_wait(lease))
   expect world.runners() == ["down", "north"] and moves.all(move => move.line == 1)
   expect moves.all(move => move.state.steps >= taken.steps)
 
   // The request still stands.
-  world.act(repair)
+  world.act(fault.repair())
   _ = world.run_until(world.now + 6s)
   expect world.runners() == ["north", "w1"]
 }
@@ -1024,7 +969,7 @@ test "whenever the spare fails in a handback, another machine soon has the line"
   set_time_limit(120s)
   lease = each(1s, 5s)
   var world = partway_through_handback(each(0..80), lease) else return
-  world.act(action_of(each(Failure.all), :machine(3)))
+  world.act(each(Failure.all).of(3).onset())
   _ = world.run_until(world.now + 3s + extra_wait(lease))
   expect world.runner(1) is not none
   _ = world.run_until(world.now + 2s)
@@ -1034,14 +979,9 @@ test "whenever the spare fails in a handback, another machine soon has the line"
 test "a handback is finished whenever the coordinator goes away, or the link to the spare is cut" {
   set_time_limit(120s)
   var world = partway_through_handback(each(0..80), each(1s, 60s)) else return
-  (fault, repair): (Action, Action) = each(
-    (:crash(:coordinator), :restart(:coordinator)),
-    isolation_of(:coordinator),
-    (:network(:cut(w1, :machine(3))), :network(:mend(w1, :machine(3)))),
-  )
-
-  world.act(fault)
-  world.schedule(world.now + each(100ms, 2s), :act(repair))
+  fault: Fault = each(:crash(:coordinator), :isolation(:coordinator), cut_link(w1, 3))
+  world.act(fault.onset())
+  world.schedule(world.now + each(100ms, 2s), :act(fault.repair()))
   moves = world.run_until(world.now + 5s)
   expect moves.all(move => move.line == 0 or move.is_handback)
   expect world.runners() == ["north", "w1"]
@@ -1052,17 +992,16 @@ test "a coordinator outage of up to half a lease stops no line, on its server or
   set_time_limit(120s)
   lease = each(1s, 2500ms, 8s, 60s)
   returned_at = 5s + lease / each(2, 5)
-  (fault, repair) = each(("crash", "restart"), ("isolate", "reconnect"))
+  fault: Fault = each(:crash(:coordinator), :isolation(:coordinator))
+  next_lease = Event { at: returned_at, action: :lease(each(lease, 1s)) }
   var world = world_of(
     shared_spares + """
       clock w1 105%
       clock south 105%
       at 2s crash p1
       at 4500ms lease {lease.ms()}ms
-      at 5s {fault} coordinator
-      at {returned_at.ms()}ms {repair} coordinator
-      at {returned_at.ms()}ms lease {each(lease, 1s).ms()}ms
-      """
+      """,
+    fault.between(5s, returned_at) + [next_lease],
   )
   _ = world.run_until(5s)
   while world.now < returned_at + 2s {
@@ -1119,17 +1058,13 @@ test "once a long lease has been waited out, a reboot of the coordinator doesn't
   expect world.run_until(16s).is_empty() and world.run_until(16600ms).size == 1
 }
 
-// Press's server fails at 2s, and any fault is undone at 5s. Returns the answers to a request every
-// 50ms. There's no spare, so the same messages are lost whatever the lease.
+// Press's server fails at 2s, and is back at 5s unless it crashed. Returns the answers to a request
+// every 50ms. There's no spare, so the same messages are lost whatever the lease.
 fn answers_on(lease: Lease, failure: Failure, reboot_at: Duration?, seed: Int) -> List<Refusal?> {
   var plan = scenario_of([])
-  plan.events += [
-    Event { at: 0s, action: :lease(lease) },
-    Event { at: 2s, action: action_of(failure, :machine(p1)) },
-    Event { at: 5s, action: :network(:reconnect(:machine(p1))) },
-    Event { at: 5s, action: :network(:mend(:machine(p1), :coordinator)) },
-  ]
-
+  fault = failure.of(p1)
+  plan.events += [Event { at: 0s, action: :lease(lease) }, fault.from(2s)]
+  if failure is not :crash { plan.events.push(Event { at: 5s, action: fault.repair() }) }
   if reboot_at is some(at) {
     plan.events.push(Event { at, action: :restart(:coordinator) })
   }
