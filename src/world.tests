@@ -3,6 +3,9 @@ import ./cover
 import ./matching
 import ./network { DelayRange }
 import ./protocol { Grant, Heartbeat, Orders, Seat, Update, Version }
+import ./runs/factories {
+  north, north_and_south, p1, paint, plan_for, press, press_and_weld, shared_north, south, w1, weld,
+}
 import ./runs/faults { Failure, Fault, Outage, cut_link }
 import ./scenario { Event }
 import ./takeover
@@ -29,44 +32,46 @@ fn World.cover(self, line: LineId) -> List<Text> {
   @protectors(line).map(spare => @factory.machines[spare].name).sorted()
 }
 
+fn World.id_of(self, name: Str) -> MachineId {
+  @factory.machines.find_where(machine => machine.name == name) else panic("it's declared")
+}
+
 // Each test runs with several seeds.
-fn world_of(rest: Str, events: [Event] = []) -> World {
-  var plan = scenario.parse("line press server p1\nline weld server w1\n{rest}")
+fn world_of(factory: Str, rest: Str = "", events: [Event] = []) -> World {
+  var plan = plan_for(factory, rest)
   plan.events += events
   World.new(plan, each(1..=10))
 }
 
-const shared_spares = "spare north slots 2 wired press weld\nspare south slots 1 wired press\n"
-
 test "with no faults, the servers run their lines and the spares shadow them" {
-  var world = world_of(shared_spares)
+  var world = world_of(north_and_south)
   expect world.run_until(10s).is_empty() and world.runners() == ["p1", "w1"]
-  expect world.cover(0) == ["north", "south"] and world.cover(1) == ["north"]
+  expect world.cover(press) == ["north", "south"] and world.cover(weld) == ["north"]
   expect world.audit.lines.all(line => line.acknowledged.steps > 175)
 }
 
 test "a crashed server's line goes to the spare that the other line doesn't need" {
-  var world = world_of(shared_spares + "at 3s crash p1")
+  var world = world_of(north_and_south, "at 3s crash p1")
   expect world.run_until(4s).is_empty()
   [takeover] = world.run_until(4600ms) else panic("expected one takeover")
   expect takeover.state.steps >= takeover.acknowledged.steps > 45
   expect world.run_until(8s).is_empty() and world.runners() == ["south", "w1"]
-  expect world.audit.lines[0].acknowledged.steps > takeover.state.steps + 50
+  expect world.audit.lines[press].acknowledged.steps > takeover.state.steps + 50
 }
 
 test "a server that's cut off from the coordinator stops, is replaced, and becomes a shadow" {
-  var world = world_of(shared_spares + "at 3s cut p1 coordinator\nat 6s mend p1 coordinator")
+  var world = world_of(north_and_south, "at 3s cut p1 coordinator\nat 6s mend p1 coordinator")
   expect world.run_until(9s).size == 1 and world.runners() == ["south", "w1"]
-  expect world.cover(0) == ["north", "p1"]
+  expect world.cover(press) == ["north", "p1"]
 }
 
 test "a spare that dies just as it's chosen is replaced in turn" {
-  var world = world_of(shared_spares + "at 3s crash p1\nat 3950ms crash south")
+  var world = world_of(north_and_south, "at 3s crash p1\nat 3950ms crash south")
   expect world.run_until(8s).size == 1 and world.runners() == ["north", "w1"]
 }
 
 test "a spare that dies with two servers doesn't draw away the spares that they need" {
-  var world = world_of("""
+  var world = world_of(press_and_weld, """
     line paint server t1
     spare north slots 1 wired weld
     spare east slots 1 wired press weld
@@ -77,93 +82,106 @@ test "a spare that dies with two servers doesn't draw away the spares that they 
 }
 
 test "a repaired server takes its line back when the spare fails" {
-  var world =
-    world_of("spare s slots 1 wired press\nat 2s crash p1\nat 5s restart p1\nat 7s crash s")
+  var world = world_of(press_and_weld, """
+    spare s slots 1 wired press
+    at 2s crash p1
+    at 5s restart p1
+    at 7s crash s
+    """)
   expect world.run_until(10s).size == 2 and world.runners() == ["p1", "w1"]
 }
 
 test "a line whose every copy is gone stays down" {
-  var world = world_of("spare s slots 1 wired press\nat 3s restart p1 s")
+  var world = world_of(press_and_weld, "spare s slots 1 wired press\nat 3s restart p1 s")
   expect world.run_until(10s).is_empty() and world.runners() == ["down", "w1"]
 }
 
 test "a line waits for a ready spare that's out of reach" {
-  var world =
-    world_of("spare s slots 1 wired press\nat 3s crash p1\nat 3s isolate s\nat 8s reconnect s")
+  var world = world_of(press_and_weld, """
+    spare s slots 1 wired press
+    at 3s crash p1
+    at 3s isolate s
+    at 8s reconnect s
+    """)
   expect world.run_until(8s).is_empty()
   expect world.run_until(9s).size == 1 and world.runners() == ["s", "w1"]
 }
 
 test "a spare that has missed acknowledged steps doesn't take over" {
-  var world = world_of("spare s slots 1 wired press\nat 2s cut p1 s\nat 5s crash p1")
+  var world = world_of(press_and_weld, """
+    spare s slots 1 wired press
+    at 2s cut p1 s
+    at 5s crash p1
+    """)
   expect world.run_until(10s).is_empty() and world.runners() == ["down", "w1"]
 }
 
 test "the lines pause while the coordinator is down, and no spare is spent" {
-  var world = world_of(shared_spares + "at 3s crash coordinator\nat 6s restart coordinator")
+  var world = world_of(north_and_south, "at 3s crash coordinator\nat 6s restart coordinator")
   expect world.run_until(5s).is_empty() and world.runners() == ["down", "down"]
   expect world.run_until(7s).is_empty() and world.runners() == ["p1", "w1"]
-  expect world.cover(0) == ["north", "south"]
+  expect world.cover(press) == ["north", "south"]
 }
 
 test "two lines that fail during a partition are both restored when it ends" {
   nodes = each("coordinator", "north south")
-  var world =
-    world_of(shared_spares + "at 3s crash p1 w1\nat 3s isolate {nodes}\nat 6s reconnect {nodes}")
+  var world = world_of(north_and_south, """
+    at 3s crash p1 w1
+    at 3s isolate {nodes}
+    at 6s reconnect {nodes}
+    """)
   expect world.run_until(8s).size == 2 and world.runners() == ["south", "north"]
 }
 
 test "two lines are both restored after a partition that began as their leases ran out" {
-  var world = world_of(
-    shared_spares + """
-      at 3s crash p1 w1
-      at {3700 + 20 * each(0..10)}ms isolate coordinator
-      at 6s reconnect coordinator
-      """
-  )
+  var world = world_of(north_and_south, """
+    at 3s crash p1 w1
+    at {3700 + 20 * each(0..10)}ms isolate coordinator
+    at 6s reconnect coordinator
+    """)
   expect world.run_until(8s).size == 2 and world.runners() == ["south", "north"]
 }
 
 test "the lines pause while the coordinator is cut off, and no spare is spent" {
-  var world = world_of(
-    shared_spares
-      + "at 3s isolate coordinator\nat {6000 + 10 * each(0..10)}ms reconnect coordinator"
-  )
+  var world = world_of(north_and_south, """
+    at 3s isolate coordinator
+    at {6000 + 10 * each(0..10)}ms reconnect coordinator
+    """)
   expect world.run_until(8s).is_empty() and world.runners() == ["p1", "w1"]
 }
 
 test "a coordinator that reboots still waits out the lease of a server that it can't hear" {
-  var world = world_of(shared_spares + "at 3s restart coordinator\nat 3s isolate p1")
+  var world = world_of(north_and_south, "at 3s restart coordinator\nat 3s isolate p1")
   expect world.run_until(4100ms).is_empty() and world.run_until(5s).size == 1
 }
 
 test "a line that can't reach one spare is covered by another, which has to make room" {
-  var world = world_of("""
+  var world = world_of(press_and_weld, """
     spare north slots 1 wired press
     spare south slots 1 wired press weld
     spare east slots 1 wired weld
     at 2s cut p1 north
     """)
   _ = world.run_until(12s)
-  expect world.cover(0) == ["south"] and world.cover(1) == ["east"]
+  expect world.cover(press) == ["south"] and world.cover(weld) == ["east"]
 }
 
 test "a spare stops protecting its lines the moment that it crashes or reboots" {
-  var world = world_of(shared_spares + "at 3s {each("crash", "restart")} north")
+  var world = world_of(north_and_south, "at 3s {each("crash", "restart")} north")
   _ = world.run_until(3s)
-  expect world.coordinator.ready_spares(1, world.uptime(:coordinator)) == [north]
-  expect world.cover(0) == ["south"] and world.cover(1).is_empty()
+  expect world.coordinator.ready_spares(weld, world.uptime(:coordinator)) == [north]
+  expect world.cover(press) == ["south"] and world.cover(weld).is_empty()
 }
 
 test "no line is protected while the coordinator is down" {
-  var world = world_of(shared_spares + "at 3s crash coordinator")
+  var world = world_of(north_and_south, "at 3s crash coordinator")
   _ = world.run_until(3s)
-  expect world.cover(0).is_empty() and world.cover(1).is_empty()
+  expect world.cover(press).is_empty() and world.cover(weld).is_empty()
 }
 
 test "of two only spares, a takeover spends the one whose line can be covered again" {
   // West is free for one of the two lines, but can't reach it until after the takeover.
-  var world = world_of("""
+  var world = world_of(press_and_weld, """
     line paint server t1
     spare north slots 2 wired press weld
     spare south slots 2 wired press paint
@@ -175,20 +193,24 @@ test "of two only spares, a takeover spends the one whose line can be covered ag
     at 5s mend west t1
     """)
   expect world.run_until(15s).size == 1
-  expect not world.cover(1).is_empty() and not world.cover(2).is_empty()
+  expect not world.cover(weld).is_empty() and not world.cover(paint).is_empty()
 }
 
 test "the margin is enough for the slowest server and the fastest coordinator" {
-  var world =
-    world_of(shared_spares + "clock p1 95%\nclock coordinator 105%\ndelay 0s 0s\nat 3s isolate p1")
+  var world = world_of(north_and_south, """
+    clock p1 95%
+    clock coordinator 105%
+    delay 0s 0s
+    at 3s isolate p1
+    """)
   expect world.run_until(6s).size == 1
 }
 
 test "a clock that's far too slow breaks a rule, and the audit sees it" {
-  var world = world_of(shared_spares + "clock p1 50%\nat 3s isolate p1")
+  var world = world_of(north_and_south, "clock p1 50%\nat 3s isolate p1")
   while world.next(6s) is some(happening) {
     if happening is :breach(breach) {
-      expect breach == :two_owners(3, 0)
+      expect breach == :two_owners(south, press)
       return
     }
   }
@@ -206,23 +228,20 @@ fn World.breaches(edit self) -> List<Breach> {
   breaches
 }
 
-const p1: MachineId = 0
-const north: MachineId = 2
-
 // No machine that follows the rules would do these things, so the test does them for it.
 test "the audit's finding about each kind of effect is passed on" {
-  var world = world_of(shared_spares + "at 2s crash p1")
+  var world = world_of(north_and_south, "at 2s crash p1")
   _ = world.run_until(2s)
-  safe = world.audit.lines[0].acknowledged
+  safe = world.audit.lines[press].acknowledged
   invented = State { steps: safe.steps + 1, checksum: 0 }
   cases: List<(MachineId, Effect, Breach)> = [
-    (p1, :acknowledge(0, invented), :lost_state(p1, 0)),
-    (p1, :acknowledge(0, State {}), :lost_state(p1, 0)),
-    (north, :acknowledge(0, safe), :two_owners(north, 0)),
-    (p1, :step(0, State {}, State { steps: 1 }), :lost_state(p1, 0)),
-    (north, :step(0, safe, invented), :two_owners(north, 0)),
-    (north, :start(0, State {}), :lost_state(north, 0)),
-    (north, :start(1, world.audit.lines[1].acknowledged), :two_owners(north, 1)),
+    (p1, :acknowledge(press, invented), :lost_state(p1, press)),
+    (p1, :acknowledge(press, State {}), :lost_state(p1, press)),
+    (north, :acknowledge(press, safe), :two_owners(north, press)),
+    (p1, :step(press, State {}, State { steps: 1 }), :lost_state(p1, press)),
+    (north, :step(press, safe, invented), :two_owners(north, press)),
+    (north, :start(press, State {}), :lost_state(north, press)),
+    (north, :start(weld, world.audit.lines[weld].acknowledged), :two_owners(north, weld)),
   ]
 
   (machine, effect, breach) = cases[each(0..cases.size)]
@@ -231,9 +250,9 @@ test "the audit's finding about each kind of effect is passed on" {
 }
 
 test "the audit sees a spare that's ordered onto a second line while it runs the first" {
-  var world = world_of("spare north slots 2 wired press weld\nat 2s crash p1 w1")
+  var world = world_of(shared_north, "at 2s crash p1 w1")
   expect world.run_until(5s).size == 1
-  idle: LineId = if world.runner(0) is none { 0 } else { 1 }
+  idle = if world.runner(press) is none { press } else { weld }
   seat = world.coordinator.rosters[idle].seat_of(north) else panic("north still has its seat")
 
   orders = Orders {
@@ -249,19 +268,23 @@ test "the audit sees a spare that's ordered onto a second line while it runs the
 }
 
 test "the audit sees a takeover by a spare whose confirmations were forged" {
-  var world =
-    world_of("spare north slots 1 wired press\nloss 0%\nat 2s cut p1 north\nat 2400ms crash p1")
+  var world = world_of(press_and_weld, """
+    spare north slots 1 wired press
+    loss 0%
+    at 2s cut p1 north
+    at 2400ms crash p1
+    """)
   _ = world.run_until(2300ms)
   forged = Update {
-    line: 0,
-    ticket: world.coordinator.rosters[0].seats[1].ticket,
-    version: Version { term: 1, state: machine.state_of(world.machines[p1], 0) else State {} },
+    line: press,
+    ticket: world.coordinator.rosters[press].seats[1].ticket,
+    version: Version { term: 1, state: machine.state_of(world.machines[p1], press) else State {} },
   }
 
   world.deliver(:machine(north), :machine(p1), :confirmation(forged))
   while world.next(6s) is some(happening) {
     if happening is :breach(breach) {
-      expect breach == :lost_state(north, 0)
+      expect breach == :lost_state(north, press)
       return
     }
   }
@@ -270,15 +293,15 @@ test "the audit sees a takeover by a spare whose confirmations were forged" {
 }
 
 test "the audit sees a handback from a state that lacks a step" {
-  var world = world_of(shared_spares + "at 2s crash p1\nat 4s restart p1\nat 6s handback press")
-  while world.coordinator.rosters[0].handback is not some(:returning(_)) {
+  var world = world_of(north_and_south, "at 2s crash p1\nat 4s restart p1\nat 6s handback press")
+  while world.coordinator.rosters[press].handback is not some(:returning(_)) {
     _ = world.run_until(world.timers.peek()?.at else panic("the nodes always tick"))
     expect world.now < 7s
   }
 
-  last = world.audit.lines[0].latest
-  world.carry_out(p1, [:start(0, State { ..last, steps: last.steps - 1 })], none)
-  expect world.breaches() == [:dropped_step(p1, 0)]
+  last = world.audit.lines[press].latest
+  world.carry_out(p1, [:start(press, State { ..last, steps: last.steps - 1 })], none)
+  expect world.breaches() == [:dropped_step(p1, press)]
 }
 
 type Slots = Size where 1 <= it <= 3
@@ -717,55 +740,57 @@ test "however many links are bad, the cover becomes the widest that the good one
 
 // The seats of press's ready spares. One that's dropped and taken on again has a new ticket.
 fn World.ready_seats(self) -> List<Seat> {
-  @coordinator.rosters[0].seats.filter(seat => seat.is_ready and seat.machine != p1)
+  @coordinator.rosters[press].seats.filter(seat => seat.is_ready and seat.machine != p1)
 }
 
-// From 3s on, p1 is isolated and reconnected `count` times. Returns the scenario and when it's
-// back.
-fn faltering(count: Int, away: Duration, back: Duration) -> (Text, Duration) {
-  var text: Text = shared_spares, at = 3s
+// From 3s on, p1 is isolated and reconnected `count` times. Returns the events, and when it's back.
+fn faltering(count: Int, away: Duration, back: Duration) -> (List<Event>, Duration) {
+  var events = List<Event>(), at = 3s
   for _ in 0..count {
-    text.add("at {at.ms()}ms isolate p1\nat {(at + away).ms()}ms reconnect p1\n")
+    events += Failure.isolation.of(p1).between(at, at + away)
     at += away + back
   }
 
   // A server that's away for long keeps its line only if there's no spare to hand it to.
   if away > 800ms or back < 100ms {
-    for spare in ["north", "south"] {
-      text.add("at 3s cut coordinator {spare}\nat {(at + 1s).ms()}ms mend coordinator {spare}\n")
+    for spare in [north, south] {
+      events += Failure.cut_from_coordinator.of(spare).between(3s, at + 1s)
     }
   }
 
-  (text, at - back)
+  (events, at - back)
 }
 
-fn expect_spares_kept(text: Str, returned_at: Duration) {
-  var world = world_of(text)
+const slow_network = "loss 0%\nstraggle 0% 0s\ndelay 180ms 200ms"
+
+fn expect_spares_kept(events: [Event], returned_at: Duration, settings: Str = "") {
+  var world = world_of(north_and_south, settings, events)
   _ = world.run_until(3s)
   seats = world.ready_seats()
   expect seats.size == 2
   expect world.run_until(returned_at + 3s).is_empty() and world.ready_seats() == seats
-  expect world.cover(0) == ["north", "south"]
+  expect world.cover(press) == ["north", "south"]
 }
 
 test "a server keeps its spares through an isolation of any length, on a quick or a slow network" {
   set_time_limit(120s)
-  (text, returned_at) = faltering(1, each(30ms * each(1..=50), 1s * each(2, 5, 20)), 0s)
-  expect_spares_kept(text + each("", "loss 0%\nstraggle 0% 0s\ndelay 180ms 200ms"), returned_at)
+  (events, returned_at) = faltering(1, each(30ms * each(1..=50), 1s * each(2, 5, 20)), 0s)
+  expect_spares_kept(events, returned_at, each("", slow_network))
 }
 
 test "a server keeps its spares however often it falters" {
   set_time_limit(120s)
-  (text, returned_at) =
+  (events, returned_at) =
     faltering(10, each(110ms, 160ms, 210ms, 400ms, 1100ms), each(40ms, 70ms, 300ms))
-  expect_spares_kept(text, returned_at)
+  expect_spares_kept(events, returned_at)
 }
 
 test "a spare that's really gone is dropped within a second of the server's return" {
   set_time_limit(120s)
-  (text, returned_at) = faltering(1, 100ms * each(1..=15), 0s)
-  fault = each("crash north", "isolate north", "cut p1 north")
-  var world = world_of(text + "at {each(2700, 3000, returned_at.ms())}ms {fault}")
+  (events, returned_at) = faltering(1, 100ms * each(1..=15), 0s)
+  fault = each(Failure.crash.of(north), Failure.isolation.of(north), cut_link(p1, north))
+  gone = fault.from(each(2700ms, 3s, returned_at))
+  var world = world_of(north_and_south, events: events + [gone])
   _ = world.run_until(2700ms)
   others = world.ready_seats().filter(seat => seat.machine != north)
   _ = world.run_until(returned_at)
@@ -773,20 +798,19 @@ test "a spare that's really gone is dropped within a second of the server's retu
   // Nothing is acknowledged without it until then, and afterward the line goes on.
   while world.ready_seats().any(seat => seat.machine == north) {
     expect world.now < returned_at + 1s
-    expect machine.state_of(world.machines[north], 0) is some(state)
-      and audit.would_accept(world.audit, 0, state)
+    expect machine.state_of(world.machines[north], press) is some(state)
+      and audit.would_accept(world.audit, press, state)
     _ = world.run_until(world.now + 10ms)
   }
 
-  before = world.audit.lines[0].acknowledged.steps
+  before = world.audit.lines[press].acknowledged.steps
   expect world.run_until(returned_at + 2s).is_empty() and world.ready_seats() == others
-  expect world.audit.lines[0].acknowledged.steps > before
+  expect world.audit.lines[press].acknowledged.steps > before
 }
 
 test "a line goes on without a busy spare, within a second of its server's return" {
   returned_at = 3s + 100ms * each(0..=25)
-  var world = world_of("""
-    spare north slots 2 wired press weld
+  var world = world_of(shared_north, """
     at 2s crash w1
     at 3s isolate p1
     at {returned_at.ms()}ms reconnect p1
@@ -796,7 +820,7 @@ test "a line goes on without a busy spare, within a second of its server's retur
 }
 
 test "a server that has rebooted and taken its line back still drops a dead spare" {
-  var world = world_of("""
+  var world = world_of(press_and_weld, """
     spare north slots 1 wired press
     at 20s crash p1
     at 22s restart p1
@@ -809,7 +833,7 @@ test "a server that has rebooted and taken its line back still drops a dead spar
 
 test "a machine that stalled because it was down or isolated isn't doubted once it's back" {
   fault = each(Failure.crash, Failure.isolation).of(each(p1, north))
-  var world = world_of(shared_spares, fault.between(3s, 6s))
+  var world = world_of(north_and_south, events: fault.between(3s, 6s))
   while world.now < 7s {
     _ = world.run_until(world.now + 50ms)
     expect world.coordinator.rosters.all(roster => roster.stalled_at().is_empty())
@@ -911,7 +935,7 @@ test "spares that are handed back together restore as many lines as if they were
 // only just been repaired, so it may lag. This runs on for some moments after the handback begins,
 // and returns none if it's over by then.
 fn partway_through_handback(moments: Int, lease: Lease) -> World? {
-  var world = world_of("""
+  var world = world_of(press_and_weld, """
     spare south slots 1 wired weld
     spare north slots 2 wired press weld
     crash south
@@ -925,16 +949,14 @@ fn partway_through_handback(moments: Int, lease: Lease) -> World? {
     """)
   _ = world.run_until(6s)
   expect world.runners() == ["down", "north"]
-  while world.coordinator.rosters[1].handback is none { _ = world.run_a_moment() }
+  while world.coordinator.rosters[weld].handback is none { _ = world.run_a_moment() }
   for _ in 0..moments {
     _ = world.run_a_moment()
-    if world.coordinator.rosters[1].handback is none { return none }
+    if world.coordinator.rosters[weld].handback is none { return none }
   }
 
   world
 }
-
-const w1: MachineId = 1
 
 // Whether the server's word that it's running is already on its way, and so can't be stopped.
 fn World.is_about_to_hear_w1(self) -> Bool {
@@ -953,10 +975,10 @@ test "whenever the server fails in a handback, the spare has the line again in t
   if world.is_about_to_hear_w1() { return }
 
   fault = each(Failure.all).of(w1)
-  taken = world.audit.lines[1].latest
+  taken = world.audit.lines[weld].latest
   world.act(fault.onset())
   moves = world.run_until(world.now + 3s + extra_wait(lease))
-  expect world.runners() == ["down", "north"] and moves.all(move => move.line == 1)
+  expect world.runners() == ["down", "north"] and moves.all(move => move.line == weld)
   expect moves.all(move => move.state.steps >= taken.steps)
 
   // The request still stands.
@@ -969,9 +991,9 @@ test "whenever the spare fails in a handback, another machine soon has the line"
   set_time_limit(120s)
   lease = each(1s, 5s)
   var world = partway_through_handback(each(0..80), lease) else return
-  world.act(each(Failure.all).of(3).onset())
+  world.act(each(Failure.all).of(world.id_of("north")).onset())
   _ = world.run_until(world.now + 3s + extra_wait(lease))
-  expect world.runner(1) is not none
+  expect world.runner(weld) is not none
   _ = world.run_until(world.now + 2s)
   expect world.runners() == ["down", "w1"]
 }
@@ -979,11 +1001,12 @@ test "whenever the spare fails in a handback, another machine soon has the line"
 test "a handback is finished whenever the coordinator goes away, or the link to the spare is cut" {
   set_time_limit(120s)
   var world = partway_through_handback(each(0..80), each(1s, 60s)) else return
-  fault: Fault = each(:crash(:coordinator), :isolation(:coordinator), cut_link(w1, 3))
+  link = cut_link(w1, world.id_of("north"))
+  fault: Fault = each(:crash(:coordinator), :isolation(:coordinator), link)
   world.act(fault.onset())
   world.schedule(world.now + each(100ms, 2s), :act(fault.repair()))
   moves = world.run_until(world.now + 5s)
-  expect moves.all(move => move.line == 0 or move.is_handback)
+  expect moves.all(move => move.line == press or move.is_handback)
   expect world.runners() == ["north", "w1"]
 }
 
@@ -993,35 +1016,34 @@ test "a coordinator outage of up to half a lease stops no line, on its server or
   lease = each(1s, 2500ms, 8s, 60s)
   returned_at = 5s + lease / each(2, 5)
   fault: Fault = each(:crash(:coordinator), :isolation(:coordinator))
-  next_lease = Event { at: returned_at, action: :lease(each(lease, 1s)) }
-  var world = world_of(
-    shared_spares + """
-      clock w1 105%
-      clock south 105%
-      at 2s crash p1
-      at 4500ms lease {lease.ms()}ms
-      """,
-    fault.between(5s, returned_at) + [next_lease],
-  )
+  events =
+    fault.between(5s, returned_at) + [Event { at: returned_at, action: :lease(each(lease, 1s)) }]
+  before = """
+    clock w1 105%
+    clock south 105%
+    at 2s crash p1
+    at 4500ms lease {lease.ms()}ms
+    """
+  var world = world_of(north_and_south, before, events)
   _ = world.run_until(5s)
   while world.now < returned_at + 2s {
-    expect world.run_a_moment().is_empty() and world.runner(0) is not none and world.runner(1) == 1
+    expect world.run_a_moment().is_empty()
+      and world.runner(press) is not none
+      and world.runner(weld) == w1
   }
 
-  expect world.runners() == ["south", "w1"] and world.cover(1) == ["north"]
+  expect world.runners() == ["south", "w1"] and world.cover(weld) == ["north"]
 }
 
 test "a server that's cut off runs on for its lease, and is replaced a fifth of a lease later" {
   lease = each(1s, 5s, 60s)
-  var world = world_of(
-    shared_spares + """
-      clock p1 100%
-      clock coordinator 100%
-      straggle 0% 0s
-      lease {lease.ms()}ms
-      at 3s {each("isolate p1", "cut p1 coordinator")}
-      """
-  )
+  var world = world_of(north_and_south, """
+    clock p1 100%
+    clock coordinator 100%
+    straggle 0% 0s
+    lease {lease.ms()}ms
+    at 3s {each("isolate p1", "cut p1 coordinator")}
+    """)
   expect world.run_until(3s + lease - 250ms).is_empty() and world.runners() == ["p1", "w1"]
   expect world.run_until(3s + lease).is_empty() and world.runners() == ["down", "w1"]
   expect world.run_until(3s + lease * 6 / 5 - 200ms).is_empty()
@@ -1030,16 +1052,14 @@ test "a server that's cut off runs on for its lease, and is replaced a fifth of 
 
 // P1 is heard until 3.5s, but gets no orders after 3s, so it still has the long lease.
 test "a server that misses a shorter lease isn't replaced until its long one ends" {
-  var world = world_of(
-    shared_spares + """
-      clock p1 95%
-      clock coordinator 105%
-      lease 10s
-      at 3s cut p1 coordinator
-      at 3s lease 1s
-      {each("", "at 4s restart coordinator", "at 4s restart coordinator\nat 9s restart coordinator")}
-      """
-  )
+  var world = world_of(north_and_south, """
+    clock p1 95%
+    clock coordinator 105%
+    lease 10s
+    at 3s cut p1 coordinator
+    at 3s lease 1s
+    {each("", "at 4s restart coordinator", "at 4s restart coordinator\nat 9s restart coordinator")}
+    """)
   while world.now < 3500ms {
     _ = world.run_until(world.now + 50ms)
     if world.now <= 3s { continue }
@@ -1052,9 +1072,12 @@ test "a server that misses a shorter lease isn't replaced until its long one end
 }
 
 test "once a long lease has been waited out, a reboot of the coordinator doesn't bring it back" {
-  var world = world_of(
-    shared_spares + "lease 10s\nat 2s lease 1s\nat 15s restart coordinator\nat 15s crash p1"
-  )
+  var world = world_of(north_and_south, """
+    lease 10s
+    at 2s lease 1s
+    at 15s restart coordinator
+    at 15s crash p1
+    """)
   expect world.run_until(16s).is_empty() and world.run_until(16600ms).size == 1
 }
 
@@ -1072,7 +1095,7 @@ fn answers_on(lease: Lease, failure: Failure, reboot_at: Duration?, seed: Int) -
   var world = World.new(plan, seed), answers = List<Refusal?>()
   while world.now < 7s {
     _ = world.run_until(world.now + 50ms)
-    answers.push(world.request_handback(0))
+    answers.push(world.request_handback(press))
   }
 
   answers
@@ -1090,6 +1113,6 @@ test "a request is refused just when it would be on a 1s lease" (failure: Failur
 test "a server keeps its spares through an isolation that its lease carries it through" {
   set_time_limit(120s)
   returned_at = 3s + each(300ms, 600ms, 1100ms, 2s, 5s, 20s)
-  text = shared_spares + "lease 30s\nat 3s isolate p1\nat {returned_at.ms()}ms reconnect p1\n"
-  expect_spares_kept(text + each("", "loss 0%\nstraggle 0% 0s\ndelay 180ms 200ms"), returned_at)
+  events = Failure.isolation.of(p1).between(3s, returned_at)
+  expect_spares_kept(events, returned_at, "lease 30s\n" + each("", slow_network))
 }

@@ -1,9 +1,16 @@
 // The factories that the tests of whole runs share.
+import ../protocol { LineId, MachineId }
 import ../scenario { Scenario }
 
 pub const lone_press = """
   line press server p1
   spare north slots 1 wired press
+  """
+
+// A test adds its own spares to this one.
+pub const press_and_weld = """
+  line press server p1
+  line weld server w1
   """
 
 pub const shared_north = """
@@ -28,5 +35,15 @@ pub const three_lines = """
   spare north slots 3 wired press weld paint
   spare south slots 2 wired press paint
   """
+
+pub const press: LineId = 0
+pub const weld: LineId = 1
+pub const paint: LineId = 2
+
+// The machines of a factory that has press and weld and no other line, and declares north first.
+pub const p1: MachineId = 0
+pub const w1: MachineId = 1
+pub const north: MachineId = 2
+pub const south: MachineId = 3
 
 pub fn plan_for(factory: Str, rest: Str = "") -> Scenario { scenario.parse("{factory}\n{rest}") }
