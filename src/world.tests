@@ -3,17 +3,26 @@ import ./cover
 import ./matching
 import ./network { DelayRange }
 import ./protocol { Grant, Heartbeat, Orders, Seat, Update, Version }
+import ./roster { Roster }
 import ./runs/factories {
-  north, north_and_south, p1, paint, plan_for, press, press_and_weld, shared_north, south, w1, weld,
+  SparePlan, scenario_of, north, north_and_south, p1, paint, plan_for, press, press_and_weld,
+  shared_north, south, w1, weld,
 }
 import ./runs/faults { Failure, Fault, Outage, cut_link }
 import ./scenario { Event }
 import ./takeover
 
+// Each test runs with several seeds.
+pub fn world_of(factory: Str, rest: Str = "", events: [Event] = []) -> World {
+  var plan = plan_for(factory, rest)
+  plan.events += events
+  World.new(plan, each(1..=10))
+}
+
 // Runs on to the given time, and returns the takeovers. No rule may be broken.
-fn World.run_until(edit self, until: Duration) -> List<Start> {
+pub fn run_until(edit world: World, until: Duration) -> List<Start> {
   var takeovers = List<Start>()
-  while @next(until) is some(happening) {
+  while world.next(until) is some(happening) {
     expect happening is not :breach(_)
     if happening is :start(start) and start.from != start.to { takeovers.push(start) }
   }
@@ -21,189 +30,113 @@ fn World.run_until(edit self, until: Duration) -> List<Start> {
   takeovers
 }
 
-fn World.runners(self) -> List<Text> {
-  List.filled_by(@factory.lines.size, line => match @runner(line) {
-    some(machine) => @factory.machines[machine].name
+// Runs on to the next moment at which anything happens.
+pub fn run_a_moment(edit world: World) -> List<Start> {
+  run_until(edit world, world.timers.peek()?.at else panic("the nodes always tick"))
+}
+
+pub fn runners(world: World) -> List<Text> {
+  List.filled_by(world.factory.lines.size, line => match world.runner(line) {
+    some(machine) => world.factory.machines[machine].name
     none => "down"
   })
 }
 
-fn World.cover(self, line: LineId) -> List<Text> {
-  @protectors(line).map(spare => @factory.machines[spare].name).sorted()
+pub fn cover_of(world: World, line: LineId) -> List<Text> {
+  world.protectors(line).map(spare => world.factory.machines[spare].name).sorted()
 }
 
-fn World.id_of(self, name: Str) -> MachineId {
-  @factory.machines.find_where(machine => machine.name == name) else panic("it's declared")
+pub fn whole_cover(world: World) -> List<List<MachineId>> {
+  List.filled_by(world.factory.lines.size, line => world.protectors(line))
 }
 
-// Each test runs with several seeds.
-fn world_of(factory: Str, rest: Str = "", events: [Event] = []) -> World {
-  var plan = plan_for(factory, rest)
-  plan.events += events
-  World.new(plan, each(1..=10))
+pub fn id_of(world: World, name: Str) -> MachineId {
+  world.factory.machines.find_where(machine => machine.name == name) else panic("it's declared")
 }
 
-test "with no faults, the servers run their lines and the spares shadow them" {
-  var world = world_of(north_and_south)
-  expect world.run_until(10s).is_empty() and world.runners() == ["p1", "w1"]
-  expect world.cover(press) == ["north", "south"] and world.cover(weld) == ["north"]
-  expect world.audit.lines.all(line => line.acknowledged.steps > 175)
+// No other way to fill the free machines' slots would protect more of the lines that are running.
+pub fn expect_widest_cover(world: World, out_of_reach: [MachineId] = []) {
+  running = List.filled_by(4, line => Size(line)).filter(line => world.runner(line) is not none)
+  by_line = world.factory.machines_by_line()
+  options = running.map(
+    line => by_line[line].filter(
+      id => world.is_up(:machine(id)) and world.authority(id) is none and not out_of_reach.has(id)
+    )
+  )
+  expect running.count(line => not world.protectors(line).is_empty())
+    == cover.most_covered(options, world.factory.machines.map(machine => machine.slots))
 }
 
-test "a crashed server's line goes to the spare that the other line doesn't need" {
-  var world = world_of(north_and_south, "at 3s crash p1")
-  expect world.run_until(4s).is_empty()
-  [takeover] = world.run_until(4600ms) else panic("expected one takeover")
-  expect takeover.state.steps >= takeover.acknowledged.steps > 45
-  expect world.run_until(8s).is_empty() and world.runners() == ["south", "w1"]
-  expect world.audit.lines[press].acknowledged.steps > takeover.state.steps + 50
+// How much longer a takeover waits than it does on the lease that a run starts with.
+pub fn extra_wait(lease: Lease) -> Duration { (lease - 1s) * 6 / 5 }
+
+// The next few reach into the world, which the tests in runs/ can't do for themselves.
+
+pub fn rosters(world: World) -> [Roster] { world.coordinator.rosters }
+
+pub fn state_held(world: World, id: MachineId, line: LineId) -> State? {
+  machine.state_of(world.machines[id], line)
 }
 
-test "a server that's cut off from the coordinator stops, is replaced, and becomes a shadow" {
-  var world = world_of(north_and_south, "at 3s cut p1 coordinator\nat 6s mend p1 coordinator")
-  expect world.run_until(9s).size == 1 and world.runners() == ["south", "w1"]
-  expect world.cover(press) == ["north", "p1"]
+pub fn act(edit world: World, action: Action) { world.act(action) }
+
+pub fn act_at(edit world: World, at: Duration, action: Action) { world.schedule(at, :act(action)) }
+
+pub fn request_handback(edit world: World, line: LineId) -> Refusal? {
+  world.request_handback(line)
 }
 
-test "a spare that dies just as it's chosen is replaced in turn" {
-  var world = world_of(north_and_south, "at 3s crash p1\nat 3950ms crash south")
-  expect world.run_until(8s).size == 1 and world.runners() == ["north", "w1"]
+// The heartbeat reaches the coordinator even if the link is cut.
+pub fn send_heartbeat_at_once(edit world: World, id: MachineId) {
+  heartbeat = Heartbeat { boot: 0, sent_at: world.uptime(:machine(id)) }
+  world.deliver(:machine(id), :coordinator, :heartbeat(heartbeat))
 }
 
-test "a spare that dies with two servers doesn't draw away the spares that they need" {
-  var world = world_of(press_and_weld, """
-    line paint server t1
-    spare north slots 1 wired weld
-    spare east slots 1 wired press weld
-    spare south slots 2 wired press paint
-    at 3s crash p1 t1 north
-    """)
-  expect world.run_until(8s).size == 2 and world.runners() == ["east", "w1", "south"]
+// A tick in which the coordinator handed lines over, and the cover just before it.
+pub data Decision { spent: List<MachineId>, cover: List<List<MachineId>> }
+
+// Runs on a moment at a time, and returns the decisions and the takeovers.
+pub fn watch_decisions(edit world: World, until: Duration) -> (List<Decision>, List<Start>) {
+  var decisions = List<Decision>(), takeovers = List<Start>()
+  while world.timers.peek()?.at is some(at) and at <= until {
+    if world.timers.peek()?.job.value != :tick(:coordinator) {
+      takeovers += run_until(edit world, at)
+      continue
+    }
+
+    world.now = at
+    cover = whole_cover(world)
+    owners = world.coordinator.rosters.map(roster => roster.owner)
+    takeovers += run_until(edit world, at)
+    spent =
+      world.coordinator.rosters.filter_map(roster => roster.owner).filter(id => not owners.has(id))
+    if not spent.is_empty() { decisions.push(Decision { spent, cover }) }
+  }
+
+  (decisions, takeovers)
 }
 
-test "a repaired server takes its line back when the spare fails" {
-  var world = world_of(press_and_weld, """
-    spare s slots 1 wired press
-    at 2s crash p1
-    at 5s restart p1
-    at 7s crash s
-    """)
-  expect world.run_until(10s).size == 2 and world.runners() == ["p1", "w1"]
-}
-
-test "a line whose every copy is gone stays down" {
-  var world = world_of(press_and_weld, "spare s slots 1 wired press\nat 3s restart p1 s")
-  expect world.run_until(10s).is_empty() and world.runners() == ["down", "w1"]
-}
-
-test "a line waits for a ready spare that's out of reach" {
-  var world = world_of(press_and_weld, """
-    spare s slots 1 wired press
-    at 3s crash p1
-    at 3s isolate s
-    at 8s reconnect s
-    """)
-  expect world.run_until(8s).is_empty()
-  expect world.run_until(9s).size == 1 and world.runners() == ["s", "w1"]
-}
-
-test "a spare that has missed acknowledged steps doesn't take over" {
-  var world = world_of(press_and_weld, """
-    spare s slots 1 wired press
-    at 2s cut p1 s
-    at 5s crash p1
-    """)
-  expect world.run_until(10s).is_empty() and world.runners() == ["down", "w1"]
-}
-
-test "the lines pause while the coordinator is down, and no spare is spent" {
-  var world = world_of(north_and_south, "at 3s crash coordinator\nat 6s restart coordinator")
-  expect world.run_until(5s).is_empty() and world.runners() == ["down", "down"]
-  expect world.run_until(7s).is_empty() and world.runners() == ["p1", "w1"]
-  expect world.cover(press) == ["north", "south"]
-}
-
-test "two lines that fail during a partition are both restored when it ends" {
-  nodes = each("coordinator", "north south")
-  var world = world_of(north_and_south, """
-    at 3s crash p1 w1
-    at 3s isolate {nodes}
-    at 6s reconnect {nodes}
-    """)
-  expect world.run_until(8s).size == 2 and world.runners() == ["south", "north"]
-}
-
-test "two lines are both restored after a partition that began as their leases ran out" {
-  var world = world_of(north_and_south, """
-    at 3s crash p1 w1
-    at {3700 + 20 * each(0..10)}ms isolate coordinator
-    at 6s reconnect coordinator
-    """)
-  expect world.run_until(8s).size == 2 and world.runners() == ["south", "north"]
-}
-
-test "the lines pause while the coordinator is cut off, and no spare is spent" {
-  var world = world_of(north_and_south, """
-    at 3s isolate coordinator
-    at {6000 + 10 * each(0..10)}ms reconnect coordinator
-    """)
-  expect world.run_until(8s).is_empty() and world.runners() == ["p1", "w1"]
-}
-
-test "a coordinator that reboots still waits out the lease of a server that it can't hear" {
-  var world = world_of(north_and_south, "at 3s restart coordinator\nat 3s isolate p1")
-  expect world.run_until(4100ms).is_empty() and world.run_until(5s).size == 1
-}
-
-test "a line that can't reach one spare is covered by another, which has to make room" {
-  var world = world_of(press_and_weld, """
-    spare north slots 1 wired press
-    spare south slots 1 wired press weld
-    spare east slots 1 wired weld
-    at 2s cut p1 north
-    """)
-  _ = world.run_until(12s)
-  expect world.cover(press) == ["south"] and world.cover(weld) == ["east"]
+// Whether the server's word that it's running is already on its way, and so can't be stopped.
+pub fn is_about_to_be_heard_running(world: World, server: MachineId) -> Bool {
+  world.timers.unordered().any(timer => {
+    timer.at < world.now + 250ms
+      and timer.job.value is :deliver(from, _, :heartbeat(heartbeat))
+      and from == :machine(server)
+      and heartbeat.progress is not none
+  })
 }
 
 test "a spare stops protecting its lines the moment that it crashes or reboots" {
   var world = world_of(north_and_south, "at 3s {each("crash", "restart")} north")
-  _ = world.run_until(3s)
+  _ = run_until(edit world, 3s)
   expect world.coordinator.ready_spares(weld, world.uptime(:coordinator)) == [north]
-  expect world.cover(press) == ["south"] and world.cover(weld).is_empty()
+  expect cover_of(world, press) == ["south"] and cover_of(world, weld).is_empty()
 }
 
 test "no line is protected while the coordinator is down" {
   var world = world_of(north_and_south, "at 3s crash coordinator")
-  _ = world.run_until(3s)
-  expect world.cover(press).is_empty() and world.cover(weld).is_empty()
-}
-
-test "of two only spares, a takeover spends the one whose line can be covered again" {
-  // West is free for one of the two lines, but can't reach it until after the takeover.
-  var world = world_of(press_and_weld, """
-    line paint server t1
-    spare north slots 2 wired press weld
-    spare south slots 2 wired press paint
-    spare west slots 1 wired {each("weld", "paint")}
-    cut west w1
-    cut west t1
-    at 3s crash p1
-    at 5s mend west w1
-    at 5s mend west t1
-    """)
-  expect world.run_until(15s).size == 1
-  expect not world.cover(weld).is_empty() and not world.cover(paint).is_empty()
-}
-
-test "the margin is enough for the slowest server and the fastest coordinator" {
-  var world = world_of(north_and_south, """
-    clock p1 95%
-    clock coordinator 105%
-    delay 0s 0s
-    at 3s isolate p1
-    """)
-  expect world.run_until(6s).size == 1
+  _ = run_until(edit world, 3s)
+  expect cover_of(world, press).is_empty() and cover_of(world, weld).is_empty()
 }
 
 test "a clock that's far too slow breaks a rule, and the audit sees it" {
@@ -219,9 +152,9 @@ test "a clock that's far too slow breaks a rule, and the audit sees it" {
 }
 
 // Runs on for no time, and returns the breaches that the world has yet to tell of.
-fn World.breaches(edit self) -> List<Breach> {
+fn breaches(edit world: World) -> List<Breach> {
   var breaches = List<Breach>()
-  while @next(@now) is some(happening) {
+  while world.next(world.now) is some(happening) {
     if happening is :breach(breach) { breaches.push(breach) }
   }
 
@@ -231,7 +164,7 @@ fn World.breaches(edit self) -> List<Breach> {
 // No machine that follows the rules would do these things, so the test does them for it.
 test "the audit's finding about each kind of effect is passed on" {
   var world = world_of(north_and_south, "at 2s crash p1")
-  _ = world.run_until(2s)
+  _ = run_until(edit world, 2s)
   safe = world.audit.lines[press].acknowledged
   invented = State { steps: safe.steps + 1, checksum: 0 }
   cases: List<(MachineId, Effect, Breach)> = [
@@ -246,12 +179,12 @@ test "the audit's finding about each kind of effect is passed on" {
 
   (machine, effect, breach) = cases[each(0..cases.size)]
   world.carry_out(machine, [effect], none)
-  expect world.breaches() == [breach]
+  expect breaches(edit world) == [breach]
 }
 
 test "the audit sees a spare that's ordered onto a second line while it runs the first" {
   var world = world_of(shared_north, "at 2s crash p1 w1")
-  expect world.run_until(5s).size == 1
+  expect run_until(edit world, 5s).size == 1
   idle = if world.runner(press) is none { press } else { weld }
   seat = world.coordinator.rosters[idle].seat_of(north) else panic("north still has its seat")
 
@@ -264,7 +197,7 @@ test "the audit sees a spare that's ordered onto a second line while it runs the
   }
 
   world.deliver(:coordinator, :machine(north), :orders(orders))
-  expect world.breaches() == [:two_lines(north, idle)]
+  expect breaches(edit world) == [:two_lines(north, idle)]
 }
 
 test "the audit sees a takeover by a spare whose confirmations were forged" {
@@ -274,7 +207,7 @@ test "the audit sees a takeover by a spare whose confirmations were forged" {
     at 2s cut p1 north
     at 2400ms crash p1
     """)
-  _ = world.run_until(2300ms)
+  _ = run_until(edit world, 2300ms)
   forged = Update {
     line: press,
     ticket: world.coordinator.rosters[press].seats[1].ticket,
@@ -295,34 +228,169 @@ test "the audit sees a takeover by a spare whose confirmations were forged" {
 test "the audit sees a handback from a state that lacks a step" {
   var world = world_of(north_and_south, "at 2s crash p1\nat 4s restart p1\nat 6s handback press")
   while world.coordinator.rosters[press].handback is not some(:returning(_)) {
-    _ = world.run_until(world.timers.peek()?.at else panic("the nodes always tick"))
+    _ = run_until(edit world, world.timers.peek()?.at else panic("the nodes always tick"))
     expect world.now < 7s
   }
 
   last = world.audit.lines[press].latest
   world.carry_out(p1, [:start(press, State { ..last, steps: last.steps - 1 })], none)
-  expect world.breaches() == [:dropped_step(p1, press)]
+  expect breaches(edit world) == [:dropped_step(p1, press)]
 }
 
-type Slots = Size where 1 <= it <= 3
-data SparePlan { slots: Slots, wires: [Bool; 4] }
-
-// Four lines, whose servers are machines 0 to 3, and then the spares.
-fn scenario_of(spares: [SparePlan]) -> Scenario {
-  var factory = Factory.new()
-  for line in 0..4 { factory.add_line("line{line}", "server{line}") }
-  for id, spare in spares {
-    wired = List.filled_by(4, line => Size(line)).filter(line => spare.wires[line])
-    factory.add_spare("spare{id}", spare.slots, wired)
-  }
-
-  Scenario { factory }
+test "with no faults, the servers run their lines and the spares shadow them" {
+  var world = world_of(north_and_south)
+  expect run_until(edit world, 10s).is_empty() and runners(world) == ["p1", "w1"]
+  expect cover_of(world, press) == ["north", "south"] and cover_of(world, weld) == ["north"]
+  expect world.audit.lines.all(line => line.acknowledged.steps > 175)
 }
 
-fn World.expect_seats_to_fit(self) {
-  for id, machine in @factory.machines {
+test "a crashed server's line goes to the spare that the other line doesn't need" {
+  var world = world_of(north_and_south, "at 3s crash p1")
+  expect run_until(edit world, 4s).is_empty()
+  [takeover] = run_until(edit world, 4600ms) else panic("expected one takeover")
+  expect takeover.state.steps >= takeover.acknowledged.steps > 45
+  expect run_until(edit world, 8s).is_empty() and runners(world) == ["south", "w1"]
+  expect world.audit.lines[press].acknowledged.steps > takeover.state.steps + 50
+}
+
+test "a server that's cut off from the coordinator stops, is replaced, and becomes a shadow" {
+  var world = world_of(north_and_south, "at 3s cut p1 coordinator\nat 6s mend p1 coordinator")
+  expect run_until(edit world, 9s).size == 1 and runners(world) == ["south", "w1"]
+  expect cover_of(world, press) == ["north", "p1"]
+}
+
+test "a spare that dies just as it's chosen is replaced in turn" {
+  var world = world_of(north_and_south, "at 3s crash p1\nat 3950ms crash south")
+  expect run_until(edit world, 8s).size == 1 and runners(world) == ["north", "w1"]
+}
+
+test "a spare that dies with two servers doesn't draw away the spares that they need" {
+  var world = world_of(press_and_weld, """
+    line paint server t1
+    spare north slots 1 wired weld
+    spare east slots 1 wired press weld
+    spare south slots 2 wired press paint
+    at 3s crash p1 t1 north
+    """)
+  expect run_until(edit world, 8s).size == 2 and runners(world) == ["east", "w1", "south"]
+}
+
+test "a repaired server takes its line back when the spare fails" {
+  var world = world_of(press_and_weld, """
+    spare s slots 1 wired press
+    at 2s crash p1
+    at 5s restart p1
+    at 7s crash s
+    """)
+  expect run_until(edit world, 10s).size == 2 and runners(world) == ["p1", "w1"]
+}
+
+test "a line whose every copy is gone stays down" {
+  var world = world_of(press_and_weld, "spare s slots 1 wired press\nat 3s restart p1 s")
+  expect run_until(edit world, 10s).is_empty() and runners(world) == ["down", "w1"]
+}
+
+test "a line waits for a ready spare that's out of reach" {
+  var world = world_of(press_and_weld, """
+    spare s slots 1 wired press
+    at 3s crash p1
+    at 3s isolate s
+    at 8s reconnect s
+    """)
+  expect run_until(edit world, 8s).is_empty()
+  expect run_until(edit world, 9s).size == 1 and runners(world) == ["s", "w1"]
+}
+
+test "a spare that has missed acknowledged steps doesn't take over" {
+  var world = world_of(press_and_weld, """
+    spare s slots 1 wired press
+    at 2s cut p1 s
+    at 5s crash p1
+    """)
+  expect run_until(edit world, 10s).is_empty() and runners(world) == ["down", "w1"]
+}
+
+test "the lines pause while the coordinator is down, and no spare is spent" {
+  var world = world_of(north_and_south, "at 3s crash coordinator\nat 6s restart coordinator")
+  expect run_until(edit world, 5s).is_empty() and runners(world) == ["down", "down"]
+  expect run_until(edit world, 7s).is_empty() and runners(world) == ["p1", "w1"]
+  expect cover_of(world, press) == ["north", "south"]
+}
+
+test "two lines that fail during a partition are both restored when it ends" {
+  nodes = each("coordinator", "north south")
+  var world = world_of(north_and_south, """
+    at 3s crash p1 w1
+    at 3s isolate {nodes}
+    at 6s reconnect {nodes}
+    """)
+  expect run_until(edit world, 8s).size == 2 and runners(world) == ["south", "north"]
+}
+
+test "two lines are both restored after a partition that began as their leases ran out" {
+  var world = world_of(north_and_south, """
+    at 3s crash p1 w1
+    at {3700 + 20 * each(0..10)}ms isolate coordinator
+    at 6s reconnect coordinator
+    """)
+  expect run_until(edit world, 8s).size == 2 and runners(world) == ["south", "north"]
+}
+
+test "the lines pause while the coordinator is cut off, and no spare is spent" {
+  var world = world_of(north_and_south, """
+    at 3s isolate coordinator
+    at {6000 + 10 * each(0..10)}ms reconnect coordinator
+    """)
+  expect run_until(edit world, 8s).is_empty() and runners(world) == ["p1", "w1"]
+}
+
+test "a coordinator that reboots still waits out the lease of a server that it can't hear" {
+  var world = world_of(north_and_south, "at 3s restart coordinator\nat 3s isolate p1")
+  expect run_until(edit world, 4100ms).is_empty() and run_until(edit world, 5s).size == 1
+}
+
+test "a line that can't reach one spare is covered by another, which has to make room" {
+  var world = world_of(press_and_weld, """
+    spare north slots 1 wired press
+    spare south slots 1 wired press weld
+    spare east slots 1 wired weld
+    at 2s cut p1 north
+    """)
+  _ = run_until(edit world, 12s)
+  expect cover_of(world, press) == ["south"] and cover_of(world, weld) == ["east"]
+}
+
+test "of two only spares, a takeover spends the one whose line can be covered again" {
+  // West is free for one of the two lines, but can't reach it until after the takeover.
+  var world = world_of(press_and_weld, """
+    line paint server t1
+    spare north slots 2 wired press weld
+    spare south slots 2 wired press paint
+    spare west slots 1 wired {each("weld", "paint")}
+    cut west w1
+    cut west t1
+    at 3s crash p1
+    at 5s mend west w1
+    at 5s mend west t1
+    """)
+  expect run_until(edit world, 15s).size == 1
+  expect not cover_of(world, weld).is_empty() and not cover_of(world, paint).is_empty()
+}
+
+test "the margin is enough for the slowest server and the fastest coordinator" {
+  var world = world_of(north_and_south, """
+    clock p1 95%
+    clock coordinator 105%
+    delay 0s 0s
+    at 3s isolate p1
+    """)
+  expect run_until(edit world, 6s).size == 1
+}
+
+fn expect_seats_to_fit(world: World) {
+  for id, machine in world.factory.machines {
     var seat_count = 0
-    for line, roster in @coordinator.rosters {
+    for line, roster in rosters(world) {
       if roster.seat_of(id) is none { continue }
       expect machine.wired.has(line)
       seat_count += 1
@@ -333,58 +401,18 @@ fn World.expect_seats_to_fit(self) {
 }
 
 // Whichever of them took over, at any moment, nothing that's acknowledged would be lost.
-fn World.expect_protectors_to_be_real(self) {
-  for line, spares in @whole_cover() {
+fn expect_protectors_to_be_real(world: World) {
+  for line, spares in whole_cover(world) {
     for spare in spares {
-      expect @is_up(:machine(spare)) and @authority(spare) is none
-      expect machine.state_of(@machines[spare], line) is some(state)
-        and audit.would_accept(@audit, line, state)
+      expect world.is_up(:machine(spare)) and world.authority(spare) is none
+      expect state_held(world, spare, line) is some(state)
+        and audit.would_accept(world.audit, line, state)
     }
   }
-}
-
-// No other way to fill the free machines' slots would protect more of the lines that are running.
-fn World.expect_widest_cover(self, out_of_reach: [MachineId] = []) {
-  running = List.filled_by(4, line => Size(line)).filter(line => @runner(line) is not none)
-  by_line = @factory.machines_by_line()
-  options = running.map(
-    line => by_line[line].filter(
-      id => @is_up(:machine(id)) and @authority(id) is none and not out_of_reach.has(id)
-    )
-  )
-  expect running.count(line => not @protectors(line).is_empty())
-    == cover.most_covered(options, @factory.machines.map(machine => machine.slots))
 }
 
 type SpareId = Size where 4 <= it < 8
 type FailureTime = Int where 3000 <= it <= 3100
-
-fn World.whole_cover(self) -> List<List<MachineId>> {
-  List.filled_by(@factory.lines.size, line => @protectors(line))
-}
-
-// A tick in which the coordinator handed lines over, and the cover just before it.
-data Decision { spent: List<MachineId>, cover: List<List<MachineId>> }
-
-// Runs on a moment at a time, and returns the decisions and the takeovers.
-fn World.watch_decisions(edit self, until: Duration) -> (List<Decision>, List<Start>) {
-  var decisions = List<Decision>(), takeovers = List<Start>()
-  while @timers.peek()?.at is some(at) and at <= until {
-    if @timers.peek()?.job.value != :tick(:coordinator) {
-      takeovers += @run_until(at)
-      continue
-    }
-
-    @now = at
-    cover = @whole_cover()
-    owners = @coordinator.rosters.map(roster => roster.owner)
-    takeovers += @run_until(at)
-    spent = @coordinator.rosters.filter_map(roster => roster.owner).filter(id => not owners.has(id))
-    if not spent.is_empty() { decisions.push(Decision { spent, cover }) }
-  }
-
-  (decisions, takeovers)
-}
 
 // Taken together, the decisions left as many healthy lines their only spares as any could have.
 fn expect_only_spares_kept(decisions: [Decision], failed: [LineId]) {
@@ -405,9 +433,6 @@ fn expect_only_spares_kept(decisions: [Decision], failed: [LineId]) {
   expect spent.size == restored and others.size - stripped >= kept
 }
 
-// How much longer a takeover waits than it does on the lease that a run starts with.
-fn extra_wait(lease: Lease) -> Duration { (lease - 1s) * 6 / 5 }
-
 fn fail_together(
   spares: [SparePlan],
   failures: [(MachineId, Failure)],
@@ -423,14 +448,14 @@ fn fail_together(
   for (id, failure) in failures { plan.events.push(failure.of(id).from(at)) }
 
   var world = World.new(plan, seed)
-  expect world.run_until(at - 1us).is_empty()
-  world.expect_widest_cover()
+  expect run_until(edit world, at - 1us).is_empty()
+  expect_widest_cover(world)
 
   options = failed.map(line => world.protectors(line).filter(spare => not dead.has(spare)))
-  (decisions, takeovers) = world.watch_decisions(at + 5s + extra_wait(lease))
+  (decisions, takeovers) = watch_decisions(edit world, at + 5s + extra_wait(lease))
   expect takeovers.size == matching.most_served(options)
   expect_only_spares_kept(decisions, failed)
-  world.expect_widest_cover(dead)
+  expect_widest_cover(world, dead)
 }
 
 test "when machines fail together, the most lines are restored, keep their spares and are covered" (
@@ -468,10 +493,10 @@ fn fail_while_away(spares: [SparePlan], away: [LineId], seed: Int) {
   for server in away { plan.events += Failure.isolation.of(server).between(7s, 9s) }
 
   var world = World.new(plan, seed)
-  _ = world.run_until(7s)
+  _ = run_until(edit world, 7s)
 
   // A straggler from the dead server may put its takeover off until the others are back.
-  ([decision], _) = world.watch_decisions(9s) else return
+  ([decision], _) = watch_decisions(edit world, 9s) else return
   others = List.filled_by(3, at => {
     ready = decision.cover[at + 1]
     if away.has(at + 1) { takeover.silent(ready, 13s) } else { takeover.healthy(ready) }
@@ -500,9 +525,9 @@ fn fail_before_outage(spares: [SparePlan], failed: [LineId], outage: Outage, edi
   plan.events += outage.between(begins_at, ends_at)
 
   var world = World.new(plan, rng.below(1_000_000))
-  expect world.run_until(3s - 1us).is_empty()
+  expect run_until(edit world, 3s - 1us).is_empty()
   options = failed.map(line => world.protectors(line))
-  takeovers = world.run_until(11s)
+  takeovers = run_until(edit world, 11s)
   expect takeovers.all(takeover => failed.has(takeover.line))
   expect takeovers.size == matching.most_served(options)
 }
@@ -532,9 +557,9 @@ fn die_and_return(spares: [SparePlan], outage: Outage?, edit rng: Rng) {
   if outage is some(kind) { plan.events += kind.between(2500ms, 3500ms) }
 
   var world = World.new(plan, rng.below(1_000_000))
-  _ = world.run_until(2500ms - 1us)
-  cover = world.whole_cover()
-  _ = world.run_until(14s)
+  _ = run_until(edit world, 2500ms - 1us)
+  cover = whole_cover(world)
+  _ = run_until(edit world, 14s)
   for line, ready in cover {
     if not ready.is_empty() { expect world.runner(line) == line }
   }
@@ -584,15 +609,15 @@ fn survive_faults(take plan: Scenario, weather: Weather, fault_count: Size, seed
 
   var world = World.new(plan, seed)
   while world.now < settled_at {
-    _ = world.run_until(world.now + 250ms)
-    world.expect_seats_to_fit()
-    world.expect_protectors_to_be_real()
+    _ = run_until(edit world, world.now + 250ms)
+    expect_seats_to_fit(world)
+    expect_protectors_to_be_real(world)
   }
 
-  world.expect_widest_cover()
+  expect_widest_cover(world)
   before = world.audit.lines.map(line => line.acknowledged.steps)
-  expect world.run_until(settled_at + 1s).is_empty()
-  for line, roster in world.coordinator.rosters {
+  expect run_until(edit world, settled_at + 1s).is_empty()
+  for line, roster in rosters(world) {
     if world.runner(line) is not none {
       expect world.audit.lines[line].acknowledged.steps > before[line]
     } else {
@@ -636,7 +661,7 @@ test "whatever fails during handbacks, no rule is broken, and every line ends up
   }
 
   world = survive_faults(plan, weather, fault_count, seed)
-  for line, roster in world.coordinator.rosters {
+  for line, roster in rosters(world) {
     if world.runner(line) is some(runner) {
       expect runner == line and roster.kept is none and not roster.is_handback_requested
     }
@@ -692,7 +717,7 @@ fn cut_from_most(others: [Use], last: Use, reachable_at: Duration, edit rng: Rng
   var world = World.new(plan, rng.below(1_000_000))
   while world.protectors(3) != [good] {
     expect world.now < reachable_at + 5s + 1s * others.size
-    expect world.run_until(world.now + 50ms).is_empty()
+    expect run_until(edit world, world.now + 50ms).is_empty()
   }
 }
 
@@ -724,9 +749,9 @@ fn cut_at_random(edit rng: Rng) {
 
   var world = World.new(plan, rng.below(1_000_000))
   widest = cover.most_covered(reachable, plan.factory.machines.map(machine => machine.slots))
-  while world.whole_cover().count(spares => not spares.is_empty()) < widest {
+  while whole_cover(world).count(spares => not spares.is_empty()) < widest {
     expect world.now < 3m
-    expect world.run_until(world.now + 250ms).is_empty()
+    expect run_until(edit world, world.now + 250ms).is_empty()
   }
 }
 
@@ -739,8 +764,8 @@ test "however many links are bad, the cover becomes the widest that the good one
 }
 
 // The seats of press's ready spares. One that's dropped and taken on again has a new ticket.
-fn World.ready_seats(self) -> List<Seat> {
-  @coordinator.rosters[press].seats.filter(seat => seat.is_ready and seat.machine != p1)
+fn ready_seats(world: World) -> List<Seat> {
+  rosters(world)[press].seats.filter(seat => seat.is_ready and seat.machine != p1)
 }
 
 // From 3s on, p1 is isolated and reconnected `count` times. Returns the events, and when it's back.
@@ -765,11 +790,11 @@ const slow_network = "loss 0%\nstraggle 0% 0s\ndelay 180ms 200ms"
 
 fn expect_spares_kept(events: [Event], returned_at: Duration, settings: Str = "") {
   var world = world_of(north_and_south, settings, events)
-  _ = world.run_until(3s)
-  seats = world.ready_seats()
+  _ = run_until(edit world, 3s)
+  seats = ready_seats(world)
   expect seats.size == 2
-  expect world.run_until(returned_at + 3s).is_empty() and world.ready_seats() == seats
-  expect world.cover(press) == ["north", "south"]
+  expect run_until(edit world, returned_at + 3s).is_empty() and ready_seats(world) == seats
+  expect cover_of(world, press) == ["north", "south"]
 }
 
 test "a server keeps its spares through an isolation of any length, on a quick or a slow network" {
@@ -791,20 +816,20 @@ test "a spare that's really gone is dropped within a second of the server's retu
   fault = each(Failure.crash.of(north), Failure.isolation.of(north), cut_link(p1, north))
   gone = fault.from(each(2700ms, 3s, returned_at))
   var world = world_of(north_and_south, events: events + [gone])
-  _ = world.run_until(2700ms)
-  others = world.ready_seats().filter(seat => seat.machine != north)
-  _ = world.run_until(returned_at)
+  _ = run_until(edit world, 2700ms)
+  others = ready_seats(world).filter(seat => seat.machine != north)
+  _ = run_until(edit world, returned_at)
 
   // Nothing is acknowledged without it until then, and afterward the line goes on.
-  while world.ready_seats().any(seat => seat.machine == north) {
+  while ready_seats(world).any(seat => seat.machine == north) {
     expect world.now < returned_at + 1s
-    expect machine.state_of(world.machines[north], press) is some(state)
+    expect state_held(world, north, press) is some(state)
       and audit.would_accept(world.audit, press, state)
-    _ = world.run_until(world.now + 10ms)
+    _ = run_until(edit world, world.now + 10ms)
   }
 
   before = world.audit.lines[press].acknowledged.steps
-  expect world.run_until(returned_at + 2s).is_empty() and world.ready_seats() == others
+  expect run_until(edit world, returned_at + 2s).is_empty() and ready_seats(world) == others
   expect world.audit.lines[press].acknowledged.steps > before
 }
 
@@ -815,8 +840,8 @@ test "a line goes on without a busy spare, within a second of its server's retur
     at 3s isolate p1
     at {returned_at.ms()}ms reconnect p1
     """)
-  expect world.run_until(returned_at + 1s).size == 1 and world.runners() == ["p1", "north"]
-  expect world.ready_seats().is_empty()
+  expect run_until(edit world, returned_at + 1s).size == 1 and runners(world) == ["p1", "north"]
+  expect ready_seats(world).is_empty()
 }
 
 test "a server that has rebooted and taken its line back still drops a dead spare" {
@@ -827,22 +852,17 @@ test "a server that has rebooted and taken its line back still drops a dead spar
     at 24s restart north
     at 27s crash north
     """)
-  expect world.run_until(27s).size == 2 and world.ready_seats().size == 1
-  expect world.run_until(27700ms).is_empty() and world.ready_seats().is_empty()
+  expect run_until(edit world, 27s).size == 2 and ready_seats(world).size == 1
+  expect run_until(edit world, 27700ms).is_empty() and ready_seats(world).is_empty()
 }
 
 test "a machine that stalled because it was down or isolated isn't doubted once it's back" {
   fault = each(Failure.crash, Failure.isolation).of(each(p1, north))
   var world = world_of(north_and_south, events: fault.between(3s, 6s))
   while world.now < 7s {
-    _ = world.run_until(world.now + 50ms)
-    expect world.coordinator.rosters.all(roster => roster.stalled_at().is_empty())
+    _ = run_until(edit world, world.now + 50ms)
+    expect rosters(world).all(roster => roster.stalled_at().is_empty())
   }
-}
-
-// Runs on to the next moment at which anything happens.
-fn World.run_a_moment(edit self) -> List<Start> {
-  @run_until(@timers.peek()?.at else panic("the nodes always tick"))
 }
 
 // Four lines lose their servers to spares of their own. Returns how many of them then begin their
@@ -861,7 +881,7 @@ fn count_prompt_handbacks(is_requested: Bool, lease: Lease, seed: Int) -> Int {
   var world = World.new(plan, seed)
   var may_at: [Duration?; 4] = [none; 4], stopped_at: [Duration?; 4] = [none; 4], count = 0
   while world.now < 8s {
-    for start in world.run_a_moment().filter(start => start.is_handback) {
+    for start in run_a_moment(edit world).filter(start => start.is_handback) {
       (some(may), some(stopped)) = (may_at[start.line], stopped_at[start.line]) else {
         panic("the server was ready, and then the spare stopped")
       }
@@ -883,8 +903,8 @@ fn count_prompt_handbacks(is_requested: Bool, lease: Lease, seed: Int) -> Int {
     }
   }
 
-  expect world.runners() == ["server0", "server1", "server2", "server3"]
-  expect world.whole_cover() == [[4], [5], [6], [7]]
+  expect runners(world) == ["server0", "server1", "server2", "server3"]
+  expect whole_cover(world) == [[4], [5], [6], [7]]
   count
 }
 
@@ -911,16 +931,17 @@ fn hand_back_together(wiring: [[Bool; 6]; 3], is_requested: Bool, seed: Int) {
   if not is_requested { plan.auto_handback = 1s }
 
   var world = World.new(plan, seed)
-  expect world.run_until(2s - 1us).is_empty()
-  cover = world.whole_cover()
-  on_spares = world.run_until(7s).map(takeover => takeover.line)
+  expect run_until(edit world, 2s - 1us).is_empty()
+  cover = whole_cover(world)
+  on_spares = run_until(edit world, 7s).map(takeover => takeover.line)
   for line in on_spares {
-    world.act(:restart(:machine(line)))
-    if is_requested { world.schedule(8s, :act(:handback(line))) }
+    act(edit world, :restart(:machine(line)))
+    if is_requested { act_at(edit world, 8s, :handback(line)) }
   }
 
   options = lines.filter(line => not on_spares.has(line)).map(line => cover[line])
-  expect world.run_until(10s).count(move => not move.is_handback) == matching.most_served(options)
+  expect run_until(edit world, 10s).count(move => not move.is_handback)
+    == matching.most_served(options)
 }
 
 test "spares that are handed back together restore as many lines as if they were free at once" (
@@ -947,67 +968,57 @@ fn partway_through_handback(moments: Int, lease: Lease) -> World? {
     at 5s lease {lease.ms()}ms
     at 6s handback weld
     """)
-  _ = world.run_until(6s)
-  expect world.runners() == ["down", "north"]
-  while world.coordinator.rosters[weld].handback is none { _ = world.run_a_moment() }
+  _ = run_until(edit world, 6s)
+  expect runners(world) == ["down", "north"]
+  while rosters(world)[weld].handback is none { _ = run_a_moment(edit world) }
   for _ in 0..moments {
-    _ = world.run_a_moment()
-    if world.coordinator.rosters[weld].handback is none { return none }
+    _ = run_a_moment(edit world)
+    if rosters(world)[weld].handback is none { return none }
   }
 
   world
-}
-
-// Whether the server's word that it's running is already on its way, and so can't be stopped.
-fn World.is_about_to_hear_w1(self) -> Bool {
-  @timers.unordered().any(timer => {
-    timer.at < @now + 250ms
-      and timer.job.value is :deliver(from, _, :heartbeat(heartbeat))
-      and from == :machine(w1)
-      and heartbeat.progress is not none
-  })
 }
 
 test "whenever the server fails in a handback, the spare has the line again in time" {
   set_time_limit(120s)
   lease = each(1s, 5s)
   var world = partway_through_handback(each(0..80), lease) else return
-  if world.is_about_to_hear_w1() { return }
+  if is_about_to_be_heard_running(world, w1) { return }
 
   fault = each(Failure.all).of(w1)
   taken = world.audit.lines[weld].latest
-  world.act(fault.onset())
-  moves = world.run_until(world.now + 3s + extra_wait(lease))
-  expect world.runners() == ["down", "north"] and moves.all(move => move.line == weld)
+  act(edit world, fault.onset())
+  moves = run_until(edit world, world.now + 3s + extra_wait(lease))
+  expect runners(world) == ["down", "north"] and moves.all(move => move.line == weld)
   expect moves.all(move => move.state.steps >= taken.steps)
 
   // The request still stands.
-  world.act(fault.repair())
-  _ = world.run_until(world.now + 6s)
-  expect world.runners() == ["north", "w1"]
+  act(edit world, fault.repair())
+  _ = run_until(edit world, world.now + 6s)
+  expect runners(world) == ["north", "w1"]
 }
 
 test "whenever the spare fails in a handback, another machine soon has the line" {
   set_time_limit(120s)
   lease = each(1s, 5s)
   var world = partway_through_handback(each(0..80), lease) else return
-  world.act(each(Failure.all).of(world.id_of("north")).onset())
-  _ = world.run_until(world.now + 3s + extra_wait(lease))
+  act(edit world, each(Failure.all).of(id_of(world, "north")).onset())
+  _ = run_until(edit world, world.now + 3s + extra_wait(lease))
   expect world.runner(weld) is not none
-  _ = world.run_until(world.now + 2s)
-  expect world.runners() == ["down", "w1"]
+  _ = run_until(edit world, world.now + 2s)
+  expect runners(world) == ["down", "w1"]
 }
 
 test "a handback is finished whenever the coordinator goes away, or the link to the spare is cut" {
   set_time_limit(120s)
   var world = partway_through_handback(each(0..80), each(1s, 60s)) else return
-  link = cut_link(w1, world.id_of("north"))
+  link = cut_link(w1, id_of(world, "north"))
   fault: Fault = each(:crash(:coordinator), :isolation(:coordinator), link)
-  world.act(fault.onset())
-  world.schedule(world.now + each(100ms, 2s), :act(fault.repair()))
-  moves = world.run_until(world.now + 5s)
+  act(edit world, fault.onset())
+  act_at(edit world, world.now + each(100ms, 2s), fault.repair())
+  moves = run_until(edit world, world.now + 5s)
   expect moves.all(move => move.line == press or move.is_handback)
-  expect world.runners() == ["north", "w1"]
+  expect runners(world) == ["north", "w1"]
 }
 
 // The coordinator is away for some part of half a lease, and the servers' clocks are the fastest.
@@ -1025,14 +1036,14 @@ test "a coordinator outage of up to half a lease stops no line, on its server or
     at 4500ms lease {lease.ms()}ms
     """
   var world = world_of(north_and_south, before, events)
-  _ = world.run_until(5s)
+  _ = run_until(edit world, 5s)
   while world.now < returned_at + 2s {
-    expect world.run_a_moment().is_empty()
+    expect run_a_moment(edit world).is_empty()
       and world.runner(press) is not none
       and world.runner(weld) == w1
   }
 
-  expect world.runners() == ["south", "w1"] and world.cover(weld) == ["north"]
+  expect runners(world) == ["south", "w1"] and cover_of(world, weld) == ["north"]
 }
 
 test "a server that's cut off runs on for its lease, and is replaced a fifth of a lease later" {
@@ -1044,10 +1055,10 @@ test "a server that's cut off runs on for its lease, and is replaced a fifth of 
     lease {lease.ms()}ms
     at 3s {each("isolate p1", "cut p1 coordinator")}
     """)
-  expect world.run_until(3s + lease - 250ms).is_empty() and world.runners() == ["p1", "w1"]
-  expect world.run_until(3s + lease).is_empty() and world.runners() == ["down", "w1"]
-  expect world.run_until(3s + lease * 6 / 5 - 200ms).is_empty()
-  expect world.run_until(3s + lease * 6 / 5 + 300ms).size == 1
+  expect run_until(edit world, 3s + lease - 250ms).is_empty() and runners(world) == ["p1", "w1"]
+  expect run_until(edit world, 3s + lease).is_empty() and runners(world) == ["down", "w1"]
+  expect run_until(edit world, 3s + lease * 6 / 5 - 200ms).is_empty()
+  expect run_until(edit world, 3s + lease * 6 / 5 + 300ms).size == 1
 }
 
 // P1 is heard until 3.5s, but gets no orders after 3s, so it still has the long lease.
@@ -1061,14 +1072,13 @@ test "a server that misses a shorter lease isn't replaced until its long one end
     {each("", "at 4s restart coordinator", "at 4s restart coordinator\nat 9s restart coordinator")}
     """)
   while world.now < 3500ms {
-    _ = world.run_until(world.now + 50ms)
+    _ = run_until(edit world, world.now + 50ms)
     if world.now <= 3s { continue }
-    heartbeat = Heartbeat { boot: 0, sent_at: world.uptime(:machine(p1)) }
-    world.deliver(:machine(p1), :coordinator, :heartbeat(heartbeat))
+    send_heartbeat_at_once(edit world, p1)
   }
 
-  expect world.run_until(13s).is_empty() and world.runners() == ["p1", "w1"]
-  expect world.run_until(15s).size == 1 and world.runners() == ["south", "w1"]
+  expect run_until(edit world, 13s).is_empty() and runners(world) == ["p1", "w1"]
+  expect run_until(edit world, 15s).size == 1 and runners(world) == ["south", "w1"]
 }
 
 test "once a long lease has been waited out, a reboot of the coordinator doesn't bring it back" {
@@ -1078,7 +1088,7 @@ test "once a long lease has been waited out, a reboot of the coordinator doesn't
     at 15s restart coordinator
     at 15s crash p1
     """)
-  expect world.run_until(16s).is_empty() and world.run_until(16600ms).size == 1
+  expect run_until(edit world, 16s).is_empty() and run_until(edit world, 16600ms).size == 1
 }
 
 // Press's server fails at 2s, and is back at 5s unless it crashed. Returns the answers to a request
@@ -1094,8 +1104,8 @@ fn answers_on(lease: Lease, failure: Failure, reboot_at: Duration?, seed: Int) -
 
   var world = World.new(plan, seed), answers = List<Refusal?>()
   while world.now < 7s {
-    _ = world.run_until(world.now + 50ms)
-    answers.push(world.request_handback(press))
+    _ = run_until(edit world, world.now + 50ms)
+    answers.push(request_handback(edit world, press))
   }
 
   answers

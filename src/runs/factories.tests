@@ -1,4 +1,5 @@
 // The factories that the tests of whole runs share.
+import ../factory { Factory }
 import ../protocol { LineId, MachineId }
 import ../scenario { Scenario }
 
@@ -47,3 +48,18 @@ pub const north: MachineId = 2
 pub const south: MachineId = 3
 
 pub fn plan_for(factory: Str, rest: Str = "") -> Scenario { scenario.parse("{factory}\n{rest}") }
+
+type Slots = Size where 1 <= it <= 3
+pub data SparePlan { slots: Slots, wires: [Bool; 4] }
+
+// Four lines, whose servers are machines 0 to 3, and then the spares.
+pub fn scenario_of(spares: [SparePlan]) -> Scenario {
+  var factory = Factory.new()
+  for line in 0..4 { factory.add_line("line{line}", "server{line}") }
+  for id, spare in spares {
+    wired = List.filled_by(4, line => Size(line)).filter(line => spare.wires[line])
+    factory.add_spare("spare{id}", spare.slots, wired)
+  }
+
+  Scenario { factory }
+}
