@@ -1,9 +1,7 @@
 import ./protocol { Progress, Stop }
-
-const press: MachineId = 0
-const weld: MachineId = 1
-const north: MachineId = 2
-const south: MachineId = 3
+import ./runs/factories {
+  north, north_and_south, numbered_factory, p1, plan_for, press, south, w1, weld,
+}
 
 // Sends two heartbeats from each machine. A line's owner says that all its shadows have caught up.
 fn Coordinator.hear(edit self, now: Duration, machines: [MachineId]) {
@@ -37,11 +35,11 @@ fn Coordinator.hear_idle(edit self, now: Duration, machines: [MachineId], stop: 
 
 // Hears these machines and ticks every 50ms, and returns when press is handed over.
 fn Coordinator.handed_over_at(edit self, from: Duration, machines: [MachineId]) -> Duration {
-  term = @rosters[0].term
+  term = @rosters[press].term
   for count in 0..300 {
     @hear_idle(from + 50ms * count, machines)
     @tick(from + 50ms * count)
-    if @rosters[0].term != term { return from + 50ms * count }
+    if @rosters[press].term != term { return from + 50ms * count }
   }
 
   panic("press wasn't handed over")
@@ -51,27 +49,18 @@ fn Coordinator.owners(self) -> List<MachineId?> { @rosters.map(roster => roster.
 
 // North is ready for both lines, and south for press alone. Everyone was last heard at 1s.
 fn covered() -> Coordinator {
-  var factory = Factory.new()
-  factory.add_line("press", "p1")
-  factory.add_line("weld", "w1")
-  factory.add_spare("north", 2, [0, 1])
-  factory.add_spare("south", 1, [0])
-
-  var coordinator = Coordinator.new(factory)
-  coordinator.hear(900ms, [press, weld, north, south])
+  var coordinator = Coordinator.new(plan_for(north_and_south).factory)
+  coordinator.hear(900ms, [p1, w1, north, south])
   coordinator.tick(900ms)
-  coordinator.hear(1s, [press, weld, north, south])
-  expect coordinator.ready_spares(0, 1s) == [south, north]
-    and coordinator.ready_spares(1, 1s) == [north]
+  coordinator.hear(1s, [p1, w1, north, south])
+  expect coordinator.ready_spares(press, 1s) == [south, north]
+    and coordinator.ready_spares(weld, 1s) == [north]
   coordinator
 }
 
 // Line N's server is machine N, and the spares follow. Every spare is ready for all its lines.
 fn covered_by(wiring: [List<LineId>], line_count: Size) -> Coordinator {
-  var factory = Factory.new()
-  for line in 0..line_count { factory.add_line("line{line}", "server{line}") }
-  for id, lines in wiring { factory.add_spare("spare{id}", lines.size, lines) }
-
+  factory = numbered_factory(line_count, wiring.map(lines => (Size(lines.size), lines)))
   var coordinator = Coordinator.new(factory)
   coordinator.fail_in_turn([], 800ms, 1s)
   coordinator
@@ -91,7 +80,7 @@ fn Coordinator.fail_in_turn(edit self, failed: [MachineId], from: Duration, unti
 test "one late heartbeat doesn't make a dead spare look ready" {
   var coordinator = covered()
   _ = coordinator.answer(2s, north, Heartbeat { boot: 0, sent_at: 1050ms })
-  expect coordinator.ready_spares(1, 2s).is_empty()
+  expect coordinator.ready_spares(weld, 2s).is_empty()
 }
 
 // Spare N is wired to `width` lines, from line N * `stride` on.

@@ -1,3 +1,5 @@
+// Helpers for the tests of whole runs, which are in runs/ by topic. The tests here are of the world
+// itself: which spares it counts as protectors, and what it passes on from the audit.
 import ./cover
 import ./protocol { Grant, Heartbeat, Orders, Update, Version }
 import ./roster { Roster }

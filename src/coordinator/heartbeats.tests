@@ -1,7 +1,9 @@
+import ../runs/factories { north, p1, press, south, w1 }
+
 test "a repeated heartbeat doesn't renew a lease" {
   var coordinator = covered()
-  expect coordinator.answer(2s, press, Heartbeat { boot: 0, sent_at: 1s }) is none
-  expect coordinator.rosters[0].lease_end == 2200ms
+  expect coordinator.answer(2s, p1, Heartbeat { boot: 0, sent_at: 1s }) is none
+  expect coordinator.rosters[press].lease_end == 2200ms
 }
 
 test "after its own reboot, the coordinator waits out any lease that it may have granted" {
@@ -9,7 +11,7 @@ test "after its own reboot, the coordinator waits out any lease that it may have
   coordinator.reboot()
   coordinator.hear_steadily(1100ms, [north, south])
   coordinator.tick(1199ms)
-  expect coordinator.owners() == [press, weld]
+  expect coordinator.owners() == [p1, w1]
   coordinator.tick(1200ms)
   expect coordinator.owners() == [south, north]
 }
@@ -18,7 +20,7 @@ test "after its own reboot, the coordinator waits out any lease that it may have
 fn on_long_leases() -> Coordinator {
   var coordinator = covered()
   coordinator.set_lease(10s)
-  coordinator.hear(2s, [press, weld])
+  coordinator.hear(2s, [p1, w1])
   coordinator
 }
 
@@ -26,14 +28,14 @@ test "the lease that's set is granted, through a reboot too, and the wait is a f
   var coordinator = on_long_leases()
   (from, due_at) = each((2s, 14s), (0s, 12s))
   if from == 0s { coordinator.reboot() }
-  expect coordinator.answer(from, weld, Heartbeat { boot: 0, sent_at: 3s })?.lease == 10s
+  expect coordinator.answer(from, w1, Heartbeat { boot: 0, sent_at: 3s })?.lease == 10s
   expect coordinator.handed_over_at(from, [south]) == due_at
 }
 
 test "a long lease is waited out though a shorter one follows it" {
   var coordinator = on_long_leases()
   coordinator.set_lease(1s)
-  expect coordinator.answer(3s, press, Heartbeat { boot: 0, sent_at: 3s })?.lease == 1s
+  expect coordinator.answer(3s, p1, Heartbeat { boot: 0, sent_at: 3s })?.lease == 1s
   expect coordinator.handed_over_at(3s, [south]) == 14s
 }
 
@@ -41,7 +43,7 @@ test "after a reboot, the wait is what was left of a long lease's, or else that 
   var coordinator = on_long_leases()
   coordinator.set_lease(2s)
   (crashed_at, due_at) = each((2s, 12s), (9s, 5s), (13s, 2400ms), (1h, 2400ms))
-  if each(false, true) { coordinator.hear(crashed_at, [press]) }
+  if each(false, true) { coordinator.hear(crashed_at, [p1]) }
   coordinator.tick(crashed_at)
   for _ in 0..each(1, 2) { coordinator.reboot() }
   expect coordinator.handed_over_at(0s, [south]) == due_at

@@ -1,12 +1,14 @@
+import ../runs/factories { north, p1, press, south, w1 }
+
 test "a line is handed over when its lease and the margin have passed, and no sooner" {
   var coordinator = covered()
-  coordinator.hear_steadily(2100ms, [weld, north, south])
+  coordinator.hear_steadily(2100ms, [w1, north, south])
   coordinator.tick(2199ms)
-  expect coordinator.owners() == [press, weld]
+  expect coordinator.owners() == [p1, w1]
   coordinator.tick(2200ms)
-  expect coordinator.owners() == [south, weld]
+  expect coordinator.owners() == [south, w1]
 
-  orders = coordinator.answer(3s, press, Heartbeat { boot: 0, sent_at: 3s })
+  orders = coordinator.answer(3s, p1, Heartbeat { boot: 0, sent_at: 3s })
   expect orders is some(Orders { grant: none, .. })
 }
 
@@ -14,17 +16,17 @@ test "a line that's down waits half a second for a spare that has only just been
   var coordinator = covered()
   for now in [3s, 3200ms, 3400ms] { coordinator.hear(now, [south]) }
   coordinator.tick(3499ms)
-  expect coordinator.owners() == [press, weld]
+  expect coordinator.owners() == [p1, w1]
   coordinator.tick(3500ms)
-  expect coordinator.owners() == [south, weld]
+  expect coordinator.owners() == [south, w1]
 }
 
 test "a line that's down waits while its spares are falling silent, though they're still ready" {
   var coordinator = covered()
   coordinator.hear_steadily(1950ms, [north, south])
   coordinator.tick(2200ms)
-  expect coordinator.ready_spares(0, 2200ms) == [south, north]
-  expect coordinator.owners() == [press, weld]
+  expect coordinator.ready_spares(press, 2200ms) == [south, north]
+  expect coordinator.owners() == [p1, w1]
 }
 
 test "one steady spare is enough, and a line that's waiting still steers the choice" {
@@ -41,9 +43,9 @@ test "a spare that two failed lines share is given only one" {
   var coordinator = covered()
   coordinator.hear_steadily(2100ms, [north])
   coordinator.tick(2200ms)
-  expect coordinator.owners() == [north, weld]
+  expect coordinator.owners() == [north, w1]
   coordinator.tick(2250ms)
-  expect coordinator.owners() == [north, weld]
+  expect coordinator.owners() == [north, w1]
 }
 
 test "a spare that one takeover kept for a line isn't spent by the next, for the same failure" {
@@ -95,9 +97,9 @@ test "a line's count of wired spares leaves out those that are silent or run a l
 
 test "a line whose owner has gone silent is down when its lease ends, and due with a steady spare" {
   var coordinator = covered()
-  expect coordinator.standing(0, 1499ms) == :healthy
-  expect coordinator.standing(0, 1500ms) == :silent(2200ms)
-  expect coordinator.standing(0, 2200ms) == :waiting(2200ms)
+  expect coordinator.standing(press, 1499ms) == :healthy
+  expect coordinator.standing(press, 1500ms) == :silent(2200ms)
+  expect coordinator.standing(press, 2200ms) == :waiting(2200ms)
   coordinator.hear_steadily(2200ms, [south])
-  expect coordinator.standing(0, 2200ms) == :due
+  expect coordinator.standing(press, 2200ms) == :due
 }

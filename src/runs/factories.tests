@@ -1,4 +1,4 @@
-// The factories that the tests of whole runs share.
+// The factories that the tests share.
 import ../factory { Factory }
 import ../protocol { LineId, MachineId }
 import ../scenario { Scenario }
@@ -49,17 +49,25 @@ pub const south: MachineId = 3
 
 pub fn plan_for(factory: Str, rest: Str = "") -> Scenario { scenario.parse("{factory}\n{rest}") }
 
+// Line N's server is machine N, and the spares follow. Each is given as its slots and its lines.
+pub fn numbered_factory(line_count: Size, spares: [(Size, List<LineId>)]) -> Factory {
+  var factory = Factory.new()
+  for line in 0..line_count { factory.add_line("line{line}", "server{line}") }
+  for id, (slots, wired) in spares { factory.add_spare("spare{id}", slots, wired) }
+  factory
+}
+
+// The lines whose places are true.
+pub fn lines_in(wires: [Bool]) -> List<LineId> {
+  List.filled_by(wires.size, line => Size(line)).filter(line => wires[line])
+}
+
 type Slots = Size where 1 <= it <= 3
 pub data SparePlan { slots: Slots, wires: [Bool; 4] }
 
 // Four lines, whose servers are machines 0 to 3, and then the spares.
 pub fn scenario_of(spares: [SparePlan]) -> Scenario {
-  var factory = Factory.new()
-  for line in 0..4 { factory.add_line("line{line}", "server{line}") }
-  for id, spare in spares {
-    wired = List.filled_by(4, line => Size(line)).filter(line => spare.wires[line])
-    factory.add_spare("spare{id}", spare.slots, wired)
+  Scenario {
+    factory: numbered_factory(4, spares.map(spare => (Size(spare.slots), lines_in(spare.wires)))),
   }
-
-  Scenario { factory }
 }

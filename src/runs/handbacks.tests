@@ -1,16 +1,14 @@
 // Whole runs in which lines are handed back to their own servers.
 import random
-import ../factory { Factory }
 import ../matching
 import ../network
 import ../protocol { Lease }
 import ../scenario { Event, Scenario }
-import ../takeover
 import ../world {
   Refusal, World, act, act_at, extra_wait, id_of, is_about_to_be_heard_running, request_handback,
   rosters, run_a_moment, run_until, runners, whole_cover, world_of,
 }
-import ./factories { p1, press, press_and_weld, scenario_of, w1, weld }
+import ./factories { lines_in, numbered_factory, p1, press, press_and_weld, scenario_of, w1, weld }
 import ./faults { Failure, Fault, cut_link }
 
 // Press's server fails at 2s, and is back at 5s unless it crashed. Returns the answers to a request
@@ -95,16 +93,11 @@ test "with several lines at once, 99 handbacks in 100 begin within 0.5s and take
 // Six servers crash. Those whose lines get a spare are repaired, and are handed them back together.
 fn hand_back_together(wiring: [[Bool; 6]; 3], is_requested: Bool, seed: Int) {
   lines = List.filled_by(6, line => Size(line))
-  var plan = Scenario { factory: Factory.new() }
-  for line in lines {
-    plan.factory.add_line("line{line}", "server{line}")
-    plan.events.push(Failure.crash.of(line).from(2s))
+  var plan = Scenario {
+    factory: numbered_factory(6, wiring.map(wires => (Size(6), lines_in(wires)))),
   }
 
-  for id, wires in wiring {
-    plan.factory.add_spare("spare{id}", 6, lines.filter(line => wires[line]))
-  }
-
+  for line in lines { plan.events.push(Failure.crash.of(line).from(2s)) }
   if not is_requested { plan.auto_handback = 1s }
 
   var world = World.new(plan, seed)

@@ -4,7 +4,6 @@ import ../audit
 import ../chaos
 import ../network { DelayRange }
 import ../protocol { Lease }
-import ../roster
 import ../scenario { Event, Scenario }
 import ../world {
   World, expect_widest_cover, extra_wait, rosters, run_until, state_held, whole_cover,

@@ -3,7 +3,6 @@ import random { Rng }
 import ../audit
 import ../network
 import ../protocol { Seat }
-import ../roster
 import ../scenario { Event }
 import ../world { World, cover_of, rosters, run_until, runners, state_held, whole_cover, world_of }
 import ./factories {

@@ -9,7 +9,9 @@ import ../world {
   Decision, World, cover_of, expect_widest_cover, extra_wait, run_until, runners, watch_decisions,
   world_of,
 }
-import ./factories { SparePlan, north_and_south, paint, press, press_and_weld, scenario_of, weld }
+import ./factories {
+  SparePlan, lines_in, north_and_south, paint, press, press_and_weld, scenario_of, weld,
+}
 import ./faults { Failure, Outage }
 
 test "a crashed server's line goes to the spare that the other line doesn't need" {
@@ -256,7 +258,7 @@ test "whenever an outage begins and ends, the most lines are restored and no oth
   seed: Int,
 ) {
   set_time_limit(120s)
-  failed = List.filled_by(4, line => Size(line)).filter(line => is_crashed[line])
+  failed = lines_in(is_crashed)
   var rng = random.new(seed)
   for outage in Outage.all {
     for _ in 0..4 { fail_before_outage(spares, failed, outage, edit rng) }
