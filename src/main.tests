@@ -2,6 +2,8 @@
 import server/scenarios { CommandResult, run_command, start_command, write_file }
 import ./runs/factories { lone_press }
 
+const readme: [u8] = embed "../README.md"
+const first: [u8] = embed "../examples/first.txt"
 const plant: [u8] = embed "../examples/plant.txt"
 const plant_report: [u8] = embed "../test/plant.out"
 const handback: [u8] = embed "../examples/handback.txt"
@@ -13,6 +15,19 @@ fn with_tool(scene: fn()) {
     write_file("plant", plant)
     write_file("slow-clock", slow_clock)
     scene()
+  })
+}
+
+fn indented(text: Str) -> Text {
+  text.lines().map(row => if row.is_empty() { "\n" } else { "    {row}\n" }).join("")
+}
+
+test "README.md shows the first scenario and its whole report" with scenarios {
+  with_tool(() => {
+    result = run_command("", input: first.utf8_lossy())
+    expect result.exit_code == 0 and result.stdout.contains("HANDBACK")
+    expect readme.contains(indented(first.utf8_lossy()))
+      and readme.contains(indented(result.stdout))
   })
 }
 
