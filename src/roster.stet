@@ -119,7 +119,7 @@ pub spec fn Roster.differs_only_in_seats(self, before: Roster) -> Bool {
   })
 }
 
-// Everything is the same but the times that were read from the coordinator's clock.
+// Everything is the same but the fields that hold readings of the coordinator's clock.
 pub spec fn Roster.differs_only_in_times(self, before: Roster) -> Bool {
   identical(self, Roster {
     ..before,

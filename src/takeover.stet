@@ -16,7 +16,7 @@ pub type Standing =
   | healthy
 
 // It's down, but isn't to be handed over yet.
-pub fn Standing.is_waiting(self) -> Bool { self is :waiting(_) | :stopped }
+fn Standing.is_waiting(self) -> Bool { self is :waiting(_) | :stopped }
 
 fn Standing.is_down(self) -> Bool { self is :due or @is_waiting() }
 
@@ -138,5 +138,5 @@ pub spec fn due_options(lines: [Line]) -> [List<MachineId>] {
 }
 
 pub spec fn waiting_options(lines: [Line]) -> [List<MachineId>] {
-  lines.filter(line => line.standing.is_waiting()).map(line => line.ready)
+  lines.filter(line => line.standing is :waiting(_) | :stopped).map(line => line.ready)
 }
